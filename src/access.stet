@@ -1,0 +1,54 @@
+// Who is calling. Everyone who has a token may read everything, and each role has its own writes.
+import error
+import server/auth
+import server/config
+import server/http { SignedIn }
+import server/verbs
+
+// These are jobs and not ranks, so none of them includes another.
+pub table Role | number: Int {
+  crew         | 1
+  planner      | 2
+  controller   | 3
+}
+
+pub type Tokens { crews: config.Tokens, planners: config.Tokens, controllers: config.Tokens }
+
+pub fn tokens_from_env() -> Tokens {
+  crews = config.tokens_from_env("CREW_TOKENS")
+  planners = config.tokens_from_env("PLANNER_TOKENS")
+  controllers = config.tokens_from_env("CONTROLLER_TOKENS")
+  if crews.overlaps(planners) or crews.overlaps(controllers) or planners.overlaps(controllers) {
+    fail error.other("a token is listed for more than one role")
+  }
+
+  Tokens { crews, planners, controllers }
+}
+
+pub fn sign_in(tokens: Tokens, request: http.SignInRequest) -> auth.SignIn<Text> {
+  if auth.verify_token(request.bearer(), tokens.crews) is some(proof) {
+    return auth.by_proof(proof, Role.crew.number)
+  }
+
+  if auth.verify_token(request.bearer(), tokens.planners) is some(proof) {
+    return auth.by_proof(proof, Role.planner.number)
+  }
+
+  auth.by_proof(auth.verify_token(request.bearer(), tokens.controllers), Role.controller.number)
+}
+
+fn require_role(caller: SignedIn<Text>, role: Role) {
+  if caller.role != role.number {
+    fail error.forbidden("only a {role} may do this", code: "wrong_role")
+  }
+}
+
+pub check Planner { pub caller: SignedIn<Text> }
+
+pub Planner is verbs.Caller<Text> {
+  checks = ["planner"]
+  fn admit(take by: SignedIn<Text>, _given: (), edit _tx: verbs.NoDatabase) -> Planner {
+    require_role(by, :planner)
+    Planner { caller: by }
+  }
+}
