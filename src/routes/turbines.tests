@@ -33,3 +33,13 @@ test "a power table that makes no sense is refused" {
     }
   })
 }
+
+test "anyone with a token can read the turbines" {
+  with_server(() => {
+    for id in ["T2", "T1"] { _ = planner().put("/turbines/{id}", power_table) }
+    expect crew().get("/turbines").json_at("turbines") == `["T1","T2"]`
+    expect crew().get("/turbines/T1").json_at("power_table.1") == `{"wind":20.00,"kw":2000.000}`
+    expect crew().get("/turbines/T3").status() == 404
+    expect anonymous().get("/turbines").status() == 401
+  })
+}
