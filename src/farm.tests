@@ -1,6 +1,6 @@
 // What the scenes share. They run the real server on a simulated network, disk and clock, which
 // starts on Monday 2027-03-01 just after 10:00 in Madrid.
-import server/scenarios { TestClient, as_user }
+import server/scenarios { Reply, TestClient, as_user }
 import ./main
 
 fn token(name: Str) -> Text { "{name}-0123456789abcdef" }
@@ -25,3 +25,21 @@ pub fn controller() -> TestClient { client("carmen") }
 
 // Up to 20 m/s, this generates 100 kW for each m/s.
 pub const power_table = `{"power_table":[{"wind":0,"kw":0},{"wind":20,"kw":2000}]}`
+
+// A time in Madrid, in hours after midnight on the scene's first day. So 32 is 08:00 on Tuesday.
+pub fn at(hour: Int) -> Text {
+  "2027-03-{(1 + hour / 24).zero_pad(2)}T{(hour % 24).zero_pad(2)}:00:00+01:00"
+}
+
+// Each run is its first hour, the hour after its last, and its wind. Later runs override earlier.
+pub fn forecast_body(runs: [(Int, Int, Int)]) -> Text {
+  var winds = Map<Int, Int>()
+  for (start, end, wind) in runs {
+    for hour in start..end { winds[hour] = wind }
+  }
+
+  readings = winds.map((hour, wind) => "\{\"time\":\"{at(hour)}\",\"wind\":{wind}}")
+  "\{\"hours\":[{readings.join(",")}]}"
+}
+
+pub fn upload(runs: [(Int, Int, Int)]) -> Reply { planner().put("/forecast", forecast_body(runs)) }

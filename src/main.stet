@@ -7,11 +7,13 @@ import server/config
 import server/http
 import server/saved_state
 import ./access
+import ./routes/forecasts
 import ./routes/turbines
 import ./state { database }
 
 fn add_routes(edit router: http.Router<Text>) {
   turbines.add_routes(edit router)
+  forecasts.add_routes(edit router)
   router.health("/healthz", () => true)
 }
 

@@ -2,22 +2,53 @@
 import server/saved_state { Tx }
 import server/store
 import ./access { Role }
-import ./power { PowerTable }
+import ./forecast { Forecast, horizon }
+import ./hours { Hour, Span }
+import ./power { PowerTable, Wind }
 
 pub data Turbine { power_table: PowerTable }
 
-pub type State { pub turbines: store.Table<Text, Turbine> = store.Table() }
+pub type State {
+  pub turbines: store.Table<Text, Turbine> = store.Table(),
+  winds: store.Table<Hour, Wind> = store.Table(),  // Past hours keep the last forecast they had.
+}
+
 pub State is store.Tables
 
 pub const database = saved_state.Database<State>.new()
 
+pub fn State.forecast_for(self, period: Span) -> Forecast {
+  var winds = List<Wind?>()
+  for row in @winds.all().from(period.start).before(period.end) {
+    winds.grow_to(row.key() - period.start, none)
+    winds.push(row.value())
+  }
+
+  Forecast { first: period.start, winds }
+}
+
+pub fn State.forecast_from(self, now: Hour) -> Forecast {
+  @forecast_for(Span { start: now, end: now + 1 + horizon })
+}
+
+// A new forecast often begins at the next hour, so the current one keeps its wind unless it's given
+// another. Hours that have ended don't change.
+pub fn State.replace_forecast(edit self, winds: Map<Hour, Wind>, now: Hour) {
+  for hour in @winds.all().after(now).keys() { @winds.remove(hour) }
+  for hour, wind in winds {
+    if hour >= now { @winds.put(hour, wind) }
+  }
+}
+
 pub State is saved_state.Stored {
   fn rules(before: State, after: State, edit tx: Tx) {
     // A new table won't compile until it's listed here.
-    State { turbines } = after
+    State { turbines, winds } = after
 
-    by_planner = turbines.all_changes(before.turbines, (_, _, _) => tx.role == Role.planner.number)
-    tx.guard_rule("only a planner changes a power table", by_planner)
+    is_planner = tx.role == Role.planner.number
+    by_planner = turbines.all_changes(before.turbines, (_, _, _) => is_planner)
+      and winds.all_changes(before.winds, (_, _, _) => is_planner)
+    tx.guard_rule("only a planner changes a power table or the forecast", by_planner)
 
     tx.guard_rule(
       "the farm has at most 500 turbines",

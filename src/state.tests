@@ -13,9 +13,10 @@ fn add_turbines(edit state: State, count: Int) {
   for number in 0..count { state.turbines.put("T{number}", Turbine { power_table }) }
 }
 
-test "only a planner changes a power table" {
+test "only a planner changes a power table or the forecast" {
   role = each(Role.all)
   expect is_allowed(State {}, role, state => add_turbines(edit state, 1)) == (role is :planner)
+  expect is_allowed(State {}, role, state => state.winds.put(1, 5)) == (role is :planner)
 }
 
 test "the farm has at most 500 turbines" {

@@ -1,0 +1,16 @@
+// The wind that's expected in each hour.
+import ./hours { Hour }
+import ./power { Wind }
+
+// How far ahead a forecast may reach, which is 31 days.
+pub const horizon = 744
+
+// `winds[0]` is for the hour `first`. An hour that's none, or outside the list, is missing.
+pub data Forecast { first: Hour, winds: List<Wind?> }
+
+// The hour after the last one in the list.
+pub fn Forecast.end(self) -> Hour { @first + @winds.size }
+
+pub fn Forecast.wind_at(self, hour: Hour) -> Wind? {
+  if @first <= hour < @end() { @winds[hour - @first] } else { none }
+}

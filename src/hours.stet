@@ -1,0 +1,50 @@
+// Everything is planned in whole hours. They're counted in UTC, so a clock change can't repeat or
+// skip one, and Madrid's time is only for shifts and for showing.
+import time
+import tzdata
+import zone
+
+// Hours since the start of 1970.
+pub type Hour = Int
+
+const seconds_per_hour = 3600
+const madrid: zone.Zone = tzdata.load("Europe/Madrid") else panic("tzdata has Madrid")
+
+// The hour that a moment falls in.
+pub fn hour_of(moment: Moment) -> Hour { moment.seconds().floor_div(seconds_per_hour) }
+
+fn start_of(hour: Hour) -> Moment { Moment.from_seconds(hour * seconds_per_hour) }
+
+// The hours from `start` up to, but not including, `end`.
+pub data Span { start: Hour, end: Hour }
+
+pub fn Span.has(self, hour: Hour) -> Bool { @start <= hour < @end }
+
+// An hour as a request or a reply has it, such as 2027-03-02T08:00:00+01:00.
+pub data Stamp { hour: Hour }
+
+pub fn Stamp.new(hour: Hour) -> Stamp { Stamp { hour } }
+
+pub Stamp is Shown {
+  fn text(self) -> Text { madrid.format("%Y-%m-%dT%H:%M:%S%:z", start_of(@hour)) }
+}
+
+pub Stamp is FromText {
+  misfit = "must be a time on the hour with an offset, such as 2027-03-02T08:00:00+01:00"
+
+  fn read(text: Str) -> Stamp? {
+    moment = try time.parse(text)
+    hour = hour_of(moment)
+    if start_of(hour) == moment { Stamp { hour } } else { none }
+  }
+}
+
+expect Stamp.read("2027-03-02T08:00:00+01:00") == Stamp.read("2027-03-02T07:00:00Z")
+expect Stamp.read("2027-03-02T08:30:00Z") is none
+expect Stamp.read("2027-03-02T08:00:00") is none
+
+test "the two hours that Madrid calls 02:00 in October are shown apart" {
+  first = Stamp.read("2027-10-31T00:00:00Z") else panic("that's an hour")
+  expect "{first}" == "2027-10-31T02:00:00+02:00"
+  expect "{Stamp(first.hour + 1)}" == "2027-10-31T02:00:00+01:00"
+}

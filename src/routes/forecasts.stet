@@ -1,0 +1,54 @@
+// The routes for the farm's forecast.
+import error
+import json { Json }
+import server/http { Request, Response, SignedIn }
+import server/verbs { Verbs }
+import /src/access { Planner }
+import /src/forecast { horizon }
+import /src/hours { Hour, Stamp, hour_of }
+import /src/power { Wind }
+import /src/state { database }
+
+pub fn add_routes(edit router: http.Router<Text>) {
+  router.read("GET /forecast", show)
+  router.write("PUT /forecast", replace_forecast)
+}
+
+data Reading { time: Stamp, wind: Wind }
+data Readings is Json { hours: List<Reading> }
+
+fn show(_: SignedIn<Text>) -> Readings {
+  forecast = database.state().forecast_from(hour_of(Clock.now()))
+  var readings = List<Reading>()
+  for hour in forecast.first..forecast.end() {
+    if forecast.wind_at(hour) is some(wind) { readings.push(Reading { time: Stamp(hour), wind }) }
+  }
+
+  Readings { hours: readings }
+}
+
+fn winds_in(readings: [Reading], now: Hour) -> Map<Hour, Wind> {
+  var winds = Map<Hour, Wind>()
+  for index, reading in readings {
+    hour = reading.time.hour
+    if winds.has(hour) {
+      fail error.with_field(error.bad_request("is listed twice"), "hours[{index}].time")
+    }
+
+    if hour > now + horizon {
+      fail error.with_field(error.bad_request("is more than 31 days ahead"), "hours[{index}].time")
+    }
+
+    winds[hour] = reading.wind
+  }
+
+  winds
+}
+
+fn replace_forecast(planner: Planner, request: Request, new: Readings) -> Response {
+  database.write(request, planner.caller, (state, tx) => {
+    now = hour_of(tx.now)
+    state.replace_forecast(winds_in(new.hours, now), now)
+    http.empty(204)
+  })
+}
