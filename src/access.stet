@@ -3,7 +3,9 @@ import error
 import server/auth
 import server/config
 import server/http { SignedIn }
+import server/saved_state { Tx }
 import server/verbs
+import ./job { Job }
 
 // These are jobs and not ranks, so none of them includes another.
 pub table Role | number: Int {
@@ -52,3 +54,19 @@ pub Planner is verbs.Caller<Text> {
     Planner { caller: by }
   }
 }
+
+pub check Crew { pub caller: SignedIn<Text> }
+
+pub Crew is verbs.Caller<Text> {
+  checks = ["crew"]
+  fn admit(take by: SignedIn<Text>, _given: (), edit _tx: verbs.NoDatabase) -> Crew {
+    require_role(by, :crew)
+    Crew { caller: by }
+  }
+}
+
+pub fn is_by(tx: Tx, role: Role) -> Bool { tx.role == role.number }
+
+pub fn is_by_its_crew(tx: Tx, job: Job) -> Bool { is_by(tx, :crew) and tx.user_id == job.crew }
+
+pub fn may_cancel(tx: Tx, job: Job) -> Bool { is_by(tx, :controller) or is_by_its_crew(tx, job) }

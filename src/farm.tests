@@ -1,5 +1,6 @@
 // What the scenes share. They run the real server on a simulated network, disk and clock, which
 // starts on Monday 2027-03-01 just after 10:00 in Madrid.
+import json
 import server/scenarios { Reply, TestClient, as_user }
 import ./main
 
@@ -43,3 +44,36 @@ pub fn forecast_body(runs: [(Int, Int, Int)]) -> Text {
 }
 
 pub fn upload(runs: [(Int, Int, Int)]) -> Reply { planner().put("/forecast", forecast_body(runs)) }
+
+// A farm that has the turbines T1 and T2.
+pub fn with_farm(scene: fn()) {
+  with_server(() => {
+    for id in ["T1", "T2"] {
+      expect planner().put("/turbines/{id}", power_table).status() == 201
+    }
+
+    scene()
+  })
+}
+
+// Each stage is its hours, its wind limit and whether work can pause after it. `more` has any other
+// fields, each after a comma.
+pub fn job_body(turbine: Str, stages: [(Int, Int, Bool)], more: Str = "") -> Text {
+  listed = stages.map(((hours, max_wind, can_pause)) => {
+    json.object()
+      .put("name", "work")
+      .put("hours", hours)
+      .put("max_wind", max_wind)
+      .put("can_pause_after", can_pause)
+      .finish()
+  })
+
+  "\{\"turbine\":\"{turbine}\",\"title\":\"Repair\",\"stages\":[{listed.join(",")}]{more}}"
+}
+
+// Returns the new job's id.
+pub fn add_job(crew_name: Str, turbine: Str, stages: [(Int, Int, Bool)], more: Str = "") -> Text {
+  crew(crew_name).post("/jobs", job_body(turbine, stages, more)).text_at("id")
+}
+
+pub fn status_of(id: Str) -> Text { crew().get("/jobs/{id}").text_at("status") }

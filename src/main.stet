@@ -8,12 +8,14 @@ import server/http
 import server/saved_state
 import ./access
 import ./routes/forecasts
+import ./routes/jobs
 import ./routes/turbines
 import ./state { database }
 
 fn add_routes(edit router: http.Router<Text>) {
   turbines.add_routes(edit router)
   forecasts.add_routes(edit router)
+  jobs.add_routes(edit router)
   router.health("/healthz", () => true)
 }
 

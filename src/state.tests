@@ -1,8 +1,10 @@
 // These tests break each rule in `State.rules` on purpose, since the routes never do.
+import ./access { Role }
+import ./job { Stage }
 import ./power { Point }
 
 fn is_allowed(before: State, role: Role, make_edit: fn(edit State)) -> Bool {
-  var after = copy before, tx = saved_state.fake_tx("someone", Moment.epoch(), role: role.number)
+  var after = copy before, tx = saved_state.fake_tx("norte", Moment.epoch(), role: role.number)
   make_edit(edit after)
   saved_state.run_rules(before, after, edit tx)
   tx.broken_rule is none
@@ -22,4 +24,41 @@ test "only a planner changes a power table or the forecast" {
 test "the farm has at most 500 turbines" {
   expect is_allowed(State {}, :planner, state => add_turbines(edit state, 500))
   expect not is_allowed(State {}, :planner, state => add_turbines(edit state, 501))
+}
+
+// A job of two hours, which needs a wind of 10 m/s or less.
+fn job_for(crew: Str) -> Job {
+  stage = Stage { name: "work", hours: 2, max_wind: 10, can_pause_after: true }
+  Job { turbine: "T0", crew, title: "Repair", stages: [stage] }
+}
+
+fn with_job(job: Job) -> State {
+  var state = State {}
+  state.jobs.put("a", job)
+  state
+}
+
+fn cancel(edit state: State) { _ = state.jobs.update("a", job => job.cancel()) }
+
+test "a job is changed only while it's open, by its crew or a controller" {
+  expect is_allowed(State {}, :crew, state => state.jobs.put("a", job_for("norte")))
+  expect not is_allowed(State {}, :crew, state => state.jobs.put("a", job_for("sur")))
+  expect is_allowed(with_job(job_for("norte")), :crew, cancel)
+  expect is_allowed(with_job(job_for("sur")), :controller, cancel)
+  expect not is_allowed(with_job(job_for("sur")), :crew, cancel)
+  expect not is_allowed(with_job(job_for("norte")), :planner, cancel)
+
+  var closed = with_job(job_for("norte"))
+  cancel(edit closed)
+  expect not is_allowed(closed, :controller, state => state.jobs.put("a", job_for("norte")))
+  expect not is_allowed(closed, :controller, state => state.jobs.remove("a"))
+}
+
+test "at most 500 jobs are open" {
+  count = each(500, 501)
+  is_saved = is_allowed(State {}, :crew, state => {
+    for number in 0..count { state.jobs.put("{number}", job_for("norte")) }
+  })
+
+  expect is_saved == (count == 500)
 }

@@ -1,0 +1,59 @@
+// A repair, as its crew described it, and how far it has got.
+import json { Json }
+import ./hours { Hour }
+import ./power { Wind }
+
+pub type Name = Text where not it.is_blank() and it.size <= 200, "must have 1 to 200 bytes of text"
+pub type StageHours = Int where 1 <= it <= 744
+
+// A stage is done in one go. `max_wind` is the highest wind that it can be done in.
+pub data Stage { name: Name, hours: StageHours, max_wind: Wind, can_pause_after: Bool }
+pub Stage is Json
+
+pub type ShiftStart = Int where 0 <= it <= 23
+pub type ShiftEnd = Int where 1 <= it <= 24
+
+// The hours of each day that a crew works, by Madrid's clocks. A night shift runs past midnight.
+pub data Shift { from: ShiftStart, until: ShiftEnd } where from != until
+pub Shift is Json
+
+pub const day_shift = Shift { from: 8, until: 20 }
+
+// Returns none for a crew that works around the clock.
+pub fn Shift.hours(self) -> Int? {
+  if @from == 0 and @until == 24 { none } else { (@until - @from).floor_mod(24) }
+}
+
+// The most hours of work that these stages need with no pause.
+pub fn longest_run(stages: [Stage]) -> Int {
+  var longest = 0, run = 0
+  for stage in stages {
+    run += stage.hours
+    longest = max(longest, run)
+    if stage.can_pause_after { run = 0 }
+  }
+
+  longest
+}
+
+pub type Progress = not_started | canceled
+
+pub data Job {
+  turbine: Text,
+  crew: Text,
+  title: Name,
+  stages: List<Stage>,
+  shift: Shift = day_shift,
+  not_before: Hour? = none,
+  finish_by: Hour? = none,
+  progress: Progress = :not_started,
+}
+
+pub fn Job.is_open(self) -> Bool { @progress is :not_started }
+
+pub fn Job.cancel(edit self) { @progress = :canceled }
+
+expect day_shift.hours() == 12
+expect Shift { from: 22, until: 6 }.hours() == 8
+expect Shift { from: 16, until: 24 }.hours() == 8
+expect Shift { from: 0, until: 24 }.hours() is none

@@ -1,0 +1,102 @@
+// The routes for submitting, reading and canceling jobs.
+import error
+import json { Json }
+import server/http { Created, Reply, Request, Response, SignedIn }
+import server/verbs { Verbs }
+import /src/access { Crew }
+import /src/hours { Stamp }
+import /src/job { Job, Name, Shift, Stage, day_shift, longest_run }
+import /src/state { database }
+import ./replies { JobReply, job_reply }
+
+pub fn add_routes(edit router: http.Router<Text>) {
+  router.read("GET /jobs", list)
+  router.read("GET /jobs/:id", show)
+  router.write("POST /jobs", submit)
+  router.write("POST /jobs/:id/cancel", cancel)
+}
+
+type PageSize = Int where 1 <= it <= 200
+data Wanted is http.Query { closed: Bool = false, from: Text = "", limit: PageSize = 50 }
+
+data JobsReply { jobs: List<JobReply>, next: Text? }
+JobsReply is Json { writes_null = true }
+
+fn list(_: SignedIn<Text>, request: Request, wanted: Wanted) -> JobsReply {
+  database.read(request, state => {
+    rows = state.jobs.all_with_key(it => it.list, if wanted.closed { "closed" } else { "open" })
+    page = rows.page(wanted.from, wanted.limit, (id, job) => some(job_reply(id, job)))
+    JobsReply { jobs: page.items, next: page.next }
+  })
+}
+
+fn show(_: SignedIn<Text>, id: Str) -> JobReply {
+  job_reply(id, error.found(database.state().jobs.get(id)))
+}
+
+type Stages = List<Stage> where 1 <= it.size <= 20
+
+data NewJob is Json {
+  turbine: Text,
+  title: Name,
+  stages: Stages,
+  shift: Shift = day_shift,
+  not_before: Stamp?,
+  finish_by: Stamp?,
+}
+
+// Refuses a job that couldn't be booked in any weather.
+fn check_possible(job: Job) {
+  run = longest_run(job.stages)
+  if job.shift.hours() is some(hours) and run > hours {
+    fail error.with_field(
+      error.bad_request("need {run} hours with no pause, and the shift has {hours}"),
+      "stages",
+    )
+  }
+
+  work = job.stages.sum(stage => Int(stage.hours))
+  if job.not_before is some(start) and job.finish_by is some(end) and end - start < work {
+    fail error.with_field(error.bad_request("leaves less than {work} hours"), "finish_by")
+  }
+}
+
+fn submit(crew: Crew, request: Request, new: NewJob) -> Response {
+  job = Job {
+    turbine: new.turbine,
+    crew: crew.caller.id,
+    title: new.title,
+    stages: new.stages,
+    shift: new.shift,
+    not_before: new.not_before?.hour,
+    finish_by: new.finish_by?.hour,
+  }
+
+  check_possible(job)
+  database.write(request, crew.caller, (state, tx) => {
+    if not state.turbines.has(job.turbine) {
+      fail error.with_field(error.bad_request("has no power table"), "turbine")
+    }
+
+    id = tx.new_id()
+    state.jobs.insert(id, job)
+    Created(job_reply(id, job)).respond()
+  })
+}
+
+fn cancel(caller: SignedIn<Text>, request: Request, id: Str) -> Response {
+  database.write(request, caller, (state, tx) => {
+    var job = error.found(state.jobs.get(id))
+    if not access.may_cancel(tx, job) {
+      fail error.forbidden("only its crew or a controller may cancel a job", code: "not_allowed")
+    }
+
+    if not job.is_open() {
+      fail error.conflict("the job is already closed", code: "closed")
+    }
+
+    job.cancel()
+    state.jobs.put(id, job)
+    http.json_of(200, job_reply(id, job))
+  })
+}

@@ -1,0 +1,56 @@
+import server/scenarios
+import /src/farm { add_job, at, controller, crew, job_body, planner, status_of, with_farm }
+
+with scenarios
+
+test "a submitted job waits, and shows what its crew sent" {
+  with_farm(() => {
+    id = add_job("sur", "T1", [(2, 12, false), (3, 8, true)], `,"finish_by":"2027-03-05T11:00:00Z"`)
+    job = controller().get("/jobs/{id}")
+    expect job.text_at("status") == "waiting" and job.text_at("crew") == "sur"
+    expect job.text_at("finish_by") == at(4 * 24 + 12)
+    expect job.json_at("shift") == `{"from":8,"until":20}`
+    expect job.json_at("stages.1")
+      == `{"name":"work","hours":3,"max_wind":8.00,"can_pause_after":true}`
+    expect controller().post("/jobs", job_body("T1", [(2, 12, true)])).status() == 403
+  })
+}
+
+test "a job that could never be booked is refused" {
+  with_farm(() => {
+    too_soon = ",\"not_before\":\"{at(32)}\",\"finish_by\":\"{at(33)}\""
+    for (body, field) in [
+      (job_body("T9", [(2, 10, true)]), "turbine"),
+      (job_body("T1", []), "stages"),
+      (job_body("T1", [(0, 10, true)]), "stages[0].hours"),
+      (job_body("T1", [(7, 10, false), (6, 10, true)]), "stages"),
+      (job_body("T1", [(2, 10, true)], `,"shift":{"from":8,"until":8}`), "shift"),
+      (job_body("T1", [(2, 10, true)], too_soon), "finish_by"),
+    ] {
+      reply = crew().post("/jobs", body)
+      expect reply.status() == 400 and reply.text_at("field") == field
+    }
+
+    expect crew().post("/jobs", job_body("T1", [(7, 10, true), (12, 10, true)])).status() == 201
+    all_day = `,"shift":{"from":0,"until":24}`
+    expect crew().post("/jobs", job_body("T1", [(30, 10, true)], all_day)).status() == 201
+  })
+}
+
+test "its crew or a controller cancels a job, which moves to the closed list" {
+  with_farm(() => {
+    ids = List.filled_by(3, _ => add_job("norte", "T1", [(2, 10, true)]))
+    expect crew("sur").post("/jobs/{ids[0]}/cancel", "").status() == 403
+    expect planner().post("/jobs/{ids[0]}/cancel", "").status() == 403
+    expect crew().post("/jobs/{ids[0]}/cancel", "").status() == 200
+    expect crew().post("/jobs/{ids[0]}/cancel", "").status() == 409
+    expect controller().post("/jobs/{ids[1]}/cancel", "").status() == 200
+    expect status_of(ids[1]) == "canceled"
+
+    open = crew().get("/jobs")
+    expect open.int_at("jobs.size") == 1 and open.text_at("jobs.0.id") == ids[2]
+    first = crew().get("/jobs?closed=true&limit=1")
+    second = crew().get("/jobs?closed=true&limit=1&from={first.text_at("next")}")
+    expect first.text_at("jobs.0.id") == ids[0] and second.text_at("jobs.0.id") == ids[1]
+  })
+}
