@@ -13,7 +13,10 @@ const madrid: zone.Zone = tzdata.load("Europe/Madrid") else panic("tzdata has Ma
 // The hour that a moment falls in.
 pub fn hour_of(moment: Moment) -> Hour { moment.seconds().floor_div(seconds_per_hour) }
 
-fn start_of(hour: Hour) -> Moment { Moment.from_seconds(hour * seconds_per_hour) }
+pub fn start_of(hour: Hour) -> Moment { Moment.from_seconds(hour * seconds_per_hour) }
+
+// What Madrid's clocks show at the start of an hour, from 0 to 23.
+pub fn hour_of_day(hour: Hour) -> Int { madrid.to_local(start_of(hour)).time.hour }
 
 // The hours from `start` up to, but not including, `end`.
 pub data Span { start: Hour, end: Hour }

@@ -1,6 +1,6 @@
 // A repair, as its crew described it, and how far it has got.
 import json { Json }
-import ./hours { Hour }
+import ./hours { Hour, hour_of_day }
 import ./power { Wind }
 
 pub type Name = Text where not it.is_blank() and it.size <= 200, "must have 1 to 200 bytes of text"
@@ -22,6 +22,11 @@ pub const day_shift = Shift { from: 8, until: 20 }
 // Returns none for a crew that works around the clock.
 pub fn Shift.hours(self) -> Int? {
   if @from == 0 and @until == 24 { none } else { (@until - @from).floor_mod(24) }
+}
+
+pub fn Shift.has(self, hour: Hour) -> Bool {
+  clock = hour_of_day(hour)
+  if @from < @until { @from <= clock < @until } else { clock >= @from or clock < @until }
 }
 
 // The most hours of work that these stages need with no pause.

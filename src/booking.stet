@@ -1,0 +1,109 @@
+// Decides whether a job may be booked at some times. `starts` always has the first hour of each
+// stage, and `now` is the hour that's in progress.
+import ./forecast { Forecast }
+import ./hours { Hour }
+import ./job { Job, Stage }
+
+pub type Fault =
+  | no_forecast
+  | too_windy
+  | out_of_order
+  | forbidden_pause
+  | already_begun
+  | before_not_before
+  | after_finish_by
+  | off_shift
+
+// `stage` is a position in the job's stages.
+pub data Problem { fault: Fault, stage: Int, hour: Hour }
+
+// Every hour of work from now on has a forecast, which isn't above the limit of its stage.
+pub spec fn is_calm(stages: [Stage], starts: [Hour], forecast: Forecast, now: Hour) -> Bool {
+  every index in 0..stages.size {
+    every hour in starts[index]..starts[index] + stages[index].hours {
+      hour < now or is_calm_hour(stages[index], forecast, hour)
+    }
+  }
+}
+
+spec fn is_calm_hour(stage: Stage, forecast: Forecast, hour: Int) -> Bool {
+  forecast.winds.get(hour - forecast.first) is some(some(wind)) and wind <= stage.max_wind
+}
+
+// Each stage starts once the one before has ended, and at once if that one allows no pause.
+pub spec fn is_in_order(stages: [Stage], starts: [Hour]) -> Bool {
+  every index in 1..stages.size {
+    starts[index] == starts[index - 1] + stages[index - 1].hours
+      or (stages[index - 1].can_pause_after
+        and starts[index] > starts[index - 1] + stages[index - 1].hours)
+  }
+}
+
+pub fn weather_problem(stages: [Stage], starts: [Hour], forecast: Forecast, now: Hour) -> Problem? {
+  require starts.size == stages.size
+  claim (result is none) == is_calm(stages, starts, forecast, now)
+
+  for index, stage in stages {
+    for hour in max(starts[index], now)..starts[index] + stage.hours {
+      wind = forecast.wind_at(hour) else return Problem { fault: :no_forecast, stage: index, hour }
+      if wind > stage.max_wind { return Problem { fault: :too_windy, stage: index, hour } }
+    }
+  }
+
+  none
+}
+
+fn order_problem(stages: [Stage], starts: [Hour]) -> Problem? {
+  require starts.size == stages.size
+  claim (result is none) == is_in_order(stages, starts)
+
+  for index in 1..stages.size {
+    (hour, previous) = (starts[index], stages[index - 1])
+    ready = starts[index - 1] + previous.hours
+    if hour < ready { return Problem { fault: :out_of_order, stage: index, hour } }
+    if hour > ready and not previous.can_pause_after {
+      return Problem { fault: :forbidden_pause, stage: index, hour }
+    }
+  }
+
+  none
+}
+
+fn date_problem(job: Job, starts: [Hour], now: Hour) -> Problem? {
+  (hour, last) = (starts[0], starts.size - 1)
+  if hour <= now { return Problem { fault: :already_begun, stage: 0, hour } }
+  if job.not_before is some(earliest) and hour < earliest {
+    return Problem { fault: :before_not_before, stage: 0, hour }
+  }
+
+  if job.finish_by is some(deadline) and starts[last] + job.stages[last].hours > deadline {
+    return Problem { fault: :after_finish_by, stage: last, hour: starts[last] }
+  }
+
+  none
+}
+
+fn shift_problem(job: Job, starts: [Hour]) -> Problem? {
+  for index, stage in job.stages {
+    for hour in starts[index]..starts[index] + stage.hours {
+      if not job.shift.has(hour) { return Problem { fault: :off_shift, stage: index, hour } }
+    }
+  }
+
+  none
+}
+
+// Returns why these times can't be confirmed for the job, or none if they can.
+pub fn refusal(job: Job, starts: [Hour], forecast: Forecast, now: Hour) -> Problem? {
+  require starts.size == job.stages.size and starts.size > 0
+  claim if result is none { is_calm(job.stages, starts, forecast, now) }
+  claim if result is none { is_in_order(job.stages, starts) }
+
+  // `is_calm` says nothing about the past, so no stage may be put there.
+  claim if result is none { starts[0] > now }
+
+  order_problem(job.stages, starts)
+    else date_problem(job, starts, now)
+    else weather_problem(job.stages, starts, forecast, now)
+    else shift_problem(job, starts)
+}
