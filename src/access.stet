@@ -65,6 +65,16 @@ pub Crew is verbs.Caller<Text> {
   }
 }
 
+pub check Controller { pub caller: SignedIn<Text> }
+
+pub Controller is verbs.Caller<Text> {
+  checks = ["controller"]
+  fn admit(take by: SignedIn<Text>, _given: (), edit _tx: verbs.NoDatabase) -> Controller {
+    require_role(by, :controller)
+    Controller { caller: by }
+  }
+}
+
 pub fn is_by(tx: Tx, role: Role) -> Bool { tx.role == role.number }
 
 pub fn is_by_its_crew(tx: Tx, job: Job) -> Bool { is_by(tx, :crew) and tx.user_id == job.crew }

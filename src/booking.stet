@@ -107,3 +107,15 @@ pub fn refusal(job: Job, starts: [Hour], forecast: Forecast, now: Hour) -> Probl
     else weather_problem(job.stages, starts, forecast, now)
     else shift_problem(job, starts)
 }
+
+pub fn is_sound(job: Job, forecast: Forecast, now: Hour) -> Bool {
+  job.booking is some(starts) and weather_problem(job.stages, starts, forecast, now) is none
+}
+
+// Whether two jobs' bookings need the same crew in the same hour.
+pub fn clashes(job: Job, other: Job) -> Bool {
+  job.crew == other.crew
+    and job.booked_span() is some(span)
+    and other.booked_span() is some(other_span)
+    and span.overlaps(other_span)
+}

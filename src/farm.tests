@@ -77,3 +77,17 @@ pub fn add_job(crew_name: Str, turbine: Str, stages: [(Int, Int, Bool)], more: S
 }
 
 pub fn status_of(id: Str) -> Text { crew().get("/jobs/{id}").text_at("status") }
+
+// Each proposal is a job's id and the start of each of its stages.
+pub fn booking_body(proposals: [(Text, List<Int>)]) -> Text {
+  listed = proposals.map(((id, starts)) => {
+    stages = starts.map(start => "\{\"start\":\"{at(start)}\"}")
+    "\{\"job\":\"{id}\",\"stages\":[{stages.join(",")}]}"
+  })
+
+  "\{\"proposals\":[{listed.join(",")}]}"
+}
+
+pub fn book_at(id: Str, starts: List<Int>) -> Reply {
+  controller().post("/bookings", booking_body([(id, starts)]))
+}

@@ -23,6 +23,8 @@ pub data Span { start: Hour, end: Hour }
 
 pub fn Span.has(self, hour: Hour) -> Bool { @start <= hour < @end }
 
+pub fn Span.overlaps(self, other: Span) -> Bool { @start < other.end and other.start < @end }
+
 // An hour as a request or a reply has it, such as 2027-03-02T08:00:00+01:00.
 pub data Stamp { hour: Hour }
 

@@ -1,6 +1,6 @@
 // A repair, as its crew described it, and how far it has got.
 import json { Json }
-import ./hours { Hour, hour_of_day }
+import ./hours { Hour, Span, hour_of_day }
 import ./power { Wind }
 
 pub type Name = Text where not it.is_blank() and it.size <= 200, "must have 1 to 200 bytes of text"
@@ -52,11 +52,37 @@ pub data Job {
   not_before: Hour? = none,
   finish_by: Hour? = none,
   progress: Progress = :not_started,
+  booking: List<Hour>? = none,  // The first hour of each stage.
 }
 
 pub fn Job.is_open(self) -> Bool { @progress is :not_started }
 
-pub fn Job.cancel(edit self) { @progress = :canceled }
+// The hours from the start of the first stage to the end of the last, with any pauses.
+pub fn span_of(stages: [Stage], starts: [Hour]) -> Span {
+  require starts.size == stages.size and starts.size > 0
+
+  last = starts.size - 1
+  Span { start: starts[0], end: starts[last] + stages[last].hours }
+}
+
+pub fn Job.booked_span(self) -> Span? { span_of(@stages, try @booking) }
+
+pub fn Job.has_booking_of(self, later: Job) -> Bool {
+  @booking == later.booking and @stages == later.stages
+}
+
+pub fn Job.book(edit self, starts: [Hour]) {
+  require starts.size == @stages.size
+
+  @booking = copy starts
+}
+
+pub fn Job.release(edit self) { @booking = none }
+
+pub fn Job.cancel(edit self) {
+  @progress = :canceled
+  @release()
+}
 
 expect day_shift.hours() == 12
 expect Shift { from: 22, until: 6 }.hours() == 8

@@ -7,6 +7,7 @@ import server/config
 import server/http
 import server/saved_state
 import ./access
+import ./routes/bookings
 import ./routes/forecasts
 import ./routes/jobs
 import ./routes/turbines
@@ -16,6 +17,7 @@ fn add_routes(edit router: http.Router<Text>) {
   turbines.add_routes(edit router)
   forecasts.add_routes(edit router)
   jobs.add_routes(edit router)
+  bookings.add_routes(edit router)
   router.health("/healthz", () => true)
 }
 

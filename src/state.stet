@@ -2,8 +2,9 @@
 import server/saved_state { Tx }
 import server/store
 import ./access { is_by, is_by_its_crew }
+import ./booking { clashes, refusal }
 import ./forecast { Forecast, horizon }
-import ./hours { Hour, Span }
+import ./hours { Hour, Span, hour_of }
 import ./job { Job }
 import ./power { PowerTable, Wind }
 
@@ -27,6 +28,11 @@ pub State is store.Tables
 
 pub const database = saved_state.Database<State>.new()
 
+// The open jobs by their ids, with the oldest first.
+pub fn State.open_jobs(self) -> Map<Text, Job> {
+  Map.of_pairs(@jobs.all_with_key(it => it.list, "open").to_list())
+}
+
 pub fn State.forecast_for(self, period: Span) -> Forecast {
   var winds = List<Wind?>()
   for row in @winds.all().from(period.start).before(period.end) {
@@ -48,6 +54,33 @@ pub fn State.replace_forecast(edit self, winds: Map<Hour, Wind>, now: Hour) {
   for hour, wind in winds {
     if hour >= now { @winds.put(hour, wind) }
   }
+}
+
+// Tests each job that a change has given new times.
+fn all_new_bookings(before: State, after: State, rule: fn(Text, Job, List<Hour>) -> Bool) -> Bool {
+  after.jobs.all_changes(before.jobs, (id, old_job, new_job) => {
+    job = new_job else return true
+    starts = job.booking else return true
+    (old_job is some(was) and was.has_booking_of(job)) or rule(id, job, starts)
+  })
+}
+
+fn guard_bookings(before: State, after: State, edit tx: Tx) {
+  if all_new_bookings(before, after, (_, _, _) => false) { return }
+  tx.guard_rule("only a controller confirms a booking", is_by(tx, :controller))
+
+  now = hour_of(tx.now)
+  forecast = after.forecast_from(now)
+  is_workable =
+    all_new_bookings(before, after, (_, job, starts) => refusal(job, starts, forecast, now) is none)
+  tx.guard_rule("a booking is workable when it's confirmed", is_workable)
+
+  open = after.open_jobs()
+  crews_are_free = all_new_bookings(before, after, (id, job, _) => {
+    open.all((other_id, other) => not clashes(job, other) or other_id == id)
+  })
+
+  tx.guard_rule("no crew is booked for two jobs at once", crews_are_free)
 }
 
 pub State is saved_state.Stored {
@@ -73,6 +106,8 @@ pub State is saved_state.Stored {
     })
 
     tx.guard_rule("a job is changed only while it's open, by its crew or a controller", by_owner)
+
+    guard_bookings(before, after, edit tx)
 
     tx.guard_rule(
       "at most 500 jobs are open",

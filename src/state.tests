@@ -62,3 +62,32 @@ test "at most 500 jobs are open" {
 
   expect is_saved == (count == 500)
 }
+
+// The clock is in hour 0, which is 01:00 in Madrid. Hours 8 to 11 are calm, and 12 is windy.
+fn with_weather(job: Job) -> State {
+  var state = with_job(job)
+  for hour in 8..12 { state.winds.put(hour, 10) }
+  state.winds.put(12, 10.01)
+  state
+}
+
+fn book(edit state: State, id: Str, start: Hour) {
+  _ = state.jobs.update(id, job => job.book([start]))
+}
+
+test "only a controller confirms a booking, and only a workable one" {
+  before = with_weather(job_for("norte"))
+  expect is_allowed(before, :controller, state => book(edit state, "a", 10))
+  expect not is_allowed(before, :crew, state => book(edit state, "a", 10))
+  expect not is_allowed(before, :controller, state => book(edit state, "a", each(7, 11)))
+}
+
+test "no crew is booked for two jobs at once" {
+  var before = with_weather(job_for("norte"))
+  book(edit before, "a", 8)
+  before.jobs.put("b", job_for("norte"))
+  before.jobs.put("c", job_for("sur"))
+  expect not is_allowed(before, :controller, state => book(edit state, "b", 9))
+  expect is_allowed(before, :controller, state => book(edit state, "b", 10))
+  expect is_allowed(before, :controller, state => book(edit state, "c", 9))
+}

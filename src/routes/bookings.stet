@@ -1,0 +1,122 @@
+// The routes by which controllers confirm and release bookings.
+import error
+import json { Json }
+import server/http { Request, Response }
+import server/verbs { Verbs }
+import /src/access { Controller }
+import /src/booking { Problem, clashes, is_sound, refusal }
+import /src/forecast { Forecast }
+import /src/hours { Hour, Stamp, hour_of, start_of }
+import /src/state { State, database }
+import ./replies { JobReply, job_reply }
+
+pub fn add_routes(edit router: http.Router<Text>) {
+  // A plan can be sent back as it is, although it has much more in it than this reads.
+  options = http.Options { ignores_unknown_names: true, max_body: 8_000_000 }
+  router.with(options, group => group.write("POST /bookings", confirm))
+  router.write("DELETE /jobs/:id/booking", release)
+}
+
+data StageTime { start: Stamp }
+data Wanted { job: Text, stages: List<StageTime> }
+type WantedList = List<Wanted> where it.size <= 500
+data Confirmation is Json { proposals: WantedList }
+
+data Confirmed is Json { confirmed: List<JobReply>, released: List<Text> }
+
+fn about_proposal(index: Int, take reason: error.Error) -> error.Error {
+  error.with_field(reason, "proposals[{index}]")
+}
+
+fn explain(problem: Problem) -> error.Error {
+  when = start_of(problem.hour)
+  reason: error.Sentence = match problem.fault {
+    :no_forecast => "has no forecast for {when}"
+    :too_windy => "is above its wind limit at {when}"
+    :out_of_order => "starts before the previous stage has ended"
+    :forbidden_pause => "has to follow the previous stage with no pause"
+    :already_begun => "starts in an hour that has already begun"
+    :before_not_before => "starts before the job's not_before"
+    :after_finish_by => "ends after the job's finish_by"
+    :off_shift => "is outside the crew's shift at {when}"
+  }
+
+  error.conflict(reason, code: "{problem.fault}")
+}
+
+fn book(edit state: State, index: Int, wanted: Wanted, forecast: Forecast, now: Hour) {
+  var job = state.jobs.get(wanted.job)
+    else fail about_proposal(index, error.bad_request("names a job that doesn't exist"))
+  if not job.is_open() {
+    fail about_proposal(index, error.conflict("is for a job that's closed", code: "closed"))
+  }
+
+  starts = wanted.stages.map(stage => stage.start.hour)
+  if starts.size != job.stages.size {
+    reason = error.conflict("needs a start for each of {job.stages.size} stages", code: "stages")
+    fail about_proposal(index, reason)
+  }
+
+  // A plan may be out of date, and mustn't undo what another controller has confirmed since.
+  if is_sound(job, forecast, now) {
+    if job.booking == some(starts) { return }
+    fail about_proposal(index, error.conflict("has a sound booking", code: "already_booked"))
+  }
+
+  if refusal(job, starts, forecast, now) is some(problem) {
+    fail error.with_field(explain(problem), "proposals[{index}].stages[{problem.stage}]")
+  }
+
+  job.book(starts)
+  state.jobs.put(wanted.job, job)
+}
+
+// An unworkable booking gives way to a new one for the same crew. It has to be released, or a later
+// forecast could make both of them sound. Returns the ids of the jobs that lost their bookings.
+fn free_crews(edit state: State, booked: [Wanted], forecast: Forecast, now: Hour) -> List<Text> {
+  open = state.open_jobs()
+  var released = Set<Text>()
+  for index, wanted in booked {
+    job = open.get(wanted.job) else panic("a job that was just booked is open")
+    for id, other in open {
+      if not clashes(job, other) or id == wanted.job { continue }
+      if is_sound(other, forecast, now) {
+        reason = error.conflict("overlaps another job of the same crew", code: "crew_busy")
+        fail about_proposal(index, reason)
+      }
+
+      released.add(id)
+    }
+  }
+
+  for id in released { _ = state.jobs.update(id, job => job.release()) }
+
+  released.keys()
+}
+
+// Confirms all of the proposals, or none of them.
+fn confirm(controller: Controller, request: Request, sent: Confirmation) -> Response {
+  database.write(request, controller.caller, (state, tx) => {
+    now = hour_of(tx.now)
+    forecast = state.forecast_from(now)
+    for index, wanted in sent.proposals { book(edit state, index, wanted, forecast, now) }
+
+    released = free_crews(edit state, sent.proposals, forecast, now)
+    confirmed = sent.proposals.map(wanted => {
+      job = state.jobs.get(wanted.job) else panic("a job that was just booked exists")
+      job_reply(wanted.job, job)
+    })
+
+    http.json_of(200, Confirmed { confirmed, released })
+  })
+}
+
+fn release(controller: Controller, request: Request, id: Str) -> Response {
+  database.write(request, controller.caller, (state, _) => {
+    var job = error.found(state.jobs.get(id))
+    if job.booking is none { fail error.not_found("the job has no booking") }
+    job.release()
+    state.jobs.put(id, job)
+    http.empty(204)
+  })
+}
