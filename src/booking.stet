@@ -13,6 +13,7 @@ pub type Fault =
   | before_not_before
   | after_finish_by
   | off_shift
+  | missed
 
 // `stage` is a position in the job's stages.
 pub data Problem { fault: Fault, stage: Int, hour: Hour }
@@ -108,8 +109,29 @@ pub fn refusal(job: Job, starts: [Hour], forecast: Forecast, now: Hour) -> Probl
     else shift_problem(job, starts)
 }
 
+pub type Mark = sound | unworkable(Problem)
+
+// Returns none if the job has no booking. Marks are never stored, so none can outlive the forecast
+// or the hour that it was made for.
+pub fn mark(job: Job, forecast: Forecast, now: Hour) -> Mark? {
+  claim (result is none) == (job.booking is none)
+  claim if job.booking is some(starts) {
+    (result is some(:sound)) == (starts[0] >= now and is_calm(job.stages, starts, forecast, now))
+  }
+
+  starts = try job.booking
+  if starts[0] < now {
+    return :unworkable(Problem { fault: :missed, stage: 0, hour: starts[0] })
+  }
+
+  match weather_problem(job.stages, starts, forecast, now) {
+    some(problem) => :unworkable(problem)
+    none => :sound
+  }
+}
+
 pub fn is_sound(job: Job, forecast: Forecast, now: Hour) -> Bool {
-  job.booking is some(starts) and weather_problem(job.stages, starts, forecast, now) is none
+  mark(job, forecast, now) is some(:sound)
 }
 
 // Whether two jobs' bookings need the same crew in the same hour.

@@ -39,6 +39,7 @@ fn explain(problem: Problem) -> error.Error {
     :before_not_before => "starts before the job's not_before"
     :after_finish_by => "ends after the job's finish_by"
     :off_shift => "is outside the crew's shift at {when}"
+    :missed => "was due at {when}"
   }
 
   error.conflict(reason, code: "{problem.fault}")
@@ -104,7 +105,7 @@ fn confirm(controller: Controller, request: Request, sent: Confirmation) -> Resp
     released = free_crews(edit state, sent.proposals, forecast, now)
     confirmed = sent.proposals.map(wanted => {
       job = state.jobs.get(wanted.job) else panic("a job that was just booked exists")
-      job_reply(wanted.job, job)
+      job_reply(wanted.job, job, forecast, now)
     })
 
     http.json_of(200, Confirmed { confirmed, released })

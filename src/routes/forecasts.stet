@@ -1,13 +1,16 @@
 // The routes for the farm's forecast.
 import error
+import format
 import json { Json }
 import server/http { Request, Response, SignedIn }
 import server/verbs { Verbs }
 import /src/access { Planner }
+import /src/booking { mark }
 import /src/forecast { horizon }
 import /src/hours { Hour, Stamp, hour_of }
 import /src/power { Wind }
 import /src/state { database }
+import ./replies { MarkReply, mark_reply }
 
 pub fn add_routes(edit router: http.Router<Text>) {
   router.read("GET /forecast", show)
@@ -45,10 +48,19 @@ fn winds_in(readings: [Reading], now: Hour) -> Map<Hour, Wind> {
   winds
 }
 
+data MarkedJob { job: Text, turbine: Text, booking: format.Flat<MarkReply> }
+data Review is Json { bookings: List<MarkedJob> }
+
 fn replace_forecast(planner: Planner, request: Request, new: Readings) -> Response {
   database.write(request, planner.caller, (state, tx) => {
     now = hour_of(tx.now)
     state.replace_forecast(winds_in(new.hours, now), now)
-    http.empty(204)
+    forecast = state.forecast_from(now)
+    bookings = state.open_jobs().filter_map((id, job) => {
+      marked = mark_reply(try mark(job, forecast, now))
+      MarkedJob { job: id, turbine: job.turbine, booking: format.Flat(marked) }
+    })
+
+    http.json_of(200, Review { bookings })
   })
 }

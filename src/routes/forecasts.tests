@@ -1,5 +1,7 @@
 import server/scenarios { wait }
-import /src/farm { at, controller, crew, forecast_body, planner, upload, with_server }
+import /src/farm {
+  add_job, at, book_at, controller, crew, forecast_body, planner, upload, with_farm, with_server,
+}
 
 with scenarios
 
@@ -51,5 +53,39 @@ test "only a planner uploads a forecast" {
   with_server(() => {
     expect crew().put("/forecast", forecast_body([])).status() == 403
     expect controller().put("/forecast", forecast_body([])).status() == 403
+  })
+}
+
+test "each new forecast marks the bookings as sound or unworkable" {
+  with_farm(() => {
+    _ = upload([(11, 48, 5)])
+    lift = add_job("norte", "T1", [(1, 20, true), (2, 8, true)])
+    oil = add_job("sur", "T2", [(2, 20, true)])
+    _ = add_job("sur", "T2", [(2, 20, true)])
+    _ = book_at(lift, [12, 32])
+    _ = book_at(oil, [32])
+
+    gusty = upload([(11, 48, 5), (33, 34, 9)])
+    expect gusty.int_at("bookings.size") == 2 and gusty.text_at("bookings.0.job") == lift
+    expect gusty.text_at("bookings.0.mark") == "unworkable"
+    expect gusty.json_at("bookings.0.problem")
+      == "\{\"reason\":\"too_windy\",\"stage\":1,\"time\":\"{at(33)}\"}"
+    expect gusty.text_at("bookings.1.mark") == "sound"
+    expect crew().get("/jobs/{lift}").text_at("booking.mark") == "unworkable"
+
+    expect upload([(11, 33, 5)]).text_at("bookings.1.problem.reason") == "no_forecast"
+    expect upload([(11, 48, 8)]).text_at("bookings.0.mark") == "sound"
+  })
+}
+
+test "a booking is missed once its first hour has passed" {
+  with_farm(() => {
+    _ = upload([(11, 48, 5)])
+    id = add_job("norte", "T1", [(3, 10, true)])
+    _ = book_at(id, [11])
+    wait(1h)
+    expect crew().get("/jobs").text_at("jobs.0.booking.mark") == "sound"
+    wait(1h)
+    expect crew().get("/jobs").text_at("jobs.0.booking.problem.reason") == "missed"
   })
 }

@@ -4,9 +4,9 @@ import json { Json }
 import server/http { Created, Reply, Request, Response, SignedIn }
 import server/verbs { Verbs }
 import /src/access { Crew }
-import /src/hours { Stamp }
+import /src/hours { Stamp, hour_of }
 import /src/job { Job, Name, Shift, Stage, day_shift, longest_run }
-import /src/state { database }
+import /src/state { State, database }
 import ./replies { JobReply, job_reply }
 
 pub fn add_routes(edit router: http.Router<Text>) {
@@ -23,16 +23,22 @@ data JobsReply { jobs: List<JobReply>, next: Text? }
 JobsReply is Json { writes_null = true }
 
 fn list(_: SignedIn<Text>, request: Request, wanted: Wanted) -> JobsReply {
+  now = hour_of(Clock.now())
   database.read(request, state => {
+    forecast = state.forecast_from(now)
     rows = state.jobs.all_with_key(it => it.list, if wanted.closed { "closed" } else { "open" })
-    page = rows.page(wanted.from, wanted.limit, (id, job) => some(job_reply(id, job)))
+    page =
+      rows.page(wanted.from, wanted.limit, (id, job) => some(job_reply(id, job, forecast, now)))
     JobsReply { jobs: page.items, next: page.next }
   })
 }
 
-fn show(_: SignedIn<Text>, id: Str) -> JobReply {
-  job_reply(id, error.found(database.state().jobs.get(id)))
+fn reply_for(state: State, id: Str, moment: Moment) -> JobReply {
+  now = hour_of(moment)
+  job_reply(id, error.found(state.jobs.get(id)), state.forecast_from(now), now)
 }
+
+fn show(_: SignedIn<Text>, id: Str) -> JobReply { reply_for(database.state(), id, Clock.now()) }
 
 type Stages = List<Stage> where 1 <= it.size <= 20
 
@@ -80,7 +86,7 @@ fn submit(crew: Crew, request: Request, new: NewJob) -> Response {
 
     id = tx.new_id()
     state.jobs.insert(id, job)
-    Created(job_reply(id, job)).respond()
+    Created(reply_for(state, id, tx.now)).respond()
   })
 }
 
@@ -97,6 +103,6 @@ fn cancel(caller: SignedIn<Text>, request: Request, id: Str) -> Response {
 
     job.cancel()
     state.jobs.put(id, job)
-    http.json_of(200, job_reply(id, job))
+    http.json_of(200, reply_for(state, id, tx.now))
   })
 }

@@ -1,6 +1,8 @@
 // What several routes send. Replies have types of their own, so that a change to what's stored
 // doesn't change the API.
 import json { Json }
+import /src/booking { Fault, Mark, mark }
+import /src/forecast { Forecast }
 import /src/hours { Hour, Stamp }
 import /src/job { Job, Shift, Stage }
 import /src/power { Wind }
@@ -25,12 +27,29 @@ pub fn stage_replies(stages: [Stage], starts: List<Hour>?) -> List<StageReply> {
   })
 }
 
+pub type Soundness = sound | unworkable
+pub data ProblemReply { reason: Fault, stage: Int, time: Stamp }
+
+// A problem's `stage` is a position in the job's `stages`.
+pub data MarkReply { mark: Soundness, problem: ProblemReply? = none }
+
+pub fn mark_reply(marked: Mark) -> MarkReply {
+  match marked {
+    :sound => MarkReply { mark: :sound }
+    :unworkable(found) => MarkReply {
+      mark: :unworkable,
+      problem: ProblemReply { reason: found.fault, stage: found.stage, time: Stamp(found.hour) },
+    }
+  }
+}
+
 pub data JobReply {
   id: Text,
   turbine: Text,
   crew: Text,
   title: Text,
   status: Status,
+  booking: MarkReply?,
   shift: Shift,
   not_before: Stamp?,
   finish_by: Stamp?,
@@ -39,7 +58,7 @@ pub data JobReply {
 
 pub JobReply is Json
 
-pub fn job_reply(id: Str, job: Job) -> JobReply {
+pub fn job_reply(id: Str, job: Job, forecast: Forecast, now: Hour) -> JobReply {
   JobReply {
     id,
     turbine: job.turbine,
@@ -49,6 +68,7 @@ pub fn job_reply(id: Str, job: Job) -> JobReply {
       :not_started => if job.booking is none { :waiting } else { :booked }
       :canceled => :canceled
     },
+    booking: mark(job, forecast, now).map(mark_reply),
     shift: job.shift,
     not_before: job.not_before.map(hour => Stamp(hour)),
     finish_by: job.finish_by.map(hour => Stamp(hour)),
