@@ -79,4 +79,7 @@ pub fn is_by(tx: Tx, role: Role) -> Bool { tx.role == role.number }
 
 pub fn is_by_its_crew(tx: Tx, job: Job) -> Bool { is_by(tx, :crew) and tx.user_id == job.crew }
 
-pub fn may_cancel(tx: Tx, job: Job) -> Bool { is_by(tx, :controller) or is_by_its_crew(tx, job) }
+// Canceling a job that's under way ends its turbine's stop, which only a controller may do.
+pub fn may_cancel(tx: Tx, job: Job) -> Bool {
+  is_by(tx, :controller) or (is_by_its_crew(tx, job) and not job.is_under_way())
+}

@@ -18,11 +18,11 @@ pub type Fault =
 // `stage` is a position in the job's stages.
 pub data Problem { fault: Fault, stage: Int, hour: Hour }
 
-// Every hour of work from now on has a forecast, which isn't above the limit of its stage.
-pub spec fn is_calm(stages: [Stage], starts: [Hour], forecast: Forecast, now: Hour) -> Bool {
+// Every hour of work has a forecast, which isn't above the limit of its stage.
+pub spec fn is_calm(stages: [Stage], starts: [Hour], forecast: Forecast) -> Bool {
   every index in 0..stages.size {
     every hour in starts[index]..starts[index] + stages[index].hours {
-      hour < now or is_calm_hour(stages[index], forecast, hour)
+      is_calm_hour(stages[index], forecast, hour)
     }
   }
 }
@@ -40,12 +40,12 @@ pub spec fn is_in_order(stages: [Stage], starts: [Hour]) -> Bool {
   }
 }
 
-pub fn weather_problem(stages: [Stage], starts: [Hour], forecast: Forecast, now: Hour) -> Problem? {
+fn weather_problem(stages: [Stage], starts: [Hour], forecast: Forecast) -> Problem? {
   require starts.size == stages.size
-  claim (result is none) == is_calm(stages, starts, forecast, now)
+  claim (result is none) == is_calm(stages, starts, forecast)
 
   for index, stage in stages {
-    for hour in max(starts[index], now)..starts[index] + stage.hours {
+    for hour in starts[index]..starts[index] + stage.hours {
       wind = forecast.wind_at(hour) else return Problem { fault: :no_forecast, stage: index, hour }
       if wind > stage.max_wind { return Problem { fault: :too_windy, stage: index, hour } }
     }
@@ -72,12 +72,15 @@ fn order_problem(stages: [Stage], starts: [Hour]) -> Problem? {
 
 fn date_problem(job: Job, starts: [Hour], now: Hour) -> Problem? {
   (hour, last) = (starts[0], starts.size - 1)
-  if hour <= now { return Problem { fault: :already_begun, stage: 0, hour } }
+  if hour <= now and job.working_since(now) != some(hour) {
+    return Problem { fault: :already_begun, stage: 0, hour }
+  }
+
   if job.not_before is some(earliest) and hour < earliest {
     return Problem { fault: :before_not_before, stage: 0, hour }
   }
 
-  if job.finish_by is some(deadline) and starts[last] + job.stages[last].hours > deadline {
+  if job.deadline() is some(deadline) and starts[last] + job.stages[last].hours > deadline {
     return Problem { fault: :after_finish_by, stage: last, hour: starts[last] }
   }
 
@@ -97,16 +100,24 @@ fn shift_problem(job: Job, starts: [Hour]) -> Problem? {
 // Returns why these times can't be confirmed for the job, or none if they can.
 pub fn refusal(job: Job, starts: [Hour], forecast: Forecast, now: Hour) -> Problem? {
   require starts.size == job.stages.size and starts.size > 0
-  claim if result is none { is_calm(job.stages, starts, forecast, now) }
+  claim if result is none { is_calm(job.stages, starts, forecast) }
   claim if result is none { is_in_order(job.stages, starts) }
 
-  // `is_calm` says nothing about the past, so no stage may be put there.
-  claim if result is none { starts[0] > now }
+  // The only stage that may be in the past is one that's being worked on, and keeps its time.
+  claim if result is none and starts[0] <= now {
+    job.progress is :under_way(_) and job.booking is some(booked) and booked[0] == starts[0]
+  }
 
   order_problem(job.stages, starts)
     else date_problem(job, starts, now)
-    else weather_problem(job.stages, starts, forecast, now)
+    else weather_problem(job.stages, starts, forecast)
     else shift_problem(job, starts)
+}
+
+// The turbine has to be stopped by the end of the booking's first hour, and each stage has to be
+// reported by the time that it ends.
+fn is_missed(job: Job, start: Hour, now: Hour) -> Bool {
+  if job.is_under_way() { start + job.stages[0].hours <= now } else { start < now }
 }
 
 pub type Mark = sound | unworkable(Problem)
@@ -116,15 +127,18 @@ pub type Mark = sound | unworkable(Problem)
 pub fn mark(job: Job, forecast: Forecast, now: Hour) -> Mark? {
   claim (result is none) == (job.booking is none)
   claim if job.booking is some(starts) {
-    (result is some(:sound)) == (starts[0] >= now and is_calm(job.stages, starts, forecast, now))
+    (result is some(:sound))
+      == (not is_missed(job, starts[0], now) and is_calm(job.stages, starts, forecast))
   }
 
   starts = try job.booking
-  if starts[0] < now {
+  if is_missed(job, starts[0], now) {
     return :unworkable(Problem { fault: :missed, stage: 0, hour: starts[0] })
   }
 
-  match weather_problem(job.stages, starts, forecast, now) {
+  // This includes the past hours of a stage that isn't done, since the crew couldn't work in a
+  // windy one, and now needs longer.
+  match weather_problem(job.stages, starts, forecast) {
     some(problem) => :unworkable(problem)
     none => :sound
   }

@@ -91,3 +91,9 @@ pub fn booking_body(proposals: [(Text, List<Int>)]) -> Text {
 pub fn book_at(id: Str, starts: List<Int>) -> Reply {
   controller().post("/bookings", booking_body([(id, starts)]))
 }
+
+pub fn stop_for(id: Str) -> Reply { controller().post("/jobs/{id}/stop-turbine", "") }
+
+pub fn report_done(id: Str, stage: Int, crew_name: Str = "norte") -> Reply {
+  crew(crew_name).post("/jobs/{id}/stages/{stage}/done", "")
+}

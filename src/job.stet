@@ -4,7 +4,9 @@ import ./hours { Hour, Span, hour_of_day }
 import ./power { Wind }
 
 pub type Name = Text where not it.is_blank() and it.size <= 200, "must have 1 to 200 bytes of text"
-pub type StageHours = Int where 1 <= it <= 744
+
+pub const longest_stage = 744
+pub type StageHours = Int where 1 <= it <= longest_stage
 
 // A stage is done in one go. `max_wind` is the highest wind that it can be done in.
 pub data Stage { name: Name, hours: StageHours, max_wind: Wind, can_pause_after: Bool }
@@ -41,21 +43,40 @@ pub fn longest_run(stages: [Stage]) -> Int {
   longest
 }
 
-pub type Progress = not_started | canceled
+// A job is under way from the hour in which its turbine was stopped. A closed job keeps the hours
+// that it stopped the turbine for.
+pub type Progress = not_started | under_way(Hour) | finished(Span) | canceled(Span?)
 
 pub data Job {
   turbine: Text,
   crew: Text,
   title: Name,
-  stages: List<Stage>,
+  stages: List<Stage>,  // The stages that are left.
+  done: List<Stage> = [],
   shift: Shift = day_shift,
   not_before: Hour? = none,
   finish_by: Hour? = none,
   progress: Progress = :not_started,
-  booking: List<Hour>? = none,  // The first hour of each stage.
+  booking: List<Hour>? = none,  // The first hour of each stage that's left.
 }
 
-pub fn Job.is_open(self) -> Bool { @progress is :not_started }
+pub fn Job.is_open(self) -> Bool { @progress is :not_started | :under_way(_) }
+
+pub fn Job.is_under_way(self) -> Bool { @progress is :under_way(_) }
+
+// People number a job's stages from 1, and count those that are done.
+pub fn Job.stage_number(self, index: Int) -> Int { @done.size + index + 1 }
+
+// A dismantled turbine has to be put back together, however late that is.
+pub fn Job.deadline(self) -> Hour? {
+  if @is_under_way() { none } else { @finish_by }
+}
+
+// The first hour of the stage that the crew is working on now, if there is one.
+pub fn Job.working_since(self, now: Hour) -> Hour? {
+  start = (try @booking)[0]
+  if @is_under_way() and start <= now < start + @stages[0].hours { start } else { none }
+}
 
 // The hours from the start of the first stage to the end of the last, with any pauses.
 pub fn span_of(stages: [Stage], starts: [Hour]) -> Span {
@@ -67,8 +88,13 @@ pub fn span_of(stages: [Stage], starts: [Hour]) -> Span {
 
 pub fn Job.booked_span(self) -> Span? { span_of(@stages, try @booking) }
 
+// Whether a later version of this job has the same times for all of the stages that it has left.
 pub fn Job.has_booking_of(self, later: Job) -> Bool {
-  @booking == later.booking and @stages == later.stages
+  left = later.stages.size
+  @booking is some(starts)
+    and later.booking is some(later_starts)
+    and starts.last_items(left) == later_starts[..]
+    and @stages.last_items(left) == later.stages[..]
 }
 
 pub fn Job.book(edit self, starts: [Hour]) {
@@ -79,8 +105,32 @@ pub fn Job.book(edit self, starts: [Hour]) {
 
 pub fn Job.release(edit self) { @booking = none }
 
-pub fn Job.cancel(edit self) {
-  @progress = :canceled
+pub fn Job.stop_turbine(edit self, now: Hour) { @progress = :under_way(now) }
+
+// The hours that the job has stopped its turbine for, counting the current one. That's at least one
+// hour, even if the clock has been set back.
+pub fn Job.stopped_so_far(self, now: Hour) -> Span? {
+  match @progress {
+    :not_started => none
+    :under_way(since) => Span { start: since, end: max(since, now) + 1 }
+    :finished(stop) => stop
+    :canceled(stop) => stop
+  }
+}
+
+pub fn Job.finish_stage(edit self, now: Hour) {
+  require @is_under_way()
+
+  @done.push(@stages.remove(0))
+  if edit @booking is some(starts) { _ = starts.remove(0) }
+  if @stages.is_empty() {
+    @progress = :finished(@stopped_so_far(now) else panic("the job is under way"))
+    @release()
+  }
+}
+
+pub fn Job.cancel(edit self, now: Hour) {
+  @progress = :canceled(@stopped_so_far(now))
   @release()
 }
 

@@ -11,6 +11,7 @@ import ./routes/bookings
 import ./routes/forecasts
 import ./routes/jobs
 import ./routes/turbines
+import ./routes/work
 import ./state { database }
 
 fn add_routes(edit router: http.Router<Text>) {
@@ -18,6 +19,7 @@ fn add_routes(edit router: http.Router<Text>) {
   forecasts.add_routes(edit router)
   jobs.add_routes(edit router)
   bookings.add_routes(edit router)
+  work.add_routes(edit router)
   router.health("/healthz", () => true)
 }
 

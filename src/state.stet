@@ -1,11 +1,11 @@
 // The stored data, and the rules that every change to it has to pass.
 import server/saved_state { Tx }
 import server/store
-import ./access { is_by, is_by_its_crew }
+import ./access { is_by, is_by_its_crew, may_cancel }
 import ./booking { clashes, refusal }
 import ./forecast { Forecast, horizon }
 import ./hours { Hour, Span, hour_of }
-import ./job { Job }
+import ./job { Job, longest_stage }
 import ./power { PowerTable, Wind }
 
 pub data Turbine { power_table: PowerTable }
@@ -43,8 +43,9 @@ pub fn State.forecast_for(self, period: Span) -> Forecast {
   Forecast { first: period.start, winds }
 }
 
-pub fn State.forecast_from(self, now: Hour) -> Forecast {
-  @forecast_for(Span { start: now, end: now + 1 + horizon })
+// Covers every hour that a booking can be workable in, including those of a stage that has begun.
+pub fn State.forecast_around(self, now: Hour) -> Forecast {
+  @forecast_for(Span { start: now - longest_stage, end: now + 1 + horizon })
 }
 
 // A new forecast often begins at the next hour, so the current one keeps its wind unless it's given
@@ -70,7 +71,7 @@ fn guard_bookings(before: State, after: State, edit tx: Tx) {
   tx.guard_rule("only a controller confirms a booking", is_by(tx, :controller))
 
   now = hour_of(tx.now)
-  forecast = after.forecast_from(now)
+  forecast = after.forecast_around(now)
   is_workable =
     all_new_bookings(before, after, (_, job, starts) => refusal(job, starts, forecast, now) is none)
   tx.guard_rule("a booking is workable when it's confirmed", is_workable)
@@ -81,6 +82,29 @@ fn guard_bookings(before: State, after: State, edit tx: Tx) {
   })
 
   tx.guard_rule("no crew is booked for two jobs at once", crews_are_free)
+}
+
+fn guard_progress(before: State, after: State, edit tx: Tx) {
+  stopped_first = after.jobs.all_changes(before.jobs, (_, old_job, new_job) => {
+    job = new_job else return true
+    was = old_job else return job.done.is_empty() and job.progress is :not_started
+    (job.done == was.done or was.is_under_way())
+      and (not job.is_under_way() or job.progress == was.progress or is_by(tx, :controller))
+  })
+
+  tx.guard_rule("no work is recorded until a controller has stopped the turbine", stopped_first)
+
+  stays_stopped = after.jobs.all_changes(before.jobs, (_, old_job, new_job) => {
+    (some(was), some(job)) = (old_job, new_job) else return true
+    not was.is_under_way() or match job.progress {
+      :not_started => false
+      :under_way(_) => job.progress == was.progress
+      :finished(_) => job.stages.is_empty()
+      :canceled(_) => may_cancel(tx, was)
+    }
+  })
+
+  tx.guard_rule("a stop lasts until the last stage is done or a controller cancels", stays_stopped)
 }
 
 pub State is saved_state.Stored {
@@ -108,6 +132,7 @@ pub State is saved_state.Stored {
     tx.guard_rule("a job is changed only while it's open, by its crew or a controller", by_owner)
 
     guard_bookings(before, after, edit tx)
+    guard_progress(before, after, edit tx)
 
     tx.guard_rule(
       "at most 500 jobs are open",

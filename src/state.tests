@@ -1,6 +1,6 @@
 // These tests break each rule in `State.rules` on purpose, since the routes never do.
 import ./access { Role }
-import ./job { Stage }
+import ./job { Progress, Stage }
 import ./power { Point }
 
 fn is_allowed(before: State, role: Role, make_edit: fn(edit State)) -> Bool {
@@ -38,7 +38,7 @@ fn with_job(job: Job) -> State {
   state
 }
 
-fn cancel(edit state: State) { _ = state.jobs.update("a", job => job.cancel()) }
+fn cancel(edit state: State) { _ = state.jobs.update("a", job => job.cancel(0)) }
 
 test "a job is changed only while it's open, by its crew or a controller" {
   expect is_allowed(State {}, :crew, state => state.jobs.put("a", job_for("norte")))
@@ -90,4 +90,25 @@ test "no crew is booked for two jobs at once" {
   expect not is_allowed(before, :controller, state => book(edit state, "b", 9))
   expect is_allowed(before, :controller, state => book(edit state, "b", 10))
   expect is_allowed(before, :controller, state => book(edit state, "c", 9))
+}
+
+fn edit_job(edit state: State, change: fn(edit Job)) { _ = state.jobs.update("a", change) }
+
+test "no work is recorded until a controller has stopped the turbine" {
+  before = with_job(job_for("norte"))
+  expect is_allowed(before, :controller, state => edit_job(edit state, job => job.stop_turbine(0)))
+  expect not is_allowed(before, :crew, state => edit_job(edit state, job => job.stop_turbine(0)))
+  expect not is_allowed(before, :crew, state => edit_job(edit state, job => job.done = job.stages))
+}
+
+test "a stop lasts until the last stage is done or a controller cancels" {
+  before = with_job(Job { ..job_for("norte"), progress: :under_way(0) })
+  expect is_allowed(before, :crew, state => edit_job(edit state, job => job.finish_stage(0)))
+  expect is_allowed(before, :controller, cancel)
+  expect not is_allowed(before, :crew, cancel)
+
+  progress = each(Progress.not_started, :under_way(1), :finished(Span { start: 0, end: 1 }))
+  expect not is_allowed(before, :controller, state => {
+    edit_job(edit state, job => job.progress = progress)
+  })
 }

@@ -99,7 +99,7 @@ fn free_crews(edit state: State, booked: [Wanted], forecast: Forecast, now: Hour
 fn confirm(controller: Controller, request: Request, sent: Confirmation) -> Response {
   database.write(request, controller.caller, (state, tx) => {
     now = hour_of(tx.now)
-    forecast = state.forecast_from(now)
+    forecast = state.forecast_around(now)
     for index, wanted in sent.proposals { book(edit state, index, wanted, forecast, now) }
 
     released = free_crews(edit state, sent.proposals, forecast, now)

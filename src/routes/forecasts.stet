@@ -21,9 +21,10 @@ data Reading { time: Stamp, wind: Wind }
 data Readings is Json { hours: List<Reading> }
 
 fn show(_: SignedIn<Text>) -> Readings {
-  forecast = database.state().forecast_from(hour_of(Clock.now()))
+  now = hour_of(Clock.now())
+  forecast = database.state().forecast_around(now)
   var readings = List<Reading>()
-  for hour in forecast.first..forecast.end() {
+  for hour in now..forecast.end() {
     if forecast.wind_at(hour) is some(wind) { readings.push(Reading { time: Stamp(hour), wind }) }
   }
 
@@ -55,9 +56,9 @@ fn replace_forecast(planner: Planner, request: Request, new: Readings) -> Respon
   database.write(request, planner.caller, (state, tx) => {
     now = hour_of(tx.now)
     state.replace_forecast(winds_in(new.hours, now), now)
-    forecast = state.forecast_from(now)
+    forecast = state.forecast_around(now)
     bookings = state.open_jobs().filter_map((id, job) => {
-      marked = mark_reply(try mark(job, forecast, now))
+      marked = mark_reply(job, try mark(job, forecast, now))
       MarkedJob { job: id, turbine: job.turbine, booking: format.Flat(marked) }
     })
 

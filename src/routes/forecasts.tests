@@ -69,7 +69,7 @@ test "each new forecast marks the bookings as sound or unworkable" {
     expect gusty.int_at("bookings.size") == 2 and gusty.text_at("bookings.0.job") == lift
     expect gusty.text_at("bookings.0.mark") == "unworkable"
     expect gusty.json_at("bookings.0.problem")
-      == "\{\"reason\":\"too_windy\",\"stage\":1,\"time\":\"{at(33)}\"}"
+      == "\{\"reason\":\"too_windy\",\"stage\":2,\"time\":\"{at(33)}\"}"
     expect gusty.text_at("bookings.1.mark") == "sound"
     expect crew().get("/jobs/{lift}").text_at("booking.mark") == "unworkable"
 

@@ -25,7 +25,7 @@ JobsReply is Json { writes_null = true }
 fn list(_: SignedIn<Text>, request: Request, wanted: Wanted) -> JobsReply {
   now = hour_of(Clock.now())
   database.read(request, state => {
-    forecast = state.forecast_from(now)
+    forecast = state.forecast_around(now)
     rows = state.jobs.all_with_key(it => it.list, if wanted.closed { "closed" } else { "open" })
     page =
       rows.page(wanted.from, wanted.limit, (id, job) => some(job_reply(id, job, forecast, now)))
@@ -33,9 +33,9 @@ fn list(_: SignedIn<Text>, request: Request, wanted: Wanted) -> JobsReply {
   })
 }
 
-fn reply_for(state: State, id: Str, moment: Moment) -> JobReply {
+pub fn reply_for(state: State, id: Str, moment: Moment) -> JobReply {
   now = hour_of(moment)
-  job_reply(id, error.found(state.jobs.get(id)), state.forecast_from(now), now)
+  job_reply(id, error.found(state.jobs.get(id)), state.forecast_around(now), now)
 }
 
 fn show(_: SignedIn<Text>, id: Str) -> JobReply { reply_for(database.state(), id, Clock.now()) }
@@ -94,14 +94,17 @@ fn cancel(caller: SignedIn<Text>, request: Request, id: Str) -> Response {
   database.write(request, caller, (state, tx) => {
     var job = error.found(state.jobs.get(id))
     if not access.may_cancel(tx, job) {
-      fail error.forbidden("only its crew or a controller may cancel a job", code: "not_allowed")
+      fail error.forbidden(
+        "only a controller may cancel, or its crew before the stop",
+        code: "not_allowed",
+      )
     }
 
     if not job.is_open() {
       fail error.conflict("the job is already closed", code: "closed")
     }
 
-    job.cancel()
+    job.cancel(hour_of(tx.now))
     state.jobs.put(id, job)
     http.json_of(200, reply_for(state, id, tx.now))
   })

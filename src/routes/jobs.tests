@@ -11,7 +11,7 @@ test "a submitted job waits, and shows what its crew sent" {
     expect job.text_at("finish_by") == at(4 * 24 + 12)
     expect job.json_at("shift") == `{"from":8,"until":20}`
     expect job.json_at("stages.1")
-      == `{"name":"work","hours":3,"max_wind":8.00,"can_pause_after":true}`
+      == `{"number":2,"name":"work","hours":3,"max_wind":8.00,"can_pause_after":true}`
     expect controller().post("/jobs", job_body("T1", [(2, 12, true)])).status() == 403
   })
 }

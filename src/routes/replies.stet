@@ -7,9 +7,10 @@ import /src/hours { Hour, Stamp }
 import /src/job { Job, Shift, Stage }
 import /src/power { Wind }
 
-pub type Status = waiting | booked | canceled
+pub type Status = waiting | booked | under_way | finished | canceled
 
 pub data StageReply {
+  number: Int,
   name: Text,
   hours: Int,
   max_wind: Wind,
@@ -18,27 +19,30 @@ pub data StageReply {
   end: Stamp?,
 }
 
-pub fn stage_replies(stages: [Stage], starts: List<Hour>?) -> List<StageReply> {
+pub fn stage_replies(stages: [Stage], first_number: Int, starts: List<Hour>?) -> List<StageReply> {
   List.filled_by(stages.size, index => {
     Stage { name, hours, max_wind, can_pause_after } = stages[index]
     start = starts.map(all => Stamp(all[index]))
     end = start.map(first => Stamp(first.hour + hours))
-    StageReply { name, hours, max_wind, can_pause_after, start, end }
+    StageReply { number: first_number + index, name, hours, max_wind, can_pause_after, start, end }
   })
 }
 
 pub type Soundness = sound | unworkable
 pub data ProblemReply { reason: Fault, stage: Int, time: Stamp }
 
-// A problem's `stage` is a position in the job's `stages`.
 pub data MarkReply { mark: Soundness, problem: ProblemReply? = none }
 
-pub fn mark_reply(marked: Mark) -> MarkReply {
+pub fn mark_reply(job: Job, marked: Mark) -> MarkReply {
   match marked {
     :sound => MarkReply { mark: :sound }
     :unworkable(found) => MarkReply {
       mark: :unworkable,
-      problem: ProblemReply { reason: found.fault, stage: found.stage, time: Stamp(found.hour) },
+      problem: ProblemReply {
+        reason: found.fault,
+        stage: job.stage_number(found.stage),
+        time: Stamp(found.hour),
+      },
     }
   }
 }
@@ -53,6 +57,7 @@ pub data JobReply {
   shift: Shift,
   not_before: Stamp?,
   finish_by: Stamp?,
+  done: List<StageReply>,
   stages: List<StageReply>,
 }
 
@@ -66,12 +71,15 @@ pub fn job_reply(id: Str, job: Job, forecast: Forecast, now: Hour) -> JobReply {
     title: job.title,
     status: match job.progress {
       :not_started => if job.booking is none { :waiting } else { :booked }
-      :canceled => :canceled
+      :under_way(_) => :under_way
+      :finished(_) => :finished
+      :canceled(_) => :canceled
     },
-    booking: mark(job, forecast, now).map(mark_reply),
+    booking: mark(job, forecast, now).map(marked => mark_reply(job, marked)),
     shift: job.shift,
     not_before: job.not_before.map(hour => Stamp(hour)),
     finish_by: job.finish_by.map(hour => Stamp(hour)),
-    stages: stage_replies(job.stages, job.booking),
+    done: stage_replies(job.done, 1, none),
+    stages: stage_replies(job.stages, job.stage_number(0), job.booking),
   }
 }

@@ -1,0 +1,59 @@
+// The routes that record a job's progress: the turbine is stopped, and then each stage is done.
+import error
+import server/http { Request, Response }
+import server/verbs { Verbs }
+import /src/access { Controller, Crew, is_by_its_crew }
+import /src/booking { is_sound }
+import /src/hours { hour_of }
+import /src/state { database }
+import ./jobs { reply_for }
+
+pub fn add_routes(edit router: http.Router<Text>) {
+  router.write("POST /jobs/:id/stop-turbine", stop_turbine)
+  router.write("POST /jobs/:id/stages/:number/done", finish_stage)
+}
+
+fn stop_turbine(controller: Controller, request: Request, id: Str) -> Response {
+  database.write(request, controller.caller, (state, tx) => {
+    var job = error.found(state.jobs.get(id))
+    now = hour_of(tx.now)
+    if job.progress is not :not_started {
+      fail error.conflict("the job is under way or closed", code: "not_waiting")
+    }
+
+    if not is_sound(job, state.forecast_around(now), now) {
+      fail error.conflict("the job has no sound booking", code: "not_sound")
+    }
+
+    job.stop_turbine(now)
+    state.jobs.put(id, job)
+    http.json_of(200, reply_for(state, id, tx.now))
+  })
+}
+
+// The path names the stage, so that a report that's sent twice can't finish the next one too.
+fn finish_stage(crew: Crew, request: Request, id: Str, number: Int) -> Response {
+  database.write(request, crew.caller, (state, tx) => {
+    var job = error.found(state.jobs.get(id))
+    if not is_by_its_crew(tx, job) {
+      fail error.forbidden("only its crew reports on a job", code: "not_allowed")
+    }
+
+    if not job.is_open() {
+      fail error.conflict("the job is already closed", code: "closed")
+    }
+
+    if not job.is_under_way() {
+      fail error.conflict("a controller has to stop the turbine first", code: "turbine_running")
+    }
+
+    next = job.stage_number(0)
+    if number != next {
+      fail error.conflict("the next stage is {next}", code: "wrong_stage")
+    }
+
+    job.finish_stage(hour_of(tx.now))
+    state.jobs.put(id, job)
+    http.json_of(200, reply_for(state, id, tx.now))
+  })
+}
