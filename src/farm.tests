@@ -97,3 +97,16 @@ pub fn stop_for(id: Str) -> Reply { controller().post("/jobs/{id}/stop-turbine",
 pub fn report_done(id: Str, stage: Int, crew_name: Str = "norte") -> Reply {
   crew(crew_name).post("/jobs/{id}/stages/{stage}/done", "")
 }
+
+// Each stop is its turbine, its first hour, the hour after its last, and the kWh that it loses.
+pub fn expect_stops(reply: Reply, stops: [(Text, Int, Int, Int)], path: Str = "") {
+  expect reply.int_at("{path}stops.size") == stops.size
+  for index, (turbine, start, end, lost) in stops {
+    stop = "{path}stops.{index}"
+    expect reply.text_at("{stop}.turbine") == turbine
+    expect (reply.text_at("{stop}.start"), reply.text_at("{stop}.end")) == (at(start), at(end))
+    expect reply.json_at("{stop}.lost_kwh") == "{lost}.000"
+  }
+
+  expect reply.json_at("{path}lost_kwh") == "{stops.sum(stop => stop.3)}.000"
+}

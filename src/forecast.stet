@@ -1,5 +1,5 @@
 // The wind that's expected in each hour.
-import ./hours { Hour }
+import ./hours { Hour, Span }
 import ./power { Wind }
 
 // How far ahead a forecast may reach, which is 31 days.
@@ -13,4 +13,13 @@ pub fn Forecast.end(self) -> Hour { @first + @winds.size }
 
 pub fn Forecast.wind_at(self, hour: Hour) -> Wind? {
   if @first <= hour < @end() { @winds[hour - @first] } else { none }
+}
+
+pub fn Forecast.count_missing(self, span: Span) -> Int {
+  var missing = 0
+  for hour in span.start..span.end {
+    if @wind_at(hour) is none { missing += 1 }
+  }
+
+  missing
 }

@@ -10,6 +10,7 @@ import ./access
 import ./routes/bookings
 import ./routes/forecasts
 import ./routes/jobs
+import ./routes/losses
 import ./routes/turbines
 import ./routes/work
 import ./state { database }
@@ -20,6 +21,7 @@ fn add_routes(edit router: http.Router<Text>) {
   jobs.add_routes(edit router)
   bookings.add_routes(edit router)
   work.add_routes(edit router)
+  losses.add_routes(edit router)
   router.health("/healthz", () => true)
 }
 

@@ -10,11 +10,15 @@ import ./power { PowerTable, Wind }
 
 pub data Turbine { power_table: PowerTable }
 
-pub data JobIndexes { list: store.Index<Text> }
+pub data JobIndexes {
+  list: store.Index<Text>,
+  restarted: store.Index<Hour>,  // When a closed job's stop ended.
+}
 
 pub JobIndexes is store.Indexes<Text, Job> {
   fn add_keys(edit self, _id: Text, job: Job) {
     @list.add(if job.is_open() { "open" } else { "closed" })
+    if job.progress is :finished(stop) | :canceled(some(stop)) { @restarted.add(stop.end) }
   }
 }
 
@@ -31,6 +35,10 @@ pub const database = saved_state.Database<State>.new()
 // The open jobs by their ids, with the oldest first.
 pub fn State.open_jobs(self) -> Map<Text, Job> {
   Map.of_pairs(@jobs.all_with_key(it => it.list, "open").to_list())
+}
+
+pub fn State.power_table(self, turbine: Str) -> PowerTable {
+  @turbines.get(turbine)?.power_table else panic("a job's turbine is never removed")
 }
 
 pub fn State.forecast_for(self, period: Span) -> Forecast {

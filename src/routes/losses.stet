@@ -1,0 +1,89 @@
+// The route that estimates lost production.
+import error
+import json { Json }
+import server/http { Request, SignedIn }
+import server/verbs { Verbs }
+import /src/booking { is_sound }
+import /src/forecast { horizon }
+import /src/hours { Hour, Span, Stamp, hour_of }
+import /src/job { Job }
+import /src/power { Kwh }
+import /src/state { State, database }
+import /src/stops { combine, stopped_hours }
+
+pub fn add_routes(edit router: http.Router<Text>) { router.read("GET /stops", show) }
+
+pub data StopReply {
+  turbine: Text,
+  start: Stamp,
+  end: Stamp,
+  hours: Int,
+  lost_kwh: Kwh,
+  hours_without_forecast: Int,
+  open_ended: Bool,  // The turbine is dismantled, and nobody knows when the work will end.
+  jobs: List<Text>,
+}
+
+pub data Estimate { from: Stamp, until: Stamp, lost_kwh: Kwh, stops: List<StopReply> }
+pub Estimate is Json
+
+// From the current hour to as far as a forecast can reach.
+pub fn time_ahead(now: Hour) -> Span { Span { start: now, end: now + 1 + horizon } }
+
+data Need { job: Text, span: Span, is_open_ended: Bool }
+
+// What these open jobs, and the state's closed ones, lose in a period.
+pub fn estimate(state: State, open: Map<Text, Job>, period: Span, now: Hour) -> Estimate {
+  current = state.forecast_around(now)
+  var needs = Map<Text, List<Need>>()
+  for id, job in open {
+    span = stopped_hours(job, current, now) else continue
+    is_open_ended = job.is_under_way() and not is_sound(job, current, now)
+    needs.get_or_insert(job.turbine, []).push(Need { job: id, span, is_open_ended })
+  }
+
+  for row in state.jobs.all_by(it => it.restarted).after(period.start) {
+    job = row.value()
+    span = stopped_hours(job, current, now) else panic("only a job with a stop is in this index")
+    if span.overlaps(period) {
+      needs.get_or_insert(job.turbine, []).push(Need { job: row.key(), span, is_open_ended: false })
+    }
+  }
+
+  forecast = state.forecast_for(period)
+  var stops = List<StopReply>()
+  for turbine, needed in needs {
+    spans = needed.map(need => need.span)
+    for stop in combine(spans, period, state.power_table(turbine), forecast) {
+      sharing = needed.filter(need => need.span.overlaps(stop.span))
+      stops.push(StopReply {
+        turbine,
+        start: Stamp(stop.span.start),
+        end: Stamp(stop.span.end),
+        hours: stop.span.end - stop.span.start,
+        lost_kwh: stop.lost,
+        hours_without_forecast: forecast.count_missing(stop.span),
+        open_ended: sharing.any(need => need.is_open_ended),
+        jobs: sharing.map(need => need.job),
+      })
+    }
+  }
+
+  stops.sort_by(stop => (stop.start.hour, stop.turbine[..]))
+  lost_kwh = stops.sum(stop => stop.lost_kwh)
+  Estimate { from: Stamp(period.start), until: Stamp(period.end), lost_kwh, stops }
+}
+
+data Wanted is http.Query { from: Stamp?, until: Stamp? }
+
+fn show(_: SignedIn<Text>, request: Request, wanted: Wanted) -> Estimate {
+  now = hour_of(Clock.now())
+  usual = time_ahead(now)
+  period = Span {
+    start: wanted.from?.hour else usual.start,
+    end: wanted.until?.hour else usual.end,
+  }
+
+  error.check(1 <= period.end - period.start <= 366 * 24, "the period must be 1 hour to 366 days")
+  database.read(request, state => estimate(state, state.open_jobs(), period, now))
+}

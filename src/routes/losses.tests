@@ -1,0 +1,72 @@
+import server/scenarios { wait }
+import /src/farm {
+  add_job, book_at, controller, crew, expect_stops, report_done, stop_for, upload, with_farm,
+}
+
+with scenarios
+
+test "jobs that share a turbine's hours are charged for them once" {
+  with_farm(() => {
+    _ = upload([(11, 48, 5)])
+    for (crew_name, turbine, start) in [
+      ("norte", "T1", 11),
+      ("sur", "T1", 12),
+      ("norte", "T1", 14),
+      ("sur", "T2", 14),
+      ("sur", "T1", 17),
+    ] {
+      expect book_at(add_job(crew_name, turbine, [(2, 10, true)]), [start]).status() == 200
+    }
+
+    reply = crew().get("/stops")
+    expect_stops(reply, [("T1", 11, 16, 2500), ("T2", 14, 16, 1000), ("T1", 17, 19, 1000)])
+    expect reply.int_at("stops.0.jobs.size") == 3
+  })
+}
+
+test "a night's pause is charged, and at the highest output where it has no forecast" {
+  with_farm(() => {
+    _ = upload([(11, 48, 5), (20, 32, 15)])
+    _ = book_at(add_job("norte", "T1", [(1, 10, true), (1, 10, true)]), [19, 32])
+    expect_stops(crew().get("/stops"), [("T1", 19, 33, 2 * 500 + 12 * 1500)])
+
+    _ = upload([(11, 30, 5), (20, 30, 15), (32, 33, 5)])
+    expect_stops(crew().get("/stops"), [("T1", 19, 33, 2 * 500 + 10 * 1500 + 2 * 2000)])
+    expect crew().get("/stops").int_at("stops.0.hours_without_forecast") == 2
+
+    // The booking is now unworkable, so the turbine won't be stopped for it.
+    _ = upload([(11, 48, 15)])
+    expect_stops(crew().get("/stops"), [])
+  })
+}
+
+test "a dismantled turbine stays stopped when its booking fails, until the job is closed" {
+  with_farm(() => {
+    _ = upload([(10, 48, 5)])
+    id = add_job("norte", "T1", [(1, 10, true), (1, 10, true)])
+    _ = book_at(id, [11, 32])
+    wait(1h)
+    _ = stop_for(id)
+    _ = report_done(id, 1)
+    _ = upload([(12, 40, 15)])
+    expect_stops(crew().get("/stops"), [("T1", 11, 40, 500 + 28 * 1500)])
+    expect crew().get("/stops").json_at("stops.0.open_ended") == "true"
+
+    wait(2h)
+    closing = each("cancel", "stages/2/done")
+    client = if closing == "cancel" { controller() } else { crew() }
+    expect client.post("/jobs/{id}/{closing}", "").status() == 200
+    wait(48h)
+    expect_stops(crew().get("/stops"), [])
+    expect_stops(crew().get("/stops?from=2027-03-01T00:00:00Z"), [("T1", 11, 14, 500 + 2 * 1500)])
+    one_hour = "from=2027-03-01T12:00:00Z&until=2027-03-01T13:00:00Z"
+    expect_stops(crew().get("/stops?{one_hour}"), [("T1", 13, 14, 1500)])
+  })
+}
+
+test "a period that's empty or too long is refused" {
+  with_farm(() => {
+    expect crew().get("/stops?until=2027-03-01T00:00:00Z").status() == 400
+    expect crew().get("/stops?from=0000-01-01T00:00:00Z").status() == 400
+  })
+}
