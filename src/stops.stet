@@ -8,6 +8,18 @@ import ./power { Kwh, Output, PowerTable, highest_output, output }
 // The hours in which a job has stopped its turbine, or is expected to. That includes its pauses. A
 // turbine that's dismantled, with no sound booking, stays stopped for as far as the forecast goes.
 pub fn stopped_hours(job: Job, forecast: Forecast, now: Hour) -> Span? {
+  // A dismantled turbine is stopped now, whatever has become of its booking.
+  claim if job.progress is :under_way(since) {
+    result is some(stop) and stop.start == since and stop.end > now
+  }
+
+  // Every hour between the first and last stages of a sound booking is a stopped one.
+  claim if job.is_open() and is_sound(job, forecast, now) and job.booking is some(starts) {
+    result is some(stop)
+      and (job.is_under_way() or stop.start == starts[0])
+      and stop.end >= starts[starts.size - 1] + job.stages[starts.size - 1].hours
+  }
+
   booked = if is_sound(job, forecast, now) { job.booked_span() } else { none }
   so_far = job.stopped_so_far(now) else return booked
   if not job.is_under_way() { return so_far }
@@ -19,13 +31,52 @@ pub fn hourly_loss(points: PowerTable, forecast: Forecast, hour: Hour) -> Output
   output(points, wind)
 }
 
+spec fn is_needed(needed: [Span], hour: Int) -> Bool {
+  any span in needed { span.start <= hour < span.end }
+}
+
+spec fn is_all_needed(needed: [Span], span: Span, from: Int, until: Int) -> Bool {
+  from <= span.start < span.end <= until
+    and every hour in span.start..span.end { is_needed(needed, hour) }
+}
+
 pub data Stop { span: Span, lost: Kwh }
+
+spec fn is_covered(stops: [Stop], hour: Int) -> Bool {
+  any stop in stops { stop.span.start <= hour < stop.span.end }
+}
 
 // Joins the hours that one turbine's jobs need into unbroken stops, and prices them. Only the hours
 // inside the period count.
 pub fn combine(needed: [Span], period: Span, points: PowerTable, forecast: Forecast) -> List<Stop> {
+  require period.start <= period.end
+
+  // The stops cover exactly the hours that some job needs, and no hour is in two of them.
+  claim every stop in result { is_all_needed(needed, stop.span, period.start, period.end) }
+  claim every hour in period.start..period.end {
+    if is_needed(needed, hour) { is_covered(result, hour) }
+  }
+
+  claim every i in 0..result.size {
+    every j in 0..i { result[j].span.end < result[i].span.start }
+  }
+
+  // Each of those hours is charged once, however many jobs need it.
+  claim result.sum(stop => stop.lost.units) == range_list(period.start, period.end).sum(hour => {
+    if is_needed(needed, hour) { hourly_loss(points, forecast, hour).units } else { 0 }
+  })
+
   var stops = List<Stop>()
   for hour in period.start..period.end {
+    invariant every stop in stops { is_all_needed(needed, stop.span, period.start, hour) }
+    invariant every past in period.start..hour {
+      if is_needed(needed, past) { is_covered(stops, past) }
+    }
+
+    invariant every i in 0..stops.size {
+      every j in 0..i { stops[j].span.end < stops[i].span.start }
+    }
+
     if not needed.any(span => span.has(hour)) { continue }
     var stop = Stop {
       span: Span { start: hour, end: hour + 1 },
