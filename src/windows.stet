@@ -1,0 +1,80 @@
+// Finds the times at which the weather and its shift allow a job, whatever else is booked.
+import ./forecast { Forecast }
+import ./hours { Hour, Span }
+import ./job { Job, span_of }
+
+// `next_start[stage][hour - first]` is the earliest hour, from that one on, at which the stage can
+// begin, along with any stages that have to follow it at once.
+type Timetable { first: Hour, next_start: List<List<Hour?>> }
+
+fn Timetable.earliest(self, stage: Size, from: Hour) -> Hour? {
+  try @next_start[stage].get(from - @first)
+}
+
+fn Timetable.new(job: Job, forecast: Forecast, first: Hour) -> Timetable {
+  size = max(forecast.end() - first, 0)
+  winds = List.filled_by(size, at => {
+    if job.shift.has(first + at) { forecast.wind_at(first + at) } else { none }
+  })
+
+  var timetable = Timetable { first, next_start: List.filled(job.stages.size, List<Hour?>()) }
+  for index, stage in reverse job.stages {
+    may_pause = stage.can_pause_after or index + 1 == job.stages.size
+    var starts = List<Hour?>(), next: Hour? = none, calm_hours = 0
+    for at in reverse 0..size {
+      calm_hours = if winds[at] is some(wind) and wind <= stage.max_wind {
+        calm_hours + 1
+      } else {
+        0
+      }
+
+      end = first + at + stage.hours
+      if calm_hours >= stage.hours
+          and (may_pause or timetable.earliest(index + 1, end) == some(end)) {
+        next = first + at
+      }
+
+      starts.push(next)
+    }
+
+    starts.reverse()
+    timetable.next_start[index] = starts
+  }
+
+  timetable
+}
+
+fn Timetable.starts_from(self, job: Job, start: Hour) -> List<Hour>? {
+  if @earliest(0, start) != some(start) { return none }
+  var starts = List<Hour>(), ready = start
+  for index, stage in job.stages {
+    hour = try @earliest(index, ready)
+    starts.push(hour)
+    ready = hour + stage.hours
+  }
+
+  starts
+}
+
+// A window for each hour that the job can start in, with the earliest first. Each ends as soon as
+// it can, since a longer one would only hold the turbine and the crew for more hours.
+pub fn windows_for(job: Job, forecast: Forecast, now: Hour) -> List<Span> {
+  in_progress = job.working_since(now)
+  timetable = Timetable(job, forecast, in_progress else now + 1)
+  var windows = List<Span>()
+  for start in timetable.first..forecast.end() {
+    if start <= now and in_progress != some(start) { continue }
+    if job.not_before is some(earliest) and start < earliest { continue }
+    window = span_of(job.stages, timetable.starts_from(job, start) else continue)
+    if job.deadline() is some(deadline) and window.end > deadline { break }
+    windows.push(window)
+  }
+
+  windows
+}
+
+// When each stage starts, in one of the windows that `windows_for` found.
+pub fn starts_in(job: Job, forecast: Forecast, window: Span) -> List<Hour> {
+  Timetable(job, forecast, window.start).starts_from(job, window.start)
+    else panic("the job fits in its own window")
+}

@@ -1,0 +1,63 @@
+import ./booking { refusal }
+import ./job { Shift, Stage }
+import ./power { Wind }
+
+type Small = Int where 1 <= it <= 3
+type Offset = Int where 0 <= it <= 13
+
+data SmallStage { hours: Small, max_wind: Small, can_pause_after: Bool }
+type SmallStages = List<SmallStage> where 1 <= it.size <= 3
+
+// Hour 0 is 01:00 in Madrid.
+const now = 1
+
+const shifts = [
+  Shift { from: 0, until: 24 },
+  Shift { from: 4, until: 12 },
+  Shift { from: 9, until: 7 },
+]
+
+fn every_choice(count: Int) -> List<List<Hour>> {
+  if count == 0 { return [List<Hour>()] }
+  var choices = List<List<Hour>>()
+  for shorter in every_choice(count - 1) {
+    for hour in 0..14 { choices.push(shorter + [hour]) }
+  }
+
+  choices
+}
+
+test "the windows are the shortest of all the times that could be confirmed" (
+  small: SmallStages,
+  weather: List<(Offset, Small?)>,
+  shift: Small,
+  dates: (Offset?, Offset?),
+  is_working: Bool,
+) {
+  stages = small.map(it => Stage {
+    name: "work",
+    hours: it.hours,
+    max_wind: Wind(it.max_wind),
+    can_pause_after: it.can_pause_after,
+  })
+
+  var job = Job { turbine: "T1", crew: "norte", title: "Repair", stages, shift: shifts[shift - 1] }
+  job.not_before = dates.0.map(hour => hour / 2)
+  job.finish_by = dates.1.map(hour => 14 - hour / 2)
+  if is_working {
+    job.book(List.filled_by(stages.size, index => 3 * index))
+    job.stop_turbine(0)
+  }
+
+  var forecast = Forecast { first: 0, winds: List.filled(14, some(Wind(1))) }
+  for (hour, wind) in weather { forecast.winds[hour] = wind.map(speed => Wind(speed)) }
+
+  // The choices are in order, so the first for each start ends soonest.
+  var expected =
+    every_choice(stages.size).filter(starts => refusal(job, starts, forecast, now) is none)
+  expected.dedup_by(starts => starts[0])
+
+  windows = windows_for(job, forecast, now)
+  expect windows == expected.map(starts => span_of(stages, starts))
+  expect windows.map(window => starts_in(job, forecast, window)) == expected
+}
