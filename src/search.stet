@@ -1,0 +1,163 @@
+// Finds the cheapest windows for a group of tasks while all of the others stay where they are, by
+// branch and bound.
+import ./board { Board, Cost }
+import ./hours { Span }
+
+// A job, reduced to what the search needs. Its windows are in the board's hours, earliest first.
+pub data Task { turbine: Size, crew: Size, windows: List<Span> }
+
+// A step is one look at a window or an hour. Work is limited by steps and not by time, so that the
+// same farm always gets the same plan.
+pub type Search {
+  pub readonly tasks: List<Task>,
+  pub readonly chosen: List<Span?>,
+  pub readonly steps: Int = 0,
+  board: Board,
+}
+
+pub fn Search.new(take tasks: List<Task>, take board: Board) -> Search {
+  chosen = List<Span?>.filled(tasks.size, none)
+  Search { tasks, chosen, board }
+}
+
+fn Search.place(edit self, index: Size, window: Span) {
+  @board.stop_turbine(@tasks[index].turbine, window)
+  @board.hold_crew(@tasks[index].crew, window)
+  @chosen[index] = window
+  @steps += @board.hours
+}
+
+// Returns what that saves, or none if the task had no place.
+fn Search.lift(edit self, index: Size) -> Cost? {
+  window = try @chosen[index].take()
+  @board.free(@tasks[index].turbine, @tasks[index].crew, window)
+  @steps += @board.hours
+  @board.added_cost(@tasks[index].turbine, window)
+}
+
+// Returns none if the crew is busy.
+fn Search.cost_of(self, task: Task, window: Span) -> Cost? {
+  if @board.is_crew_free(task.crew, window) {
+    @board.added_cost(task.turbine, window)
+  } else {
+    none
+  }
+}
+
+// The least that a task could add to the board as it is.
+data Floor { index: Size, turbine: Size, crew: Size, cost: Cost }
+
+// Returns none if the crew is busy in all of the task's windows.
+fn Search.floor_of(edit self, index: Size) -> Floor? {
+  @steps += @tasks[index].windows.size
+  task = @tasks[index]
+  var least: Cost? = none
+  for window in task.windows {
+    cost = @cost_of(task, window) else continue
+    if beats(cost, least) { least = cost }
+  }
+
+  Floor { index, turbine: task.turbine, crew: task.crew, cost: try least }
+}
+
+fn beats(cost: Cost, best: Cost?) -> Bool { cost < (best else return true) }
+
+// The least that these tasks could add together. One crew's tasks can't share an hour, so their
+// costs add up. Different crews on one turbine might share all of theirs, so only the dearest
+// counts.
+fn lower_bound(take floors: List<Floor>) -> Cost {
+  floors.sort_by(floor => (floor.turbine, floor.crew))
+  var total = Cost {}
+  for on_turbine in floors.chunks_by(floor => floor.turbine) {
+    var dearest = Cost {}
+    for of_crew in on_turbine.chunks_by(floor => floor.crew) {
+      var sum = Cost {}
+      for floor in of_crew { sum = sum.plus(floor.cost) }
+      if sum > dearest { dearest = sum }
+    }
+
+    total = total.plus(dearest)
+  }
+
+  total
+}
+
+// The best places that are known for a group, and their cost if each task has one.
+type Attempt {
+  group: List<Size>,
+  last_step: Int,
+  places: List<Span?>,
+  cost: Cost?,
+  is_improved: Bool = false,
+  is_complete: Bool = true,
+}
+
+// Tries each way to place the rest of the group, unless it can't beat the best that's known.
+fn Search.branch(edit self, edit attempt: Attempt, spent: Cost) {
+  var floors = List<Floor>()
+  for index in attempt.group {
+    if @chosen[index] is none { floors.push(@floor_of(index) else return) }
+  }
+
+  if not beats(spent.plus(lower_bound(floors)), attempt.cost) { return }
+
+  // The dearest task has the most to lose, so it chooses first.
+  next = floors.max_by(floor => floor.cost) else {
+    attempt.places = attempt.group.map(index => @chosen[index])
+    attempt.cost = spent
+    attempt.is_improved = true
+    return
+  }
+
+  elsewhere = spent.plus(lower_bound(floors.filter(floor => floor.turbine != next.turbine)))
+  for (cost, window) in @options(next.index, elsewhere, attempt.cost) {
+    if not beats(elsewhere.plus(cost), attempt.cost) { return }
+    if @steps >= attempt.last_step {
+      attempt.is_complete = false
+      return
+    }
+
+    @place(next.index, window)
+    @branch(edit attempt, spent.plus(cost))
+    _ = @lift(next.index)
+  }
+}
+
+// The windows that could beat `best` on top of `base`, with the cheapest and then the earliest
+// first.
+fn Search.options(edit self, index: Size, base: Cost, best: Cost?) -> List<(Cost, Span)> {
+  task = @tasks[index]
+  var options = List<(Cost, Span)>()
+  for window in task.windows {
+    cost = @cost_of(task, window) else continue
+    if beats(base.plus(cost), best) { options.push((cost, window)) }
+  }
+
+  options.sort_by(option => option.0)
+  @steps += task.windows.size + steps_to_sort * options.size
+  options
+}
+
+const steps_to_sort = 10
+
+// `is_complete` says that nothing better was left untried.
+pub data Outcome { is_improved: Bool, is_complete: Bool }
+
+// Moves the group to the cheapest windows that can be found in about `max_steps`. If one of its
+// tasks has no place, any windows for all of them are an improvement. Otherwise nothing moves.
+pub fn Search.rearrange(edit self, group: [Size], max_steps: Int) -> Outcome {
+  places = group.map(index => @chosen[index])
+  var current: Cost? = Cost {}
+  for index in group {
+    saved = @lift(index)
+    current = if current is some(sum) and saved is some(cost) { sum.plus(cost) } else { none }
+  }
+
+  var attempt = Attempt { group: copy group, last_step: @steps + max_steps, places, cost: current }
+  @branch(edit attempt, Cost {})
+  for at, index in group {
+    if attempt.places[at] is some(window) { @place(index, window) }
+  }
+
+  Outcome { is_improved: attempt.is_improved, is_complete: attempt.is_complete }
+}
