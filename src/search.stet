@@ -161,3 +161,12 @@ pub fn Search.rearrange(edit self, group: [Size], max_steps: Int) -> Outcome {
 
   Outcome { is_improved: attempt.is_improved, is_complete: attempt.is_complete }
 }
+
+// Gives an unplaced task its cheapest free window, and returns false if it has none.
+pub fn Search.place_cheapest(edit self, index: Size) -> Bool {
+  require @chosen[index] is none
+
+  (_, window) = @options(index, Cost {}, none).first() else return false
+  @place(index, window)
+  true
+}

@@ -1,0 +1,122 @@
+// Chooses windows for a whole farm's tasks. Trying every plan can take for ever, so this makes a
+// good one by small moves, and then spends the steps that are left on trying to beat it.
+import ./board { Board }
+import ./hours { Span }
+import ./search { Search, Task }
+
+// `is_optimal` says that no other windows for the placed tasks lose less, and that each of the rest
+// could only be placed by leaving out a more urgent one.
+pub data Schedule { chosen: List<Span?>, is_optimal: Bool }
+
+// One move may use this share of the steps, so that a hard one can't starve the others.
+const moves_per_budget = 50
+
+// The tasks are in order of urgency. Each gets its cheapest free window however few steps there
+// are.
+pub fn schedule(take tasks: List<Task>, take board: Board, max_steps: Int) -> Schedule {
+  var search = Search(tasks, board)
+  move_steps = max_steps / moves_per_budget
+  var is_optimal = true
+  for index in 0..search.tasks.size {
+    if admit(edit search, index, move_steps, max_steps / 2) is :unsure { is_optimal = false }
+  }
+
+  improve(edit search, move_steps, max_steps * 3 / 4)
+
+  // Small groups go first, and leave their unused steps to the large ones.
+  groups = independent_groups(search).sorted_by(group => group.size)
+  for done, group in groups {
+    share = (max_steps - search.steps) / (groups.size - done)
+    if group.size > 1 and not search.rearrange(group, share).is_complete { is_optimal = false }
+  }
+
+  Schedule { chosen: search.chosen, is_optimal }
+}
+
+fn placed_where(search: Search, is_wanted: fn(Task) -> Bool) -> List<Size> {
+  var found = List<Size>()
+  for index, task in search.tasks {
+    if search.chosen[index] is not none and is_wanted(task) { found.push(index) }
+  }
+
+  found
+}
+
+type Admission = placed | impossible | unsure
+
+// Finds a task a place, and moves its crew's other tasks if it has to. None of those is dropped.
+fn admit(edit search: Search, index: Size, move_steps: Int, last_step: Int) -> Admission {
+  if search.place_cheapest(index) { return :placed }
+
+  crew = search.tasks[index].crew
+  others = placed_where(search, task => task.crew == crew)
+  if others.is_empty() or search.tasks[index].windows.is_empty() { return :impossible }
+  for other in others {
+    if search.steps >= last_step { return :unsure }
+    if search.rearrange([index, other], move_steps).is_improved { return :placed }
+  }
+
+  outcome = search.rearrange(others + [index], move_steps)
+  if outcome.is_improved { :placed } else if outcome.is_complete { :impossible } else { :unsure }
+}
+
+fn are_linked(task: Task, other: Task) -> Bool {
+  task.turbine == other.turbine or task.crew == other.crew
+}
+
+// Moves each turbine's tasks together, and each pair that shares a crew or a turbine. When that
+// gains nothing more, it lets a third task move with each pair.
+fn improve(edit search: Search, move_steps: Int, last_step: Int) {
+  placed = placed_where(search, _ => true)
+  var pairs = List<List<Size>>()
+  for at, index in placed {
+    for other in placed[..at] {
+      if are_linked(search.tasks[index], search.tasks[other]) { pairs.push([other, index]) }
+    }
+  }
+
+  moves = placed.group_by(index => search.tasks[index].turbine).values() + pairs
+  loop {
+    if try_moves(edit search, moves, move_steps, last_step) { continue }
+    var is_improved = false
+    for pair in pairs {
+      if search.steps >= last_step { return }
+      triples = placed
+        .filter(third => third > pair[0] and third != pair[1])
+        .filter(third => pair.any(index => are_linked(search.tasks[index], search.tasks[third])))
+        .map(third => pair + [third])
+      if try_moves(edit search, triples, move_steps, last_step) { is_improved = true }
+    }
+
+    if not is_improved { return }
+  }
+}
+
+// Returns whether any of the moves gained something.
+fn try_moves(edit search: Search, moves: [List<Size>], move_steps: Int, last_step: Int) -> Bool {
+  var is_improved = false
+  for group in moves {
+    if search.steps >= last_step { break }
+    if search.rearrange(group, move_steps).is_improved { is_improved = true }
+  }
+
+  is_improved
+}
+
+// Splits the placed tasks into groups that have no turbine or crew in common.
+fn independent_groups(search: Search) -> List<List<Size>> {
+  var groups = List<List<Size>>(), left = placed_where(search, _ => true)
+  while left.pop() is some(first) {
+    var group: List<Size> = [first], visited = 0
+    while visited < group.size {
+      task = search.tasks[group[visited]]
+      group.append(left.filter(other => are_linked(task, search.tasks[other])))
+      left.retain(other => not are_linked(task, search.tasks[other]))
+      visited += 1
+    }
+
+    groups.push(group.sorted())
+  }
+
+  groups
+}
