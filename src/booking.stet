@@ -148,6 +148,11 @@ pub fn is_sound(job: Job, forecast: Forecast, now: Hour) -> Bool {
   mark(job, forecast, now) is some(:sound)
 }
 
+// An unworkable booking frees its crew for other jobs, unless they're in the middle of a stage.
+pub fn holds_crew(job: Job, forecast: Forecast, now: Hour) -> Bool {
+  is_sound(job, forecast, now) or job.working_since(now) is not none
+}
+
 // Whether two jobs' bookings need the same crew in the same hour.
 pub fn clashes(job: Job, other: Job) -> Bool {
   job.crew == other.crew

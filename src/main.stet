@@ -11,6 +11,7 @@ import ./routes/bookings
 import ./routes/forecasts
 import ./routes/jobs
 import ./routes/losses
+import ./routes/plans
 import ./routes/turbines
 import ./routes/work
 import ./state { database }
@@ -22,6 +23,7 @@ fn add_routes(edit router: http.Router<Text>) {
   bookings.add_routes(edit router)
   work.add_routes(edit router)
   losses.add_routes(edit router)
+  plans.add_routes(edit router)
   router.health("/healthz", () => true)
 }
 

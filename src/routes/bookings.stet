@@ -4,7 +4,7 @@ import json { Json }
 import server/http { Request, Response }
 import server/verbs { Verbs }
 import /src/access { Controller }
-import /src/booking { Problem, clashes, is_sound, refusal }
+import /src/booking { Problem, clashes, holds_crew, is_sound, refusal }
 import /src/forecast { Forecast }
 import /src/hours { Hour, Stamp, hour_of, start_of }
 import /src/state { State, database }
@@ -81,7 +81,7 @@ fn free_crews(edit state: State, booked: [Wanted], forecast: Forecast, now: Hour
     job = open.get(wanted.job) else panic("a job that was just booked is open")
     for id, other in open {
       if not clashes(job, other) or id == wanted.job { continue }
-      if is_sound(other, forecast, now) {
+      if holds_crew(other, forecast, now) {
         reason = error.conflict("overlaps another job of the same crew", code: "crew_busy")
         fail about_proposal(index, reason)
       }

@@ -1,0 +1,144 @@
+// Proposes times for every open job that has no sound booking. Sound bookings stay where they are.
+import ./board { Board }
+import ./booking { holds_crew, is_sound }
+import ./forecast { Forecast }
+import ./hours { Hour, Span }
+import ./job { Job }
+import ./power { PowerTable }
+import ./schedule { schedule }
+import ./search { Task }
+import ./stops { hourly_loss, stopped_hours }
+import ./windows { starts_in, windows_for }
+
+// This takes about a quarter of a second.
+const search_steps = 50_000_000
+
+pub type Obstacle = no_window | crew_busy
+
+// Both maps are by job id, with the most urgent first.
+pub data Plan {
+  proposals: Map<Text, List<Hour>> = Map(),
+  unplaced: Map<Text, Obstacle> = Map(),
+  is_optimal: Bool = true,
+}
+
+// Gives the search its numbers for turbines, crews and hours.
+type Numbering {
+  first_hour: Hour,
+  turbines: Map<Text, Size> = Map(),
+  crews: Map<Text, Size> = Map(),
+}
+
+fn Numbering.new(open: Map<Text, Job>, now: Hour) -> Numbering {
+  var numbers = Numbering { first_hour: now + 1 }
+  for _, job in open {
+    _ = numbers.turbines.get_or_insert(job.turbine, numbers.turbines.size)
+    _ = numbers.crews.get_or_insert(job.crew, numbers.crews.size)
+  }
+
+  numbers
+}
+
+fn Numbering.turbine(self, job: Job) -> Size {
+  @turbines.get(job.turbine) else panic("it's numbered")
+}
+
+fn Numbering.crew(self, job: Job) -> Size { @crews.get(job.crew) else panic("it's numbered") }
+
+// The board begins at the next hour, so this leaves out any part that has begun.
+fn Numbering.on_board(self, span: Span) -> Span {
+  Span { start: max(span.start - @first_hour, 0), end: max(span.end - @first_hour, 0) }
+}
+
+fn Numbering.off_board(self, span: Span) -> Span {
+  Span { start: span.start + @first_hour, end: span.end + @first_hour }
+}
+
+fn empty_board(numbers: Numbering, tables: Map<Text, PowerTable>, forecast: Forecast) -> Board {
+  hours = max(forecast.end() - numbers.first_hour, 0)
+  prices = numbers.turbines.map((turbine, _) => {
+    points = tables.get(turbine) else panic("each job's turbine has a power table")
+    List.filled_by(hours, at => hourly_loss(points, forecast, numbers.first_hour + at).units)
+  })
+
+  Board(hours, prices, numbers.crews.size)
+}
+
+// Marks the hours that a job takes as it's booked now.
+fn occupy(edit board: Board, numbers: Numbering, job: Job, forecast: Forecast, now: Hour) {
+  if stopped_hours(job, forecast, now) is some(stop) {
+    board.stop_turbine(numbers.turbine(job), numbers.on_board(stop))
+  }
+
+  if holds_crew(job, forecast, now) and job.booked_span() is some(span) {
+    board.hold_crew(numbers.crew(job), numbers.on_board(span))
+  }
+}
+
+// Of the windows that end in the same hour, only the last to start is worth trying.
+fn shortest(windows: [Span]) -> List<Span> {
+  var kept = windows.reversed()
+  kept.dedup_by(window => window.end)
+  kept.reversed()
+}
+
+fn obstacle(windows: [Span]) -> Obstacle {
+  if windows.is_empty() { :no_window } else { :crew_busy }
+}
+
+// `open` has the oldest job first, which breaks ties in urgency. `tables` is by turbine.
+pub fn make_plan(
+  open: Map<Text, Job>,
+  tables: Map<Text, PowerTable>,
+  forecast: Forecast,
+  now: Hour,
+) -> Plan {
+  numbers = Numbering(open, now)
+  var board = empty_board(numbers, tables, forecast), plan = Plan {}
+  var dismantled = List<(Text, Job)>(), waiting = List<(Text, Job)>()
+  for id, job in open {
+    if is_sound(job, forecast, now) {
+      occupy(edit board, numbers, job, forecast, now)
+    } else if job.is_under_way() {
+      dismantled.push((id, job))
+    } else {
+      waiting.push((id, job))
+    }
+  }
+
+  // A dismantled turbine loses every hour until it's whole, so it gets its crew's first free
+  // window.
+  dismantled.sort_by(((_, job)) => job.working_since(now) is none)
+  for (id, job) in dismantled {
+    windows = windows_for(job, forecast, now)
+    var resumed = copy job
+    if windows.first_where(it => board.is_crew_free(numbers.crew(job), numbers.on_board(it)))
+        is some(window) {
+      starts = starts_in(job, forecast, window)
+      resumed.book(starts)
+      plan.proposals[id] = starts
+    } else {
+      plan.unplaced[id] = obstacle(windows)
+    }
+
+    occupy(edit board, numbers, resumed, forecast, now)
+  }
+
+  waiting.sort_by(((_, job)) => job.finish_by else Int.max_value())
+  tasks = waiting.map(((_, job)) => Task {
+    turbine: numbers.turbine(job),
+    crew: numbers.crew(job),
+    windows: shortest(windows_for(job, forecast, now)).map(window => numbers.on_board(window)),
+  })
+
+  found = schedule(tasks, board, search_steps)
+  for index, (id, job) in waiting {
+    match found.chosen[index] {
+      some(window) => plan.proposals[id] = starts_in(job, forecast, numbers.off_board(window))
+      none => plan.unplaced[id] = obstacle(tasks[index].windows)
+    }
+  }
+
+  plan.is_optimal = found.is_optimal
+  plan
+}

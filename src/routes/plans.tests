@@ -1,0 +1,108 @@
+import server/scenarios { Reply, wait }
+import /src/farm {
+  add_job, at, book_at, controller, crew, expect_stops, report_done, stop_for, upload, with_farm,
+}
+
+with scenarios
+
+// Expects the plan to have these stops, and the farm to have them once it's confirmed as it is.
+fn confirm_plan(stops: [(Text, Int, Int, Int)]) -> Reply {
+  plan = controller().get("/plan")
+  expect_stops(plan, stops, "estimate.")
+  expect plan.json_at("optimal") == "true"
+  expect controller().post("/bookings", plan.body).status() == 200
+  expect_stops(controller().get("/stops"), stops)
+  plan
+}
+
+test "a job gets the cheapest window in its shift, and the earliest of equals" {
+  with_farm(() => {
+    _ = upload([(11, 72, 8), (24, 30, 0), (36, 38, 4), (60, 62, 4)])
+    _ = add_job("norte", "T1", [(2, 10, true)])
+    _ = confirm_plan([("T1", 36, 38, 800)])
+    expect controller().get("/plan").int_at("proposals.size") == 0
+  })
+}
+
+test "two jobs share a stop that neither would choose alone" {
+  with_farm(() => {
+    _ = upload([(11, 72, 15), (12, 14, 3), (34, 36, 5), (58, 60, 4)])
+    _ = add_job("norte", "T1", [(2, 10, true)], ",\"finish_by\":\"{at(48)}\"")
+    _ = add_job("sur", "T1", [(2, 10, true)], ",\"not_before\":\"{at(24)}\"")
+    expect confirm_plan([("T1", 34, 36, 1000)]).int_at("estimate.stops.0.jobs.size") == 2
+  })
+}
+
+test "a new job joins a stop that's already booked" {
+  with_farm(() => {
+    _ = upload([(11, 48, 9), (12, 14, 1)])
+    _ = book_at(add_job("norte", "T1", [(3, 10, true)]), [33])
+    _ = add_job("sur", "T1", [(2, 10, true)])
+    _ = confirm_plan([("T1", 33, 36, 2700)])
+  })
+}
+
+test "a night left dismantled is weighed against a windier day" {
+  with_farm(() => {
+    _ = upload([(11, 72, 12), (18, 20, 1), (32, 34, 1), (60, 64, 9)])
+    _ = add_job("norte", "T1", [(2, 10, true), (2, 10, true)])
+    expect_stops(controller().get("/plan"), [("T1", 60, 64, 3600)], "estimate.")
+
+    _ = upload([(11, 72, 12), (18, 34, 1), (60, 64, 9)])
+    _ = confirm_plan([("T1", 18, 34, 1600)])
+  })
+}
+
+test "a crew's only calm window goes to the job that needs it, and the most urgent of those" {
+  with_farm(() => {
+    _ = upload([(11, 20, 12), (11, 13, 2), (18, 20, 11)])
+    _ = add_job("norte", "T1", [(2, 20, true)], ",\"finish_by\":\"{at(30)}\"")
+    older = add_job("norte", "T1", [(2, 5, true)])
+    _ = add_job("norte", "T2", [(2, 5, true)], ",\"finish_by\":\"{at(40)}\"")
+    _ = add_job("sur", "T2", [(2, 1, true)])
+    plan = confirm_plan([("T2", 11, 13, 400), ("T1", 18, 20, 2200)])
+    expect plan.text_at("unplaced.0.job") == older
+    expect plan.text_at("unplaced.0.reason") == "crew_busy"
+    expect plan.text_at("unplaced.1.reason") == "no_window"
+  })
+}
+
+test "with no forecast, nothing is proposed" {
+  with_farm(() => {
+    _ = add_job("norte", "T1", [(2, 10, true)])
+    expect confirm_plan([]).text_at("unplaced.0.reason") == "no_window"
+  })
+}
+
+test "a dismantled turbine is finished first, and other jobs use its stop for nothing" {
+  with_farm(() => {
+    _ = upload([(10, 72, 5)])
+    id = add_job("norte", "T1", [(1, 10, true), (2, 6, true)])
+    _ = book_at(id, [11, 32])
+    wait(1h)
+    _ = stop_for(id)
+    _ = report_done(id, 1)
+    _ = add_job("sur", "T1", [(2, 10, true)])
+    _ = upload([(12, 72, 9), (36, 38, 6), (60, 64, 0)])
+    plan = confirm_plan([("T1", 11, 38, 500 + 24 * 900 + 2 * 600)])
+    expect plan.int_at("proposals.0.stages.0.number") == 2
+  })
+}
+
+test "a crew in the middle of a stage isn't sent elsewhere, and keeps that stage's time" {
+  with_farm(() => {
+    _ = upload([(10, 48, 5)])
+    id = add_job("norte", "T1", [(6, 10, true), (1, 5, true)])
+    _ = book_at(id, [11, 17])
+    wait(1h)
+    _ = stop_for(id)
+    other = add_job("norte", "T2", [(1, 10, true)])
+    _ = upload([(12, 48, 7), (13, 14, 6)])
+    expect controller().get("/plan").text_at("proposals.0.stages.0.start") == at(18)
+    expect book_at(other, [13]).text_at("error") == "crew_busy"
+
+    _ = upload([(12, 48, 7), (19, 20, 5)])
+    plan = confirm_plan([("T1", 11, 20, 2 * 500 + 7 * 700), ("T2", 32, 33, 700)])
+    expect plan.text_at("proposals.0.stages.0.start") == at(11)
+  })
+}
