@@ -9,12 +9,15 @@ import /src/booking { mark }
 import /src/forecast { horizon }
 import /src/hours { Hour, Stamp, hour_of }
 import /src/power { Wind }
-import /src/state { database }
+import /src/state { State, database }
+import ./plans { PlanReply, plan_reply }
 import ./replies { MarkReply, mark_reply }
 
 pub fn add_routes(edit router: http.Router<Text>) {
   router.read("GET /forecast", show)
-  router.write("PUT /forecast", replace_forecast)
+
+  // The reply has a plan in it, which can take longer than a request usually may.
+  router.with(http.Options { cpu: 10s }, group => group.write("PUT /forecast", replace_forecast))
 }
 
 data Reading { time: Stamp, wind: Wind }
@@ -50,18 +53,27 @@ fn winds_in(readings: [Reading], now: Hour) -> Map<Hour, Wind> {
 }
 
 data MarkedJob { job: Text, turbine: Text, booking: format.Flat<MarkReply> }
-data Review is Json { bookings: List<MarkedJob> }
+data Review is Json { bookings: List<MarkedJob>, plan: format.Flat<PlanReply> }
 
+fn review(state: State, now: Hour) -> Review {
+  forecast = state.forecast_around(now)
+  bookings = state.open_jobs().filter_map((id, job) => {
+    marked = mark_reply(job, try mark(job, forecast, now))
+    MarkedJob { job: id, turbine: job.turbine, booking: format.Flat(marked) }
+  })
+
+  Review { bookings, plan: format.Flat(plan_reply(state, now)) }
+}
+
+// The forecast is saved before anything is planned, so that trouble with a plan can never leave an
+// older forecast in force, or keep other writers waiting.
 fn replace_forecast(planner: Planner, request: Request, new: Readings) -> Response {
-  database.write(request, planner.caller, (state, tx) => {
+  saved = database.write(request, planner.caller, (state, tx) => {
     now = hour_of(tx.now)
     state.replace_forecast(winds_in(new.hours, now), now)
-    forecast = state.forecast_around(now)
-    bookings = state.open_jobs().filter_map((id, job) => {
-      marked = mark_reply(job, try mark(job, forecast, now))
-      MarkedJob { job: id, turbine: job.turbine, booking: format.Flat(marked) }
-    })
-
-    http.json_of(200, Review { bookings })
+    http.empty(204)
   })
+
+  if saved.status != 204 { return saved }
+  http.json_of(200, review(database.state(), hour_of(Clock.now())))
 }

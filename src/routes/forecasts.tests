@@ -1,6 +1,7 @@
 import server/scenarios { wait }
 import /src/farm {
-  add_job, at, book_at, controller, crew, forecast_body, planner, upload, with_farm, with_server,
+  add_job, at, book_at, controller, crew, expect_stops, forecast_body, planner, upload, with_farm,
+  with_server,
 }
 
 with scenarios
@@ -87,5 +88,33 @@ test "a booking is missed once its first hour has passed" {
     expect crew().get("/jobs").text_at("jobs.0.booking.mark") == "sound"
     wait(1h)
     expect crew().get("/jobs").text_at("jobs.0.booking.problem.reason") == "missed"
+  })
+}
+
+test "a forecast proposes a replacement for an unworkable booking, and moves nothing by itself" {
+  with_farm(() => {
+    _ = upload([(11, 48, 5)])
+    (lift, oil) = (add_job("norte", "T1", [(2, 8, true)]), add_job("sur", "T2", [(2, 20, true)]))
+    _ = book_at(lift, [12])
+    _ = book_at(oil, [12])
+
+    reply = upload([(11, 48, 12), (34, 36, 7)])
+    expect reply.int_at("proposals.size") == 1 and reply.text_at("proposals.0.job") == lift
+    expect reply.json_at("proposals.0.replaces_booking") == "true"
+    expect_stops(reply, [("T2", 12, 14, 2400), ("T1", 34, 36, 1400)], "estimate.")
+    expect crew().get("/jobs/{lift}").text_at("stages.0.start") == at(12)
+
+    confirmed = controller().post("/bookings", reply.body)
+    expect confirmed.text_at("confirmed.0.stages.0.start") == at(34)
+    expect confirmed.text_at("confirmed.0.booking.mark") == "sound"
+  })
+}
+
+test "a proposal isn't confirmed once a newer forecast rules it out" {
+  with_farm(() => {
+    _ = add_job("norte", "T1", [(2, 8, true)])
+    stale = upload([(11, 48, 5)])
+    _ = upload([(11, 48, 9)])
+    expect controller().post("/bookings", stale.body).text_at("error") == "too_windy"
   })
 }
