@@ -1,0 +1,162 @@
+// Scenes that are about the whole server. Each route's own are beside it, in src/routes.
+import tasks
+import server/access_test { Customer }
+import server/request_search
+import server/scenarios { Reply, kill, start, wait }
+import ./farm {
+  add_job, at, book_at, booking_body, controller, crew, job_body, planner, power_table, report_done,
+  status_of, stop_for, upload, with_farm, with_server,
+}
+
+with scenarios
+
+fn submit_once(key: Int) -> Reply {
+  crew().with_header("idempotency-key", "key-{key}").post("/jobs", job_body("T1", [(2, 10, true)]))
+}
+
+test "whatever fails, an acknowledged job is kept, and a retry doesn't add it twice" {
+  with_farm(() => {
+    replies = simulate(() => tasks.map_index(2, key => submit_once(key)))
+    for reply in replies {
+      if reply.end is :status(201) { expect status_of(reply.text_at("id")) == "waiting" }
+    }
+
+    for key in 0..2 { expect submit_once(key).status() == 201 }
+    expect crew().get("/jobs").int_at("jobs.size") == 2
+  })
+}
+
+test "whatever fails, a plan is confirmed whole or not at all, and so is a forecast" {
+  with_farm(() => {
+    ids = ["T1", "T2"].map(turbine => add_job("norte", turbine, [(2, 10, true)]))
+    plan = upload([(11, 20, 5)])
+    (confirmed, uploaded) = simulate(() => {
+      (controller().post("/bookings", plan.body), upload([(32, 34, 5)]))
+    })
+
+    expect status_of(ids[0]) == status_of(ids[1])
+    if confirmed.end is :status(200) { expect status_of(ids[0]) == "booked" }
+
+    hours = crew().get("/forecast").int_at("hours.size")
+    expect hours == 2 or (hours == 9 and uploaded.end is not :status(200))
+  })
+}
+
+test "a booking that races a windy forecast is refused, or that forecast marks it" {
+  with_farm(() => {
+    _ = upload([(11, 20, 5)])
+    id = add_job("norte", "T1", [(2, 10, true)])
+    replies = simulate(only: [], () => {
+      tasks.map_index(2, i => if i == 0 { book_at(id, [12]) } else { upload([(11, 20, 15)]) })
+    })
+
+    if replies[0].status() == 200 {
+      expect replies[1].text_at("bookings.0.mark") == "unworkable"
+    } else {
+      expect replies[0].text_at("error") == "too_windy" and status_of(id) == "waiting"
+    }
+  })
+}
+
+type Few = Int where 0 <= it <= 3
+
+type Event =
+  | submit(Few, Bool, Bool)
+  | new_wind(Few, Few)
+  | confirm_plan
+  | start_work
+  | report
+  | pass(Few)
+
+type Events = List<Event> where it.size <= 25
+
+// Each open job that's in this status, with its crew and its next stage.
+fn jobs_that_are(status: Str) -> List<(Text, Text, Int)> {
+  reply = crew().get("/jobs")
+  List
+    .filled_by(reply.int_at("jobs.size"), index => "jobs.{index}")
+    .filter(job => reply.text_at("{job}.status") == status)
+    .map(job => {
+      (
+        reply.text_at("{job}.id"),
+        reply.text_at("{job}.crew"),
+        reply.int_at("{job}.stages.0.number"),
+      )
+    })
+}
+
+fn confirm_whole_plan() {
+  plan = controller().get("/plan")
+  reply = controller().post("/bookings", plan.body)
+  expect reply.status() == 200
+  for index in 0..reply.int_at("confirmed.size") {
+    expect reply.text_at("confirmed.{index}.booking.mark") == "sound"
+  }
+
+  expect crew().get("/stops").body == plan.json_at("estimate")
+}
+
+test "whatever has happened, the plan can be confirmed, and loses what it said" (events: Events) {
+  set_time_limit(5m)
+  with_farm(() => {
+    _ = add_job("norte", "T1", [(3, 10, true), (2, 6, true)])
+    _ = upload([(10, 60, 5)])
+    confirm_whole_plan()
+    for event in events {
+      match event {
+        :submit(size, is_south, can_pause) => {
+          stages = [(size + 1, 10, can_pause), (1, 6, true)]
+          _ = add_job(if is_south { "sur" } else { "norte" }, "T{1 + size % 2}", stages)
+        }
+        :new_wind(from, length) => {
+          _ = upload([(10, 60, 5), (12 + from, 13 + from + 7 * length, 8 + from)])
+        }
+        :confirm_plan => confirm_whole_plan()
+        :start_work => for (id, _, _) in jobs_that_are("booked") { _ = stop_for(id) }
+        :report => for (id, name, stage) in jobs_that_are("under_way") {
+          expect report_done(id, stage, name).status() == 200
+        }
+        :pass(hours) => wait(1h * (hours + 1))
+      }
+    }
+
+    confirm_whole_plan()
+  })
+}
+
+// Passes through every state of a job, so that the two searches below can reach each route.
+fn set_up(name: Str) -> Customer {
+  _ = planner().put("/turbines/{name}", power_table)
+  _ = upload([(10, 48, 5)])
+  first = if name == access_test.names[0] { 11 } else { 32 }
+  for step in 0..4 {
+    dates = ",\"not_before\":\"{at(11)}\",\"finish_by\":\"{at(48)}\""
+    id = add_job("norte", name, [(1, 10, true), (1, 10, true)], dates)
+    if step == 3 { continue }
+    _ = book_at(id, [first + 2 * step, first + 2 * step + 1])
+    if step == 2 { continue }
+    _ = stop_for(id)
+    _ = report_done(id, 1)
+    if step == 0 { _ = report_done(id, 2) }
+  }
+
+  Customer {
+    people: [controller(), planner(), crew()],
+    refused: [
+      (crew(), "PUT DELETE /*"),
+      (crew(), "POST /bookings"),
+      (crew(), "POST /jobs/:id/stop-turbine"),
+      (planner(), "POST DELETE /*"),
+      (controller(), "PUT /*"),
+    ],
+  }
+}
+
+test "each route refuses strangers, and the roles that it isn't for" {
+  set_time_limit(5m)
+  access_test.run(with_server, set_up, [:shared("/*")])
+}
+
+test "no sequence of requests breaks a rule" (seed: request_search.Seed) {
+  request_search.run(with_server, seed, set_up)
+}
