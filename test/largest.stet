@@ -1,0 +1,100 @@
+// Runs the largest farm that the limits allow through the built server: 500 turbines with 200
+// points each, 744 hours of forecast, and 500 open jobs of 20 stages. Then it kills the server, and
+// checks that the bookings were really on the disk.
+import exec
+import json
+import settings
+import web
+
+fn token(role: Str) -> Text { "{role}-0123456789abcdef" }
+
+const crew_count = 50
+
+fn start() -> exec.Child {
+  program = settings.program("PROGRAM") else panic("PROGRAM isn't set")
+  crews = List.filled_by(crew_count, number => "crew{number}:{token("crew{number}")}")
+  options = exec.Start {
+    output: :pipe,
+    error: :discard,
+    overrides: exec.any_environment(),
+    env: [
+      exec.Variable { name: "CREW_TOKENS", value: crews.join(",") },
+      exec.Variable { name: "PLANNER_TOKENS", value: "planner:{token("planner")}" },
+      exec.Variable { name: "CONTROLLER_TOKENS", value: "controller:{token("controller")}" },
+    ],
+  }
+
+  :started(server) = exec.start(program, options) else panic("the server didn't start")
+  if Exec.stream(server, :output)?.next() is none { panic("the server didn't start") }
+  server
+}
+
+fn client(name: Str) -> web.Client {
+  url = settings.url("URL") else panic("URL isn't set")
+  web.Client { site: web.site(url), auth: web.bearer_from_secret(token(name), url) }
+}
+
+fn add_turbines() {
+  points = List.filled_by(200, wind => "\{\"wind\":{wind / 2}.{wind % 2 * 5},\"kw\":{wind * 250}}")
+  body: Text = "\{\"power_table\":[{points.join(",")}]}"
+  for number in 0..500 {
+    _ = client("planner")
+      .request("/turbines/T{number}", web.Request { method: "PUT", body: :json(body) })
+  }
+}
+
+fn add_jobs() {
+  stages = List.filled_by(20, index => {
+    json.object()
+      .put("name", "s".repeat(200))
+      .put("hours", 1)
+      .put("max_wind", 12 + index % 5)
+      .put("can_pause_after", index % 2 == 1)
+      .finish()
+  })
+
+  for number in 0..500 {
+    fields =
+      "\"turbine\":\"T{number % 250}\",\"title\":\"Overhaul\",\"shift\":\{\"from\":0,\"until\":24}"
+    body: Text = "\{{fields},\"stages\":[{stages.join(",")}]}"
+    _ = client("crew{number * 7 / 5 % crew_count}").post("/jobs", :json(body))
+  }
+}
+
+fn upload_forecast(extra_wind: Int) -> json.Doc {
+  now = Clock.now().round_down(1h)
+  hours = List.filled_by(744, at => {
+    // Nothing can be booked in the first hour, in case that begins while this runs.
+    wind = if at == 0 { 99 } else { (at % 53 - 26).abs() / 2 + at % 3 + extra_wind }
+    "\{\"time\":\"{now + 1h * (at + 1)}\",\"wind\":{wind}}"
+  })
+
+  body: Text = "\{\"hours\":[{hours.join(",")}]}"
+  request = web.Request { method: "PUT", body: :json(body) }
+  json.parse(client("planner").request("/forecast", request).body)
+}
+
+fn lost_kwh() -> Text {
+  json.parse(client("controller").get("/stops").body).at("lost_kwh").json()
+}
+
+fn main() {
+  var server = start()
+  add_turbines()
+  add_jobs()
+  plan = upload_forecast(0)
+  if plan.at("proposals").items().count() != 500 { panic("some jobs weren't placed") }
+  _ = client("controller").post("/bookings", :json(plan.root().json()))
+
+  _ = exec.stop(server, :kill, 0s)
+  server = start()
+  _ = client("controller").get("/plan")
+  _ = client("controller").get("/jobs?limit=200")
+
+  review = upload_forecast(3)
+  if review.at("bookings").items().count() != 500 { panic("some bookings were lost") }
+  _ = client("controller").post("/bookings", :json(review.root().json()))
+  if lost_kwh() != review.at("estimate").at("lost_kwh").json() { panic("the estimate was wrong") }
+
+  if exec.stop(server, :term, 10s) is not :exited(0) { panic("the server didn't stop cleanly") }
+}
