@@ -46,7 +46,7 @@ fn add_turbines() {
 fn add_jobs() {
   stages = List.filled_by(20, index => {
     json.object()
-      .put("name", "s".repeat(200))
+      .put("name", "\u{1}".repeat(200))  // JSON spells each of these in six bytes.
       .put("hours", 1)
       .put("max_wind", 12 + index % 5)
       .put("can_pause_after", index % 2 == 1)

@@ -11,8 +11,9 @@ import /src/state { State, database }
 import ./replies { JobReply, job_reply }
 
 pub fn add_routes(edit router: http.Router<Text>) {
-  // A plan can be sent back as it is, although it has much more in it than this reads.
-  options = http.Options { ignores_unknown_names: true, max_body: 8_000_000 }
+  // A plan can be sent back as it is, although it has much more in it than this reads. The
+  // largest is about 14 MB.
+  options = http.Options { ignores_unknown_names: true, max_body: 16_000_000 }
   router.with(options, group => group.write("POST /bookings", confirm))
   router.write("DELETE /jobs/:id/booking", release)
 }
