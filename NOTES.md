@@ -24,3 +24,37 @@ The spec is silent on these, so each has the answer that seemed safest.
 5. No crew is booked for two jobs at once.
 6. No work is recorded on a turbine until a controller has stopped it.
 7. When a plan says that it loses the least electricity, no other times for its jobs lose less.
+
+## Other rules
+Planning
+- Sound bookings are never moved. A controller has to release one before confirming other times.
+- A dismantled turbine's job gets its crew's first free window, even after its `finish_by`. The
+  waiting jobs are then fitted around that, and rule 7 is about them.
+- If a crew can't do everything, the earliest `finish_by` goes first, and then the oldest job. A job
+  is never left out to save electricity.
+- Among plans that lose the same electricity, the one with fewer stopped hours wins.
+- Nothing is booked in an hour that has begun, but a stage that's being worked on may keep its time.
+- A job is refused if its work between two pauses is longer than its shift, or if its dates leave too
+  few hours.
+
+Marks
+- A wind equal to the limit is workable. The wind during a pause doesn't matter.
+- An unworkable booking is kept, and is sound again if a later forecast allows it. Meanwhile its crew
+  is free, unless they're in the middle of one of its stages. Confirming another job over it releases
+  it, and the reply lists it as `released`.
+- A booking is `missed` if its first hour ends before the turbine is stopped, or a stage's time ends
+  before it's reported. Reporting the stage late clears that.
+- A stage that's interrupted is booked again in full. If the stage before it allowed no pause, the
+  weather has forced one, so rule 2 covers only the stages that are left.
+- A stage is reported after the fact, so its report is accepted whatever the time or the forecast.
+
+Forecasts and losses
+- An upload's past hours are ignored, and the current hour keeps its wind if it's left out. Listing an
+  hour twice is refused. The last upload to arrive is the latest forecast.
+- Output is interpolated between a power table's points, and is zero outside them.
+- Any hour that a recorded stop touches is charged whole. Past hours are priced by the last forecast
+  that they had, and the turbine's current power table.
+- An unworkable booking loses nothing unless its turbine is already stopped. That stop is then
+  `open_ended`, and is charged to the end of the forecast.
+- A controller who cancels a job that's under way is saying that the turbine can run again.
+- Turbines and closed jobs are never removed.

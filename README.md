@@ -2,3 +2,95 @@
 
 An HTTP service that books wind turbine repairs into calm forecast periods, and chooses the times
 that sacrifice the least electricity.
+
+A **planner** uploads power tables and hourly forecasts. **Crews** submit jobs as stages. The service
+proposes times, combines jobs on the same turbine and estimates the lost production. A **controller**
+confirms the bookings and stops the turbines. [NOTES.md](NOTES.md) has the rules, and the decisions
+that the spec left open.
+
+## Running it
+
+    stet build
+    export CREW_TOKENS=norte:norte-0123456789ab,sur:sur-0123456789abcd
+    export PLANNER_TOKENS=pilar:pilar-0123456789ab
+    export CONTROLLER_TOKENS=carmen:carmen-0123456789a
+    tmp/main
+
+Each setting lists `name:token` pairs, so use random tokens of your own. A crew is known by its name.
+`HOST` and `PORT` are 127.0.0.1 and 8080 unless they're set, the data goes in the folder `DATA`, or
+else data/, and `HOSTS` lists any host names that it should answer to.
+
+In another shell, with GNU `date`:
+
+    call() { token=$1 method=$2 route=$3; shift 3
+      curl -sS -X "$method" -H "Authorization: Bearer $token" "127.0.0.1:8080$route" "$@"; echo; }
+    planner=pilar-0123456789ab crew=norte-0123456789ab controller=carmen-0123456789a
+    day=$(date -u -d tomorrow +%F)
+
+    call $planner PUT /turbines/T1 --json '{"power_table": [
+      {"wind": 3, "kw": 0}, {"wind": 13, "kw": 2000}, {"wind": 25, "kw": 2000}]}'
+    call $planner PUT /forecast --json '{"hours": [
+      {"time": "'$day'T09:00:00Z", "wind": 7.5}, {"time": "'$day'T10:00:00Z", "wind": 5},
+      {"time": "'$day'T11:00:00Z", "wind": 4},   {"time": "'$day'T12:00:00Z", "wind": 9}]}'
+    call $crew POST /jobs --json '{"turbine": "T1", "title": "Replace a yaw motor", "stages": [
+      {"name": "Lift", "hours": 1, "max_wind": 8, "can_pause_after": false},
+      {"name": "Fit", "hours": 1, "max_wind": 12, "can_pause_after": true}]}'
+    call $controller GET /plan | call $controller POST /bookings --json @-
+    call $controller GET /stops
+
+That books the job from 10:00 to 12:00 UTC, and loses 600 kWh.
+
+## Routes
+
+Wind is in m/s, with up to two decimals, and power is in kW, with up to three. A time is RFC 3339, on
+the hour, with any offset, and is shown in Madrid's. Anyone with a token may read everything.
+
+| Route | Who | What it does |
+|-|-|-|
+| `PUT /turbines/:id` | planner | Adds a turbine, or replaces its `power_table` |
+| `GET /turbines`, `GET /turbines/:id` | | Lists the turbines, or shows a power table |
+| `PUT /forecast` | planner | Replaces the forecast. The reply marks each of the `bookings`, and has a plan's fields |
+| `GET /forecast` | | Shows it from the current hour on |
+| `POST /jobs` | crew | Submits a job, which may also have `not_before`, `finish_by` and a `shift` such as `{"from": 22, "until": 6}` |
+| `GET /jobs`, `GET /jobs/:id` | | Shows jobs and their marks. The list is of open ones unless `closed=true`. It takes a `limit`, and the last page's `next` as `from` |
+| `GET /plan` | | Has `proposals` for the jobs with no sound booking, those that are `unplaced`, and the farm's `estimate` if it's all confirmed |
+| `POST /bookings` | controller | Confirms all of the `proposals` or none. Send a plan as it is, part of one, or your own times: `{"proposals": [{"job": ID, "stages": [{"start": TIME}]}]}` |
+| `DELETE /jobs/:id/booking` | controller | Releases a booking, so that the job is planned again |
+| `POST /jobs/:id/stop-turbine` | controller | Records that the turbine is stopped, for a job with a sound booking |
+| `POST /jobs/:id/stages/:number/done` | its crew | Reports the next stage, counting from 1. The last one ends the job and its stop |
+| `POST /jobs/:id/cancel` | controller, or its crew before the stop | Closes a job unfinished |
+| `GET /stops` | | Lists the stops and their `lost_kwh`, from the current hour on, or between `from` and `until` |
+| `GET /healthz` | no token | Says that the server is ready |
+
+A booking's `mark` is `sound`, or `unworkable` with a `problem` of `too_windy`, `no_forecast` or
+`missed`. A job is unplaced for `no_window` or `crew_busy`. A refusal has an `error` code and a
+`message`. A write may have an `idempotency-key` header, which makes it safe to repeat.
+
+A plan has `"optimal": true` if the search finished, so that no other times for its waiting jobs lose
+less. That's usual for up to about eight jobs that are linked by crews or turbines. For more, it's the
+best that a fraction of a second's search found, and every proposal in it is still workable.
+
+A farm may have 500 turbines, with 200 points in a power table, and 500 open jobs of 20 stages. A
+forecast may reach 31 days ahead, and `/stops` covers up to 366 days at a time.
+
+## What's proved, and what isn't
+
+**Proved,** for every input to the function that decides it:
+- Times are accepted for a job only if each hour of each stage has a forecast at or below that
+  stage's limit, and the stages are in order and pause only where they may (`refusal`).
+- A booking is marked sound only if each hour of each stage that's left has such a forecast (`mark`).
+- A job stops its turbine through the pauses of a sound booking, and a dismantled turbine counts as
+  stopped now, whatever became of its booking (`stopped_hours`).
+- A turbine's stops cover exactly the hours that its jobs need, and their losses add up to one charge
+  for each of those hours (`combine`).
+
+Reading the forecast and the jobs from the store for those functions, an hour's price, and the
+replies are only tested.
+
+**Checked on every change** to the stored data, whichever route makes it: a new booking passes
+`refusal`, is made by a controller, and doesn't put a crew in two places. No stage is recorded until a
+controller has stopped the turbine, and the stop lasts until the last stage or a controller's cancel.
+
+**Only tested:** that workable times are found and accepted, and that an optimal plan loses the least,
+both against trying every choice on small farms. So are shifts, dates, roles, races, crashes, disk
+faults and the largest farm.
