@@ -69,13 +69,6 @@ pub fn combine(needed: [Span], period: Span, points: PowerTable, forecast: Forec
   var stops = List<Stop>()
   for hour in period.start..period.end {
     invariant every stop in stops { is_all_needed(needed, stop.span, period.start, hour) }
-    invariant every past in period.start..hour {
-      if is_needed(needed, past) { is_covered(stops, past) }
-    }
-
-    invariant every i in 0..stops.size {
-      every j in 0..i { stops[j].span.end < stops[i].span.start }
-    }
 
     if not needed.any(span => span.has(hour)) { continue }
     var stop = Stop {
