@@ -93,6 +93,7 @@ type Attempt {
 }
 
 // Tries each way to place the rest of the group, unless it can't beat the best that's known.
+// allow(may-not-terminate): each level places one more of the group, which has at most 500 tasks.
 fn Search.branch(edit self, edit attempt: Attempt, spent: Cost) {
   var floors = List<Floor>()
   for index in attempt.group {
