@@ -44,9 +44,16 @@ Marks
   it, and the reply lists it as `released`.
 - A booking is `missed` if its first hour ends before the turbine is stopped, or a stage's time ends
   before it's reported. Reporting the stage late clears that.
-- A stage that's interrupted is booked again in full. If the stage before it allowed no pause, the
-  weather has forced one, so rule 2 covers only the stages that are left.
+- A stage that's interrupted is booked again in full.
 - A stage is reported after the fact, so its report is accepted whatever the time or the forecast.
+
+After a finished stage that allows no pause
+- The next stage is due in the hour after the report, or at its booked time if that's in progress.
+  Releasing the booking doesn't change that, and later times are refused as `forbidden_pause`.
+- If the forecast is missing or too windy for going on then, up to the next pause that's allowed, the
+  weather has forced a pause. Any workable time may be confirmed, and the stage is then due at that.
+- If the hour has passed or is off shift, the stage gets the first one that's still workable. Another
+  job of its crew's is no excuse: the plan says `crew_busy` until a controller releases that one.
 
 Forecasts and losses
 - An upload's past hours are ignored, and the current hour keeps its wind if it's left out. Listing an

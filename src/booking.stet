@@ -3,6 +3,7 @@
 import ./forecast { Forecast }
 import ./hours { Hour }
 import ./job { Job, Stage }
+import ./resume { is_put_off }
 
 pub type Fault =
   | no_forecast
@@ -97,6 +98,11 @@ fn shift_problem(job: Job, starts: [Hour]) -> Problem? {
   none
 }
 
+fn resume_problem(job: Job, start: Hour, forecast: Forecast, now: Hour) -> Problem? {
+  if not is_put_off(job, start, forecast, now) { return none }
+  Problem { fault: :forbidden_pause, stage: 0, hour: start }
+}
+
 // Returns why these times can't be confirmed for the job, or none if they can.
 pub fn refusal(job: Job, starts: [Hour], forecast: Forecast, now: Hour) -> Problem? {
   require starts.size == job.stages.size and starts.size > 0
@@ -112,6 +118,7 @@ pub fn refusal(job: Job, starts: [Hour], forecast: Forecast, now: Hour) -> Probl
     else date_problem(job, starts, now)
     else weather_problem(job.stages, starts, forecast)
     else shift_problem(job, starts)
+    else resume_problem(job, starts[0], forecast, now)
 }
 
 // The turbine has to be stopped by the end of the booking's first hour, and each stage has to be

@@ -58,6 +58,10 @@ pub data Job {
   finish_by: Hour? = none,
   progress: Progress = :not_started,
   booking: List<Hour>? = none,  // The first hour of each stage that's left.
+
+  // When the next stage could begin after the last report, or else was last confirmed for. It
+  // outlasts a release, so that releasing a booking can't allow a pause.
+  resumes_at: Hour? = none,
 }
 
 pub fn Job.is_open(self) -> Bool { @progress is :not_started | :under_way(_) }
@@ -98,9 +102,10 @@ pub fn Job.has_booking_of(self, later: Job) -> Bool {
 }
 
 pub fn Job.book(edit self, starts: [Hour]) {
-  require starts.size == @stages.size
+  require starts.size == @stages.size and starts.size > 0
 
   @booking = copy starts
+  @resumes_at = starts[0]
 }
 
 pub fn Job.release(edit self) { @booking = none }
@@ -127,6 +132,8 @@ pub fn Job.finish_stage(edit self, now: Hour) {
     @progress = :finished(@stopped_so_far(now) else panic("the job is under way"))
     @release()
   }
+
+  @resumes_at = @working_since(now) else now + 1
 }
 
 pub fn Job.cancel(edit self, now: Hour) {

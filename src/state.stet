@@ -80,8 +80,14 @@ fn guard_bookings(before: State, after: State, edit tx: Tx) {
 
   now = hour_of(tx.now)
   forecast = after.forecast_around(now)
-  is_workable =
-    all_new_bookings(before, after, (_, job, starts) => refusal(job, starts, forecast, now) is none)
+
+  // The new times are judged for the job as it was, or they'd count as those that it already had.
+  is_workable = all_new_bookings(before, after, (id, job, starts) => {
+    before.jobs.get(id) is some(was)
+      and was.stages == job.stages
+      and refusal(was, starts, forecast, now) is none
+  })
+
   tx.guard_rule("a booking is workable when it's confirmed", is_workable)
 
   open = after.open_jobs()

@@ -1,6 +1,6 @@
 // These tests break each rule in `State.rules` on purpose, since the routes never do.
 import ./access { Role }
-import ./job { Progress, Stage }
+import ./job { Progress, Shift, Stage }
 import ./power { Point }
 
 fn is_allowed(before: State, role: Role, make_edit: fn(edit State)) -> Bool {
@@ -80,6 +80,20 @@ test "only a controller confirms a booking, and only a workable one" {
   expect is_allowed(before, :controller, state => book(edit state, "a", 10))
   expect not is_allowed(before, :crew, state => book(edit state, "a", 10))
   expect not is_allowed(before, :controller, state => book(edit state, "a", each(7, 11)))
+}
+
+test "a job that's under way isn't booked in the past, or after a pause that it can't make" {
+  var job = Job { ..job_for("norte"), progress: :under_way(-1) }
+  var before = with_weather(job)
+  for hour in 0..2 { before.winds.put(hour, 10) }
+  _ = before.jobs.update("a", it => it.shift = Shift { from: 0, until: 24 })
+  expect is_allowed(before, :controller, state => book(edit state, "a", 9))
+  expect not is_allowed(before, :controller, state => book(edit state, "a", 0))
+
+  job.done = [Stage { ..job.stages[0], can_pause_after: false }]
+  job.resumes_at = 8
+  expect is_allowed(with_weather(job), :controller, state => book(edit state, "a", 8))
+  expect not is_allowed(with_weather(job), :controller, state => book(edit state, "a", 9))
 }
 
 test "no crew is booked for two jobs at once" {

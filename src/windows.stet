@@ -2,6 +2,7 @@
 import ./forecast { Forecast }
 import ./hours { Hour, Span }
 import ./job { Job, span_of }
+import ./resume { due_hour }
 
 // `next_start[stage][hour - first]` is the earliest hour, from that one on, at which the stage can
 // begin, along with any stages that have to follow it at once.
@@ -61,8 +62,10 @@ fn Timetable.starts_from(self, job: Job, start: Hour) -> List<Hour>? {
 pub fn windows_for(job: Job, forecast: Forecast, now: Hour) -> List<Span> {
   in_progress = job.working_since(now)
   timetable = Timetable(job, forecast, in_progress else now + 1)
+  due = due_hour(job, forecast, now)
   var windows = List<Span>()
   for start in timetable.first..forecast.end() {
+    if due is some(latest) and start > latest and not windows.is_empty() { break }
     if start <= now and in_progress != some(start) { continue }
     if job.not_before is some(earliest) and start < earliest { continue }
     window = span_of(job.stages, timetable.starts_from(job, start) else continue)

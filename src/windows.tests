@@ -33,6 +33,7 @@ test "the windows are the shortest of all the times that could be confirmed" (
   shift: Small,
   dates: (Offset?, Offset?),
   is_working: Bool,
+  unpaused_until: Offset?,
 ) {
   stages = small.map(it => Stage {
     name: "work",
@@ -47,6 +48,12 @@ test "the windows are the shortest of all the times that could be confirmed" (
   if is_working {
     job.book(List.filled_by(stages.size, index => 3 * index))
     job.stop_turbine(0)
+  }
+
+  if unpaused_until is some(due) {
+    job.stop_turbine(0)
+    job.done = [Stage { name: "lift", hours: 1, max_wind: 1, can_pause_after: false }]
+    job.resumes_at = due / 2
   }
 
   var forecast = Forecast { first: 0, winds: List.filled(14, some(Wind(1))) }

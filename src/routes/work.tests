@@ -83,3 +83,76 @@ test "only a controller cancels a job whose turbine is stopped" {
     expect status_of(id) == "canceled"
   })
 }
+
+// Two stages with no pause between them are booked for 11:00 and 13:00 on Monday. It's 12:50, and
+// the first has just been reported. `later` has any stages after those two, and their starts.
+fn between_stages(later: [((Int, Int, Bool), Int)] = []) -> Text {
+  _ = upload([(10, 72, 5)])
+  id = add_job("norte", "T1", [(2, 10, false), (2, 10, true)] + later.map(it => it.0))
+  expect book_at(id, [11, 13] + later.map(it => it.1)).status() == 200
+  expect stop_for(id).status() == 200
+  wait(2h + 50m)
+  expect report_done(id, 1).status() == 200
+  id
+}
+
+fn release(id: Str) {
+  expect controller().delete("/jobs/{id}/booking").status() == 204
+}
+
+fn proposed_start() -> Text {
+  controller().get("/plan").text_at("proposals.0.stages.0.start")
+}
+
+test "releasing a booking doesn't allow a pause that the crew ruled out" {
+  with_farm(() => {
+    id = between_stages()
+    release(id)
+    for start in [14, 32, 56] {
+      expect book_at(id, [start]).text_at("error") == "forbidden_pause"
+    }
+
+    expect proposed_start() == at(13)
+    expect book_at(id, [13]).text_at("confirmed.0.booking.mark") == "sound"
+  })
+}
+
+test "a stage that should have followed at once, and didn't, gets the first hour that it can" {
+  with_farm(() => {
+    id = between_stages()
+    if each(true, false) { release(id) }
+    wait(3h)
+    expect book_at(id, [17]).text_at("error") == "forbidden_pause"
+    expect proposed_start() == at(16)
+
+    // The shift is too nearly over, and the morning begins with a windy hour.
+    wait(3h)
+    _ = upload([(19, 72, 5), (32, 33, 15)])
+    expect book_at(id, [34]).text_at("error") == "forbidden_pause"
+    expect proposed_start() == at(33)
+    expect book_at(id, [33]).text_at("confirmed.0.booking.mark") == "sound"
+  })
+}
+
+test "the weather can force a pause, and the stage is then due at its new time" {
+  with_farm(() => {
+    id = between_stages()
+    _ = if each(true, false) { upload([(13, 72, 5), (14, 15, 11)]) } else { upload([(15, 72, 5)]) }
+    wait(each(0h, 5h))
+    expect book_at(id, [34]).text_at("confirmed.0.booking.mark") == "sound"
+
+    release(id)
+    expect book_at(id, [56]).text_at("error") == "forbidden_pause"
+    expect book_at(id, [each(33, 34)]).text_at("confirmed.0.booking.mark") == "sound"
+  })
+}
+
+test "wind in a later stage doesn't excuse a pause before this one" {
+  with_farm(() => {
+    id = between_stages([((1, 10, true), 32)])
+    _ = upload([(13, 72, 5), (32, 33, 15)])
+    wait(each(0h, 1h))
+    expect book_at(id, [each(14, 33), 36]).text_at("error") == "forbidden_pause"
+    expect book_at(id, [13, 36]).text_at("confirmed.0.booking.mark") == "sound"
+  })
+}
