@@ -54,6 +54,7 @@ After a finished stage that allows no pause
   weather has forced a pause. Any workable time may be confirmed, and the stage is then due at that.
 - If the hour has passed or is off shift, the stage gets the first one that's still workable. Another
   job of its crew's is no excuse: the plan says `crew_busy` until a controller releases that one.
+- A stage that's reported early can leave such a pause in its booking, which is then unworkable.
 
 Forecasts and losses
 - An upload's past hours are ignored, and the current hour keeps its wind if it's left out. Listing an

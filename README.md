@@ -62,8 +62,8 @@ the hour, with any offset, and is shown in Madrid's. Anyone with a token may rea
 | `GET /stops` | | Lists the stops and their `lost_kwh`, from the current hour on, or between `from` and `until` |
 | `GET /healthz` | no token | Says that the server is ready |
 
-A booking's `mark` is `sound`, or `unworkable` with a `problem` of `too_windy`, `no_forecast` or
-`missed`. A job is unplaced for `no_window` or `crew_busy`. A refusal has an `error` code and a
+A booking's `mark` is `sound`, or `unworkable` with a `problem` of `too_windy`, `no_forecast`,
+`missed` or `forbidden_pause`. A job is unplaced for `no_window` or `crew_busy`. A refusal has an `error` code and a
 `message`. A write may have an `idempotency-key` header, which makes it safe to repeat.
 
 A plan has `"optimal": true` if the search finished, so that no other times for its waiting jobs lose

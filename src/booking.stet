@@ -135,7 +135,9 @@ pub fn mark(job: Job, forecast: Forecast, now: Hour) -> Mark? {
   claim (result is none) == (job.booking is none)
   claim if job.booking is some(starts) {
     (result is some(:sound))
-      == (not is_missed(job, starts[0], now) and is_calm(job.stages, starts, forecast))
+      == (not is_missed(job, starts[0], now)
+        and is_calm(job.stages, starts, forecast)
+        and not is_put_off(job, starts[0], forecast, now))
   }
 
   starts = try job.booking
@@ -144,8 +146,11 @@ pub fn mark(job: Job, forecast: Forecast, now: Hour) -> Mark? {
   }
 
   // This includes the past hours of a stage that isn't done, since the crew couldn't work in a
-  // windy one, and now needs longer.
-  match weather_problem(job.stages, starts, forecast) {
+  // windy one, and now needs longer. A stage that's finished early can leave a pause before the
+  // next.
+  found =
+    weather_problem(job.stages, starts, forecast) else resume_problem(job, starts[0], forecast, now)
+  match found {
     some(problem) => :unworkable(problem)
     none => :sound
   }

@@ -156,3 +156,34 @@ test "wind in a later stage doesn't excuse a pause before this one" {
     expect book_at(id, [13, 36]).text_at("confirmed.0.booking.mark") == "sound"
   })
 }
+
+test "a stage that's finished early doesn't leave a sound booking with a pause in it" {
+  with_farm(() => {
+    _ = upload([(10, 72, 5)])
+    can_pause = each(false, true)
+    id = add_job("norte", "T1", [(2, 10, can_pause), (2, 10, true)])
+    _ = book_at(id, [56, 58])
+    _ = stop_for(id)
+    wait(2h)
+    reply = report_done(id, 1)
+    if can_pause {
+      expect reply.text_at("booking.mark") == "sound"
+      return
+    }
+
+    expect reply.text_at("booking.problem.reason") == "forbidden_pause"
+    expect upload([(13, 72, 5), (13, 14, 11)]).text_at("bookings.0.mark") == "sound"
+    expect upload([(13, 72, 5)]).text_at("bookings.0.mark") == "unworkable"
+    expect proposed_start() == at(13)
+    expect book_at(id, [13]).text_at("confirmed.0.booking.mark") == "sound"
+  })
+}
+
+test "a pause that the weather forced stays sound when the weather clears" {
+  with_farm(() => {
+    id = between_stages()
+    _ = upload([(13, 72, 5), (13, 20, 15)])
+    _ = book_at(id, [32])
+    expect upload([(13, 72, 5)]).text_at("bookings.0.mark") == "sound"
+  })
+}
