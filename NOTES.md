@@ -29,7 +29,8 @@ The spec is silent on these, so each has the answer that seemed safest.
 Planning
 - Sound bookings are never moved. A controller has to release one before confirming other times.
 - A dismantled turbine's job gets its crew's first free window, even after its `finish_by`. The
-  waiting jobs are then fitted around that, and rule 7 is about them.
+  waiting jobs are then fitted around that, and rule 7 is about them. If a crew has several, one
+  that's being worked on goes first, then one whose next stage is due at once, and then the oldest.
 - If a crew can't do everything, the earliest `finish_by` goes first, and then the oldest job. A job
   is never left out to save electricity.
 - Among plans that lose the same electricity, the one with fewer stopped hours wins.
@@ -40,8 +41,8 @@ Planning
 Marks
 - A wind equal to the limit is workable. The wind during a pause doesn't matter.
 - An unworkable booking is kept, and is sound again if a later forecast allows it. Meanwhile its crew
-  is free, unless they're in the middle of one of its stages. Confirming another job over it releases
-  it, and the reply lists it as `released`.
+  is free, unless they're in the middle of one of its stages, or the next is due at once (below).
+  Confirming another job over it releases it, and the reply lists it as `released`.
 - A booking is `missed` if its first hour ends before the turbine is stopped, or a stage's time ends
   before it's reported. Reporting the stage late clears that.
 - A stage that's interrupted is booked again in full.

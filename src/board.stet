@@ -68,10 +68,13 @@ pub fn Board.stop_turbine(edit self, turbine: Size, span: Span) {
 
 pub fn Board.hold_crew(edit self, crew: Size, span: Span) { @crews[crew].change_uses(span, 1) }
 
+// Takes back one `hold_crew`.
+pub fn Board.free_crew(edit self, crew: Size, span: Span) { @crews[crew].change_uses(span, -1) }
+
 // Takes back one `stop_turbine` and one `hold_crew`.
 pub fn Board.free(edit self, turbine: Size, crew: Size, span: Span) {
   @turbines[turbine].change_uses(span, -1)
-  @crews[crew].change_uses(span, -1)
+  @free_crew(crew, span)
 }
 
 pub fn Board.is_crew_free(self, crew: Size, span: Span) -> Bool {

@@ -3,7 +3,7 @@
 import ./forecast { Forecast }
 import ./hours { Hour }
 import ./job { Job, Stage }
-import ./resume { is_put_off }
+import ./resume { due_hour, is_put_off }
 
 pub type Fault =
   | no_forecast
@@ -160,9 +160,12 @@ pub fn is_sound(job: Job, forecast: Forecast, now: Hour) -> Bool {
   mark(job, forecast, now) is some(:sound)
 }
 
-// An unworkable booking frees its crew for other jobs, unless they're in the middle of a stage.
+// An unworkable booking frees its crew for other jobs, unless they're in the middle of a stage, or
+// between two that allow no pause.
 pub fn holds_crew(job: Job, forecast: Forecast, now: Hour) -> Bool {
-  is_sound(job, forecast, now) or job.working_since(now) is not none
+  is_sound(job, forecast, now)
+    or job.working_since(now) is not none
+    or due_hour(job, forecast, now) is not none
 }
 
 // Whether two jobs' bookings need the same crew in the same hour.

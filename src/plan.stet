@@ -5,6 +5,7 @@ import ./forecast { Forecast }
 import ./hours { Hour, Span }
 import ./job { Job }
 import ./power { PowerTable }
+import ./resume { due_hour }
 import ./schedule { schedule }
 import ./search { Task }
 import ./stops { hourly_loss, stopped_hours }
@@ -64,13 +65,18 @@ fn empty_board(numbers: Numbering, tables: Map<Text, PowerTable>, forecast: Fore
   Board(hours, prices, numbers.crews.size)
 }
 
+// The hours in which a job's booking keeps its crew from other jobs.
+fn held_hours(job: Job, forecast: Forecast, now: Hour) -> Span? {
+  if holds_crew(job, forecast, now) { job.booked_span() } else { none }
+}
+
 // Marks the hours that a job takes as it's booked now.
 fn occupy(edit board: Board, numbers: Numbering, job: Job, forecast: Forecast, now: Hour) {
   if stopped_hours(job, forecast, now) is some(stop) {
     board.stop_turbine(numbers.turbine(job), numbers.on_board(stop))
   }
 
-  if holds_crew(job, forecast, now) and job.booked_span() is some(span) {
+  if held_hours(job, forecast, now) is some(span) {
     board.hold_crew(numbers.crew(job), numbers.on_board(span))
   }
 }
@@ -100,6 +106,11 @@ pub fn make_plan(
     if is_sound(job, forecast, now) {
       occupy(edit board, numbers, job, forecast, now)
     } else if job.is_under_way() {
+      // These hours stay its own until it has been given others.
+      if held_hours(job, forecast, now) is some(span) {
+        board.hold_crew(numbers.crew(job), numbers.on_board(span))
+      }
+
       dismantled.push((id, job))
     } else {
       waiting.push((id, job))
@@ -107,9 +118,16 @@ pub fn make_plan(
   }
 
   // A dismantled turbine loses every hour until it's whole, so it gets its crew's first free
-  // window.
-  dismantled.sort_by(((_, job)) => job.working_since(now) is none)
+  // window. A stage that's being worked on goes first, and then one that has to follow at once.
+  dismantled.sort_by(((_, job)) => {
+    (job.working_since(now) is none, due_hour(job, forecast, now) is none)
+  })
+
   for (id, job) in dismantled {
+    if held_hours(job, forecast, now) is some(span) {
+      board.free_crew(numbers.crew(job), numbers.on_board(span))
+    }
+
     windows = windows_for(job, forecast, now)
     var resumed = copy job
     if windows.first_where(it => board.is_crew_free(numbers.crew(job), numbers.on_board(it)))

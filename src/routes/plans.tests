@@ -106,3 +106,41 @@ test "a crew in the middle of a stage isn't sent elsewhere, and keeps that stage
     expect plan.text_at("proposals.0.stages.0.start") == at(11)
   })
 }
+
+test "a crew isn't sent elsewhere between two stages that allow no pause" {
+  with_farm(() => {
+    _ = upload([(10, 48, 5)])
+    id = add_job("norte", "T1", [(2, 10, false), (2, 10, true), (1, 5, true)])
+    _ = book_at(id, [11, 13, 15])
+    _ = stop_for(id)
+    wait(2h + 50m)
+    _ = report_done(id, 1)
+
+    // The last stage now has no window, but the second can go on.
+    other = add_job("norte", "T2", [(1, 10, true)])
+    plan = upload([(13, 48, 7)])
+    expect plan.text_at("unplaced.0.job") == id
+    expect plan.text_at("proposals.0.stages.0.start") == at(16)
+    expect book_at(other, [13]).text_at("error") == "crew_busy"
+  })
+}
+
+test "a job that can't pause gets its crew before an older dismantled one" {
+  with_farm(() => {
+    _ = upload([(10, 72, 5)])
+    older = add_job("norte", "T2", [(1, 10, true), (2, 10, true)])
+    id = add_job("norte", "T1", [(1, 10, false), (1, 10, true)])
+    _ = book_at(older, [11, 12])
+    _ = stop_for(older)
+    wait(1h)
+    _ = report_done(older, 1)
+    _ = controller().delete("/jobs/{older}/booking")
+    _ = book_at(id, [12, 13])
+    _ = stop_for(id)
+    wait(1h)
+    _ = report_done(id, 1)
+    _ = controller().delete("/jobs/{id}/booking")
+    plan = confirm_plan([("T1", 12, 14, 1000), ("T2", 12, 16, 2000)])
+    expect plan.int_at("unplaced.size") == 0
+  })
+}
