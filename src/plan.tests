@@ -1,116 +1,359 @@
 // Compares plans with a model that tries every time for every stage. The model is written from the
 // rules in NOTES.md, and calls none of the planner's code.
+import arrays
+import random
 import ./job { Shift, Stage }
 import ./power { Point, Wind }
 
-const hour_count = 9
+// Hour 0 is 01:00 in Madrid.
+const now = 1
+const hour_count = 12
 
 type Pick = Int where 0 <= it <= 1
 type Hours = Int where 1 <= it <= 2
 type Speed = Int where 0 <= it <= 4
+type Time = Int where 0 <= it < hour_count
+
+// The short night makes a job that pauses in it leave its turbine dismantled for three hours.
+table Rota         | from: Int | until: Int {
+  around_the_clock | 0         | 24
+  with_a_night     | 9         | 6
+  mornings         | 4         | 11
+}
+
+// A job that has `lifted` has finished a stage that allows no pause, and the next was due then.
+type Phase = waiting | stopped | paused | lifted(Time)
 
 data SmallStage { hours: Hours, max_wind: Speed, can_pause: Bool }
-data SmallJob { turbine: Pick, crew: Pick, first: SmallStage, second: SmallStage? }
-type SmallJobs = List<SmallJob> where 1 <= it.size <= 3
 
-// Hour 0 is in progress. `gaps` are the hours that have no forecast.
-data World { winds: [Speed; 9], gaps: List<Speed>, jobs: SmallJobs }
+data SmallJob {
+  turbine: Pick,
+  crew: Pick,
+  first: SmallStage,
+  second: SmallStage?,
+  rota: Rota,
+  not_before: Time?,
+  finish_by: Time?,
+  phase: Phase,
+  booked: (Time, Speed)?,  // Its start, and the hours that it pauses for if it may.
+}
+
+type SmallJobs = List<SmallJob> where 1 <= it.size <= 4
+
+// `gaps` are the hours that have no forecast.
+data World { winds: [Speed; 12], gaps: List<Time>, jobs: SmallJobs }
 
 fn SmallJob.stages(self) -> List<SmallStage> {
   if @second is some(second) { [@first, second] } else { [@first] }
 }
 
-fn World.wind(self, hour: Int) -> Int? {
-  if hour >= hour_count or @gaps.any(gap => 2 * gap == hour) { none } else { @winds[hour] }
+fn SmallJob.is_dismantled(self) -> Bool { @phase is not :waiting }
+
+fn SmallJob.booking(self) -> List<Int>? {
+  (start, pause) = try @booked
+  if @second is none { return [start] }
+  [start, start + @first.hours + if @first.can_pause { pause } else { 0 }]
 }
 
-fn World.allows(self, stage: SmallStage, start: Int) -> Bool {
-  for hour in start..start + stage.hours {
-    if not (@wind(hour) is some(wind) and wind <= stage.max_wind) { return false }
-  }
-
-  true
+fn SmallJob.end(self, starts: [Int]) -> Int {
+  starts[starts.size - 1] + (@second else @first).hours
 }
 
-fn World.choices(self, job: SmallJob) -> List<List<Int>> {
-  var found = List<List<Int>>()
-  for start in 1..hour_count {
-    if not @allows(job.first, start) { continue }
-    second = job.second else {
-      found.push([start])
-      continue
-    }
+fn SmallJob.is_working(self) -> Bool {
+  @is_dismantled() and @booked is some((start, _)) and start <= now < start + @first.hours
+}
 
-    ready = start + job.first.hours
-    for next in ready..hour_count {
-      if @allows(second, next) and (next == ready or job.first.can_pause) {
-        found.push([start, next])
-      }
-    }
+// Each hour of work, with its wind limit. `starts` may be for just the first stage.
+fn SmallJob.work(self, starts: [Int]) -> List<(Int, Int)> {
+  var work = List<(Int, Int)>()
+  for index, start in starts {
+    stage = @stages()[index]
+    for hour in start..start + stage.hours { work.push((hour, stage.max_wind)) }
   }
+
+  work
+}
+
+fn SmallJob.keeps_its_hours(self, starts: [Int]) -> Bool {
+  starts[0] >= (@not_before else 0) and @work(starts).all(((hour, _)) => {
+    (hour + 1 - @rota.from).floor_mod(24) <= (@rota.until - 1 - @rota.from).floor_mod(24)
+  })
+}
+
+// The starts of the stages that can't be parted from the first.
+fn SmallJob.run(self, start: Int) -> List<Int> {
+  if @second is none or @first.can_pause { [start] } else { [start, start + @first.hours] }
+}
+
+fn SmallJob.may_begin(self, start: Int) -> Bool {
+  start > now or (@is_working() and @booked?.0 == some(start))
+}
+
+// A bit for each hour to come of each turbine, or of each crew.
+fn bits(owner: Pick, start: Int, end: Int) -> u64 {
+  var found: u64 = 0
+  for hour in max(start, now + 1)..end { found |= 1 << (owner * 32 + hour) }
 
   found
 }
 
-// In kWh, or none if a crew would be in two places. T0 generates 100 kW for each m/s, and T1 200.
-fn World.loss(self, times: [(SmallJob, List<Int>)]) -> Int? {
-  var stopped = Set<(Int, Int)>(), busy = Set<(Int, Int)>()
-  for (job, starts) in times {
-    for hour in starts[0]..starts[starts.size - 1] + (job.second else job.first).hours {
-      if not busy.add((job.crew, hour)) { return none }
-      stopped.add((job.turbine, hour))
+fn SmallJob.crew_hours(self, starts: [Int]) -> u64 { bits(@crew, starts[0], @end(starts)) }
+
+fn SmallJob.turbine_hours(self, starts: [Int]) -> u64 {
+  bits(@turbine, if @is_dismantled() { now } else { starts[0] }, @end(starts))
+}
+
+fn World.wind(self, hour: Int) -> Int? {
+  if hour >= hour_count or @gaps.has(hour) { none } else { @winds[hour] }
+}
+
+fn World.is_calm(self, job: SmallJob, starts: [Int]) -> Bool {
+  job.work(starts).all(((hour, limit)) => @wind(hour) is some(wind) and wind <= limit)
+}
+
+fn World.must_go_on(self, job: SmallJob) -> Bool {
+  job.phase is :lifted(due) and @is_calm(job, job.run(due))
+}
+
+fn World.pauses_needlessly(self, job: SmallJob, start: Int) -> Bool {
+  @must_go_on(job) and job.phase is :lifted(due) and start > due and any sooner in 0..start {
+    job.may_begin(sooner)
+      and job.keeps_its_hours(job.run(sooner))
+      and @is_calm(job, job.run(sooner))
+  }
+}
+
+fn World.is_sound(self, job: SmallJob) -> Bool {
+  starts = job.booking() else return false
+  (starts[0] >= now or job.is_working())
+    and @is_calm(job, starts)
+    and not @pauses_needlessly(job, starts[0])
+}
+
+fn World.held_hours(self, job: SmallJob) -> u64 {
+  starts = job.booking() else return 0
+  if @is_sound(job) or job.is_working() or @must_go_on(job) { job.crew_hours(starts) } else { 0 }
+}
+
+// Every booking that could be confirmed for the job, with the earliest first.
+fn World.choices(self, job: SmallJob) -> List<List<Int>> {
+  var found = List<List<Int>>()
+  for start in 0..hour_count {
+    if job.second is none or not job.first.can_pause {
+      found.push(job.run(start))
+    } else {
+      for next in start + job.first.hours..hour_count { found.push([start, next]) }
     }
   }
 
-  stopped.keys().sum(((turbine, hour)) => (turbine + 1) * 100 * (@wind(hour) else 4))
+  found.filter(starts => {
+    job.may_begin(starts[0])
+      and job.keeps_its_hours(starts)
+      and (job.is_dismantled() or job.end(starts) <= (job.finish_by else hour_count))
+      and @is_calm(job, starts)
+      and not @pauses_needlessly(job, starts[0])
+  })
 }
 
-fn World.least_loss(self, jobs: [SmallJob]) -> Int? {
-  var plans: List<List<(SmallJob, List<Int>)>> = [[]]
-  for job in jobs {
-    choices = @choices(job)
-    plans = plans.flat_map(plan => choices.map(starts => plan + [(job, starts)]))
+data Usage { stopped: u64 = 0, busy: u64 = 0 }
+
+// Returns none if the crew would be in two places.
+fn Usage.plus(self, job: SmallJob, starts: [Int]) -> Usage? {
+  if (@busy & job.crew_hours(starts)) != 0 { return none }
+  Usage { stopped: @stopped | job.turbine_hours(starts), busy: @busy | job.crew_hours(starts) }
+}
+
+// The kWh and the hours that are lost. T0 generates 100 kW for each m/s, and T1 200.
+fn World.loss(self, stopped: u64) -> (Int, Int) {
+  var kwh = 0, hours = 0
+  for turbine in 0..2 {
+    for hour in 0..hour_count {
+      if (stopped & bits(turbine, hour, hour + 1)) == 0 { continue }
+      kwh += (turbine + 1) * 100 * (@wind(hour) else 4)
+      hours += 1
+    }
   }
 
-  plans.filter_map(plan => @loss(plan)).min()
+  (kwh, hours)
+}
+
+// Drops the bookings that could never have been confirmed.
+fn World.made_possible(self) -> World {
+  var world = copy self, busy: u64 = 0
+  for edit job in world.jobs {
+    starts = job.booking() else continue
+    hours = bits(job.crew, starts[0] + now + 1, job.end(starts) + now + 1)  // Past ones count too.
+    if (busy & hours) == 0 and job.keeps_its_hours(starts) {
+      busy |= hours
+    } else {
+      job.booked = none
+    }
+  }
+
+  world
+}
+
+fn SmallJob.real(self) -> Job {
+  stages = @stages().map(stage => Stage {
+    name: "work",
+    hours: stage.hours,
+    max_wind: Wind(stage.max_wind),
+    can_pause_after: stage.can_pause,
+  })
+
+  finished = Stage { name: "lift", hours: 1, max_wind: 4, can_pause_after: @phase is :paused }
+  Job {
+    turbine: "T{@turbine}",
+    crew: "C{@crew}",
+    title: "Repair",
+    stages,
+    done: if @phase is :paused | :lifted(_) { [finished] } else { [] },
+    shift: Shift { from: @rota.from, until: @rota.until },
+    not_before: @not_before.map(hour => Int(hour)),
+    finish_by: @finish_by.map(hour => Int(hour)),
+    progress: if @is_dismantled() { :under_way(0) } else { :not_started },
+    booking: @booking(),
+    resumes_at: if @phase is :lifted(due) { due } else { none },
+  }
 }
 
 fn World.real_plan(self) -> Plan {
   var open = Map<Text, Job>(), tables = Map<Text, PowerTable>()
-  for index, job in @jobs {
-    stages = job.stages().map(stage => Stage {
-      name: "work",
-      hours: stage.hours,
-      max_wind: Wind(stage.max_wind),
-      can_pause_after: stage.can_pause,
-    })
-
-    (turbine, crew, shift) = ("T{job.turbine}", "C{job.crew}", Shift { from: 0, until: 24 })
-    open["{index}"] = Job { turbine, crew, title: "Repair", stages, shift }
-  }
+  for index, job in @jobs { open["{index}"] = job.real() }
 
   tables["T0"] = [Point { wind: 0, kw: 0 }, Point { wind: 4, kw: 400 }]
   tables["T1"] = [Point { wind: 0, kw: 0 }, Point { wind: 4, kw: 800 }]
   winds = List.filled_by(hour_count, hour => @wind(hour).map(speed => Wind(speed)))
-  make_plan(open, tables, Forecast { first: 0, winds }, 0)
+  make_plan(open, tables, Forecast { first: 0, winds }, now)
 }
 
-test "a plan places the oldest jobs that fit, at the times that lose the least" (world: World) {
-  plan = world.real_plan()
-  var placed = List<SmallJob>(), times = List<(SmallJob, List<Int>)>()
-  for index, job in world.jobs {
-    if world.least_loss(placed + [job]) is none {
-      reason: Obstacle = if world.choices(job).is_empty() { :no_window } else { :crew_busy }
-      expect plan.unplaced.get("{index}") == some(reason)
+fn World.expect_unplaced(self, plan: Plan, index: Int) {
+  reason: Obstacle = if @choices(@jobs[index]).is_empty() { :no_window } else { :crew_busy }
+  expect plan.unplaced.get("{index}") == some(reason)
+}
+
+// Returns the hours that the sound bookings and the dismantled turbines take between them.
+fn World.check_dismantled(self, plan: Plan, unsound: [Int]) -> Usage {
+  var usage = Usage {}
+  for job in @jobs {
+    usage.busy |= @held_hours(job)
+    if @is_sound(job) and job.booking() is some(starts) {
+      usage.stopped |= job.turbine_hours(starts)
+    }
+  }
+
+  dismantled = unsound
+    .filter(index => @jobs[index].is_dismantled())
+    .sorted_by(index => (not @jobs[index].is_working(), not @must_go_on(@jobs[index])))
+  for index in dismantled {
+    job = @jobs[index]
+    others = Usage { ..usage, busy: usage.busy & ~@held_hours(job) }
+    if @choices(job).first_where(it => others.plus(job, it) is not none) is some(starts) {
+      expect plan.proposals.get("{index}") == some(starts)
+      usage = others.plus(job, starts) else panic("the crew is free")
+    } else {
+      @expect_unplaced(plan, index)
+      usage.stopped |= bits(job.turbine, now, hour_count)
+    }
+  }
+
+  usage
+}
+
+fn World.check_plan(self) -> Plan {
+  plan = @real_plan()
+  unsound = List.filled_by(@jobs.size, index => index).filter(index => not @is_sound(@jobs[index]))
+  expect plan.is_optimal and plan.proposals.size + plan.unplaced.size == unsound.size
+
+  var proposed = @check_dismantled(plan, unsound)
+  var possible: List<Usage> = [proposed]
+  waiting = unsound
+    .filter(index => not @jobs[index].is_dismantled())
+    .sorted_by(index => @jobs[index].finish_by else hour_count)
+  for index in waiting {
+    job = @jobs[index]
+    choices = @choices(job)
+    with_job = possible.flat_map(usage => choices.filter_map(starts => usage.plus(job, starts)))
+    if with_job.is_empty() {
+      @expect_unplaced(plan, index)
       continue
     }
 
+    possible = Set.of(with_job).keys()
     starts = plan.proposals.get("{index}") else panic("job {index} could have been placed")
-    expect world.choices(job).has(starts)
-    placed.push(job)
-    times.push((job, starts))
+    expect choices.has(starts)
+    proposed = proposed.plus(job, starts) else panic("job {index}'s crew is in two places")
   }
 
-  expect plan.is_optimal and plan.proposals.size == placed.size
-  expect world.loss(times) == world.least_loss(placed)
+  stops = Set.of(possible.map(usage => usage.stopped)).keys()
+  expect some(@loss(proposed.stopped)) == stops.map(stopped => @loss(stopped)).min()
+  plan
+}
+
+test "a plan places the most urgent jobs that fit, at the times that lose the least" (
+  world: World,
+) {
+  _ = world.made_possible().check_plan()
+}
+
+// Generated values lean toward zero, which leaves few jobs with a window. These are mostly
+// workable.
+fn busy_world(edit rng: random.Rng) -> World {
+  var jobs = List<SmallJob>()
+  for _ in 0..2 + rng.below(3) {
+    stages = List.filled_by(2, _ => SmallStage {
+      hours: 1 + rng.below(2),
+      max_wind: 2 + rng.below(3),
+      can_pause: rng.below(3) > 0,
+    })
+
+    jobs.push(SmallJob {
+      turbine: rng.below(2),
+      crew: rng.below(2),
+      first: stages[0],
+      second: if rng.below(2) == 0 { stages[1] } else { none },
+      rota: Rota.all[rng.below(3)],
+      not_before: if rng.below(4) == 0 { rng.below(8) } else { none },
+      finish_by: if rng.below(3) == 0 { 4 + rng.below(8) } else { none },
+      phase: match rng.below(8) {
+        0 => :stopped
+        1 => :paused
+        2 | 3 => :lifted(rng.below(5))
+        else => :waiting
+      },
+      booked: if rng.below(2) == 0 { (rng.below(8), rng.below(5)) } else { none },
+    })
+  }
+
+  winds = arrays.map([0; 12], _ => Speed(rng.below(5)))
+  World { winds, gaps: [rng.below(12)], jobs }.made_possible()
+}
+
+test "so does a plan for a busy farm, with bookings, dismantled turbines, nights and dates" {
+  var rng = random.new(1), seen = Map<Text, Int>()
+  for _ in 0..3000 {
+    world = busy_world(edit rng)
+    plan = world.check_plan()
+    for index, job in world.jobs {
+      starts = plan.proposals.get("{index}") else continue
+      hours = job.turbine_hours(starts)
+      shares_a_stop = world.jobs.any(other => {
+        world.is_sound(other)
+          and other.booking() is some(booked)
+          and (other.turbine_hours(booked) & hours) != 0
+      })
+
+      if shares_a_stop and not job.is_dismantled() { seen.increment("shared stop") }
+      if job.is_dismantled() { seen.increment("dismantled") }
+      if world.must_go_on(job) { seen.increment("no pause") }
+      if job.rota is :with_a_night and starts[0] < 5 and job.end(starts) > 8 {
+        seen.increment("night")
+      }
+
+      if job.finish_by == some(job.end(starts)) { seen.increment("just in time") }
+    }
+  }
+
+  // Each kind of case has to come up often, or this would pass without trying it.
+  expect seen.size == 5 and seen.values().all(count => count >= 50)
 }
