@@ -11,7 +11,12 @@ pub data Forecast { first: Hour, winds: List<Wind?> }
 // The hour after the last one in the list.
 pub fn Forecast.end(self) -> Hour { @first + @winds.size }
 
+// What claims mean by an hour's forecast.
+pub spec fn Forecast.expected(self, hour: Int) -> Wind? { try @winds.get(hour - @first) }
+
 pub fn Forecast.wind_at(self, hour: Hour) -> Wind? {
+  claim result == @expected(hour)
+
   if @first <= hour < @end() { @winds[hour - @first] } else { none }
 }
 

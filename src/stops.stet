@@ -3,7 +3,7 @@ import ./booking { is_sound }
 import ./forecast { Forecast }
 import ./hours { Hour, Span }
 import ./job { Job }
-import ./power { Kwh, Output, PowerTable, highest_output, output }
+import ./power { Kwh, Output, PowerTable, Wind, highest_output, is_highest, is_output, output }
 
 // The hours in which a job has stopped its turbine, or is expected to. That includes its pauses. A
 // turbine that's dismantled, with no sound booking, stays stopped for as far as the forecast goes.
@@ -27,6 +27,16 @@ pub fn stopped_hours(job: Job, forecast: Forecast, now: Hour) -> Span? {
 }
 
 pub fn hourly_loss(points: PowerTable, forecast: Forecast, hour: Hour) -> Output {
+  claim match forecast.expected(hour) {
+    some(wind) => is_output(points, wind, result)
+    none => is_highest(points, result)
+  }
+
+  // A gap in the forecast never looks cheaper than any wind would be.
+  claim if forecast.expected(hour) is none {
+    every wind: Wind { output(points, wind) <= result }
+  }
+
   wind = forecast.wind_at(hour) else return highest_output(points)
   output(points, wind)
 }
