@@ -82,6 +82,10 @@ pub fn Job.working_since(self, now: Hour) -> Hour? {
   if @is_under_way() and start <= now < start + @stages[0].hours { start } else { none }
 }
 
+pub spec fn end_of_work(stages: [Stage], starts: [Hour]) -> Int {
+  starts[starts.size - 1] + stages[starts.size - 1].hours
+}
+
 // The hours from the start of the first stage to the end of the last, with any pauses.
 pub fn span_of(stages: [Stage], starts: [Hour]) -> Span {
   require starts.size == stages.size and starts.size > 0
@@ -123,8 +127,20 @@ pub fn Job.stopped_so_far(self, now: Hour) -> Span? {
   }
 }
 
+// Whether `stop` runs from the hour in which the turbine was stopped to the end of the current one.
+pub spec fn is_whole_stop(stop: Span, was: Progress, now: Hour) -> Bool {
+  was is :under_way(since) and stop.start == since and stop.end == max(since, now) + 1
+}
+
 pub fn Job.finish_stage(edit self, now: Hour) {
   require @is_under_way()
+
+  // The turbine stays stopped until the last stage, and then its whole stop is kept.
+  claim if (old @stages).size > 1 {
+    @progress == old @progress
+  } else {
+    @progress is :finished(stop) and is_whole_stop(stop, old @progress, now)
+  }
 
   @done.push(@stages.remove(0))
   if edit @booking is some(starts) { _ = starts.remove(0) }
@@ -137,6 +153,11 @@ pub fn Job.finish_stage(edit self, now: Hour) {
 }
 
 pub fn Job.cancel(edit self, now: Hour) {
+  claim if (old @progress) is :not_started { @progress == :canceled(none) }
+  claim if (old @progress) is :under_way(_) {
+    @progress is :canceled(some(stop)) and is_whole_stop(stop, old @progress, now)
+  }
+
   @progress = :canceled(@stopped_so_far(now))
   @release()
 }

@@ -2,27 +2,56 @@
 import ./booking { is_sound }
 import ./forecast { Forecast }
 import ./hours { Hour, Span }
-import ./job { Job }
+import ./job { Job, end_of_work }
 import ./power { Kwh, Output, PowerTable, Wind, highest_output, is_highest, is_output, output }
+
+// The end of the current hour, if the turbine is dismantled. The clock may have been set back.
+spec fn lost_until(job: Job, now: Hour) -> Int? {
+  if job.progress is :under_way(since) { max(since, now) + 1 } else { none }
+}
 
 // The hours in which a job has stopped its turbine, or is expected to. That includes its pauses. A
 // turbine that's dismantled, with no sound booking, stays stopped for as far as the forecast goes.
 pub fn stopped_hours(job: Job, forecast: Forecast, now: Hour) -> Span? {
   // A dismantled turbine is stopped now, whatever has become of its booking.
   claim if job.progress is :under_way(since) {
-    result is some(stop) and stop.start == since and stop.end > now
+    result is some(stop) and stop.start == since and stop.end > max(since, now)
   }
 
   // Every hour between the first and last stages of a sound booking is a stopped one.
   claim if job.is_open() and is_sound(job, forecast, now) and job.booking is some(starts) {
     result is some(stop)
       and (job.is_under_way() or stop.start == starts[0])
-      and stop.end >= starts[starts.size - 1] + job.stages[starts.size - 1].hours
+      and stop.end >= end_of_work(job.stages, starts)
   }
 
+  // Nor is it any longer than that, or than the hours that have already been lost.
+  claim if job.is_open() and is_sound(job, forecast, now) and job.booking is some(starts) {
+    result is some(stop)
+      and (stop.end == end_of_work(job.stages, starts) or lost_until(job, now) == some(stop.end))
+  }
+
+  // With no sound booking, a job stops its turbine only if that's already dismantled.
+  claim if job.is_open() and not is_sound(job, forecast, now) {
+    match lost_until(job, now) {
+      some(end) =>
+        result is some(stop) and stop.end == max(end, forecast.first + forecast.winds.size)
+      none => result is none
+    }
+  }
+
+  // A closed job keeps the stop that it had, whatever the forecast or the time.
+  claim if job.progress is :finished(stop) { result == some(stop) }
+  claim if job.progress is :canceled(stop) { result == stop }
+
+  // No turbine is charged for an hour to come that the forecast doesn't reach.
+  claim if job.is_open() and result is some(stop) {
+    stop.end <= forecast.first + forecast.winds.size or lost_until(job, now) == some(stop.end)
+  }
+
+  if not job.is_open() { return job.stopped_so_far(now) }
   booked = if is_sound(job, forecast, now) { job.booked_span() } else { none }
   so_far = job.stopped_so_far(now) else return booked
-  if not job.is_under_way() { return so_far }
   Span { start: so_far.start, end: max(so_far.end, booked?.end else forecast.end()) }
 }
 
