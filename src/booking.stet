@@ -41,9 +41,39 @@ pub spec fn is_in_order(stages: [Stage], starts: [Hour]) -> Bool {
   }
 }
 
+// Stages that are in order never share an hour.
+proof fn stages_keep_apart(stages: [Stage], starts: [Hour]) {
+  claim if starts.size == stages.size and is_in_order(stages, starts) {
+    every later in 0..stages.size {
+      every index in 0..later { starts[index] + stages[index].hours <= starts[later] }
+    }
+  }
+
+  if starts.size == stages.size and stages.size > 1 {
+    stages_keep_apart(stages[..stages.size - 1], starts[..stages.size - 1])
+  }
+}
+
+// The problem names an hour of its stage, and what's really wrong with that hour.
+spec fn is_bad_weather(
+  problem: Problem,
+  stages: [Stage],
+  starts: [Hour],
+  forecast: Forecast,
+) -> Bool {
+  Problem { fault, stage, hour } = problem
+  0 <= stage < stages.size
+    and starts[stage] <= hour < starts[stage] + stages[stage].hours
+    and match forecast.expected(hour) {
+      some(wind) => fault is :too_windy and wind > stages[stage].max_wind
+      none => fault is :no_forecast
+    }
+}
+
 fn weather_problem(stages: [Stage], starts: [Hour], forecast: Forecast) -> Problem? {
   require starts.size == stages.size
   claim (result is none) == is_calm(stages, starts, forecast)
+  claim if result is some(problem) { is_bad_weather(problem, stages, starts, forecast) }
 
   for index, stage in stages {
     for hour in starts[index]..starts[index] + stage.hours {
@@ -123,8 +153,21 @@ pub fn refusal(job: Job, starts: [Hour], forecast: Forecast, now: Hour) -> Probl
 
 // The turbine has to be stopped by the end of the booking's first hour, and each stage has to be
 // reported by the time that it ends.
+pub spec fn is_overdue(job: Job, start: Hour, now: Hour) -> Bool {
+  (job.progress is not :under_way(_) and start + 1 <= now) or start + job.stages[0].hours <= now
+}
+
 fn is_missed(job: Job, start: Hour, now: Hour) -> Bool {
+  require job.stages.size > 0
+  claim result == is_overdue(job, start, now)
+
   if job.is_under_way() { start + job.stages[0].hours <= now } else { start < now }
+}
+
+pub spec fn can_go_ahead(job: Job, starts: [Hour], forecast: Forecast, now: Hour) -> Bool {
+  not is_overdue(job, starts[0], now)
+    and is_calm(job.stages, starts, forecast)
+    and not is_put_off(job, starts[0], forecast, now)
 }
 
 pub type Mark = sound | unworkable(Problem)
@@ -134,13 +177,22 @@ pub type Mark = sound | unworkable(Problem)
 pub fn mark(job: Job, forecast: Forecast, now: Hour) -> Mark? {
   claim (result is none) == (job.booking is none)
   claim if job.booking is some(starts) {
-    (result is some(:sound))
-      == (not is_missed(job, starts[0], now)
-        and is_calm(job.stages, starts, forecast)
-        and not is_put_off(job, starts[0], forecast, now))
+    (result is some(:sound)) == can_go_ahead(job, starts, forecast, now)
+  }
+
+  claim if job.booking is some(starts) {
+    (result is some(:unworkable(Problem { fault: :missed, .. }))) == is_overdue(job, starts[0], now)
+  }
+
+  // No stage of a sound booking has had its time go by.
+  claim if result is some(:sound)
+      and job.booking is some(starts)
+      and is_in_order(job.stages, starts) {
+    every index in 0..job.stages.size { now < starts[index] + job.stages[index].hours }
   }
 
   starts = try job.booking
+  proof stages_keep_apart(job.stages, starts)
   if is_missed(job, starts[0], now) {
     return :unworkable(Problem { fault: :missed, stage: 0, hour: starts[0] })
   }
@@ -157,6 +209,8 @@ pub fn mark(job: Job, forecast: Forecast, now: Hour) -> Mark? {
 }
 
 pub fn is_sound(job: Job, forecast: Forecast, now: Hour) -> Bool {
+  claim result == (job.booking is some(starts) and can_go_ahead(job, starts, forecast, now))
+
   mark(job, forecast, now) is some(:sound)
 }
 
