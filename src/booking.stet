@@ -2,8 +2,10 @@
 // stage, and `now` is the hour that's in progress.
 import ./forecast { Forecast }
 import ./hours { Hour }
-import ./job { Job, Stage }
-import ./resume { due_hour, is_put_off }
+import ./job { Job, Stage, end_of_work }
+import ./resume {
+  due_hour, is_open_hour, is_put_off, is_shift_hour, must_go_on, could_go_on, pauses_needlessly,
+}
 
 pub type Fault =
   | no_forecast
@@ -28,7 +30,7 @@ pub spec fn is_calm(stages: [Stage], starts: [Hour], forecast: Forecast) -> Bool
   }
 }
 
-spec fn is_calm_hour(stage: Stage, forecast: Forecast, hour: Int) -> Bool {
+pub spec fn is_calm_hour(stage: Stage, forecast: Forecast, hour: Int) -> Bool {
   forecast.winds.get(hour - forecast.first) is some(some(wind)) and wind <= stage.max_wind
 }
 
@@ -101,6 +103,22 @@ fn order_problem(stages: [Stage], starts: [Hour]) -> Problem? {
   none
 }
 
+pub spec fn keeps_dates(job: Job, starts: [Hour], now: Hour) -> Bool {
+  is_open_hour(job, starts[0], now)
+    and starts[0] >= (job.not_before else starts[0])
+    and if job.progress is not :under_way(_) and job.finish_by is some(deadline) {
+      end_of_work(job.stages, starts) <= deadline
+    }
+}
+
+pub spec fn is_on_shift(job: Job, starts: [Hour]) -> Bool {
+  every index in 0..job.stages.size {
+    every hour in starts[index]..starts[index] + job.stages[index].hours {
+      is_shift_hour(job.shift, hour)
+    }
+  }
+}
+
 fn date_problem(job: Job, starts: [Hour], now: Hour) -> Problem? {
   (hour, last) = (starts[0], starts.size - 1)
   if hour <= now and job.working_since(now) != some(hour) {
@@ -119,6 +137,9 @@ fn date_problem(job: Job, starts: [Hour], now: Hour) -> Problem? {
 }
 
 fn shift_problem(job: Job, starts: [Hour]) -> Problem? {
+  require starts.size == job.stages.size
+  claim (result is none) == is_on_shift(job, starts)
+
   for index, stage in job.stages {
     for hour in starts[index]..starts[index] + stage.hours {
       if not job.shift.has(hour) { return Problem { fault: :off_shift, stage: index, hour } }
@@ -144,6 +165,22 @@ pub fn refusal(job: Job, starts: [Hour], forecast: Forecast, now: Hour) -> Probl
     job.progress is :under_way(_) and job.booking is some(booked) and booked[0] == starts[0]
   }
 
+  // Times are refused for nothing but these.
+  claim (result is none)
+    == (is_calm(job.stages, starts, forecast)
+      and is_in_order(job.stages, starts)
+      and keeps_dates(job, starts, now)
+      and is_on_shift(job, starts)
+      and not pauses_needlessly(job, starts[0], forecast, now))
+
+  // A crew that has just finished a stage that allows no pause, and can go on, isn't left waiting.
+  claim if job.done.last()?.can_pause_after == some(false)
+      and job.resumes_at == some(now + 1)
+      and could_go_on(job, now + 1, forecast, now)
+      and result is none {
+    starts[0] <= now + 1
+  }
+
   order_problem(job.stages, starts)
     else date_problem(job, starts, now)
     else weather_problem(job.stages, starts, forecast)
@@ -167,7 +204,7 @@ fn is_missed(job: Job, start: Hour, now: Hour) -> Bool {
 pub spec fn can_go_ahead(job: Job, starts: [Hour], forecast: Forecast, now: Hour) -> Bool {
   not is_overdue(job, starts[0], now)
     and is_calm(job.stages, starts, forecast)
-    and not is_put_off(job, starts[0], forecast, now)
+    and not pauses_needlessly(job, starts[0], forecast, now)
 }
 
 pub type Mark = sound | unworkable(Problem)
@@ -217,6 +254,13 @@ pub fn is_sound(job: Job, forecast: Forecast, now: Hour) -> Bool {
 // An unworkable booking frees its crew for other jobs, unless they're in the middle of a stage, or
 // between two that allow no pause.
 pub fn holds_crew(job: Job, forecast: Forecast, now: Hour) -> Bool {
+  claim if job.booking is some(starts) {
+    result
+      == (can_go_ahead(job, starts, forecast, now)
+        or (starts[0] <= now and is_open_hour(job, starts[0], now))
+        or must_go_on(job, forecast, now))
+  }
+
   is_sound(job, forecast, now)
     or job.working_since(now) is not none
     or due_hour(job, forecast, now) is not none

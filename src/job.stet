@@ -142,6 +142,9 @@ pub fn Job.finish_stage(edit self, now: Hour) {
     @progress is :finished(stop) and is_whole_stop(stop, old @progress, now)
   }
 
+  // The next stage is due in the next hour at the latest, however early this one was finished.
+  claim @done.last() == some((old @stages)[0]) and @resumes_at is some(due) and due <= now + 1
+
   @done.push(@stages.remove(0))
   if edit @booking is some(starts) { _ = starts.remove(0) }
   if @stages.is_empty() {

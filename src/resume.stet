@@ -1,12 +1,64 @@
 // When a job has to go on, after a finished stage that allows no pause. A run is the stages that
 // are left, up to the first pause that the crew allows.
+import ./booking { is_calm_hour }
 import ./forecast { Forecast }
 import ./hours { Hour }
-import ./job { Job, Stage }
+import ./job { Job, Shift, Stage, longest_stage }
+
+pub spec fn is_calm_run(stages: [Stage], start: Int, forecast: Forecast) -> Bool {
+  stage = stages.first() else return true
+  (every hour in start..start + stage.hours { is_calm_hour(stage, forecast, hour) })
+    and (stage.can_pause_after or is_calm_run(stages[1..], start + stage.hours, forecast))
+}
+
+pub spec fn is_run_on_shift(stages: [Stage], start: Int, shift: Shift) -> Bool {
+  stage = stages.first() else return true
+  (every hour in start..start + stage.hours { is_shift_hour(shift, hour) })
+    and (stage.can_pause_after or is_run_on_shift(stages[1..], start + stage.hours, shift))
+}
+
+// Madrid's clocks can't be read for every number, and a proof has to know that.
+pub spec fn is_shift_hour(shift: Shift, hour: Int) -> Bool {
+  opaque
+  Int.min_value() <= hour <= Int.max_value() and shift.has(hour) returns _ and shift.has(hour)
+}
+
+// An hour can be booked if it's still to come, or is the time of the stage that's being worked on.
+pub spec fn is_open_hour(job: Job, hour: Int, now: Hour) -> Bool {
+  hour > now
+    or (job.progress is :under_way(_)
+      and job.booking is some(booked)
+      and booked[0] == hour
+      and now < hour + job.stages[0].hours)
+}
+
+pub spec fn could_go_on(job: Job, hour: Int, forecast: Forecast, now: Hour) -> Bool {
+  is_open_hour(job, hour, now)
+    and hour >= (job.not_before else hour)
+    and is_calm_run(job.stages, hour, forecast)
+    and is_run_on_shift(job.stages, hour, job.shift)
+}
+
+// The last finished stage allows no pause, and the weather lets the job go on when it's due to.
+pub spec fn must_go_on(job: Job, forecast: Forecast, now: Hour) -> Bool {
+  job.done.size > 0
+    and not job.done[job.done.size - 1].can_pause_after
+    and is_calm_run(job.stages, job.resumes_at else now + 1, forecast)
+}
+
+pub spec fn pauses_needlessly(job: Job, start: Hour, forecast: Forecast, now: Hour) -> Bool {
+  must_go_on(job, forecast, now)
+    and start > (job.resumes_at else now + 1)
+    and any sooner in now - longest_stage..start { could_go_on(job, sooner, forecast, now) }
+}
 
 fn is_calm_from(stages: [Stage], start: Hour, forecast: Forecast) -> Bool {
+  claim result == is_calm_run(stages, start, forecast)
+
   var ready = start
-  for stage in stages {
+  for index, stage in stages {
+    invariant is_calm_run(stages, start, forecast) == is_calm_run(stages[index..], ready, forecast)
+
     for hour in ready..ready + stage.hours {
       if not (forecast.wind_at(hour) is some(wind) and wind <= stage.max_wind) { return false }
     }
@@ -18,11 +70,24 @@ fn is_calm_from(stages: [Stage], start: Hour, forecast: Forecast) -> Bool {
   true
 }
 
+proof fn one_hour_spoils_a_run(stages: [Stage], start: Int, shift: Shift, hour: Int) {
+  require stages.size > 0, start <= hour < start + stages[0].hours, not is_shift_hour(shift, hour)
+  claim not is_run_on_shift(stages, start, shift)
+}
+
 fn is_on_shift_from(job: Job, start: Hour) -> Bool {
+  claim result == is_run_on_shift(job.stages, start, job.shift)
+
   var ready = start
-  for stage in job.stages {
+  for index, stage in job.stages {
+    invariant is_run_on_shift(job.stages, start, job.shift)
+      == is_run_on_shift(job.stages[index..], ready, job.shift)
+
     for hour in ready..ready + stage.hours {
-      if not job.shift.has(hour) { return false }
+      if not job.shift.has(hour) {
+        proof one_hour_spoils_a_run(job.stages[index..], ready, job.shift, hour)
+        return false
+      }
     }
 
     if stage.can_pause_after { break }
@@ -35,6 +100,9 @@ fn is_on_shift_from(job: Job, start: Hour) -> Bool {
 // The hour in which the next stage has to begin. Returns none if the job may pause here, or if the
 // weather rules that hour out, and so forces a pause.
 pub fn due_hour(job: Job, forecast: Forecast, now: Hour) -> Hour? {
+  claim (result is not none) == must_go_on(job, forecast, now)
+  claim if result is some(due) { due == (job.resumes_at else now + 1) }
+
   if (try job.done.last()).can_pause_after { return none }
   due = job.resumes_at else now + 1
   if is_calm_from(job.stages, due, forecast) { due } else { none }
@@ -43,6 +111,8 @@ pub fn due_hour(job: Job, forecast: Forecast, now: Hour) -> Hour? {
 // Whether beginning the next stage at `start` makes a pause that nothing forces. The hour that it's
 // due in may have passed, or be off shift, so the first one that's still possible is allowed too.
 pub fn is_put_off(job: Job, start: Hour, forecast: Forecast, now: Hour) -> Bool {
+  claim result == pauses_needlessly(job, start, forecast, now)
+
   due = due_hour(job, forecast, now) else return false
   if start <= due { return false }
 
