@@ -266,8 +266,57 @@ pub fn holds_crew(job: Job, forecast: Forecast, now: Hour) -> Bool {
     or due_hour(job, forecast, now) is not none
 }
 
+// A booking takes its crew from the start of its first stage to the end of its last.
+spec fn takes_crew(job: Job, hour: Int) -> Bool {
+  job.booking is some(starts) and starts[0] <= hour < end_of_work(job.stages, starts)
+}
+
+spec fn is_worked_on(job: Job, hour: Int) -> Bool {
+  job.booking is some(starts) and any index in 0..job.stages.size {
+    starts[index] <= hour < starts[index] + job.stages[index].hours
+  }
+}
+
+spec fn has_ordered_booking(job: Job) -> Bool {
+  job.booking is some(starts)
+    and starts.size == job.stages.size
+    and starts.size > 0
+    and is_in_order(job.stages, starts)
+}
+
 // Whether two jobs' bookings need the same crew in the same hour.
 pub fn clashes(job: Job, other: Job) -> Bool {
+  claim if result {
+    job.crew == other.crew and job.booking is not none and other.booking is not none
+  }
+
+  claim if has_ordered_booking(job) and has_ordered_booking(other) {
+    result
+      == (job.crew == other.crew
+        and any hour: Int { takes_crew(job, hour) and takes_crew(other, hour) })
+  }
+
+  // A crew never has two stages to work on in one hour without that being a clash.
+  claim if not result
+      and job.crew == other.crew
+      and has_ordered_booking(job)
+      and has_ordered_booking(other) {
+    every hour: Int { not (is_worked_on(job, hour) and is_worked_on(other, hour)) }
+  }
+
+  proof if job.booking is some(starts) and other.booking is some(other_starts) {
+    stages_keep_apart(job.stages, starts)
+    stages_keep_apart(other.stages, other_starts)
+  }
+
+  prove if has_ordered_booking(job)
+      and has_ordered_booking(other)
+      and job.booking is some(a)
+      and other.booking is some(b) {
+    (takes_crew(job, max(a[0], b[0])) and takes_crew(other, max(a[0], b[0])))
+      == (a[0] < end_of_work(other.stages, b) and b[0] < end_of_work(job.stages, a))
+  }
+
   job.crew == other.crew
     and job.booked_span() is some(span)
     and other.booked_span() is some(other_span)
