@@ -268,13 +268,19 @@ pub fn holds_crew(job: Job, forecast: Forecast, now: Hour) -> Bool {
 
 // A booking takes its crew from the start of its first stage to the end of its last.
 spec fn takes_crew(job: Job, hour: Int) -> Bool {
-  job.booking is some(starts) and starts[0] <= hour < end_of_work(job.stages, starts)
+  job.booking is some(starts)
+    and 0 < starts.size == job.stages.size
+    and starts[0] <= hour < end_of_work(job.stages, starts)
 }
 
 spec fn is_worked_on(job: Job, hour: Int) -> Bool {
   job.booking is some(starts) and any index in 0..job.stages.size {
     starts[index] <= hour < starts[index] + job.stages[index].hours
   }
+}
+
+pub spec fn is_double_booked(job: Job, other: Job) -> Bool {
+  job.crew == other.crew and any hour: Int { takes_crew(job, hour) and takes_crew(other, hour) }
 }
 
 spec fn has_ordered_booking(job: Job) -> Bool {
@@ -290,10 +296,9 @@ pub fn clashes(job: Job, other: Job) -> Bool {
     job.crew == other.crew and job.booking is not none and other.booking is not none
   }
 
-  claim if has_ordered_booking(job) and has_ordered_booking(other) {
-    result
-      == (job.crew == other.crew
-        and any hour: Int { takes_crew(job, hour) and takes_crew(other, hour) })
+  claim if is_double_booked(job, other) { result }
+  claim if result and has_ordered_booking(job) and has_ordered_booking(other) {
+    is_double_booked(job, other)
   }
 
   // A crew never has two stages to work on in one hour without that being a clash.

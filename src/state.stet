@@ -2,7 +2,7 @@
 import server/saved_state { Tx }
 import server/store
 import ./access { is_by, is_by_its_crew, may_cancel }
-import ./booking { clashes, refusal }
+import ./booking { clashes, is_double_booked, refusal }
 import ./forecast { Forecast, horizon }
 import ./hours { Hour, Span, hour_of }
 import ./job { Job, longest_stage }
@@ -34,6 +34,10 @@ pub const database = saved_state.Database<State>.new()
 
 // The open jobs by their ids, with the oldest first.
 pub fn State.open_jobs(self) -> Map<Text, Job> {
+  claim every id: Text {
+    result.get(id) == if @jobs.row(id) is some(job) and job.is_open() { some(job) } else { none }
+  }
+
   Map.of_pairs(@jobs.all_with_key(it => it.list, "open").to_list())
 }
 
@@ -139,12 +143,22 @@ fn guard_bookings(before: State, after: State, edit tx: Tx) {
   })
 
   tx.guard_rule("a booking is workable when it's confirmed", is_workable)
+}
 
+fn is_clear_of(open: Map<Text, Job>, id: Str, job: Job) -> Bool {
+  claim if result {
+    every other_id, other in open { other_id == id or not is_double_booked(job, other) }
+  }
+
+  open.all((other_id, other) => not clashes(job, other) or other_id == id)
+}
+
+// This tests every booked job that has changed at all, since its crew matters as well as its times.
+fn guard_crews(before: State, after: State, edit tx: Tx) {
+  if after.jobs.all_changes(before.jobs, (_, _, job) => job?.booking is none) { return }
   open = after.open_jobs()
-  crews_are_free = all_new_bookings(before, after, (id, job, _) => {
-    open.all((other_id, other) => not clashes(job, other) or other_id == id)
-  })
-
+  crews_are_free =
+    after.jobs.all_changes(before.jobs, (id, _, job) => is_clear_of(open, id, job else return true))
   tx.guard_rule("no crew is booked for two jobs at once", crews_are_free)
 }
 
@@ -196,6 +210,7 @@ pub State is saved_state.Stored {
     tx.guard_rule("a job is changed only while it's open, by its crew or a controller", by_owner)
 
     guard_bookings(before, after, edit tx)
+    guard_crews(before, after, edit tx)
     guard_progress(before, after, edit tx)
 
     tx.guard_rule(

@@ -104,6 +104,12 @@ test "no crew is booked for two jobs at once" {
   expect not is_allowed(before, :controller, state => book(edit state, "b", 9))
   expect is_allowed(before, :controller, state => book(edit state, "b", 10))
   expect is_allowed(before, :controller, state => book(edit state, "c", 9))
+
+  // A job can also clash by being given to another crew, with the times that it had.
+  book(edit before, "c", 9)
+  expect not is_allowed(before, :controller, state => {
+    _ = state.jobs.update("c", job => job.crew = "norte")
+  })
 }
 
 fn edit_job(edit state: State, change: fn(edit Job)) { _ = state.jobs.update("a", change) }
