@@ -162,27 +162,32 @@ fn guard_crews(before: State, after: State, edit tx: Tx) {
   tx.guard_rule("no crew is booked for two jobs at once", crews_are_free)
 }
 
-fn guard_progress(before: State, after: State, edit tx: Tx) {
-  stopped_first = after.jobs.all_changes(before.jobs, (_, old_job, new_job) => {
+// Whether a stop runs from when a job's turbine was stopped to at least the end of the current
+// hour.
+fn covers_stop(stop: Span, job: Job, now: Hour) -> Bool {
+  job.progress == :under_way(stop.start) and stop.end > now
+}
+
+inline fn is_stopped_first(before: State, after: State, tx: Tx) -> Bool {
+  after.jobs.all_changes(before.jobs, (_, old_job, new_job) => {
     job = new_job else return true
     was = old_job else return job.done.is_empty() and job.progress is :not_started
     (job.done == was.done or was.is_under_way())
       and (not job.is_under_way() or job.progress == was.progress or is_by(tx, :controller))
   })
+}
 
-  tx.guard_rule("no work is recorded until a controller has stopped the turbine", stopped_first)
-
-  stays_stopped = after.jobs.all_changes(before.jobs, (_, old_job, new_job) => {
+inline fn stays_stopped(before: State, after: State, tx: Tx) -> Bool {
+  now = hour_of(tx.now)
+  after.jobs.all_changes(before.jobs, (_, old_job, new_job) => {
     (some(was), some(job)) = (old_job, new_job) else return true
     not was.is_under_way() or match job.progress {
       :not_started => false
       :under_way(_) => job.progress == was.progress
-      :finished(_) => job.stages.is_empty()
-      :canceled(_) => may_cancel(tx, was)
+      :finished(stop) => job.stages.is_empty() and covers_stop(stop, was, now)
+      :canceled(kept) => may_cancel(tx, was) and kept is some(stop) and covers_stop(stop, was, now)
     }
   })
-
-  tx.guard_rule("a stop lasts until the last stage is done or a controller cancels", stays_stopped)
 }
 
 pub State is saved_state.Stored {
@@ -211,7 +216,18 @@ pub State is saved_state.Stored {
 
     guard_bookings(before, after, edit tx)
     guard_crews(before, after, edit tx)
-    guard_progress(before, after, edit tx)
+
+    kept_stopped_first = tx.keeps_rule(
+      "no work is recorded until a controller has stopped the turbine",
+      is_stopped_first(before, after, tx),
+    )
+    proved require kept_stopped_first
+
+    kept_stop = tx.keeps_rule(
+      "a stop lasts until the last stage is done or a controller cancels",
+      stays_stopped(before, after, tx),
+    )
+    proved require kept_stop
 
     tx.guard_rule(
       "at most 500 jobs are open",

@@ -127,7 +127,15 @@ test "a stop lasts until the last stage is done or a controller cancels" {
   expect is_allowed(before, :controller, cancel)
   expect not is_allowed(before, :crew, cancel)
 
-  progress = each(Progress.not_started, :under_way(1), :finished(Span { start: 0, end: 1 }))
+  progress = each(
+    Progress.not_started,
+    :under_way(1),
+    :finished(Span { start: 0, end: 1 }),
+    :canceled(none),
+    :canceled(Span { start: 0, end: 0 }),
+    :canceled(Span { start: 1, end: 2 }),
+  )
+
   expect not is_allowed(before, :controller, state => {
     edit_job(edit state, job => job.progress = progress)
   })

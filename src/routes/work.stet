@@ -2,7 +2,7 @@
 import error
 import server/http { Request, Response }
 import server/verbs { Verbs }
-import /src/access { Controller, Crew, is_by_its_crew }
+import /src/access { Controller, Crew, is_by, is_by_its_crew }
 import /src/booking { is_sound }
 import /src/hours { hour_of }
 import /src/state { database }
@@ -15,6 +15,9 @@ pub fn add_routes(edit router: http.Router<Text>) {
 
 fn stop_turbine(controller: Controller, request: Request, id: Str) -> Response {
   database.write(request, controller.caller, (state, tx) => {
+    // The proof of rule 6 can't see who was admitted to the route.
+    if not is_by(tx, :controller) { panic("only a controller is admitted") }
+
     var job = error.found(state.jobs.get(id))
     now = hour_of(tx.now)
     if job.progress is not :not_started {
