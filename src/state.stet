@@ -190,6 +190,23 @@ inline fn stays_stopped(before: State, after: State, tx: Tx) -> Bool {
   })
 }
 
+// Rule 2 looks back at these two fields, so editing either would let a forbidden pause through.
+fn keeps_history(before: State, after: State, now: Hour) -> Bool {
+  after.jobs.all_changes(before.jobs, (_, old_job, new_job) => {
+    (some(was), some(job)) = (old_job, new_job) else return true
+    if job.done != was.done {
+      return job.done == was.done + was.stages.first_items(1)
+        and job.resumes_at is some(due)
+        and due <= now + 1
+    }
+
+    job.resumes_at == was.resumes_at
+      or (not was.has_booking_of(job)
+        and job.booking is some(starts)
+        and job.resumes_at == starts.first())
+  })
+}
+
 pub State is saved_state.Stored {
   fn rules(before: State, after: State, edit tx: Tx) {
     // A new table won't compile until it's listed here.
@@ -216,6 +233,10 @@ pub State is saved_state.Stored {
 
     guard_bookings(before, after, edit tx)
     guard_crews(before, after, edit tx)
+    tx.guard_rule(
+      "only a report or a new booking changes when a job is due to go on",
+      keeps_history(before, after, hour_of(tx.now)),
+    )
 
     kept_stopped_first = tx.keeps_rule(
       "no work is recorded until a controller has stopped the turbine",

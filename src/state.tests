@@ -140,3 +140,18 @@ test "a stop lasts until the last stage is done or a controller cancels" {
     edit_job(edit state, job => job.progress = progress)
   })
 }
+
+test "only a report or a new booking changes when a job is due to go on" {
+  stage = Stage { name: "work", hours: 1, max_wind: 10, can_pause_after: false }
+  var before =
+    with_weather(Job { ..job_for("norte"), stages: [stage, stage], progress: :under_way(0) })
+  expect is_allowed(before, :crew, state => edit_job(edit state, job => job.finish_stage(0)))
+  expect not is_allowed(before, :crew, state => edit_job(edit state, job => job.finish_stage(1)))
+
+  edit_job(edit before, job => job.finish_stage(0))
+  expect is_allowed(before, :controller, state => book(edit state, "a", 9))
+  expect not is_allowed(before, :controller, state => edit_job(edit state, job => job.done.clear()))
+  expect not is_allowed(before, :controller, state => {
+    edit_job(edit state, job => job.resumes_at = each(none, some(9)))
+  })
+}
