@@ -173,6 +173,9 @@ pub fn refusal(job: Job, starts: [Hour], forecast: Forecast, now: Hour) -> Probl
       and is_on_shift(job, starts)
       and not pauses_needlessly(job, starts[0], forecast, now))
 
+  // Nothing is confirmed that would be unworkable at once.
+  claim if result is none { can_go_ahead(job, starts, forecast, now) }
+
   // A crew that has just finished a stage that allows no pause, and can go on, isn't left waiting.
   claim if job.done.last()?.can_pause_after == some(false)
       and job.resumes_at == some(now + 1)

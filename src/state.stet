@@ -5,7 +5,7 @@ import ./access { is_by, is_by_its_crew, may_cancel }
 import ./booking { clashes, is_double_booked, refusal }
 import ./forecast { Forecast, horizon }
 import ./hours { Hour, Span, hour_of }
-import ./job { Job, longest_stage }
+import ./job { Job, Stage, longest_stage }
 import ./power { PowerTable, Wind }
 
 pub data Turbine { power_table: PowerTable }
@@ -53,6 +53,17 @@ pub spec fn State.is_read_as(self, forecast: Forecast, start: Int, end: Int) -> 
   (every hour: Hour {
     forecast.expected(hour) == if start <= hour < end { @stored_wind(hour) } else { none }
   }) and (forecast.winds.size == 0 or forecast.winds[forecast.winds.size - 1] is not none)
+}
+
+// Every hour of work has a stored wind, which isn't above the limit of its stage.
+pub spec fn State.is_calm_for(self, stages: [Stage], starts: [Hour]) -> Bool {
+  every index in 0..stages.size {
+    every hour: Hour {
+      if starts[index] <= hour < starts[index] + stages[index].hours {
+        @stored_wind(hour) is some(wind) and wind <= stages[index].max_wind
+      }
+    }
+  }
 }
 
 pub fn State.forecast_for(self, period: Span) -> Forecast {

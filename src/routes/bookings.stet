@@ -47,6 +47,16 @@ fn explain(problem: Problem) -> error.Error {
 }
 
 fn book(edit state: State, index: Int, wanted: Wanted, forecast: Forecast, now: Hour) {
+  proved require state.is_read_as(forecast, now - 744, now + 745)
+
+  // The job has the times that were asked for, and the stored forecast allows them.
+  claim if succeeds {
+    state.jobs.row(wanted.job) is some(job)
+      and job.booking is some(starts)
+      and starts == wanted.stages.map(stage => stage.start.hour)
+      and (old state).is_calm_for(job.stages, starts)
+  }
+
   var job = state.jobs.get(wanted.job)
     else fail about_proposal(index, error.bad_request("names a job that doesn't exist"))
   if not job.is_open() {

@@ -35,6 +35,11 @@ fn show(_: SignedIn<Text>) -> Readings {
 }
 
 fn winds_in(readings: [Reading], now: Hour) -> Map<Hour, Wind> {
+  claim if succeeds {
+    (every reading in readings { result.get(reading.time.hour) == some(reading.wind) })
+      and result.size == readings.size
+  }
+
   var winds = Map<Hour, Wind>()
   for index, reading in readings {
     hour = reading.time.hour

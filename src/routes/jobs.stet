@@ -34,6 +34,12 @@ fn list(_: SignedIn<Text>, request: Request, wanted: Wanted) -> JobsReply {
 }
 
 pub fn reply_for(state: State, id: Str, moment: Moment) -> JobReply {
+  claim if succeeds and result.booking?.mark is some(:sound) {
+    state.jobs.row(id) is some(job)
+      and job.booking is some(starts)
+      and state.is_calm_for(job.stages, starts)
+  }
+
   now = hour_of(moment)
   job_reply(id, error.found(state.jobs.get(id)), state.forecast_around(now), now)
 }

@@ -1,7 +1,7 @@
 // What several routes send. Replies have types of their own, so that a change to what's stored
 // doesn't change the API.
 import json { Json }
-import /src/booking { Fault, Mark, mark }
+import /src/booking { Fault, Mark, can_go_ahead, mark }
 import /src/forecast { Forecast }
 import /src/hours { Hour, Stamp }
 import /src/job { Job, Shift, Stage }
@@ -34,6 +34,8 @@ pub data ProblemReply { reason: Fault, stage: Int, time: Stamp }
 pub data MarkReply { mark: Soundness, problem: ProblemReply? = none }
 
 pub fn mark_reply(job: Job, marked: Mark) -> MarkReply {
+  claim (result.mark is :sound) == (marked is :sound)
+
   match marked {
     :sound => MarkReply { mark: :sound }
     :unworkable(found) => MarkReply {
@@ -64,6 +66,11 @@ pub data JobReply {
 pub JobReply is Json
 
 pub fn job_reply(id: Str, job: Job, forecast: Forecast, now: Hour) -> JobReply {
+  claim (result.booking is none) == (job.booking is none)
+  claim if result.booking is some(shown) and job.booking is some(starts) {
+    (shown.mark is :sound) == can_go_ahead(job, starts, forecast, now)
+  }
+
   JobReply {
     id,
     turbine: job.turbine,
