@@ -1,0 +1,185 @@
+// Runs a farm for a few days at random, and keeps a logbook of its own. After each step, the marks
+// and the losses that the server shows have to agree with the logbook, hour by hour.
+import random
+import server/scenarios { kill, start, wait }
+import ./farm {
+  add_job, at, book_at, controller, crew, expect_stops, report_done, stop_for, upload, with_farm,
+}
+
+with scenarios
+
+// Each stage is its hours, its wind limit and whether work can pause after it.
+data Entry {
+  id: Text,
+  crew: Text,
+  turbine: Text,
+  stages: List<(Int, Int, Bool)>,
+  done: Int = 0,
+  stopped_in: Int? = none,
+  closed_in: Int? = none,
+}
+
+// Hours count from midnight on the first day.
+data Logbook { now: Int = 10, winds: Map<Int, Int> = Map(), jobs: List<Entry> = [] }
+
+fn hour_in(time: Str) -> Int {
+  (day, hour) = (time[8..10].to_int(), time[11..13].to_int())
+  ((day else panic("it has a day")) - 1) * 24 + (hour else panic("it has an hour"))
+}
+
+fn Logbook.forecast(edit self, edit rng: random.Rng) {
+  @winds.retain((hour, _) => hour <= @now)
+  var runs = List<(Int, Int, Int)>()
+  for hour in @now + rng.below(2)..@now + 36 {
+    if rng.below(20) == 0 { continue }
+    wind = if rng.below(8) == 0 { 11 } else { 3 + rng.below(6) }
+    @winds[hour] = wind
+    runs.push((hour, hour + 1, wind))
+  }
+
+  expect upload(runs).status() == 200
+}
+
+fn Logbook.submit(edit self, edit rng: random.Rng) {
+  (name, turbine) = (["norte", "sur"][rng.below(2)], "T{1 + rng.below(2)}")
+  var stages = List<(Int, Int, Bool)>()
+  for _ in 0..1 + rng.below(3) {
+    stages.push((1 + rng.below(2), 7 + rng.below(5), rng.below(2) == 0))
+  }
+
+  @jobs.push(Entry { id: add_job(name, turbine, stages), crew: name, turbine, stages })
+}
+
+// Someone does something to an open job, which the server may refuse.
+fn Logbook.act_on(edit self, index: Int, edit rng: random.Rng) {
+  now = @now
+  edit job = @jobs[index]
+  match rng.below(10) {
+    0 => _ = controller().delete("/jobs/{job.id}/booking")
+    1 | 2 => {
+      var starts = List<Int>(), ready = now + rng.below(6)
+      for (hours, _, _) in job.stages[job.done..] {
+        starts.push(ready)
+        ready += hours + rng.below(3) / 2
+      }
+
+      expect book_at(job.id, starts).status() is 200 | 409
+    }
+    3..=5 => if stop_for(job.id).status() == 200 { job.stopped_in = now }
+    6..=8 => {
+      is_recorded = report_done(job.id, job.done + 1, job.crew).status() == 200
+      expect is_recorded == (job.stopped_in is not none)
+      if is_recorded { job.done += 1 }
+      if job.done == job.stages.size { job.closed_in = now }
+    }
+    else => {
+      expect controller().post("/jobs/{job.id}/cancel", "").status() == 200
+      job.closed_in = now
+    }
+  }
+}
+
+// Returns the first hour of the job's booking, the hour after its last, and whether it's sound.
+fn Logbook.check_booking(self, job: Entry) -> (Int, Int, Bool)? {
+  shown = crew().get("/jobs/{job.id}")
+  if not shown.body.contains(`"mark"`) { return none }
+
+  starts =
+    List.filled_by(job.stages.size - job.done, i => hour_in(shown.text_at("stages.{i}.start")))
+  var ready = starts[0], may_pause = false
+  var is_workable = job.stopped_in is not none or starts[0] >= @now
+  for index, (hours, limit, can_pause) in job.stages[job.done..] {
+    expect starts[index] == ready or (may_pause and starts[index] > ready)
+    ready = starts[index] + hours
+    may_pause = can_pause
+    is_calm = every hour in starts[index]..ready {
+      @winds.get(hour) is some(wind) and wind <= limit
+    }
+
+    if not is_calm or ready <= @now { is_workable = false }
+  }
+
+  is_sound = shown.text_at("booking.mark") == "sound"
+  if not is_sound and shown.text_at("booking.problem.reason") == "forbidden_pause" {
+    expect job.done > 0 and not job.stages[job.done - 1].2
+  } else {
+    expect is_sound == is_workable
+  }
+
+  (starts[0], ready, is_sound)
+}
+
+fn Logbook.check(self) {
+  var busy = Set<(Text, Int)>(), stopped = Set<(Text, Int)>()
+  forecast_end = (@winds.keys().max() else 0) + 1
+  for job in @jobs {
+    booking = @check_booking(job)
+    if booking is some((first, end, _)) {
+      for hour in first..end { expect busy.add((job.crew, hour)) }
+    }
+
+    (from, until) = match (job.stopped_in, job.closed_in, booking) {
+      (some(since), some(last), _) => (since, last + 1)
+      (some(since), none, some((_, end, true))) => (since, end)
+      (some(since), none, _) => (since, max(forecast_end, @now + 1))
+      (none, _, some((first, end, true))) => (first, end)
+      (none, _, _) => (0, 0)
+    }
+
+    for hour in from..until { stopped.add((job.turbine, hour)) }
+  }
+
+  var stops = List<(Text, Int, Int, Int)>()
+  for (turbine, first) in stopped.keys().sorted_by(it => (it.1, it.0[..])) {
+    if stopped.has((turbine, first - 1)) { continue }
+    var end = first, lost = 0
+    while stopped.has((turbine, end)) {
+      lost += 100 * (@winds.get(end) else 20)
+      end += 1
+    }
+
+    stops.push((turbine, first, end, lost))
+  }
+
+  expect_stops(crew().get("/stops?from=2027-03-01T00:00:00Z"), stops)
+}
+
+fn Logbook.step(edit self, edit rng: random.Rng) {
+  open = List.filled_by(@jobs.size, index => index).filter(index => @jobs[index].closed_in is none)
+  match rng.below(20) {
+    0 | 1 => @forecast(edit rng)
+    2..=4 => {
+      plan = controller().get("/plan")
+      expect controller().post("/bookings", plan.body).status() == 200
+      expect crew().get("/stops").body == plan.json_at("estimate")
+    }
+    5..=7 => {
+      hours = [1, 1, 1, 2, 9][rng.below(5)]
+      wait(1h * hours)
+      @now += hours
+    }
+    8 => {
+      kill()
+      start([])
+    }
+    9..=11 if open.size < 4 => @submit(edit rng)
+    else => if rng.choice(open) is some(index) {
+      @act_on(index, edit rng)
+    } else {
+      @submit(edit rng)
+    }
+  }
+}
+
+test "marks, crews and losses agree with a logbook, whatever is done" {
+  set_time_limit(5m)
+  var rng = random.new(each(0..24))
+  with_farm(() => {
+    var logbook = Logbook {}
+    logbook.forecast(edit rng)
+    for _ in 0..60 {
+      logbook.step(edit rng)
+      logbook.check()
+    }
+  })
+}
