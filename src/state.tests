@@ -82,6 +82,14 @@ test "only a controller confirms a booking, and only a workable one" {
   expect not is_allowed(before, :controller, state => book(edit state, "a", each(7, 11)))
 }
 
+test "a booked stage can't be changed to one that its times don't suit" {
+  var before = with_weather(job_for("norte"))
+  book(edit before, "a", 10)
+  expect not is_allowed(before, :controller, state => {
+    edit_job(edit state, job => job.stages[0].max_wind = 9)
+  })
+}
+
 test "a job that's under way isn't booked in the past, or after a pause that it can't make" {
   var job = Job { ..job_for("norte"), progress: :under_way(-1) }
   var before = with_weather(job)

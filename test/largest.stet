@@ -84,6 +84,10 @@ fn main() {
   add_jobs()
   plan = upload_forecast(0)
   if plan.at("proposals").items().count() != 500 { panic("some jobs weren't placed") }
+  if plan.at("optimal").bool() {
+    panic("a search that can't have finished was called optimal")
+  }
+
   _ = client("controller").post("/bookings", :json(plan.root().json()))
 
   _ = exec.stop(server, :kill, 0s)

@@ -88,6 +88,7 @@ test "a booking is missed once its first hour has passed" {
     expect crew().get("/jobs").text_at("jobs.0.booking.mark") == "sound"
     wait(1h)
     expect crew().get("/jobs").text_at("jobs.0.booking.problem.reason") == "missed"
+    expect upload([(12, 48, 5)]).text_at("bookings.0.problem.reason") == "missed"
   })
 }
 

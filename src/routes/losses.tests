@@ -1,6 +1,7 @@
 import server/scenarios { wait }
 import /src/farm {
-  add_job, book_at, controller, crew, expect_stops, report_done, stop_for, upload, with_farm,
+  add_job, book_at, controller, crew, expect_stops, planner, report_done, stop_for, upload,
+  with_farm,
 }
 
 with scenarios
@@ -48,6 +49,8 @@ test "a dismantled turbine stays stopped when its booking fails, until the job i
     wait(1h)
     _ = stop_for(id)
     _ = report_done(id, 1)
+    expect crew().get("/stops").json_at("stops.0.open_ended") == "false"
+
     _ = upload([(12, 40, 15)])
     expect_stops(crew().get("/stops"), [("T1", 11, 40, 500 + 28 * 1500)])
     expect crew().get("/stops").json_at("stops.0.open_ended") == "true"
@@ -68,5 +71,14 @@ test "a period that's empty or too long is refused" {
   with_farm(() => {
     expect crew().get("/stops?until=2027-03-01T00:00:00Z").status() == 400
     expect crew().get("/stops?from=0000-01-01T00:00:00Z").status() == 400
+  })
+}
+
+test "the last hour that a forecast can reach is booked and charged" {
+  with_farm(() => {
+    _ = add_job("norte", "T1", [(1, 10, true)])
+    plan = planner().put("/forecast", `{"hours":[{"time":"2027-04-01T09:00:00Z","wind":5}]}`)
+    expect controller().post("/bookings", plan.body).int_at("confirmed.size") == 1
+    expect crew().get("/stops").json_at("lost_kwh") == "500.000"
   })
 }

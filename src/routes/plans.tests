@@ -1,6 +1,7 @@
 import server/scenarios { Reply, wait }
 import /src/farm {
-  add_job, at, book_at, controller, crew, expect_stops, report_done, stop_for, upload, with_farm,
+  add_job, at, book_at, controller, crew, expect_stops, planner, report_done, stop_for, upload,
+  with_farm,
 }
 
 with scenarios
@@ -142,5 +143,16 @@ test "a job that can't pause gets its crew before an older dismantled one" {
     _ = controller().delete("/jobs/{id}/booking")
     plan = confirm_plan([("T1", 12, 14, 1000), ("T2", 12, 16, 2000)])
     expect plan.int_at("unplaced.size") == 0
+  })
+}
+
+test "each turbine is planned and charged by its own power table" {
+  with_farm(() => {
+    doubled = `{"power_table":[{"wind":0,"kw":0},{"wind":20,"kw":4000}]}`
+    expect planner().put("/turbines/T2", doubled).status() == 200
+    _ = upload([(11, 12, 2), (12, 13, 5)])
+    for turbine in ["T1", "T2"] { _ = add_job("norte", turbine, [(1, 10, true)]) }
+
+    _ = confirm_plan([("T2", 11, 12, 400), ("T1", 12, 13, 500)])
   })
 }

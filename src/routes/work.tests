@@ -187,3 +187,17 @@ test "a pause that the weather forced stays sound when the weather clears" {
     expect upload([(13, 72, 5)]).text_at("bookings.0.mark") == "sound"
   })
 }
+
+test "a report that comes after the next stage has begun doesn't let that stage be put off" {
+  with_farm(() => {
+    _ = upload([(10, 48, 5)])
+    id = add_job("norte", "T1", [(2, 10, false), (2, 10, true), (1, 10, true)])
+    _ = book_at(id, [11, 13, 32])
+    _ = stop_for(id)
+    wait(3h + 10m)
+    _ = report_done(id, 1)
+    _ = upload([(13, 48, 5), (32, 33, 15)])
+    expect book_at(id, [14, 33]).text_at("error") == "forbidden_pause"
+    expect book_at(id, [13, 33]).status() == 200
+  })
+}
