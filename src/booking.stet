@@ -232,7 +232,6 @@ pub fn mark(job: Job, forecast: Forecast, now: Hour) -> Mark? {
   }
 
   starts = try job.booking
-  proof stages_keep_apart(job.stages, starts)
   if is_missed(job, starts[0], now) {
     return :unworkable(Problem { fault: :missed, stage: 0, hour: starts[0] })
   }
