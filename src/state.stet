@@ -164,9 +164,15 @@ fn is_clear_of(open: Map<Text, Job>, id: Str, job: Job) -> Bool {
   open.all((other_id, other) => not clashes(job, other) or other_id == id)
 }
 
-// This tests every booked job that has changed at all, since its crew matters as well as its times.
 fn guard_crews(before: State, after: State, edit tx: Tx) {
-  if after.jobs.all_changes(before.jobs, (_, _, job) => job?.booking is none) { return }
+  // A booked job can come to clash by a change to its crew, as well as to its times.
+  takes_no_new_hours = after.jobs.all_changes(before.jobs, (_, old_job, new_job) => {
+    job = new_job else return true
+    job.booking is none
+      or (old_job is some(was) and was.crew == job.crew and was.has_booking_of(job))
+  })
+
+  if takes_no_new_hours { return }
   open = after.open_jobs()
   crews_are_free =
     after.jobs.all_changes(before.jobs, (id, _, job) => is_clear_of(open, id, job else return true))
