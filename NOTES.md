@@ -9,6 +9,9 @@ The spec is silent on these, so each has the answer that seemed safest.
   shift. Every day is a working day. A farm in the Canaries would need another time zone.
 - **Can a crew be in two places?** No. It has one job at a time, from the first stage that's left
   to the last, and needs no time to travel. Different crews may share a stopped turbine.
+- **What if work stops after a stage that allows no pause?** Only the weather excuses a later time.
+  Otherwise the next stage gets the first workable hour, even if its crew has another booking then.
+  Nothing makes a controller confirm that hour, so a job with no booking can still be left waiting.
 - **Does the service move a booking by itself?** No. It proposes, and a controller confirms.
 - **Does a new forecast add to the last one?** No. It replaces every hour that's still to come, so
   an hour that it leaves out is missing. There is one forecast for the whole farm.
@@ -17,7 +20,8 @@ The spec is silent on these, so each has the answer that seemed safest.
 
 ## Rules that must always hold
 1. No stage is confirmed in an hour whose forecast is missing or above its limit.
-2. A booking keeps its stages in order, and pauses only where the crew said that it can.
+2. A booking keeps its stages in order, and pauses only where the crew said that it can. That holds
+   after a finished stage too, unless the pause can't be avoided (below).
 3. A booking is never shown as sound once the latest forecast makes it unworkable.
 4. A turbine counts as stopped for as long as it's dismantled, and each stopped hour is charged
    once, however many jobs share it.

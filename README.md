@@ -75,22 +75,46 @@ forecast may reach 31 days ahead, and `/stops` covers up to 366 days at a time.
 
 ## What's proved, and what isn't
 
+The numbers are those of the rules in NOTES.md. Proofs are about calls that return, and take the
+store's word for its tables.
+
 **Proved,** for every input to the function that decides it:
-- Times are accepted for a job only if each hour of each stage has a forecast at or below that
-  stage's limit, and the stages are in order and pause only where they may (`refusal`).
-- A booking is marked sound only if each hour of each stage that's left has such a forecast (`mark`).
-- A job stops its turbine through the pauses of a sound booking, and a dismantled turbine counts as
-  stopped now, whatever became of its booking (`stopped_hours`).
-- A turbine's stops cover exactly the hours that its jobs need, and their losses add up to one charge
-  for each of those hours (`combine`).
+- (1, 2) Times are accepted for a job exactly when each hour of each stage has a forecast at or below
+  that stage's limit, the stages are in order and pause only where they may, and they keep to the
+  job's dates and shift (`refusal`). After a finished stage that allows no pause, the next can't be
+  put off past both the hour that it's due in and the first that's workable, unless the weather rules
+  out the hour that it's due in (`is_put_off`).
+- (1, 3) Saving a forecast replaces every hour to come and no past one, and reading it back gives each
+  hour its stored wind (`replace_forecast`, `forecast_around`). A proposal that's accepted is stored
+  with the times that it asked for, and the stored winds allow them (`book`).
+- (3) A booking is marked sound exactly when each hour of each stage that's left has such a forecast,
+  it isn't missed, and its next stage isn't put off in that way. It's missed exactly when its first
+  hour has ended with the turbine running, or its next stage's time has ended (`mark`). A job's reply
+  is given that mark (`job_reply`).
+- (4) A sound booking stops its turbine from its first stage to its last, with the pauses, and for no
+  longer. A dismantled turbine is stopped from when a controller said so to the end of its sound
+  booking, or else of the forecast, and always in the current hour. A closed job keeps the stop that
+  it had, and no other job has one (`stopped_hours`).
+- (4) A turbine's stops cover exactly the hours that its jobs need, and their losses add up to one
+  charge for each of those hours (`combine`). An hour costs what the power table gives for its wind,
+  or the highest output if it has no forecast (`hourly_loss`).
+- (5) Two bookings whose stages are in order clash exactly when they need the same crew in the same
+  hour (`clashes`).
 
-Reading the forecast and the jobs from the store for those functions, an hour's price, and the
-replies are only tested.
+**Proved of every route** (4, 6): no stage is recorded until a controller has stopped the turbine. The
+stop lasts until the last stage or a controller's cancel, and the closed job records all of it.
 
-**Checked on every change** to the stored data, whichever route makes it: a new booking passes
-`refusal`, is made by a controller, and doesn't put a crew in two places. No stage is recorded until a
-controller has stopped the turbine, and the stop lasts until the last stage or a controller's cancel.
+**Checked on every change** to the stored data, whichever route makes it (1, 2, 5): a new booking
+passes `refusal` and is made by a controller, no crew is put in two places, and only a report or a new
+booking changes when a job is due to go on. So are the roles that may change each table.
 
-**Only tested:** that workable times are found and accepted, and that an optimal plan loses the least,
-both against trying every choice on small farms. So are shifts, dates, roles, races, crashes, disk
-faults and the largest farm.
+**Only tested:**
+- (7) That workable times are found, and that an optimal plan loses the least. Both are compared with
+  trying every choice on small farms, which have sound and unworkable bookings, dismantled turbines,
+  nights and dates (src/plan.tests).
+- (3, 4) Which jobs, forecast and power table a list, a plan or an estimate is made from, the marks in
+  an upload's reply, and the JSON. Random days of work are compared with a logbook, hour by hour
+  (src/logbook.tests).
+- Which hours are in a shift, and which jobs count as open or under way. The proofs take those from
+  `Shift.has`, `Job.is_open` and `Job.is_under_way`.
+- Reading times, signing in, races, crashes, disk faults and the largest farm.
