@@ -1,6 +1,5 @@
 // Compares plans with a model that tries every time for every stage. The model is written from the
 // rules in NOTES.md, and calls none of the planner's code.
-import arrays
 import random
 import ./job { Shift, Stage }
 import ./power { Point, Wind }
@@ -325,7 +324,9 @@ fn busy_world(edit rng: random.Rng) -> World {
     })
   }
 
-  winds = arrays.map([0; 12], _ => Speed(rng.below(5)))
+  var winds: [Speed; 12] = [0; 12]
+  for edit wind in winds { wind = rng.below(5) }
+
   World { winds, gaps: [rng.below(12)], jobs }.made_possible()
 }
 
