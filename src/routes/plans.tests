@@ -156,3 +156,41 @@ test "each turbine is planned and charged by its own power table" {
     _ = confirm_plan([("T2", 11, 12, 400), ("T1", 12, 13, 500)])
   })
 }
+
+// It's 12:50, and a stage that allows no pause has just been reported. The next is due at 13:00,
+// but has no booking for that hour: either it was released, or the report was early.
+fn due_without_its_hours(is_released: Bool) -> Text {
+  _ = upload([(10, 72, 5)])
+  id = add_job("norte", "T1", [(2, 10, false), (2, 10, true), (1, 5, true)])
+  expect book_at(id, if is_released { [11, 13, 15] } else { [32, 34, 36] }).status() == 200
+  _ = stop_for(id)
+  wait(2h + 50m)
+  _ = report_done(id, 1)
+  if is_released { _ = controller().delete("/jobs/{id}/booking") }
+  id
+}
+
+test "a plan leaves a crew the hours that it has to go on in, even if they aren't booked" {
+  with_farm(() => {
+    id = due_without_its_hours(each(true, false))
+    _ = add_job("norte", "T2", [(1, 10, true)])
+
+    // The last stage now has no window, but the second can go on.
+    plan = upload([(13, 48, 7)])
+    expect plan.text_at("unplaced.0.job") == id
+    expect plan.text_at("proposals.0.stages.0.start") == at(15)
+    expect controller().post("/bookings", plan.body).status() == 200
+  })
+}
+
+test "nor can a controller book another job in those hours" {
+  with_farm(() => {
+    id = due_without_its_hours(each(true, false))
+    other = add_job("norte", "T2", [(1, 10, true)])
+    refused = book_at(other, [each(13, 14)])
+    expect refused.status() == 409 and refused.text_at("error") == "crew_busy"
+    expect book_at(add_job("sur", "T2", [(1, 10, true)]), [13]).status() == 200
+    expect book_at(other, [16]).status() == 200
+    expect book_at(id, [13, 15]).status() == 200
+  })
+}
