@@ -31,6 +31,12 @@ pub fn Shift.has(self, hour: Hour) -> Bool {
   if @from < @until { @from <= clock < @until } else { clock >= @from or clock < @until }
 }
 
+// The hours of work before the first pause that these stages allow.
+pub fn first_run(stages: [Stage]) -> Int {
+  last = stages.find_where(stage => stage.can_pause_after) else stages.size - 1
+  stages[..last + 1].sum(stage => Int(stage.hours))
+}
+
 // The most hours of work that these stages need with no pause.
 pub fn longest_run(stages: [Stage]) -> Int {
   var longest = 0, run = 0

@@ -134,6 +134,27 @@ fn World.held_hours(self, job: SmallJob) -> u64 {
   if @is_sound(job) or job.is_working() or @must_go_on(job) { job.crew_hours(starts) } else { 0 }
 }
 
+// When the job has to go on, or the end of time if it needn't.
+fn World.due(self, job: SmallJob) -> Int {
+  if @must_go_on(job) and job.phase is :lifted(due) { due } else { Int.max_value() }
+}
+
+// The crew's hours for going on, whether or not they're booked.
+fn World.due_hours(self, job: SmallJob) -> u64 {
+  if not @must_go_on(job) { return 0 }
+  for start in 0..hour_count {
+    run = job.run(start)
+    if job.may_begin(start)
+        and (start >= @due(job) or job.is_working())
+        and job.keeps_its_hours(run)
+        and @is_calm(job, run) {
+      return bits(job.crew, start, start + job.work(run).size)
+    }
+  }
+
+  0
+}
+
 // Every booking that could be confirmed for the job, with the earliest first.
 fn World.choices(self, job: SmallJob) -> List<List<Int>> {
   var found = List<List<Int>>()
@@ -243,24 +264,44 @@ fn World.check_dismantled(self, plan: Plan, unsound: [Int]) -> Usage {
 
   dismantled = unsound
     .filter(index => @jobs[index].is_dismantled())
-    .sorted_by(index => (not @jobs[index].is_working(), not @must_go_on(@jobs[index])))
+    .sorted_by(index => (not @jobs[index].is_working(), @due(@jobs[index])))
+  var kept: u64 = 0
   for index in dismantled {
     job = @jobs[index]
-    others = Usage { ..usage, busy: usage.busy & ~@held_hours(job) }
+    others = Usage { ..usage, busy: (usage.busy & ~@held_hours(job)) | kept }
     if @choices(job).first_where(it => others.plus(job, it) is not none) is some(starts) {
       expect plan.proposals.get("{index}") == some(starts)
       usage = others.plus(job, starts) else panic("the crew is free")
     } else {
       @expect_unplaced(plan, index)
       usage.stopped |= bits(job.turbine, now, hour_count)
+      kept |= @due_hours(job)
+      usage.busy |= kept
     }
   }
 
   usage
 }
 
+// Whatever becomes of a job that could go on in the next hour, and has to, its crew isn't sent to
+// one that could wait.
+fn World.check_nobody_is_called_away(self, plan: Plan) {
+  for index, job in @jobs {
+    run = job.run(now + 1)
+    if @due(job) != now + 1 or job.is_working() or not job.keeps_its_hours(run) { continue }
+    for other_index, other in @jobs {
+      starts = plan.proposals.get("{other_index}") else continue
+      if other_index == index or other.is_working() or @due(other) <= now + 1 { continue }
+      expect job.work(run).all(((hour, _)) => {
+        (other.crew_hours(starts) & bits(job.crew, hour, hour + 1)) == 0
+      })
+    }
+  }
+}
+
 fn World.check_plan(self) -> Plan {
   plan = @real_plan()
+  @check_nobody_is_called_away(plan)
   unsound = List.filled_by(@jobs.size, index => index).filter(index => not @is_sound(@jobs[index]))
   expect plan.is_optimal and plan.proposals.size + plan.unplaced.size == unsound.size
 

@@ -2,8 +2,8 @@
 // are left, up to the first pause that the crew allows.
 import ./booking { is_calm_hour }
 import ./forecast { Forecast }
-import ./hours { Hour }
-import ./job { Job, Shift, Stage, longest_stage }
+import ./hours { Hour, Span }
+import ./job { Job, Shift, Stage, first_run, longest_stage }
 
 pub spec fn is_calm_run(stages: [Stage], start: Int, forecast: Forecast) -> Bool {
   stage = stages.first() else return true
@@ -124,4 +124,45 @@ pub fn is_put_off(job: Job, start: Hour, forecast: Forecast, now: Hour) -> Bool 
   }
 
   false
+}
+
+// The hours that a crew needs for going on with a job that's due, whether or not they're booked.
+pub fn due_run(job: Job, forecast: Forecast, now: Hour) -> Span? {
+  claim if result is some(run) {
+    must_go_on(job, forecast, now) and could_go_on(job, run.start, forecast, now)
+  }
+
+  // A crew that can go on in the next hour, and has to, is needed then.
+  claim if must_go_on(job, forecast, now)
+      and job.resumes_at == some(now + 1)
+      and could_go_on(job, now + 1, forecast, now) {
+    result is some(run) and run.start <= now + 1
+  }
+
+  due = try due_hour(job, forecast, now)
+  in_progress = job.working_since(now)
+  for hour in (in_progress else max(due, now + 1))..forecast.end() {
+    if hour <= now and in_progress != some(hour) { continue }
+    if job.not_before is some(earliest) and hour < earliest { continue }
+    if is_calm_from(job.stages, hour, forecast) and is_on_shift_from(job, hour) {
+      return Span { start: hour, end: hour + first_run(job.stages) }
+    }
+  }
+
+  none
+}
+
+// A crew goes to its dismantled turbines in the order of this: one that's being worked on, then
+// those that have to go on, by when they're due, and then the rest.
+pub fn urgency(job: Job, forecast: Forecast, now: Hour) -> Hour {
+  if job.working_since(now) is not none { return Int.min_value() }
+  due_hour(job, forecast, now) else Int.max_value()
+}
+
+// Whether booking `job` for `span` would take its crew from a more urgent job that has to go on.
+pub fn calls_crew_away(job: Job, span: Span, other: Job, forecast: Forecast, now: Hour) -> Bool {
+  job.crew == other.crew
+    and due_run(other, forecast, now) is some(run)
+    and run.overlaps(span)
+    and urgency(other, forecast, now) < urgency(job, forecast, now)
 }

@@ -5,8 +5,9 @@ import ./access { is_by, is_by_its_crew, may_cancel }
 import ./booking { clashes, is_double_booked, refusal }
 import ./forecast { Forecast, horizon }
 import ./hours { Hour, Span, hour_of }
-import ./job { Job, Stage, longest_stage }
+import ./job { Job, Stage, longest_stage, span_of }
 import ./power { PowerTable, Wind }
+import ./resume { calls_crew_away }
 
 pub data Turbine { power_table: PowerTable }
 
@@ -154,6 +155,18 @@ fn guard_bookings(before: State, after: State, edit tx: Tx) {
   })
 
   tx.guard_rule("a booking is workable when it's confirmed", is_workable)
+  if not is_workable { return }
+
+  open = after.open_jobs()
+  crews_can_go_on = all_new_bookings(before, after, (id, job, starts) => {
+    was = before.jobs.get(id) else panic("only a job that exists is booked")
+    span = span_of(job.stages, starts)
+    open.all((other_id, other) => {
+      other_id == id or not calls_crew_away(was, span, other, forecast, now)
+    })
+  })
+
+  tx.guard_rule("no crew is booked away from a job that has to go on", crews_can_go_on)
 }
 
 fn is_clear_of(open: Map<Text, Job>, id: Str, job: Job) -> Bool {

@@ -120,6 +120,22 @@ test "no crew is booked for two jobs at once" {
   })
 }
 
+test "no crew is booked away from a job that has to go on" {
+  lift = Stage { name: "lift", hours: 1, max_wind: 10, can_pause_after: false }
+  due = Job { ..job_for("norte"), done: [lift], progress: :under_way(0), resumes_at: 8 }
+  var before = with_weather(due)
+  before.jobs.put("b", job_for("norte"))
+  before.jobs.put("c", job_for("sur"))
+  before.jobs.put("d", Job { ..due, resumes_at: 10 })
+  before.jobs.put("e", due)
+  expect not is_allowed(before, :controller, state => book(edit state, each("b", "d"), 9))
+  expect is_allowed(before, :controller, state => book(edit state, "c", 9))
+  expect is_allowed(before, :controller, state => book(edit state, "d", 10))
+
+  // Of two that are due in the same hour, either may have the crew.
+  expect is_allowed(before, :controller, state => book(edit state, each("a", "e"), 8))
+}
+
 fn edit_job(edit state: State, change: fn(edit Job)) { _ = state.jobs.update("a", change) }
 
 test "no work is recorded until a controller has stopped the turbine" {
