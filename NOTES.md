@@ -21,7 +21,8 @@ The spec is silent on these, so each has the answer that seemed safest.
 ## Rules that must always hold
 1. No stage is confirmed in an hour whose forecast is missing or above its limit.
 2. A booking keeps its stages in order, and pauses only where the crew said that it can. That holds
-   after a finished stage too, unless the pause can't be avoided (below).
+   after a finished stage too, unless the pause can't be avoided (below), and no crew is booked away
+   from a job that has to go on.
 3. A booking is never shown as sound once the latest forecast makes it unworkable.
 4. A turbine counts as stopped for as long as it's dismantled, and each stopped hour is charged
    once, however many jobs share it.
@@ -34,7 +35,8 @@ Planning
 - Sound bookings are never moved. A controller has to release one before confirming other times.
 - A dismantled turbine's job gets its crew's first free window, even after its `finish_by`. The
   waiting jobs are then fitted around that, and rule 7 is about them. If a crew has several, one
-  that's being worked on goes first, then one whose next stage is due at once, and then the oldest.
+  that's being worked on goes first, then those whose next stage is due (below), with the earliest
+  first, and then the oldest.
 - If a crew can't do everything, the earliest `finish_by` goes first, and then the oldest job. A job
   is never left out to save electricity.
 - Among plans that lose the same electricity, the one with fewer stopped hours wins.
@@ -59,6 +61,8 @@ After a finished stage that allows no pause
   weather has forced a pause. Any workable time may be confirmed, and the stage is then due at that.
 - If the hour has passed or is off shift, the stage gets the first one that's still workable. Another
   job of its crew's is no excuse: the plan says `crew_busy` until a controller releases that one.
+- The crew is kept for those hours, up to the next pause that's allowed, even if they aren't booked.
+  Only a job that's being worked on, or is due as soon, may be given them. Others get `crew_busy`.
 - A stage that's reported early can leave such a pause in its booking, which is then unworkable.
 
 Forecasts and losses

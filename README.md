@@ -105,8 +105,9 @@ store's word for its tables.
 stop lasts until the last stage or a controller's cancel, and the closed job records all of it.
 
 **Checked on every change** to the stored data, whichever route makes it (1, 2, 5): a new booking
-passes `refusal` and is made by a controller, no crew is put in two places, and only a report or a new
-booking changes when a job is due to go on. So are the roles that may change each table.
+passes `refusal` and is made by a controller, no crew is put in two places or booked away from a job
+that has to go on, and only a report or a new booking changes when a job is due to go on. So are the
+roles that may change each table.
 
 **Only tested:**
 - (7) That workable times are found, and that an optimal plan loses the least. Both are compared with

@@ -5,7 +5,7 @@ import ./forecast { Forecast }
 import ./hours { Hour, Span }
 import ./job { Job }
 import ./power { PowerTable }
-import ./resume { due_hour }
+import ./resume { due_run, urgency }
 import ./schedule { schedule }
 import ./search { Task }
 import ./stops { hourly_loss, stopped_hours }
@@ -118,11 +118,8 @@ pub fn make_plan(
   }
 
   // A dismantled turbine loses every hour until it's whole, so it gets its crew's first free
-  // window. A stage that's being worked on goes first, and then one that has to follow at once.
-  dismantled.sort_by(((_, job)) => {
-    (job.working_since(now) is none, due_hour(job, forecast, now) is none)
-  })
-
+  // window.
+  dismantled.sort_by(((_, job)) => urgency(job, forecast, now))
   for (id, job) in dismantled {
     if held_hours(job, forecast, now) is some(span) {
       board.free_crew(numbers.crew(job), numbers.on_board(span))
@@ -137,6 +134,11 @@ pub fn make_plan(
       plan.proposals[id] = starts
     } else {
       plan.unplaced[id] = obstacle(windows)
+
+      // Its crew still has to go on as far as the next pause.
+      if due_run(job, forecast, now) is some(run) {
+        board.hold_crew(numbers.crew(job), numbers.on_board(run))
+      }
     }
 
     occupy(edit board, numbers, resumed, forecast, now)

@@ -128,6 +128,7 @@ pub fn is_put_off(job: Job, start: Hour, forecast: Forecast, now: Hour) -> Bool 
 
 // The hours that a crew needs for going on with a job that's due, whether or not they're booked.
 pub fn due_run(job: Job, forecast: Forecast, now: Hour) -> Span? {
+  require job.stages.size > 0
   claim if result is some(run) {
     must_go_on(job, forecast, now) and could_go_on(job, run.start, forecast, now)
   }

@@ -7,6 +7,8 @@ import /src/access { Controller }
 import /src/booking { Problem, clashes, holds_crew, is_sound, refusal }
 import /src/forecast { Forecast }
 import /src/hours { Hour, Stamp, hour_of, start_of }
+import /src/job { Job }
+import /src/resume { calls_crew_away }
 import /src/state { State, database }
 import ./replies { JobReply, job_reply }
 
@@ -83,6 +85,29 @@ fn book(edit state: State, index: Int, wanted: Wanted, forecast: Forecast, now: 
   state.jobs.put(wanted.job, job)
 }
 
+// Refuses new times that a crew needs for going on with another job. `before` has the open jobs as
+// they were, since it's a job's old booking that says how urgent it was.
+fn check_crews_can_go_on(
+  before: Map<Text, Job>,
+  state: State,
+  booked: [Wanted],
+  forecast: Forecast,
+  now: Hour,
+) {
+  open = state.open_jobs()
+  for index, wanted in booked {
+    was = before.get(wanted.job) else panic("a job that was just booked was open")
+    if is_sound(was, forecast, now) { continue }
+    span = open.get(wanted.job)?.booked_span() else panic("the job was just booked")
+    if open.any(
+      (id, other) => calls_crew_away(was, span, other, forecast, now) and id != wanted.job
+    ) {
+      reason = error.conflict("takes its crew from a job that has to go on", code: "crew_busy")
+      fail about_proposal(index, reason)
+    }
+  }
+}
+
 // An unworkable booking gives way to a new one for the same crew. It has to be released, or a later
 // forecast could make both of them sound. Returns the ids of the jobs that lost their bookings.
 fn free_crews(edit state: State, booked: [Wanted], forecast: Forecast, now: Hour) -> List<Text> {
@@ -111,8 +136,10 @@ fn confirm(controller: Controller, request: Request, sent: Confirmation) -> Resp
   database.write(request, controller.caller, (state, tx) => {
     now = hour_of(tx.now)
     forecast = state.forecast_around(now)
+    before = state.open_jobs()
     for index, wanted in sent.proposals { book(edit state, index, wanted, forecast, now) }
 
+    check_crews_can_go_on(before, state, sent.proposals, forecast, now)
     released = free_crews(edit state, sent.proposals, forecast, now)
     confirmed = sent.proposals.map(wanted => {
       job = state.jobs.get(wanted.job) else panic("a job that was just booked exists")
