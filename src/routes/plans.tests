@@ -194,3 +194,25 @@ test "nor can a controller book another job in those hours" {
     expect book_at(id, [13, 15]).status() == 200
   })
 }
+
+test "a plan doesn't break off a stage because a later one has to wait for the crew" {
+  with_farm(() => {
+    _ = upload([(10, 72, 5)])
+    id = add_job("norte", "T1", [(4, 10, true), (1, 5, true)])
+    _ = book_at(id, [11, 15])
+    _ = book_at(add_job("norte", "T2", [(1, 10, true)]), [32])
+    _ = stop_for(id)
+    wait(2h)
+
+    // The first stage can go on. The second has to wait until after the crew's other booking.
+    _ = add_job("norte", "T2", [(1, 10, true)])
+    plan = upload([(13, 72, 7), (40, 41, 5)])
+    expect plan.int_at("proposals.size") == 1
+    expect plan.text_at("unplaced.0.job") == id and plan.text_at("unplaced.0.reason") == "crew_busy"
+    expect plan.text_at("proposals.0.stages.0.start") == at(16)
+
+    wait(2h)
+    _ = report_done(id, 1)
+    expect controller().get("/plan").text_at("proposals.0.stages.0.start") == at(40)
+  })
+}
