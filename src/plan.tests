@@ -269,7 +269,10 @@ fn World.check_dismantled(self, plan: Plan, unsound: [Int]) -> Usage {
   for index in dismantled {
     job = @jobs[index]
     others = Usage { ..usage, busy: (usage.busy & ~@held_hours(job)) | kept }
-    if @choices(job).first_where(it => others.plus(job, it) is not none) is some(starts) {
+    choices = @choices(job)
+    carries_on = choices.any(it => it[0] <= now)
+    if choices.first_where(it => others.plus(job, it) is not none and (it[0] <= now) == carries_on)
+        is some(starts) {
       expect plan.proposals.get("{index}") == some(starts)
       usage = others.plus(job, starts) else panic("the crew is free")
     } else {
@@ -299,8 +302,26 @@ fn World.check_nobody_is_called_away(self, plan: Plan) {
   }
 }
 
+// Only the weather breaks off a stage. Until then it keeps its time, and nothing else gets its
+// crew.
+fn World.check_no_stage_is_broken_off(self, plan: Plan) {
+  for index, job in @jobs {
+    (start, _) = job.booked else continue
+    if not job.is_working() or not @is_calm(job, job.run(start)) { continue }
+    for other_index, other in @jobs {
+      starts = plan.proposals.get("{other_index}") else continue
+      if other_index == index {
+        expect starts[0] == start
+      } else {
+        expect (other.crew_hours(starts) & bits(job.crew, start, start + job.first.hours)) == 0
+      }
+    }
+  }
+}
+
 fn World.check_plan(self) -> Plan {
   plan = @real_plan()
+  @check_no_stage_is_broken_off(plan)
   @check_nobody_is_called_away(plan)
   unsound = List.filled_by(@jobs.size, index => index).filter(index => not @is_sound(@jobs[index]))
   expect plan.is_optimal and plan.proposals.size + plan.unplaced.size == unsound.size
@@ -398,4 +419,26 @@ test "so does a plan for a busy farm, with bookings, dismantled turbines, nights
 
   // Each kind of case has to come up often, or this would pass without trying it.
   expect seen.size == 5 and seen.values().all(count => count >= 50)
+}
+
+test "and so does one for a crew that's in the middle of a stage, and has other bookings" {
+  var rng = random.new(2), waits = 0
+  for _ in 0..3000 {
+    var world = busy_world(edit rng)
+    for edit job in world.jobs {
+      job.crew = 0
+      job.rota = :around_the_clock
+    }
+
+    edit worked_on = world.jobs[0]
+    worked_on.phase = :stopped
+    worked_on.not_before = none
+    worked_on.first = SmallStage { hours: 2, max_wind: 4, can_pause: true }
+    worked_on.second = SmallStage { hours: 1, max_wind: rng.below(2), can_pause: true }
+    worked_on.booked = (rng.below(2), 0)
+    plan = world.made_possible().check_plan()
+    if plan.unplaced.get("0") == some(:crew_busy) { waits += 1 }
+  }
+
+  expect waits >= 50
 }
