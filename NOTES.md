@@ -41,6 +41,8 @@ Planning
   is never left out to save electricity.
 - Among plans that lose the same electricity, the one with fewer stopped hours wins.
 - Nothing is booked in an hour that has begun, but a stage that's being worked on may keep its time.
+  A plan breaks one off only for the weather. If the later stages have to wait for another booking of
+  the crew's, the job is `crew_busy` until that stage is reported, and its next free window is kept.
 - A job is refused if its work between two pauses is longer than its shift, or if its dates leave too
   few hours.
 

@@ -92,6 +92,11 @@ fn obstacle(windows: [Span]) -> Obstacle {
   if windows.is_empty() { :no_window } else { :crew_busy }
 }
 
+// Whether the chosen window begins again a stage that's being worked on, and could go on.
+fn breaks_off_a_stage(windows: [Span], chosen: Span, now: Hour) -> Bool {
+  windows[0].start <= now < chosen.start
+}
+
 // `open` has the oldest job first, which breaks ties in urgency. `tables` is by turbine.
 pub fn make_plan(
   open: Map<Text, Job>,
@@ -126,18 +131,18 @@ pub fn make_plan(
     }
 
     windows = windows_for(job, forecast, now)
+    free = windows.first_where(it => board.is_crew_free(numbers.crew(job), numbers.on_board(it)))
     var resumed = copy job
-    if windows.first_where(it => board.is_crew_free(numbers.crew(job), numbers.on_board(it)))
-        is some(window) {
+    if free is some(window) and not breaks_off_a_stage(windows, window, now) {
       starts = starts_in(job, forecast, window)
       resumed.book(starts)
       plan.proposals[id] = starts
     } else {
       plan.unplaced[id] = obstacle(windows)
 
-      // Its crew still has to go on as far as the next pause.
-      if due_run(job, forecast, now) is some(run) {
-        board.hold_crew(numbers.crew(job), numbers.on_board(run))
+      // Its crew still has to go on as far as the next pause, and will need a window after that.
+      for needed in [due_run(job, forecast, now), free] {
+        if needed is some(span) { board.hold_crew(numbers.crew(job), numbers.on_board(span)) }
       }
     }
 

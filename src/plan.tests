@@ -270,15 +270,14 @@ fn World.check_dismantled(self, plan: Plan, unsound: [Int]) -> Usage {
     job = @jobs[index]
     others = Usage { ..usage, busy: (usage.busy & ~@held_hours(job)) | kept }
     choices = @choices(job)
-    carries_on = choices.any(it => it[0] <= now)
-    if choices.first_where(it => others.plus(job, it) is not none and (it[0] <= now) == carries_on)
-        is some(starts) {
+    free = choices.first_where(it => others.plus(job, it) is not none)
+    if free is some(starts) and (starts[0] <= now or choices.all(it => it[0] > now)) {
       expect plan.proposals.get("{index}") == some(starts)
       usage = others.plus(job, starts) else panic("the crew is free")
     } else {
       @expect_unplaced(plan, index)
       usage.stopped |= bits(job.turbine, now, hour_count)
-      kept |= @due_hours(job)
+      kept |= @due_hours(job) | (free.map(starts => job.crew_hours(starts)) else 0)
       usage.busy |= kept
     }
   }

@@ -210,6 +210,7 @@ test "a plan doesn't break off a stage because a later one has to wait for the c
     expect plan.int_at("proposals.size") == 1
     expect plan.text_at("unplaced.0.job") == id and plan.text_at("unplaced.0.reason") == "crew_busy"
     expect plan.text_at("proposals.0.stages.0.start") == at(16)
+    expect controller().post("/bookings", plan.body).status() == 200
 
     wait(2h)
     _ = report_done(id, 1)
