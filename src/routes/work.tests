@@ -201,3 +201,20 @@ test "a report that comes after the next stage has begun doesn't let that stage 
     expect book_at(id, [13, 33]).status() == 200
   })
 }
+
+test "a crew that's minutes late with a report isn't taken off its next stage" {
+  with_farm(() => {
+    _ = upload([(10, 48, 12), (11, 13, 5)])
+    id = add_job("norte", "T1", [(2, 8, false), (3, 15, true)])
+    _ = book_at(id, [11, 13])
+    _ = stop_for(id)
+    other = add_job("norte", "T2", [(1, 15, true)])
+
+    // It's 13:05. The lift ended on time, and it's now too windy to plan it again.
+    wait(3h + 5m)
+    expect booking_of(id, "problem.reason") == "missed"
+    expect proposed_start() == at(16)
+    expect book_at(other, [14]).text_at("error") == "crew_busy"
+    expect report_done(id, 1).text_at("booking.mark") == "sound"
+  })
+}
