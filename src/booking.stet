@@ -253,13 +253,14 @@ pub fn is_sound(job: Job, forecast: Forecast, now: Hour) -> Bool {
   mark(job, forecast, now) is some(:sound)
 }
 
-// An unworkable booking frees its crew for other jobs, unless they're in the middle of a stage, or
-// between two that allow no pause.
+// An unworkable booking frees its crew for other jobs, unless they're in the middle of any of its
+// stages, or between two that allow no pause.
 pub fn holds_crew(job: Job, forecast: Forecast, now: Hour) -> Bool {
+  require if job.booking is some(starts) { starts.size == job.stages.size }
   claim if job.booking is some(starts) {
     result
       == (can_go_ahead(job, starts, forecast, now)
-        or (starts[0] <= now and is_open_hour(job, starts[0], now))
+        or (job.progress is :under_way(_) and is_worked_on(job, now))
         or must_go_on(job, forecast, now))
   }
 

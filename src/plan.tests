@@ -131,7 +131,8 @@ fn World.is_sound(self, job: SmallJob) -> Bool {
 
 fn World.held_hours(self, job: SmallJob) -> u64 {
   starts = job.booking() else return 0
-  if @is_sound(job) or job.is_working() or @must_go_on(job) { job.crew_hours(starts) } else { 0 }
+  is_at_work = job.is_dismantled() and job.work(starts).any(((hour, _)) => hour == now)
+  if @is_sound(job) or is_at_work or @must_go_on(job) { job.crew_hours(starts) } else { 0 }
 }
 
 // When the job has to go on, or the end of time if it needn't.
