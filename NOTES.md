@@ -52,7 +52,8 @@ Marks
   is free, unless they're in the middle of one of its stages, or the next is due at once (below).
   Confirming another job over it releases it, and the reply lists it as `released`.
 - A booking is `missed` if its first hour ends before the turbine is stopped, or a stage's time ends
-  before it's reported. Reporting the stage late clears that.
+  before it's reported. Reporting the stage late clears that. Until then the crew still counts as in
+  the middle of any later stage whose time has come.
 - A stage that's interrupted is booked again in full.
 - A stage is reported after the fact, so its report is accepted whatever the time or the forecast.
 

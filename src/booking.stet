@@ -264,9 +264,7 @@ pub fn holds_crew(job: Job, forecast: Forecast, now: Hour) -> Bool {
         or must_go_on(job, forecast, now))
   }
 
-  is_sound(job, forecast, now)
-    or job.working_since(now) is not none
-    or due_hour(job, forecast, now) is not none
+  is_sound(job, forecast, now) or job.is_at_work(now) or due_hour(job, forecast, now) is not none
 }
 
 // A booking takes its crew from the start of its first stage to the end of its last.

@@ -88,6 +88,13 @@ pub fn Job.working_since(self, now: Hour) -> Hour? {
   if @is_under_way() and start <= now < start + @stages[0].hours { start } else { none }
 }
 
+// Whether the crew is booked to be working now, even if it hasn't reported an earlier stage yet.
+pub fn Job.is_at_work(self, now: Hour) -> Bool {
+  starts = @booking else return false
+  @is_under_way()
+    and any index in 0..@stages.size { starts[index] <= now < starts[index] + @stages[index].hours }
+}
+
 pub spec fn end_of_work(stages: [Stage], starts: [Hour]) -> Int {
   starts[starts.size - 1] + stages[starts.size - 1].hours
 }
