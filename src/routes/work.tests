@@ -218,3 +218,20 @@ test "a crew that's minutes late with a report isn't taken off its next stage" {
     expect report_done(id, 1).text_at("booking.mark") == "sound"
   })
 }
+
+test "a report that's sent again doesn't call a booking sound after a windy forecast" {
+  with_farm(() => {
+    _ = upload([(10, 48, 5)])
+    id = add_job("norte", "T1", [(1, 10, true), (1, 10, true)])
+    _ = book_at(id, [11, 12])
+    _ = stop_for(id)
+    wait(1h + 50m)
+    sender = crew().with_header("idempotency-key", "report")
+    expect sender.post("/jobs/{id}/stages/1/done", "").text_at("booking.mark") == "sound"
+
+    _ = upload([(12, 48, 15)])
+    again = sender.post("/jobs/{id}/stages/1/done", "")
+    expect again.status() == 200 and again.int_at("done.size") == 1
+    expect again.text_at("booking.mark") == "unworkable"
+  })
+}
