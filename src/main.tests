@@ -4,8 +4,8 @@ import server/access_test { Customer }
 import server/request_search
 import server/scenarios { Reply, kill, start, wait }
 import ./farm {
-  add_job, at, book_at, booking_body, controller, crew, job_body, planner, power_table, report_done,
-  status_of, stop_for, upload, with_farm, with_server,
+  add_job, at, book_at, booking_body, controller, crew, forecast_body, job_body, planner,
+  power_table, report_done, status_of, stop_for, upload, with_farm, with_server,
 }
 
 with scenarios
@@ -54,6 +54,52 @@ test "a booking that races a windy forecast is refused, or that forecast marks i
       expect replies[1].text_at("bookings.0.mark") == "unworkable"
     } else {
       expect replies[0].text_at("error") == "too_windy" and status_of(id) == "waiting"
+    }
+  })
+}
+
+// Sends each kind of write in a job's life, under a key of its own, and stops after `count` of
+// them.
+fn send_writes(count: Int, id: Str, other: Text) -> List<Reply> {
+  List.filled_by(count, step => {
+    client = [
+      controller(),
+      controller(),
+      controller(),
+      crew(),
+      planner(),
+      controller(),
+      crew(),
+    ][step].with_header("idempotency-key", "step-{step}")
+    match step {
+      0 => client.post("/bookings", booking_body([(copy id, [12, 13])]))
+      1 => client.post("/bookings", booking_body([(copy id, [12, 13]), (other, [15])]))
+      2 => client.post("/jobs/{id}/stop-turbine", "")
+      3 => client.post("/jobs/{id}/stages/1/done", "")
+      4 => client.put("/forecast", forecast_body([(11, 20, 5)]))
+      5 => client.delete("/jobs/{other}/booking")
+      else => client.post("/jobs/{other}/cancel", "")
+    }
+  })
+}
+
+test "no repeated write shows a booking as sound once it isn't" {
+  with_farm(() => {
+    _ = upload([(11, 20, 5)])
+    id = add_job("norte", "T1", [(1, 10, true), (1, 10, true)])
+    other = add_job("norte", "T2", [(1, 10, true)])
+    count = each(1..=7)
+    first = send_writes(count, id, other)
+    expect first.all(reply => reply.status() is 200 | 204) and first[0].body.contains(`"sound"`)
+
+    match each(0..3) {
+      0 => _ = upload([(11, 20, 15)])
+      1 => _ = upload([])
+      else => wait(10h)
+    }
+
+    for index, repeat in send_writes(count, id, other) {
+      expect repeat.status() == first[index].status() and not repeat.body.contains(`"sound"`)
     }
   })
 }
