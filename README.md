@@ -63,8 +63,9 @@ the hour, with any offset, and is shown in Madrid's. Anyone with a token may rea
 | `GET /healthz` | no token | Says that the server is ready |
 
 A booking's `mark` is `sound`, or `unworkable` with a `problem` of `too_windy`, `no_forecast`,
-`missed` or `forbidden_pause`. A job is unplaced for `no_window` or `crew_busy`. A refusal has an `error` code and a
-`message`. A write may have an `idempotency-key` header, which makes it safe to repeat.
+`missed` or `forbidden_pause`. A job is unplaced for `no_window` or `crew_busy`. A refusal has an
+`error` code and a `message`. A write may have an `idempotency-key` header, which makes it safe to
+repeat. A repeat changes nothing, and any marks in its reply are the latest.
 
 A plan has `"optimal": true` if the search finished, so that no other times for its waiting jobs lose
 less. That's usual for up to about eight jobs that are linked by crews or turbines. For more, it's the
@@ -115,7 +116,7 @@ roles that may change each table.
   nights and dates (src/plan.tests).
 - (3, 4) Which jobs, forecast and power table a list, a plan or an estimate is made from, the marks in
   an upload's reply, and the JSON. Random days of work are compared with a logbook, hour by hour
-  (src/logbook.tests).
+  (src/logbook.tests). That a repeated write shows the latest marks is tested in src/main.tests.
 - Which hours are in a shift, and which jobs count as open or under way. The proofs take those from
   `Shift.has`, `Job.is_open` and `Job.is_under_way`.
 - Reading times, signing in, races, crashes, disk faults and the largest farm.

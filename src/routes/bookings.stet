@@ -131,9 +131,19 @@ fn free_crews(edit state: State, booked: [Wanted], forecast: Forecast, now: Hour
   released.keys()
 }
 
+fn confirmed_reply(state: State, booked: [Wanted], released: List<Text>, now: Hour) -> Response {
+  forecast = state.forecast_around(now)
+  confirmed = booked.map(wanted => {
+    job = state.jobs.get(wanted.job) else panic("a job that was booked exists")
+    job_reply(wanted.job, job, forecast, now)
+  })
+
+  http.json_of(200, Confirmed { confirmed, released })
+}
+
 // Confirms all of the proposals, or none of them.
 fn confirm(controller: Controller, request: Request, sent: Confirmation) -> Response {
-  database.write(request, controller.caller, (state, tx) => {
+  response = database.write(request, controller.caller, (state, tx) => {
     now = hour_of(tx.now)
     forecast = state.forecast_around(now)
     before = state.open_jobs()
@@ -141,13 +151,14 @@ fn confirm(controller: Controller, request: Request, sent: Confirmation) -> Resp
 
     check_crews_can_go_on(before, state, sent.proposals, forecast, now)
     released = free_crews(edit state, sent.proposals, forecast, now)
-    confirmed = sent.proposals.map(wanted => {
-      job = state.jobs.get(wanted.job) else panic("a job that was just booked exists")
-      job_reply(wanted.job, job, forecast, now)
-    })
-
-    http.json_of(200, Confirmed { confirmed, released })
+    confirmed_reply(state, sent.proposals, released, now)
   })
+
+  // A repeated request gets the first one's reply, whose marks may no longer be true.
+  if not response.is_repeat or response.status != 200 { return response }
+  first = json.parse(response.bytes() else panic("the reply has no secret in it"))
+  released = first.at("released").decode<List<Text>>()
+  confirmed_reply(database.state(), sent.proposals, released, hour_of(Clock.now())).as_repeat()
 }
 
 fn release(controller: Controller, request: Request, id: Str) -> Response {

@@ -71,6 +71,20 @@ test "an unworkable booking gives way to another of its crew's, and doesn't come
   })
 }
 
+test "a repeated confirmation says what the first one released" {
+  with_farm(() => {
+    _ = upload([(11, 48, 5)])
+    (lift, oil) = (add_job("norte", "T1", [(2, 8, true)]), add_job("norte", "T2", [(2, 20, true)]))
+    _ = book_at(lift, [12])
+    _ = upload([(11, 48, 9)])
+    sender = controller().with_header("idempotency-key", "oil")
+    first = sender.post("/bookings", booking_body([(oil, [13])]))
+    again = sender.post("/bookings", booking_body([(oil, [13])]))
+    expect again.body == first.body and again.text_at("released.0") == lift
+    expect again.contains("x-already-done") and not first.contains("x-already-done")
+  })
+}
+
 test "when two requests book one crew for the same hour, only one succeeds" {
   with_farm(() => {
     _ = upload([(11, 48, 5)])

@@ -13,8 +13,14 @@ pub fn add_routes(edit router: http.Router<Text>) {
   router.write("POST /jobs/:id/stages/:number/done", finish_stage)
 }
 
+// A repeated request gets the first one's reply, whose mark may no longer be true.
+fn up_to_date(take response: Response, id: Str) -> Response {
+  if not response.is_repeat or response.status != 200 { return response }
+  http.json_of(200, reply_for(database.state(), id, Clock.now())).as_repeat()
+}
+
 fn stop_turbine(controller: Controller, request: Request, id: Str) -> Response {
-  database.write(request, controller.caller, (state, tx) => {
+  response = database.write(request, controller.caller, (state, tx) => {
     // The proof of rule 6 can't see who was admitted to the route.
     if not is_by(tx, :controller) { panic("only a controller is admitted") }
 
@@ -32,11 +38,13 @@ fn stop_turbine(controller: Controller, request: Request, id: Str) -> Response {
     state.jobs.put(id, job)
     http.json_of(200, reply_for(state, id, tx.now))
   })
+
+  up_to_date(response, id)
 }
 
 // The path names the stage, so that a report that's sent twice can't finish the next one too.
 fn finish_stage(crew: Crew, request: Request, id: Str, number: Int) -> Response {
-  database.write(request, crew.caller, (state, tx) => {
+  response = database.write(request, crew.caller, (state, tx) => {
     var job = error.found(state.jobs.get(id))
     if not is_by_its_crew(tx, job) {
       fail error.forbidden("only its crew reports on a job", code: "not_allowed")
@@ -59,4 +67,6 @@ fn finish_stage(crew: Crew, request: Request, id: Str, number: Int) -> Response 
     state.jobs.put(id, job)
     http.json_of(200, reply_for(state, id, tx.now))
   })
+
+  up_to_date(response, id)
 }
