@@ -1,4 +1,4 @@
-import server/scenarios
+import server/scenarios { wait }
 import /src/farm { add_job, at, controller, crew, job_body, planner, status_of, with_farm }
 
 with scenarios
@@ -34,6 +34,33 @@ test "a job that could never be booked is refused" {
     expect crew().post("/jobs", job_body("T1", [(7, 10, true), (12, 10, true)])).status() == 201
     all_day = `,"shift":{"from":0,"until":24}`
     expect crew().post("/jobs", job_body("T1", [(30, 10, true)], all_day)).status() == 201
+  })
+}
+
+test "so is one whose time has gone, or that no forecast could cover" {
+  with_farm(() => {
+    all_day = `,"shift":{"from":0,"until":24}`
+    overnight = ",\"not_before\":\"{at(19)}\",\"finish_by\":\"{at(33)}\""
+    for (body, field) in [
+      (job_body("T1", [(2, 10, true)], ",\"finish_by\":\"{at(9)}\""), "finish_by"),
+      (job_body("T1", [(2, 10, true)], ",\"finish_by\":\"{at(12)}\""), "finish_by"),
+      (job_body("T1", [(2, 10, true)], overnight), "finish_by"),
+      (job_body("T1", [(744, 10, true), (1, 10, true)], all_day), "stages"),
+    ] {
+      reply = crew().post("/jobs", body)
+      expect reply.status() == 400 and reply.text_at("field") == field
+    }
+
+    expect crew().post("/jobs", job_body("T1", [(744, 10, true)], all_day)).status() == 201
+    last_day = `,"not_before":"9999-12-31T23:00:00Z"`
+    expect crew().post("/jobs", job_body("T1", [(2, 10, true)], last_day)).status() == 201
+
+    // A job that was just in time isn't refused when its request is repeated.
+    sender = crew().with_header("idempotency-key", "urgent")
+    urgent = job_body("T1", [(2, 10, true)], ",\"finish_by\":\"{at(13)}\"")
+    id = sender.post("/jobs", urgent).text_at("id")
+    wait(1h)
+    expect sender.post("/jobs", urgent).text_at("id") == id
   })
 }
 
