@@ -1,5 +1,6 @@
+import random
 import server/scenarios { wait }
-import /src/farm { add_job, at, controller, crew, job_body, planner, status_of, with_farm }
+import /src/farm { add_job, at, controller, crew, job_body, planner, status_of, upload, with_farm }
 
 with scenarios
 
@@ -62,6 +63,45 @@ test "so is one whose time has gone, or that no forecast could cover" {
     wait(1h)
     expect sender.post("/jobs", urgent).text_at("id") == id
   })
+}
+
+test "a job is accepted exactly when calm weather would let it be booked" {
+  var rng = random.new(each(0..4)), accepted = 0
+  with_farm(() => {
+    _ = upload([(11, 60, 0)])
+    for _ in 0..40 {
+      stages = List.filled_by(1 + rng.below(3), _ => (1 + rng.below(4), 10, rng.below(2) == 0))
+      (from, until) = [(8, 20), (22, 6), (0, 24)][rng.below(3)]
+      (not_before, finish_by) = (rng.below(30), rng.below(60))
+
+      // Does each stretch of work as soon as it's all on shift.
+      var ready = max(not_before, 11), run = 0
+      for index, (hours, _, can_pause) in stages {
+        run += hours
+        if not can_pause and index + 1 < stages.size { continue }
+        while ready <= finish_by and any hour in ready..ready + run {
+          (hour - from).floor_mod(24) > (until - 1 - from).floor_mod(24)
+        } {
+          ready += 1
+        }
+
+        ready += run
+        run = 0
+      }
+
+      dates = ",\"not_before\":\"{at(not_before)}\",\"finish_by\":\"{at(finish_by)}\""
+      shift = ",\"shift\":\{\"from\":{from},\"until\":{until}}"
+      reply = crew().post("/jobs", job_body("T1", stages, dates + shift))
+      expect reply.status() == if ready <= finish_by { 201 } else { 400 }
+      if reply.status() == 400 { continue }
+
+      accepted += 1
+      expect controller().get("/plan").text_at("proposals.0.job") == reply.text_at("id")
+      _ = crew().post("/jobs/{reply.text_at("id")}/cancel", "")
+    }
+  })
+
+  expect 10 <= accepted <= 30
 }
 
 test "its crew or a controller cancels a job, which moves to the closed list" {
