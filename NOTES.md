@@ -43,8 +43,8 @@ Planning
 - Nothing is booked in an hour that has begun, but a stage that's being worked on may keep its time.
   A plan breaks one off only for the weather. If the later stages have to wait for another booking of
   the crew's, the job is `crew_busy` until that stage is reported, and its next free window is kept.
-- A job is refused if its work between two pauses is longer than its shift, or if its dates leave too
-  few hours.
+- A job is refused if its work between two pauses is longer than its shift, if its shifts would take
+  more than 31 days, or if it couldn't meet its `finish_by` even with no wind, from the next hour on.
 
 Marks
 - A wind equal to the limit is workable. The wind during a pause doesn't matter.

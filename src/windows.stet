@@ -1,7 +1,8 @@
 // Finds the times at which the weather and its shift allow a job, whatever else is booked.
-import ./forecast { Forecast }
+import ./forecast { Forecast, horizon }
 import ./hours { Hour, Span }
 import ./job { Job, span_of }
+import ./power { Wind }
 import ./resume { due_hour }
 
 // `next_start[stage][hour - first]` is the earliest hour, from that one on, at which the stage can
@@ -80,4 +81,15 @@ pub fn windows_for(job: Job, forecast: Forecast, now: Hour) -> List<Span> {
 pub fn starts_in(job: Job, forecast: Forecast, window: Span) -> List<Hour> {
   Timetable(job, forecast, window.start).starts_from(job, window.start)
     else panic("the job fits in its own window")
+}
+
+// The soonest that a new job could end, with no wind and whatever its `finish_by`. Returns none if
+// it's too long for one forecast to cover.
+pub fn soonest_end(job: Job, now: Hour) -> Hour? {
+  first = max(now + 1, job.not_before else now)
+
+  // The extra day lets it begin at any time of day.
+  calm = Forecast { first, winds: List.filled(horizon + 24, some(Wind(0))) }
+  windows = windows_for(Job { ..job, finish_by: none }, calm, first - 1)
+  windows.first_where(window => window.end - window.start <= horizon)?.end
 }

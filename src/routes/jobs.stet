@@ -4,9 +4,10 @@ import json { Json }
 import server/http { Created, Reply, Request, Response, SignedIn }
 import server/verbs { Verbs }
 import /src/access { Crew }
-import /src/hours { Stamp, hour_of }
+import /src/hours { Hour, Stamp, hour_of, start_of }
 import /src/job { Job, Name, Shift, Stage, day_shift, longest_run }
 import /src/state { State, database }
+import /src/windows { soonest_end }
 import ./replies { JobReply, job_reply }
 
 pub fn add_routes(edit router: http.Router<Text>) {
@@ -58,7 +59,7 @@ data NewJob is Json {
 }
 
 // Refuses a job that couldn't be booked in any weather.
-fn check_possible(job: Job) {
+fn check_possible(job: Job, now: Hour) {
   run = longest_run(job.stages)
   if job.shift.hours() is some(hours) and run > hours {
     fail error.with_field(
@@ -67,9 +68,13 @@ fn check_possible(job: Job) {
     )
   }
 
-  work = job.stages.sum(stage => Int(stage.hours))
-  if job.not_before is some(start) and job.finish_by is some(end) and end - start < work {
-    fail error.with_field(error.bad_request("leaves less than {work} hours"), "finish_by")
+  end = soonest_end(job, now)
+    else fail error.with_field(error.bad_request("take longer than a forecast can reach"), "stages")
+  if job.finish_by is some(deadline) and deadline < end {
+    fail error.with_field(
+      error.bad_request("is before the soonest end, {start_of(end)}"),
+      "finish_by",
+    )
   }
 }
 
@@ -84,8 +89,8 @@ fn submit(crew: Crew, request: Request, new: NewJob) -> Response {
     finish_by: new.finish_by?.hour,
   }
 
-  check_possible(job)
   database.write(request, crew.caller, (state, tx) => {
+    check_possible(job, hour_of(tx.now))
     if not state.turbines.has(job.turbine) {
       fail error.with_field(error.bad_request("has no power table"), "turbine")
     }

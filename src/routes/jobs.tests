@@ -53,8 +53,12 @@ test "so is one whose time has gone, or that no forecast could cover" {
     }
 
     expect crew().post("/jobs", job_body("T1", [(744, 10, true)], all_day)).status() == 201
-    last_day = `,"not_before":"9999-12-31T23:00:00Z"`
-    expect crew().post("/jobs", job_body("T1", [(2, 10, true)], last_day)).status() == 201
+
+    // The calendar ends with the year 9999, so no shift comes after that.
+    for (time, status) in [("9999-12-31T10:00:00Z", 201), ("9999-12-31T23:00:00Z", 400)] {
+      body = job_body("T1", [(2, 10, true)], ",\"not_before\":\"{time}\"")
+      expect crew().post("/jobs", body).status() == status
+    }
 
     // A job that was just in time isn't refused when its request is repeated.
     sender = crew().with_header("idempotency-key", "urgent")
