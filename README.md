@@ -102,13 +102,14 @@ store's word for its tables.
 - (5) Two bookings whose stages are in order clash exactly when they need the same crew in the same
   hour (`clashes`).
 
-**Proved of every route** (4, 6): no stage is recorded until a controller has stopped the turbine. The
-stop lasts until the last stage or a controller's cancel, and the closed job records all of it.
+**Proved of every route** (4, 6): no stage is recorded, and no job is finished, until a controller has
+stopped the turbine. From then on the job keeps its turbine, and no stage is dropped. The stop lasts
+until the last stage or a controller's cancel, and the closed job records all of it.
 
 **Checked on every change** to the stored data, whichever route makes it (1, 2, 5): a new booking
-passes `refusal` and is made by a controller, no crew is put in two places or booked away from a job
-that has to go on, and only a report or a new booking changes when a job is due to go on. So are the
-roles that may change each table.
+passes `refusal`, only a controller makes or releases one, no crew is put in two places or booked away
+from a job that has to go on, and only a report or a new booking changes when a job is due to go on.
+So are the roles that may change each table.
 
 **Only tested:**
 - (7) That workable times are found, and that an optimal plan loses the least. Both are compared with

@@ -194,6 +194,8 @@ fn set_up(name: Str) -> Customer {
       (crew(), "POST /jobs/:id/stop-turbine"),
       (planner(), "POST DELETE /*"),
       (controller(), "PUT /*"),
+      (controller(), "POST /jobs"),
+      (controller(), "POST /jobs/:id/stages/:number/done"),
     ],
   }
 }

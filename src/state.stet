@@ -202,7 +202,8 @@ inline fn is_stopped_first(before: State, after: State, tx: Tx) -> Bool {
   after.jobs.all_changes(before.jobs, (_, old_job, new_job) => {
     job = new_job else return true
     was = old_job else return job.done.is_empty() and job.progress is :not_started
-    (job.done == was.done or was.is_under_way())
+    is_newly_finished = job.progress is :finished(_) and job.progress != was.progress
+    (was.is_under_way() or (job.done == was.done and not is_newly_finished))
       and (not job.is_under_way() or job.progress == was.progress or is_by(tx, :controller))
   })
 }
@@ -217,6 +218,15 @@ inline fn stays_stopped(before: State, after: State, tx: Tx) -> Bool {
       :finished(stop) => job.stages.is_empty() and covers_stop(stop, was, now)
       :canceled(kept) => may_cancel(tx, was) and kept is some(stop) and covers_stop(stop, was, now)
     }
+  })
+}
+
+// A stop is for one turbine, and each stage is either done or still left.
+inline fn keeps_its_work(before: State, after: State) -> Bool {
+  after.jobs.all_changes(before.jobs, (_, old_job, new_job) => {
+    (some(was), some(job)) = (old_job, new_job) else return true
+    not (was.is_under_way() or job.is_under_way())
+      or (job.turbine == was.turbine and job.done + job.stages == was.done + was.stages)
   })
 }
 
@@ -261,6 +271,13 @@ pub State is saved_state.Stored {
 
     tx.guard_rule("a job is changed only while it's open, by its crew or a controller", by_owner)
 
+    none_released = jobs.all_changes(before.jobs, (_, old_job, new_job) => {
+      (some(was), some(job)) = (old_job, new_job) else return true
+      was.booking is none or job.booking is not none or not job.is_open()
+    })
+
+    tx.guard_rule("only a controller releases a booking", none_released or is_by(tx, :controller))
+
     guard_bookings(before, after, edit tx)
     guard_crews(before, after, edit tx)
     tx.guard_rule(
@@ -279,6 +296,12 @@ pub State is saved_state.Stored {
       stays_stopped(before, after, tx),
     )
     proved require kept_stop
+
+    kept_work = tx.keeps_rule(
+      "a job keeps its turbine and its stages once the turbine is stopped",
+      keeps_its_work(before, after),
+    )
+    proved require kept_work
 
     tx.guard_rule(
       "at most 500 jobs are open",

@@ -165,6 +165,42 @@ test "a stop lasts until the last stage is done or a controller cancels" {
   })
 }
 
+test "no job is finished without its turbine having been stopped" {
+  expect not is_allowed(with_job(job_for("norte")), each(Role.crew, :controller), state => {
+    edit_job(edit state, job => job.progress = :finished(Span { start: 0, end: 1 }))
+  })
+}
+
+test "a stop isn't moved to another turbine, or ended by dropping stages" {
+  var job = job_for("norte")
+  job.stages += job.stages
+  expect not is_allowed(with_job(job), :controller, state => edit_job(edit state, it => {
+    it.turbine = "T1"
+    it.stop_turbine(0)
+  }))
+
+  job.stop_turbine(0)
+  expect not is_allowed(with_job(job), :controller, state => edit_job(edit state, it => {
+    match each(0..3) {
+      0 => it.turbine = "T1"
+      1 => _ = it.stages.pop()
+      else => {
+        it.stages.clear()
+        it.progress = :finished(Span { start: 0, end: 1 })
+      }
+    }
+  }))
+}
+
+test "only a controller releases a booking" {
+  var before = with_weather(job_for("norte"))
+  book(edit before, "a", 10)
+  role = each(Role.crew, :controller)
+  is_released = is_allowed(before, role, state => edit_job(edit state, job => job.release()))
+  expect is_released == (role is :controller)
+  expect is_allowed(before, role, cancel)
+}
+
 test "only a report or a new booking changes when a job is due to go on" {
   stage = Stage { name: "work", hours: 1, max_wind: 10, can_pause_after: false }
   var before =
