@@ -17,6 +17,22 @@ The spec is silent on these, so each has the answer that seemed safest.
   an hour that it leaves out is missing. There is one forecast for the whole farm.
 - **What does a stopped hour cost if it has no forecast?** The turbine's highest output, so that a
   gap in the forecast never looks cheap.
+- **Does a late report mean late work?** No. The next stage keeps its booked hours, although a crew
+  that really overran will work past them, in hours whose wind nobody checked. And from the minute
+  that a stage's time ends until it's reported, a plan proposes doing it again, which takes the crew
+  off the next stage if it's confirmed. A report could give the time that the work ended, and a stage
+  could have some minutes' grace.
+- **Which of a crew's dismantled turbines goes first?** The oldest job, unless one can't pause, and
+  the plan may still say `optimal`. Taking the one that loses the most would save electricity.
+- **How long is a dismantled turbine with no booking counted as stopped?** To the end of the forecast.
+  So a short forecast makes the loss look small, and `/stops` for a later period leaves it out. It
+  could be charged to the end of the period that's asked for, at the highest output.
+- **What if the weather pushes a job that hasn't begun past its `finish_by`?** It stays `no_window`
+  until it's canceled and submitted again. The plan could propose a late window instead.
+- **May a controller break off a stage that could go on?** Yes, by releasing its booking or replacing
+  an unworkable one, since only they can know whether the crew has really begun.
+- **May one crew take all 500 open jobs?** Yes, and the others are then refused. Closed jobs are kept
+  without limit too. Each crew could have a quota.
 
 ## Rules that must always hold
 1. No stage is confirmed in an hour whose forecast is missing or above its limit.

@@ -43,7 +43,8 @@ That books the job from 10:00 to 12:00 UTC, and loses 600 kWh.
 ## Routes
 
 Wind is in m/s, with up to two decimals, and power is in kW, with up to three. A time is RFC 3339, on
-the hour, with any offset, and is shown in Madrid's. Anyone with a token may read everything.
+the hour, with any offset, and is shown in Madrid's, except that a refusal's `message` gives UTC.
+Anyone with a token may read everything.
 
 | Route | Who | What it does |
 |-|-|-|
@@ -65,11 +66,12 @@ the hour, with any offset, and is shown in Madrid's. Anyone with a token may rea
 A booking's `mark` is `sound`, or `unworkable` with a `problem` of `too_windy`, `no_forecast`,
 `missed` or `forbidden_pause`. A job is unplaced for `no_window` or `crew_busy`. A refusal has an
 `error` code and a `message`. A write may have an `idempotency-key` header, which makes it safe to
-repeat. A repeat changes nothing, and any marks in its reply are the latest.
+repeat for a day. A repeat changes nothing, and any marks in its reply are the latest.
 
 A plan has `"optimal": true` if the search finished, so that no other times for its waiting jobs lose
 less. That's usual for up to about eight jobs that are linked by crews or turbines. For more, it's the
-best that a fraction of a second's search found, and every proposal in it is still workable.
+best that a limited search found, and every proposal in it is still workable. That takes a fraction
+of a second, or a few seconds for hundreds of crews and a forecast of a few hours.
 
 A farm may have 500 turbines, with 200 points in a power table, and 500 open jobs of 20 stages. A
 forecast may reach 31 days ahead, and `/stops` covers up to 366 days at a time.
@@ -118,6 +120,8 @@ So are the roles that may change each table.
 - (3, 4) Which jobs, forecast and power table a list, a plan or an estimate is made from, the marks in
   an upload's reply, and the JSON. Random days of work are compared with a logbook, hour by hour
   (src/logbook.tests). That a repeated write shows the latest marks is tested in src/main.tests.
+- (2) That a plan keeps a crew for a stage that's being worked on or is due (src/plan.tests).
+- That a job is refused if no weather would let it be booked (src/routes/jobs.tests).
 - Which hours are in a shift, and which jobs count as open or under way. The proofs take those from
   `Shift.has`, `Job.is_open` and `Job.is_under_way`.
 - Reading times, signing in, races, crashes, disk faults and the largest farm.

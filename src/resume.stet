@@ -153,8 +153,8 @@ pub fn due_run(job: Job, forecast: Forecast, now: Hour) -> Span? {
   none
 }
 
-// A crew goes to its dismantled turbines in the order of this: one that's being worked on, then
-// those that have to go on, by when they're due, and then the rest.
+// Lower is more urgent. A crew goes first to a stage that's being worked on, then to the jobs that
+// have to go on, by when they're due, and then to the rest.
 pub fn urgency(job: Job, forecast: Forecast, now: Hour) -> Hour {
   if job.working_since(now) is not none { return Int.min_value() }
   due_hour(job, forecast, now) else Int.max_value()
