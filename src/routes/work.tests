@@ -235,3 +235,107 @@ test "a report that's sent again doesn't call a booking sound after a windy fore
     expect again.text_at("booking.mark") == "unworkable"
   })
 }
+
+// Stages of six hours and one are booked for 11:00 and 18:00, and T1 is stopped. The crew's other
+// job has no booking. Returns both ids.
+fn long_stage_and_other_job() -> (Text, Text) {
+  _ = upload([(10, 72, 5)])
+  id = add_job("norte", "T1", [(6, 10, true), (1, 10, true)])
+  expect book_at(id, [11, 18]).status() == 200
+  expect stop_for(id).status() == 200
+  (id, add_job("norte", "T2", [(1, 10, true)]))
+}
+
+test "a stage that has just ended isn't planned again, and its crew isn't sent elsewhere" {
+  with_farm(() => {
+    (id, other) = long_stage_and_other_job()
+    wait(7h + each(5m, 59m))
+    expect booking_of(id, "mark") == "sound"
+    plan = controller().get("/plan")
+    expect plan.int_at("proposals.size") == 1 and plan.text_at("proposals.0.job") == other
+    expect plan.json_at("estimate.lost_kwh") == "1500.000"
+    expect book_at(other, [18]).text_at("error") == "crew_busy"
+  })
+}
+
+test "a stage is missed an hour after its end, until it's reported" {
+  with_farm(() => {
+    (id, _) = long_stage_and_other_job()
+    wait(8h + 5m)
+    expect booking_of(id, "problem.reason") == "missed"
+    expect crew().get("/jobs/{id}").int_at("booking.problem.stage") == 1
+    expect report_done(id, 1).text_at("booking.mark") == "sound"
+  })
+}
+
+test "there's no extra hour for stopping the turbine" {
+  with_farm(() => {
+    _ = upload([(10, 72, 5)])
+    id = add_job("norte", "T1", [(each(1, 6), 10, true), (1, 10, true)])
+    _ = book_at(id, [11, 18])
+    wait(2h + 5m)
+    expect booking_of(id, "problem.reason") == "missed"
+    expect stop_for(id).text_at("error") == "not_sound"
+  })
+}
+
+// Expects the plan's first proposal to be these times for the job, and confirms it.
+fn confirm_proposed(id: Str, starts: List<Int>) {
+  plan = controller().get("/plan")
+  expect plan.text_at("proposals.0.job") == id
+  for index, start in starts {
+    expect plan.text_at("proposals.0.stages.{index}.start") == at(start)
+  }
+
+  expect controller().post("/bookings", plan.body).text_at("confirmed.0.booking.mark") == "sound"
+}
+
+test "a stage that waits for its report keeps its time, whatever the wind is in that hour" {
+  with_farm(() => {
+    (id, _) = long_stage_and_other_job()
+    wait(6h + 30m)
+    _ = upload([(10, 72, 5), (17, 19, 15)])
+    wait(35m)
+    expect booking_of(id, "problem.reason") == "too_windy"
+    expect crew().get("/jobs/{id}").int_at("booking.problem.stage") == 2
+    confirm_proposed(id, [11, 19])
+  })
+}
+
+test "so does a later stage whose time has come" {
+  with_farm(() => {
+    _ = upload([(10, 72, 5)])
+    id = add_job("norte", "T1", [(2, 10, each(false, true)), (2, 10, true), (1, 10, true)])
+    _ = book_at(id, [11, 13, 15])
+    _ = stop_for(id)
+    wait(2h + 30m)
+    _ = upload([(10, 72, 5), (15, 16, 15)])
+    wait(35m)
+    confirm_proposed(id, [11, 13, 16])
+  })
+}
+
+test "but no other stage is moved into the hour for the report, which has begun" {
+  with_farm(() => {
+    (id, _) = long_stage_and_other_job()
+    wait(7h + 5m)
+    _ = upload([(10, 72, 5), (18, 19, 15)])
+    refused = book_at(id, [11, 17])
+    expect refused.text_at("error") == "already_begun"
+    expect refused.text_at("field") == "proposals[0].stages[1]"
+    confirm_proposed(id, [11, 19])
+  })
+}
+
+test "a later stage has its own hour, even once an earlier one is missed" {
+  with_farm(() => {
+    _ = upload([(10, 72, 5)])
+    id = add_job("norte", "T1", [(2, 10, false), (2, 10, true), (1, 10, true)])
+    _ = book_at(id, [11, 13, 17])
+    _ = stop_for(id)
+    wait(5h + 5m)
+    expect booking_of(id, "problem.reason") == "missed"
+    expect book_at(add_job("norte", "T2", [(1, 10, true)]), [17]).text_at("error") == "crew_busy"
+    expect report_done(id, 1).text_at("booking.mark") == "sound"
+  })
+}
