@@ -104,7 +104,7 @@ fn order_problem(stages: [Stage], starts: [Hour]) -> Problem? {
 }
 
 pub spec fn keeps_dates(job: Job, starts: [Hour], now: Hour) -> Bool {
-  is_open_hour(job, starts[0], now)
+  (every index in 0..starts.size { is_open_hour(job, index, starts[index], now) })
     and starts[0] >= (job.not_before else starts[0])
     and if job.progress is not :under_way(_) and job.finish_by is some(deadline) {
       end_of_work(job.stages, starts) <= deadline
@@ -160,9 +160,13 @@ pub fn refusal(job: Job, starts: [Hour], forecast: Forecast, now: Hour) -> Probl
   claim if result is none { is_calm(job.stages, starts, forecast) }
   claim if result is none { is_in_order(job.stages, starts) }
 
-  // The only stage that may be in the past is one that's being worked on, and keeps its time.
-  claim if result is none and starts[0] <= now {
-    job.progress is :under_way(_) and job.booking is some(booked) and booked[0] == starts[0]
+  // The only stages that may be in the past are those that have begun, and keep their times.
+  claim every index in 0..starts.size {
+    if result is none and starts[index] <= now {
+      job.progress is :under_way(_)
+        and job.booking is some(booked)
+        and booked[index] == starts[index]
+    }
   }
 
   // Times are refused for nothing but these.
@@ -192,9 +196,9 @@ pub fn refusal(job: Job, starts: [Hour], forecast: Forecast, now: Hour) -> Probl
 }
 
 // The turbine has to be stopped by the end of the booking's first hour, and each stage has to be
-// reported by the time that it ends.
+// reported within an hour of its end.
 pub spec fn is_overdue(job: Job, start: Hour, now: Hour) -> Bool {
-  (job.progress is not :under_way(_) and start + 1 <= now) or start + job.stages[0].hours <= now
+  (job.progress is not :under_way(_) and start + 1 <= now) or start + job.stages[0].hours + 1 <= now
 }
 
 fn is_missed(job: Job, start: Hour, now: Hour) -> Bool {
@@ -224,11 +228,18 @@ pub fn mark(job: Job, forecast: Forecast, now: Hour) -> Mark? {
     (result is some(:unworkable(Problem { fault: :missed, .. }))) == is_overdue(job, starts[0], now)
   }
 
-  // No stage of a sound booking has had its time go by.
+  // A crew on a stopped turbine has an hour from the end of whichever stage is called missed.
+  claim if job.progress is :under_way(_)
+      and job.booking is some(starts)
+      and result is some(:unworkable(Problem { fault: :missed, stage, .. })) {
+    now >= starts[stage] + job.stages[stage].hours + 1
+  }
+
+  // No stage of a sound booking has had its time go by, and the hour for its report too.
   claim if result is some(:sound)
       and job.booking is some(starts)
       and is_in_order(job.stages, starts) {
-    every index in 0..job.stages.size { now < starts[index] + job.stages[index].hours }
+    every index in 0..job.stages.size { now <= starts[index] + job.stages[index].hours }
   }
 
   starts = try job.booking
@@ -260,7 +271,8 @@ pub fn holds_crew(job: Job, forecast: Forecast, now: Hour) -> Bool {
   claim if job.booking is some(starts) {
     result
       == (can_go_ahead(job, starts, forecast, now)
-        or (job.progress is :under_way(_) and is_worked_on(job, now))
+        or (job.progress is :under_way(_)
+          and (is_worked_on(job, now) or is_worked_on(job, now - 1)))
         or must_go_on(job, forecast, now))
   }
 

@@ -96,7 +96,8 @@ fn Logbook.check_booking(self, job: Entry) -> (Int, Int, Bool)? {
       @winds.get(hour) is some(wind) and wind <= limit
     }
 
-    if not is_calm or ready <= @now { is_workable = false }
+    // The hour after a stage is for its report.
+    if not is_calm or ready + 1 <= @now { is_workable = false }
   }
 
   is_sound = shown.text_at("booking.mark") == "sound"
@@ -120,7 +121,7 @@ fn Logbook.check(self) {
 
     (from, until) = match (job.stopped_in, job.closed_in, booking) {
       (some(since), some(last), _) => (since, last + 1)
-      (some(since), none, some((_, end, true))) => (since, end)
+      (some(since), none, some((_, end, true))) => (since, max(end, @now + 1))
       (some(since), none, _) => (since, max(forecast_end, @now + 1))
       (none, _, some((first, end, true))) => (first, end)
       (none, _, _) => (0, 0)

@@ -12,6 +12,7 @@ type Pick = Int where 0 <= it <= 1
 type Hours = Int where 1 <= it <= 2
 type Speed = Int where 0 <= it <= 4
 type Time = Int where 0 <= it < hour_count
+type BookedTime = Int where -1 <= it < hour_count  // The earliest leaves time to miss a report.
 
 // The short night makes a job that pauses in it leave its turbine dismantled for three hours.
 table Rota         | from: Int | until: Int {
@@ -34,7 +35,7 @@ data SmallJob {
   not_before: Time?,
   finish_by: Time?,
   phase: Phase,
-  booked: (Time, Speed)?,  // Its start, and the hours that it pauses for if it may.
+  booked: (BookedTime, Speed)?,  // Its start, and the hours that it pauses for if it may.
 }
 
 type SmallJobs = List<SmallJob> where 1 <= it.size <= 4
@@ -58,8 +59,9 @@ fn SmallJob.end(self, starts: [Int]) -> Int {
   starts[starts.size - 1] + (@second else @first).hours
 }
 
+// That includes the hour after the stage, which the crew has for its report.
 fn SmallJob.is_working(self) -> Bool {
-  @is_dismantled() and @booked is some((start, _)) and start <= now < start + @first.hours
+  @is_dismantled() and @booked is some((start, _)) and start <= now <= start + @first.hours
 }
 
 // Each hour of work, with its wind limit. `starts` may be for just the first stage.
@@ -74,7 +76,7 @@ fn SmallJob.work(self, starts: [Int]) -> List<(Int, Int)> {
 }
 
 fn SmallJob.keeps_its_hours(self, starts: [Int]) -> Bool {
-  starts[0] >= (@not_before else 0) and @work(starts).all(((hour, _)) => {
+  starts[0] >= (@not_before else starts[0]) and @work(starts).all(((hour, _)) => {
     (hour + 1 - @rota.from).floor_mod(24) <= (@rota.until - 1 - @rota.from).floor_mod(24)
   })
 }
@@ -103,7 +105,7 @@ fn SmallJob.turbine_hours(self, starts: [Int]) -> u64 {
 }
 
 fn World.wind(self, hour: Int) -> Int? {
-  if hour >= hour_count or @gaps.has(hour) { none } else { @winds[hour] }
+  if not 0 <= hour < hour_count or @gaps.has(hour) { none } else { @winds[hour] }
 }
 
 fn World.is_calm(self, job: SmallJob, starts: [Int]) -> Bool {
@@ -131,7 +133,7 @@ fn World.is_sound(self, job: SmallJob) -> Bool {
 
 fn World.held_hours(self, job: SmallJob) -> u64 {
   starts = job.booking() else return 0
-  is_at_work = job.is_dismantled() and job.work(starts).any(((hour, _)) => hour == now)
+  is_at_work = job.is_dismantled() and job.work(starts).any(((hour, _)) => now - 1 <= hour <= now)
   if @is_sound(job) or is_at_work or @must_go_on(job) { job.crew_hours(starts) } else { 0 }
 }
 
@@ -169,6 +171,7 @@ fn World.choices(self, job: SmallJob) -> List<List<Int>> {
 
   found.filter(starts => {
     job.may_begin(starts[0])
+      and (starts.size == 1 or starts[1] > now or job.booking() == some(starts))
       and job.keeps_its_hours(starts)
       and (job.is_dismantled() or job.end(starts) <= (job.finish_by else hour_count))
       and @is_calm(job, starts)
@@ -203,7 +206,7 @@ fn World.made_possible(self) -> World {
   var world = copy self, busy: u64 = 0
   for edit job in world.jobs {
     starts = job.booking() else continue
-    hours = bits(job.crew, starts[0] + now + 1, job.end(starts) + now + 1)  // Past ones count too.
+    hours = bits(job.crew, starts[0] + now + 2, job.end(starts) + now + 2)  // Past ones count too.
     if (busy & hours) == 0 and job.keeps_its_hours(starts) {
       busy |= hours
     } else {
@@ -382,7 +385,7 @@ fn busy_world(edit rng: random.Rng) -> World {
         2 | 3 => :lifted(rng.below(5))
         else => :waiting
       },
-      booked: if rng.below(2) == 0 { (rng.below(8), rng.below(5)) } else { none },
+      booked: if rng.below(2) == 0 { (rng.below(9) - 1, rng.below(5)) } else { none },
     })
   }
 
@@ -441,4 +444,21 @@ test "and so does one for a crew that's in the middle of a stage, and has other 
   }
 
   expect waits >= 50
+}
+
+test "and for a crew that has yet to report a stage that ended an hour ago, or two" {
+  var rng = random.new(3), kept = 0, redone = 0
+  for _ in 0..3000 {
+    var world = busy_world(edit rng)
+    edit unreported = world.jobs[0]
+    unreported.phase = if rng.below(2) == 0 { :stopped } else { :lifted(0) }
+    unreported.rota = :around_the_clock
+    unreported.not_before = none
+    unreported.first = SmallStage { hours: 1, max_wind: 4, can_pause: true }
+    unreported.booked = (rng.below(2) - 1, rng.below(3))
+    starts = world.made_possible().check_plan().proposals.get("0") else continue
+    if starts[0] <= now { kept += 1 } else { redone += 1 }
+  }
+
+  expect kept >= 50 and redone >= 50
 }

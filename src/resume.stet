@@ -23,17 +23,18 @@ pub spec fn is_shift_hour(shift: Shift, hour: Int) -> Bool {
   Int.min_value() <= hour <= Int.max_value() and shift.has(hour) returns _ and shift.has(hour)
 }
 
-// An hour can be booked if it's still to come, or is the time of the stage that's being worked on.
-pub spec fn is_open_hour(job: Job, hour: Int, now: Hour) -> Bool {
+// A stage can be given an hour that's still to come. It can also keep its time if that has come,
+// until an hour after the end of the first stage that's left.
+pub spec fn is_open_hour(job: Job, index: Int, hour: Int, now: Hour) -> Bool {
   hour > now
     or (job.progress is :under_way(_)
       and job.booking is some(booked)
-      and booked[0] == hour
-      and now < hour + job.stages[0].hours)
+      and booked[index] == hour
+      and booked[0] <= now < booked[0] + job.stages[0].hours + 1)
 }
 
 pub spec fn could_go_on(job: Job, hour: Int, forecast: Forecast, now: Hour) -> Bool {
-  is_open_hour(job, hour, now)
+  is_open_hour(job, 0, hour, now)
     and hour >= (job.not_before else hour)
     and is_calm_run(job.stages, hour, forecast)
     and is_run_on_shift(job.stages, hour, job.shift)

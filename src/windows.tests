@@ -32,7 +32,7 @@ test "the windows are the shortest of all the times that could be confirmed" (
   weather: List<(Offset, Small?)>,
   shift: Small,
   dates: (Offset?, Offset?),
-  is_working: Bool,
+  booked: (Bool, Bool)?,  // Whether it began an hour ago, and whether it has pauses.
   unpaused_until: Offset?,
 ) {
   stages = small.map(it => Stage {
@@ -45,8 +45,12 @@ test "the windows are the shortest of all the times that could be confirmed" (
   var job = Job { turbine: "T1", crew: "norte", title: "Repair", stages, shift: shifts[shift - 1] }
   job.not_before = dates.0.map(hour => hour / 2)
   job.finish_by = dates.1.map(hour => 14 - hour / 2)
-  if is_working {
-    job.book(List.filled_by(stages.size, index => 3 * index))
+  if booked is some((has_run_an_hour, has_pauses)) {
+    first = if has_run_an_hour { now - 1 } else { now }
+    job.book(List.filled_by(stages.size, index => {
+      first + if has_pauses { 3 * index } else { stages[..index].sum(stage => Int(stage.hours)) }
+    }))
+
     job.stop_turbine(0)
   }
 
