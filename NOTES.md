@@ -1,7 +1,9 @@
 # Notes
 
 ## Open questions about the spec
-None.
+- **What if the wind rules out a stage that has to follow an unreported one with no pause?** The plan
+  proposes both again, even in the hour for the report, as it does in the middle of the first. Once
+  that one is reported, only the second is proposed. The plan could wait for the report instead.
 
 ## Rules that must always hold
 1. No stage is confirmed in an hour whose forecast is missing or above its limit.
@@ -14,6 +16,8 @@ None.
 5. No crew is booked for two jobs at once.
 6. No work is recorded on a turbine until a controller has stopped it.
 7. When a plan says that it loses the least electricity, no other times for its jobs lose less.
+8. Once the turbine is stopped for a job, none of its stages is `missed` until an hour after that
+   stage's booked end.
 
 ## Other rules
 Crews
@@ -48,9 +52,12 @@ Marks
 - An unworkable booking is kept, and is sound again if a later forecast allows it. Meanwhile its crew
   is free, unless they're in the middle of one of its stages, or the next is due at once (below).
   Confirming another job over it releases it, and the reply lists it as `released`.
-- A booking is `missed` if its first hour ends before the turbine is stopped, or a stage's time ends
-  before it's reported. Reporting the stage late clears that. Until then the crew still counts as in
-  the middle of any later stage whose time has come.
+- On a stopped turbine, a crew has one hour from a stage's booked end to report it. Until then the
+  stage counts as being worked on. It keeps its time, and so does a later stage whose time has come,
+  but no other stage can be moved into that hour. That hour's wind doesn't count against it.
+- A booking is `missed` if its first hour ends before the turbine is stopped, or a stage's hour for
+  its report ends without one. Reporting the stage late clears that. Until then the crew still counts
+  as in the middle of any later stage whose time has come, up to the end of that stage's own hour.
 - A stage that's interrupted is booked again in full.
 - A stage is reported after the fact, so its report is accepted whatever the time or the forecast.
 - A late report doesn't mean late work, so the next stage keeps its booked hours. Until a missed

@@ -68,6 +68,10 @@ A booking's `mark` is `sound`, or `unworkable` with a `problem` of `too_windy`, 
 `error` code and a `message`. A write may have an `idempotency-key` header, which makes it safe to
 repeat for a day. A repeat changes nothing, and any marks in its reply are the latest.
 
+On a stopped turbine, a crew has one hour from a stage's booked end to report it, before it's `missed`.
+The service can't tell a late report from late work. The next stage keeps its booked hours, so a crew
+that really overran will work past them, in hours whose wind nobody checked.
+
 A plan has `"optimal": true` if the search finished, so that no other times for its waiting jobs lose
 less. That's usual for up to about eight jobs that are linked by crews or turbines. For more, it's the
 best that a limited search found, and every proposal in it is still workable. That takes a fraction
@@ -84,16 +88,17 @@ store's word for its tables.
 **Proved,** for every input to the function that decides it:
 - (1, 2) Times are accepted for a job exactly when each hour of each stage has a forecast at or below
   that stage's limit, the stages are in order and pause only where they may, and they keep to the
-  job's dates and shift (`refusal`). After a finished stage that allows no pause, the next can't be
-  put off past both the hour that it's due in and the first that's workable, unless the weather rules
-  out the hour that it's due in (`is_put_off`).
+  job's dates and shift (`refusal`). A stage can only have an hour that has begun by keeping its
+  booked time. After a finished stage that allows no pause, the next can't be put off past both the
+  hour that it's due in and the first that's workable, unless the weather rules out the hour that
+  it's due in (`is_put_off`).
 - (1, 3) Saving a forecast replaces every hour to come and no past one, and reading it back gives each
   hour its stored wind (`replace_forecast`, `forecast_around`). A proposal that's accepted is stored
   with the times that it asked for, and the stored winds allow them (`book`).
-- (3) A booking is marked sound exactly when each hour of each stage that's left has such a forecast,
+- (3, 8) A booking is marked sound exactly when each hour of each stage that's left has such a forecast,
   it isn't missed, and its next stage isn't put off in that way. It's missed exactly when its first
-  hour has ended with the turbine running, or its next stage's time has ended (`mark`). A job's reply
-  is given that mark (`job_reply`).
+  hour has ended with the turbine running, or an hour has passed since its next stage's booked end
+  (`mark`). A job's reply is given that mark (`job_reply`).
 - (4) A sound booking stops its turbine from its first stage to its last, with the pauses, and for no
   longer. A dismantled turbine is stopped from when a controller said so to the end of its sound
   booking, or else of the forecast, and always in the current hour. A closed job keeps the stop that
@@ -120,7 +125,8 @@ So are the roles that may change each table.
 - (3, 4) Which jobs, forecast and power table a list, a plan or an estimate is made from, the marks in
   an upload's reply, and the JSON. Random days of work are compared with a logbook, hour by hour
   (src/logbook.tests). That a repeated write shows the latest marks is tested in src/main.tests.
-- (2) That a plan keeps a crew for a stage that's being worked on or is due (src/plan.tests).
+- (2) That a plan keeps a crew for a stage that's being worked on, is in the hour for its report or is
+  due, and that the stages that have begun keep their times (src/plan.tests).
 - That a job is refused if no weather would let it be booked (src/routes/jobs.tests).
 - Which hours are in a shift, and which jobs count as open or under way. The proofs take those from
   `Shift.has`, `Job.is_open` and `Job.is_under_way`.

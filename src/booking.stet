@@ -120,15 +120,22 @@ pub spec fn is_on_shift(job: Job, starts: [Hour]) -> Bool {
 }
 
 fn date_problem(job: Job, starts: [Hour], now: Hour) -> Problem? {
-  (hour, last) = (starts[0], starts.size - 1)
-  if hour <= now and job.working_since(now) != some(hour) {
-    return Problem { fault: :already_begun, stage: 0, hour }
+  require starts.size == job.stages.size and starts.size > 0
+  claim (result is none) == keeps_dates(job, starts, now)
+
+  for index, hour in starts {
+    invariant every earlier in 0..index { is_open_hour(job, earlier, starts[earlier], now) }
+
+    if not job.may_start(index, hour, now) {
+      return Problem { fault: :already_begun, stage: index, hour }
+    }
   }
 
-  if job.not_before is some(earliest) and hour < earliest {
-    return Problem { fault: :before_not_before, stage: 0, hour }
+  if job.not_before is some(earliest) and starts[0] < earliest {
+    return Problem { fault: :before_not_before, stage: 0, hour: starts[0] }
   }
 
+  last = starts.size - 1
   if job.deadline() is some(deadline) and starts[last] + job.stages[last].hours > deadline {
     return Problem { fault: :after_finish_by, stage: last, hour: starts[last] }
   }
@@ -165,7 +172,7 @@ pub fn refusal(job: Job, starts: [Hour], forecast: Forecast, now: Hour) -> Probl
     if result is none and starts[index] <= now {
       job.progress is :under_way(_)
         and job.booking is some(booked)
-        and booked[index] == starts[index]
+        and booked.get(index) == some(starts[index])
     }
   }
 
@@ -205,7 +212,7 @@ fn is_missed(job: Job, start: Hour, now: Hour) -> Bool {
   require job.stages.size > 0
   claim result == is_overdue(job, start, now)
 
-  if job.is_under_way() { start + job.stages[0].hours <= now } else { start < now }
+  if job.is_under_way() { job.stages[0].overdue_at(start) <= now } else { start < now }
 }
 
 pub spec fn can_go_ahead(job: Job, starts: [Hour], forecast: Forecast, now: Hour) -> Bool {

@@ -82,17 +82,29 @@ pub fn Job.deadline(self) -> Hour? {
   if @is_under_way() { none } else { @finish_by }
 }
 
-// The first hour of the stage that the crew is working on now, if there is one.
+// The first hour in which a stage's report is overdue. A crew can only report a stage once it's
+// over, so it has one more hour, and until then the stage counts as being worked on.
+pub fn Stage.overdue_at(self, start: Hour) -> Hour { start + @hours + 1 }
+
+// The first hour of the next stage to be reported, if the crew is working on it now.
 pub fn Job.working_since(self, now: Hour) -> Hour? {
   start = (try @booking)[0]
-  if @is_under_way() and start <= now < start + @stages[0].hours { start } else { none }
+  if @is_under_way() and start <= now < @stages[0].overdue_at(start) { start } else { none }
+}
+
+// Whether a stage can be given this hour. One that has begun can only be kept, by the stage that's
+// being worked on, or by a later one whose time has come before that is reported.
+pub fn Job.may_start(self, index: Int, hour: Hour, now: Hour) -> Bool {
+  hour > now
+    or (@working_since(now) is not none and @booking is some(starts) and starts[index] == hour)
 }
 
 // Whether the crew is booked to be working now, even if it hasn't reported an earlier stage yet.
 pub fn Job.is_at_work(self, now: Hour) -> Bool {
   starts = @booking else return false
-  @is_under_way()
-    and any index in 0..@stages.size { starts[index] <= now < starts[index] + @stages[index].hours }
+  @is_under_way() and any index in 0..@stages.size {
+    starts[index] <= now < @stages[index].overdue_at(starts[index])
+  }
 }
 
 pub spec fn end_of_work(stages: [Stage], starts: [Hour]) -> Int {

@@ -134,7 +134,7 @@ pub fn make_plan(
     free = windows.first_where(it => board.is_crew_free(numbers.crew(job), numbers.on_board(it)))
     var resumed = copy job
     if free is some(window) and not breaks_off_a_stage(windows, window, now) {
-      starts = starts_in(job, forecast, window)
+      starts = starts_in(job, forecast, window, now)
       resumed.book(starts)
       plan.proposals[id] = starts
     } else {
@@ -159,7 +159,7 @@ pub fn make_plan(
   found = schedule(tasks, board, search_steps)
   for index, (id, job) in waiting {
     match found.chosen[index] {
-      some(window) => plan.proposals[id] = starts_in(job, forecast, numbers.off_board(window))
+      some(window) => plan.proposals[id] = starts_in(job, forecast, numbers.off_board(window), now)
       none => plan.unplaced[id] = obstacle(tasks[index].windows)
     }
   }

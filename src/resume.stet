@@ -29,7 +29,7 @@ pub spec fn is_open_hour(job: Job, index: Int, hour: Int, now: Hour) -> Bool {
   hour > now
     or (job.progress is :under_way(_)
       and job.booking is some(booked)
-      and booked[index] == hour
+      and booked.get(index) == some(hour)
       and booked[0] <= now < booked[0] + job.stages[0].hours + 1)
 }
 
@@ -117,9 +117,8 @@ pub fn is_put_off(job: Job, start: Hour, forecast: Forecast, now: Hour) -> Bool 
   due = due_hour(job, forecast, now) else return false
   if start <= due { return false }
 
-  in_progress = job.working_since(now)
-  for hour in (in_progress else now + 1)..start {
-    if hour <= now and in_progress != some(hour) { continue }
+  for hour in (job.working_since(now) else now + 1)..start {
+    if not job.may_start(0, hour, now) { continue }
     if job.not_before is some(earliest) and hour < earliest { continue }
     if is_calm_from(job.stages, hour, forecast) and is_on_shift_from(job, hour) { return true }
   }
@@ -142,9 +141,8 @@ pub fn due_run(job: Job, forecast: Forecast, now: Hour) -> Span? {
   }
 
   due = try due_hour(job, forecast, now)
-  in_progress = job.working_since(now)
-  for hour in (in_progress else max(due, now + 1))..forecast.end() {
-    if hour <= now and in_progress != some(hour) { continue }
+  for hour in (job.working_since(now) else max(due, now + 1))..forecast.end() {
+    if not job.may_start(0, hour, now) { continue }
     if job.not_before is some(earliest) and hour < earliest { continue }
     if is_calm_from(job.stages, hour, forecast) and is_on_shift_from(job, hour) {
       return Span { start: hour, end: hour + first_run(job.stages) }

@@ -13,7 +13,7 @@ fn Timetable.earliest(self, stage: Size, from: Hour) -> Hour? {
   try @next_start[stage].get(from - @first)
 }
 
-fn Timetable.new(job: Job, forecast: Forecast, first: Hour) -> Timetable {
+fn Timetable.new(job: Job, forecast: Forecast, first: Hour, now: Hour) -> Timetable {
   size = max(forecast.end() - first, 0)
   winds = List.filled_by(size, at => {
     if job.shift.has(first + at) { forecast.wind_at(first + at) } else { none }
@@ -32,6 +32,7 @@ fn Timetable.new(job: Job, forecast: Forecast, first: Hour) -> Timetable {
 
       end = first + at + stage.hours
       if calm_hours >= stage.hours
+          and job.may_start(index, first + at, now)
           and (may_pause or timetable.earliest(index + 1, end) == some(end)) {
         next = first + at
       }
@@ -61,13 +62,11 @@ fn Timetable.starts_from(self, job: Job, start: Hour) -> List<Hour>? {
 // A window for each hour that the job can start in, with the earliest first. Each ends as soon as
 // it can, since a longer one would only hold the turbine and the crew for more hours.
 pub fn windows_for(job: Job, forecast: Forecast, now: Hour) -> List<Span> {
-  in_progress = job.working_since(now)
-  timetable = Timetable(job, forecast, in_progress else now + 1)
+  timetable = Timetable(job, forecast, job.working_since(now) else now + 1, now)
   due = due_hour(job, forecast, now)
   var windows = List<Span>()
   for start in timetable.first..forecast.end() {
     if due is some(latest) and start > latest and not windows.is_empty() { break }
-    if start <= now and in_progress != some(start) { continue }
     if job.not_before is some(earliest) and start < earliest { continue }
     window = span_of(job.stages, timetable.starts_from(job, start) else continue)
     if job.deadline() is some(deadline) and window.end > deadline { break }
@@ -78,8 +77,8 @@ pub fn windows_for(job: Job, forecast: Forecast, now: Hour) -> List<Span> {
 }
 
 // When each stage starts, in one of the windows that `windows_for` found.
-pub fn starts_in(job: Job, forecast: Forecast, window: Span) -> List<Hour> {
-  Timetable(job, forecast, window.start).starts_from(job, window.start)
+pub fn starts_in(job: Job, forecast: Forecast, window: Span, now: Hour) -> List<Hour> {
+  Timetable(job, forecast, window.start, now).starts_from(job, window.start)
     else panic("the job fits in its own window")
 }
 

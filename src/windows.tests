@@ -70,5 +70,5 @@ test "the windows are the shortest of all the times that could be confirmed" (
 
   windows = windows_for(job, forecast, now)
   expect windows == expected.map(starts => span_of(stages, starts))
-  expect windows.map(window => starts_in(job, forecast, window)) == expected
+  expect windows.map(window => starts_in(job, forecast, window, now)) == expected
 }

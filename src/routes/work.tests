@@ -52,10 +52,12 @@ test "a stage that the wind interrupted stays unworkable once the wind has passe
     wait(3h)
     expect booking_of(id, "problem.reason") == "too_windy"
     wait(2h)
+    expect booking_of(id, "problem.reason") == "too_windy"
+    wait(1h)
     expect booking_of(id, "problem.reason") == "missed"
 
     // The turbine is dismantled, so the job may now run past its date.
-    expect book_at(id, [16]).text_at("confirmed.0.booking.mark") == "sound"
+    expect book_at(id, [32]).text_at("confirmed.0.booking.mark") == "sound"
   })
 }
 
@@ -121,12 +123,12 @@ test "a stage that should have followed at once, and didn't, gets the first hour
   with_farm(() => {
     id = between_stages()
     if each(true, false) { release(id) }
-    wait(3h)
-    expect book_at(id, [17]).text_at("error") == "forbidden_pause"
-    expect proposed_start() == at(16)
+    wait(4h)
+    expect book_at(id, [18]).text_at("error") == "forbidden_pause"
+    expect proposed_start() == at(17)
 
     // The shift is too nearly over, and the morning begins with a windy hour.
-    wait(3h)
+    wait(2h)
     _ = upload([(19, 72, 5), (32, 33, 15)])
     expect book_at(id, [34]).text_at("error") == "forbidden_pause"
     expect proposed_start() == at(33)
@@ -202,7 +204,7 @@ test "a report that comes after the next stage has begun doesn't let that stage 
   })
 }
 
-test "a crew that's minutes late with a report isn't taken off its next stage" {
+test "a crew that's late with a report isn't taken off its next stage" {
   with_farm(() => {
     _ = upload([(10, 48, 12), (11, 13, 5)])
     id = add_job("norte", "T1", [(2, 8, false), (3, 15, true)])
@@ -210,11 +212,11 @@ test "a crew that's minutes late with a report isn't taken off its next stage" {
     _ = stop_for(id)
     other = add_job("norte", "T2", [(1, 15, true)])
 
-    // It's 13:05. The lift ended on time, and it's now too windy to plan it again.
-    wait(3h + 5m)
+    // It's 14:05. The lift ended on time, and it's now too windy to plan it again.
+    wait(4h + 5m)
     expect booking_of(id, "problem.reason") == "missed"
     expect proposed_start() == at(16)
-    expect book_at(other, [14]).text_at("error") == "crew_busy"
+    expect book_at(other, [15]).text_at("error") == "crew_busy"
     expect report_done(id, 1).text_at("booking.mark") == "sound"
   })
 }
