@@ -98,6 +98,15 @@ pub fn report_done(id: Str, stage: Int, crew_name: Str = "norte") -> Reply {
   crew(crew_name).post("/jobs/{id}/stages/{stage}/done", "")
 }
 
+// Asks for the stops, and leaves out each of the period's ends that's none.
+pub fn stops_between(from: Int?, until: Int?) -> Reply {
+  given = [("from", from), ("until", until)].filter_map(((name, hour)) => {
+    "{name}={at(try hour).percent_encode()}"
+  })
+
+  crew().get("/stops?{given.join("&")}")
+}
+
 // Each stop is its turbine, its first hour, the hour after its last, and the kWh that it loses.
 pub fn expect_stops(reply: Reply, stops: [(Text, Int, Int, Int)], path: Str = "") {
   expect reply.int_at("{path}stops.size") == stops.size

@@ -1,7 +1,7 @@
 import server/scenarios { wait }
 import /src/farm {
-  add_job, book_at, controller, crew, expect_stops, planner, report_done, stop_for, upload,
-  with_farm,
+  add_job, book_at, controller, crew, expect_stops, planner, report_done, stop_for, stops_between,
+  upload, with_farm,
 }
 
 with scenarios
@@ -80,5 +80,38 @@ test "the last hour that a forecast can reach is booked and charged" {
     plan = planner().put("/forecast", `{"hours":[{"time":"2027-04-01T09:00:00Z","wind":5}]}`)
     expect controller().post("/bookings", plan.body).int_at("confirmed.size") == 1
     expect crew().get("/stops").json_at("lost_kwh") == "500.000"
+  })
+}
+
+// The forecast ends at 20:00, and T1 is dismantled with no booking.
+fn left_dismantled() {
+  _ = upload([(10, 20, 5)])
+  id = add_job("norte", "T1", [(2, 10, true)])
+  _ = book_at(id, [11])
+  _ = stop_for(id)
+  expect controller().delete("/jobs/{id}/booking").status() == 204
+}
+
+test "a turbine that's left dismantled is stopped to the end of the period that's asked for" {
+  with_farm(() => {
+    left_dismantled()
+    night = stops_between(22, 30)
+    expect_stops(night, [("T1", 22, 30, 16_000)])
+    expect night.json_at("stops.0.open_ended") == "true"
+    expect night.int_at("stops.0.hours") == 8
+    expect night.int_at("stops.0.hours_without_forecast") == 8
+    expect_stops(stops_between(18, 22), [("T1", 18, 22, 5000)])
+  })
+}
+
+test "with no end, it's stopped to the forecast's, and in the current hour and the first asked for" {
+  with_farm(() => {
+    left_dismantled()
+    expect_stops(stops_between(22, none), [("T1", 22, 23, 2000)])
+    expect_stops(stops_between(none, none), [("T1", 10, 20, 5000)])
+
+    wait(12h)
+    expect_stops(stops_between(18, none), [("T1", 18, 23, 2 * 500 + 3 * 2000)])
+    expect_stops(crew().get("/plan"), [("T1", 22, 23, 2000)], "estimate.")
   })
 }
