@@ -3,7 +3,8 @@
 import random
 import server/scenarios { kill, start, wait }
 import ./farm {
-  add_job, at, book_at, controller, crew, expect_stops, report_done, stop_for, upload, with_farm,
+  add_job, at, book_at, controller, crew, expect_stops, report_done, stop_for, stops_between,
+  upload, with_farm,
 }
 
 with scenarios
@@ -110,9 +111,10 @@ fn Logbook.check_booking(self, job: Entry) -> (Int, Int, Bool)? {
   (starts[0], ready, is_sound)
 }
 
-fn Logbook.check(self) {
+fn Logbook.check(self, period_start: Int, period_end: Int?) {
   var busy = Set<(Text, Int)>(), stopped = Set<(Text, Int)>()
   forecast_end = (@winds.keys().max() else 0) + 1
+  open_end = period_end else max(forecast_end, period_start + 1)
   for job in @jobs {
     booking = @check_booking(job)
     if booking is some((first, end, _)) {
@@ -122,12 +124,14 @@ fn Logbook.check(self) {
     (from, until) = match (job.stopped_in, job.closed_in, booking) {
       (some(since), some(last), _) => (since, last + 1)
       (some(since), none, some((_, end, true))) => (since, max(end, @now + 1))
-      (some(since), none, _) => (since, max(forecast_end, @now + 1))
+      (some(since), none, _) => (since, max(open_end, @now + 1))
       (none, _, some((first, end, true))) => (first, end)
       (none, _, _) => (0, 0)
     }
 
-    for hour in from..until { stopped.add((job.turbine, hour)) }
+    for hour in max(from, period_start)..min(until, period_end else until) {
+      stopped.add((job.turbine, hour))
+    }
   }
 
   var stops = List<(Text, Int, Int, Int)>()
@@ -142,7 +146,7 @@ fn Logbook.check(self) {
     stops.push((turbine, first, end, lost))
   }
 
-  expect_stops(crew().get("/stops?from=2027-03-01T00:00:00Z"), stops)
+  expect_stops(stops_between(period_start, period_end), stops)
 }
 
 fn Logbook.step(edit self, edit rng: random.Rng) {
@@ -174,13 +178,18 @@ fn Logbook.step(edit self, edit rng: random.Rng) {
 
 test "marks, crews and losses agree with a logbook, whatever is done" {
   set_time_limit(5m)
-  var rng = random.new(each(0..24))
+  seed = each(0..24)
+  var rng = random.new(seed), periods = random.new(100 + seed)
   with_farm(() => {
     var logbook = Logbook {}
     logbook.forecast(edit rng)
     for _ in 0..60 {
       logbook.step(edit rng)
-      logbook.check()
+      logbook.check(1, none)
+
+      // This may be in the past, or partly or wholly beyond the forecast.
+      from = logbook.now - 10 + periods.below(60)
+      logbook.check(from, if periods.below(3) == 0 { none } else { from + 1 + periods.below(48) })
     }
   })
 }
