@@ -12,7 +12,8 @@
    from a job that has to go on.
 3. A booking is never shown as sound once the latest forecast makes it unworkable.
 4. A turbine counts as stopped for as long as it's dismantled, and each stopped hour is charged
-   once, however many jobs share it.
+   once, however many jobs share it. With no sound booking, that's every hour still to come of a
+   period that's given an end.
 5. No crew is booked for two jobs at once.
 6. No work is recorded on a turbine until a controller has stopped it.
 7. When a plan says that it loses the least electricity, no other times for its jobs lose less.
@@ -87,7 +88,8 @@ Forecasts and losses
 - A stopped hour with no forecast costs the turbine's highest output, so a gap never looks cheap.
 - Any hour that a recorded stop touches is charged whole. Past hours are priced by the last forecast
   that they had, and the turbine's current power table.
-- An unworkable booking loses nothing unless its turbine is already stopped. That stop is then
-  `open_ended`, and is charged to the end of the forecast.
+- A job with no sound booking loses nothing unless its turbine is already stopped. That stop is then
+  `open_ended`, and runs to `until`. With no `until`, and in a plan's estimate, it ends with the
+  forecast, but never before the end of the current hour or of the period's first hour.
 - A controller who cancels a job that's under way is saying that the turbine can run again.
 - Turbines and closed jobs are never removed, and there's no limit on closed jobs.

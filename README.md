@@ -60,7 +60,7 @@ Anyone with a token may read everything.
 | `POST /jobs/:id/stop-turbine` | controller | Records that the turbine is stopped, for a job with a sound booking |
 | `POST /jobs/:id/stages/:number/done` | its crew | Reports the next stage, counting from 1. The last one ends the job and its stop |
 | `POST /jobs/:id/cancel` | controller, or its crew before the stop | Closes a job unfinished |
-| `GET /stops` | | Lists the stops and their `lost_kwh`, from the current hour on, or between `from` and `until` |
+| `GET /stops` | | Lists the stops and their `lost_kwh`, from the current hour on, or between `from` and `until`. An `open_ended` stop runs to `until`, or else to the forecast's end |
 | `GET /healthz` | no token | Says that the server is ready |
 
 A booking's `mark` is `sound`, or `unworkable` with a `problem` of `too_windy`, `no_forecast`,
@@ -101,8 +101,9 @@ store's word for its tables.
   (`mark`). A job's reply is given that mark (`job_reply`).
 - (4) A sound booking stops its turbine from its first stage to its last, with the pauses, and for no
   longer. A dismantled turbine is stopped from when a controller said so to the end of its sound
-  booking, or else of the forecast, and always in the current hour. A closed job keeps the stop that
-  it had, and no other job has one (`stopped_hours`).
+  booking, and always in the current hour. With no sound booking, it's stopped to the period's
+  `until`, or if there's none, to the end of the forecast and in the period's first hour. A closed job
+  keeps the stop that it had, and no other job has one (`stopped_hours`).
 - (4) A turbine's stops cover exactly the hours that its jobs need, and their losses add up to one
   charge for each of those hours (`combine`). An hour costs what the power table gives for its wind,
   or the highest output if it has no forecast (`hourly_loss`).
@@ -122,9 +123,9 @@ So are the roles that may change each table.
 - (7) That workable times are found, and that an optimal plan loses the least. Both are compared with
   trying every choice on small farms, which have sound and unworkable bookings, dismantled turbines,
   nights and dates (src/plan.tests).
-- (3, 4) Which jobs, forecast and power table a list, a plan or an estimate is made from, the marks in
-  an upload's reply, and the JSON. Random days of work are compared with a logbook, hour by hour
-  (src/logbook.tests). That a repeated write shows the latest marks is tested in src/main.tests.
+- (3, 4) Which jobs, period, forecast and power table a list, a plan or an estimate is made from, the
+  marks in an upload's reply, and the JSON. Random days of work are compared with a logbook, hour by
+  hour (src/logbook.tests). That a repeated write shows the latest marks is tested in src/main.tests.
 - (2) That a plan keeps a crew for a stage that's being worked on, is in the hour for its report or is
   due, and that the stages that have begun keep their times (src/plan.tests).
 - That a job is refused if no weather would let it be booked (src/routes/jobs.tests).

@@ -8,7 +8,7 @@ import ./power { PowerTable }
 import ./resume { due_run, urgency }
 import ./schedule { schedule }
 import ./search { Task }
-import ./stops { hourly_loss, stopped_hours }
+import ./stops { Period, hourly_loss, stopped_hours }
 import ./windows { starts_in, windows_for }
 
 // This takes about a quarter of a second.
@@ -72,7 +72,7 @@ fn held_hours(job: Job, forecast: Forecast, now: Hour) -> Span? {
 
 // Marks the hours that a job takes as it's booked now.
 fn occupy(edit board: Board, numbers: Numbering, job: Job, forecast: Forecast, now: Hour) {
-  if stopped_hours(job, forecast, now) is some(stop) {
+  if stopped_hours(job, forecast, now, Period { from: now }) is some(stop) {
     board.stop_turbine(numbers.turbine(job), numbers.on_board(stop))
   }
 

@@ -10,9 +10,13 @@ spec fn lost_until(job: Job, now: Hour) -> Int? {
   if job.progress is :under_way(since) { max(since, now) + 1 } else { none }
 }
 
+// The hours that someone asks about, which they needn't give an end to.
+pub data Period { from: Hour, until: Hour? = none }
+
 // The hours in which a job has stopped its turbine, or is expected to. That includes its pauses. A
-// turbine that's dismantled, with no sound booking, stays stopped for as far as the forecast goes.
-pub fn stopped_hours(job: Job, forecast: Forecast, now: Hour) -> Span? {
+// turbine that's dismantled, with no sound booking, stays stopped to the period's end. If there's
+// none, that's for as far as the forecast goes, and at least for the period's first hour.
+pub fn stopped_hours(job: Job, forecast: Forecast, now: Hour, period: Period) -> Span? {
   // A dismantled turbine is stopped now, whatever has become of its booking.
   claim if job.progress is :under_way(since) {
     result is some(stop) and stop.start == since and stop.end > max(since, now)
@@ -34,25 +38,35 @@ pub fn stopped_hours(job: Job, forecast: Forecast, now: Hour) -> Span? {
   // With no sound booking, a job stops its turbine only if that's already dismantled.
   claim if job.is_open() and not is_sound(job, forecast, now) {
     match lost_until(job, now) {
-      some(end) =>
-        result is some(stop) and stop.end == max(end, forecast.first + forecast.winds.size)
+      some(end) => result is some(stop) and match period.until {
+        some(until) => stop.end == max(end, until)
+        none => stop.end == max(end, max(forecast.first + forecast.winds.size, period.from + 1))
+      }
       none => result is none
     }
+  }
+
+  // Whatever the forecast covers, such a turbine never seems to run again before a given end.
+  claim if job.progress is :under_way(since)
+      and not is_sound(job, forecast, now)
+      and period.until is some(until) {
+    result is some(stop) and every hour in since..until { stop.start <= hour < stop.end }
   }
 
   // A closed job keeps the stop that it had, whatever the forecast or the time.
   claim if job.progress is :finished(stop) { result == some(stop) }
   claim if job.progress is :canceled(stop) { result == stop }
 
-  // No turbine is charged for an hour to come that the forecast doesn't reach.
-  claim if job.is_open() and result is some(stop) {
+  // No sound booking is charged for an hour to come that the forecast doesn't reach.
+  claim if job.is_open() and is_sound(job, forecast, now) and result is some(stop) {
     stop.end <= forecast.first + forecast.winds.size or lost_until(job, now) == some(stop.end)
   }
 
   if not job.is_open() { return job.stopped_so_far(now) }
   booked = if is_sound(job, forecast, now) { job.booked_span() } else { none }
   so_far = job.stopped_so_far(now) else return booked
-  Span { start: so_far.start, end: max(so_far.end, booked?.end else forecast.end()) }
+  end = booked?.end else period.until else max(forecast.end(), period.from + 1)
+  Span { start: so_far.start, end: max(so_far.end, end) }
 }
 
 pub fn hourly_loss(points: PowerTable, forecast: Forecast, hour: Hour) -> Output {

@@ -9,7 +9,7 @@ import /src/hours { Hour, Span, Stamp, hour_of }
 import /src/job { Job }
 import /src/power { Kwh }
 import /src/state { State, database }
-import /src/stops { combine, stopped_hours }
+import /src/stops { Period, combine, stopped_hours }
 
 pub fn add_routes(edit router: http.Router<Text>) { router.read("GET /stops", show) }
 
@@ -27,34 +27,38 @@ pub data StopReply {
 pub data Estimate { from: Stamp, until: Stamp, lost_kwh: Kwh, stops: List<StopReply> }
 pub Estimate is Json
 
-// From the current hour to as far as a forecast can reach.
-pub fn time_ahead(now: Hour) -> Span { Span { start: now, end: now + 1 + horizon } }
+// A period with no end is shown for as far as a forecast can reach.
+fn hours_in(period: Period, now: Hour) -> Span {
+  Span { start: period.from, end: period.until else now + 1 + horizon }
+}
 
 data Need { job: Text, span: Span, is_open_ended: Bool }
 
 // What these open jobs, and the state's closed ones, lose in a period.
-pub fn estimate(state: State, open: Map<Text, Job>, period: Span, now: Hour) -> Estimate {
+pub fn estimate(state: State, open: Map<Text, Job>, period: Period, now: Hour) -> Estimate {
+  shown = hours_in(period, now)
   current = state.forecast_around(now)
   var needs = Map<Text, List<Need>>()
   for id, job in open {
-    span = stopped_hours(job, current, now) else continue
+    span = stopped_hours(job, current, now, period) else continue
     is_open_ended = job.is_under_way() and not is_sound(job, current, now)
     needs.get_or_insert(job.turbine, []).push(Need { job: id, span, is_open_ended })
   }
 
-  for row in state.jobs.all_by(it => it.restarted).after(period.start) {
+  for row in state.jobs.all_by(it => it.restarted).after(shown.start) {
     job = row.value()
-    span = stopped_hours(job, current, now) else panic("only a job with a stop is in this index")
-    if span.overlaps(period) {
+    span =
+      stopped_hours(job, current, now, period) else panic("only a job with a stop is in this index")
+    if span.overlaps(shown) {
       needs.get_or_insert(job.turbine, []).push(Need { job: row.key(), span, is_open_ended: false })
     }
   }
 
-  forecast = state.forecast_for(period)
+  forecast = state.forecast_for(shown)
   var stops = List<StopReply>()
   for turbine, needed in needs {
     spans = needed.map(need => need.span)
-    for stop in combine(spans, period, state.power_table(turbine), forecast) {
+    for stop in combine(spans, shown, state.power_table(turbine), forecast) {
       sharing = needed.filter(need => need.span.overlaps(stop.span))
       stops.push(StopReply {
         turbine,
@@ -71,19 +75,15 @@ pub fn estimate(state: State, open: Map<Text, Job>, period: Span, now: Hour) -> 
 
   stops.sort_by(stop => (stop.start.hour, stop.turbine[..]))
   lost_kwh = stops.sum(stop => stop.lost_kwh)
-  Estimate { from: Stamp(period.start), until: Stamp(period.end), lost_kwh, stops }
+  Estimate { from: Stamp(shown.start), until: Stamp(shown.end), lost_kwh, stops }
 }
 
 data Wanted is http.Query { from: Stamp?, until: Stamp? }
 
 fn show(_: SignedIn<Text>, request: Request, wanted: Wanted) -> Estimate {
   now = hour_of(Clock.now())
-  usual = time_ahead(now)
-  period = Span {
-    start: wanted.from?.hour else usual.start,
-    end: wanted.until?.hour else usual.end,
-  }
-
-  error.check(1 <= period.end - period.start <= 366 * 24, "the period must be 1 hour to 366 days")
+  period = Period { from: wanted.from?.hour else now, until: wanted.until?.hour }
+  shown = hours_in(period, now)
+  error.check(1 <= shown.end - shown.start <= 366 * 24, "the period must be 1 hour to 366 days")
   database.read(request, state => estimate(state, state.open_jobs(), period, now))
 }

@@ -5,7 +5,8 @@ import server/verbs { Verbs }
 import /src/hours { Hour, hour_of }
 import /src/plan { Obstacle, make_plan }
 import /src/state { State, database }
-import ./losses { Estimate, estimate, time_ahead }
+import /src/stops { Period }
+import ./losses { Estimate, estimate }
 import ./replies { StageReply, stage_replies }
 
 pub fn add_routes(edit router: http.Router<Text>) { router.read("GET /plan", show) }
@@ -60,7 +61,7 @@ pub fn plan_reply(state: State, now: Hour) -> PlanReply {
     proposals,
     unplaced,
     optimal: plan.is_optimal,
-    estimate: estimate(state, open, time_ahead(now), now),
+    estimate: estimate(state, open, Period { from: now }, now),
   }
 }
 
