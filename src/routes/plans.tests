@@ -217,3 +217,69 @@ test "a plan doesn't break off a stage because a later one has to wait for the c
     expect controller().get("/plan").text_at("proposals.0.stages.0.start") == at(40)
   })
 }
+
+// Adds one of norte's jobs, whose turbine is stopped and whose booking has been released.
+fn dismantled(turbine: Str, hours: Int) -> Text {
+  id = add_job("norte", turbine, [(hours, 10, true)])
+  expect book_at(id, [11]).status() == 200 and stop_for(id).status() == 200
+  expect controller().delete("/jobs/{id}/booking").status() == 204
+  id
+}
+
+fn booked_start(id: Str) -> Text { crew().get("/jobs/{id}").text_at("stages.0.start") }
+
+test "a crew's dismantled turbines are finished in the order that loses the least" {
+  with_farm(() => {
+    _ = upload([(10, 72, 5)])
+    (long, short) = (dismantled("T1", 8), dismantled("T2", 1))
+    _ = confirm_plan([("T1", 10, 20, 5000), ("T2", 10, 12, 1000)])
+    expect booked_start(short) == at(11) and booked_start(long) == at(12)
+  })
+}
+
+test "which isn't always the shortest job first" {
+  with_farm(() => {
+    tenth = `{"power_table":[{"wind":0,"kw":0},{"wind":20,"kw":200}]}`
+    expect planner().put("/turbines/T2", tenth).status() == 200
+    _ = upload([(10, 72, 5)])
+    (long, short) = (dismantled("T1", 8), dismantled("T2", 1))
+    _ = confirm_plan([("T1", 10, 19, 4500), ("T2", 10, 20, 500)])
+    expect booked_start(long) == at(11) and booked_start(short) == at(19)
+  })
+}
+
+test "among equal losses, the order with fewer stopped hours wins, and then the older job" {
+  with_farm(() => {
+    _ = upload([(10, 72, 0)])
+    older = dismantled("T1", 2)
+    if each(true, false) {
+      _ = dismantled("T2", 1)
+      _ = confirm_plan([("T1", 10, 14, 0), ("T2", 10, 12, 0)])
+    } else {
+      _ = dismantled("T1", 1)
+      _ = confirm_plan([("T1", 10, 14, 0)])
+      expect booked_start(older) == at(11)
+    }
+  })
+}
+
+test "if a crew's dismantled turbines can't all be finished, the oldest are" {
+  with_farm(() => {
+    _ = upload([(10, 19, 5)])
+    _ = dismantled("T1", 8)
+    short = dismantled("T2", 1)
+    plan = confirm_plan([("T1", 10, 19, 4500), ("T2", 10, 19, 4500)])
+    expect plan.text_at("unplaced.0.job") == short
+    expect plan.text_at("unplaced.0.reason") == "crew_busy"
+  })
+}
+
+test "but an older one moves to make room for another" {
+  with_farm(() => {
+    _ = upload([(10, 72, 5)])
+    (short, long) = (dismantled("T1", 1), dismantled("T2", 3))
+    _ = upload([(10, 16, 5), (14, 15, 15)])
+    _ = confirm_plan([("T1", 10, 16, 4000), ("T2", 10, 14, 2000)])
+    expect booked_start(long) == at(11) and booked_start(short) == at(15)
+  })
+}
