@@ -64,6 +64,11 @@ fn SmallJob.is_working(self) -> Bool {
   @is_dismantled() and @booked is some((start, _)) and start <= now <= start + @first.hours
 }
 
+fn SmallJob.is_at_work(self) -> Bool {
+  starts = @booking() else return false
+  @is_dismantled() and @work(starts).any(((hour, _)) => now - 1 <= hour <= now)
+}
+
 // Each hour of work, with its wind limit. `starts` may be for just the first stage.
 fn SmallJob.work(self, starts: [Int]) -> List<(Int, Int)> {
   var work = List<(Int, Int)>()
@@ -133,8 +138,7 @@ fn World.is_sound(self, job: SmallJob) -> Bool {
 
 fn World.held_hours(self, job: SmallJob) -> u64 {
   starts = job.booking() else return 0
-  is_at_work = job.is_dismantled() and job.work(starts).any(((hour, _)) => now - 1 <= hour <= now)
-  if @is_sound(job) or is_at_work or @must_go_on(job) { job.crew_hours(starts) } else { 0 }
+  if @is_sound(job) or job.is_at_work() or @must_go_on(job) { job.crew_hours(starts) } else { 0 }
 }
 
 // When the job has to go on, or the end of time if it needn't.
@@ -256,8 +260,10 @@ fn World.expect_unplaced(self, plan: Plan, index: Int) {
   expect plan.unplaced.get("{index}") == some(reason)
 }
 
-// Returns the hours that the sound bookings and the dismantled turbines take between them.
-fn World.check_dismantled(self, plan: Plan, unsound: [Int]) -> Usage {
+fn World.goes_first(self, job: SmallJob) -> Bool { job.is_at_work() or @must_go_on(job) }
+
+// Returns the hours that the sound bookings and the jobs that go first take between them.
+fn World.check_first_jobs(self, plan: Plan, unsound: [Int]) -> Usage {
   var usage = Usage {}
   for job in @jobs {
     usage.busy |= @held_hours(job)
@@ -266,11 +272,11 @@ fn World.check_dismantled(self, plan: Plan, unsound: [Int]) -> Usage {
     }
   }
 
-  dismantled = unsound
-    .filter(index => @jobs[index].is_dismantled())
+  first_jobs = unsound
+    .filter(index => @goes_first(@jobs[index]))
     .sorted_by(index => (not @jobs[index].is_working(), @due(@jobs[index])))
   var kept: u64 = 0
-  for index in dismantled {
+  for index in first_jobs {
     job = @jobs[index]
     others = Usage { ..usage, busy: (usage.busy & ~@held_hours(job)) | kept }
     choices = @choices(job)
@@ -287,6 +293,41 @@ fn World.check_dismantled(self, plan: Plan, unsound: [Int]) -> Usage {
   }
 
   usage
+}
+
+// Tries every time for each of the other dismantled jobs, and adds the hours that the best ones
+// take.
+fn World.check_dismantled(self, plan: Plan, unsound: [Int], taken: Usage) -> Usage {
+  // Of the times that take the same hours, this keeps those that have the older jobs go first.
+  var possible = Map.of_pairs([(taken, List<List<Int>>())])
+  var proposed = List<List<Int>>(), left_stopped: u64 = 0
+  for index in unsound {
+    job = @jobs[index]
+    if not job.is_dismantled() or @goes_first(job) { continue }
+    choices = @choices(job)
+    var with_job = Map<Usage, List<List<Int>>>()
+    for usage, times in possible {
+      for starts in choices {
+        _ = with_job.get_or_insert(usage.plus(job, starts) else continue, times + [starts])
+      }
+    }
+
+    if with_job.is_empty() {
+      @expect_unplaced(plan, index)
+      left_stopped |= bits(job.turbine, now, hour_count)
+    } else {
+      possible = with_job
+      proposed.push(plan.proposals.get("{index}") else panic("job {index} could have been placed"))
+    }
+  }
+
+  ranked = possible.map(
+    (usage, times) => (Usage { ..usage, stopped: usage.stopped | left_stopped }, times)
+  )
+  (best, best_times) = ranked.min_by(((usage, times)) => (@loss(usage.stopped), times))
+    else panic("there's always a way")
+  expect proposed == best_times
+  best
 }
 
 // Whatever becomes of a job that could go on in the next hour, and has to, its crew isn't sent to
@@ -329,7 +370,7 @@ fn World.check_plan(self) -> Plan {
   unsound = List.filled_by(@jobs.size, index => index).filter(index => not @is_sound(@jobs[index]))
   expect plan.is_optimal and plan.proposals.size + plan.unplaced.size == unsound.size
 
-  var proposed = @check_dismantled(plan, unsound)
+  var proposed = @check_dismantled(plan, unsound, @check_first_jobs(plan, unsound))
   var possible: List<Usage> = [proposed]
   waiting = unsound
     .filter(index => not @jobs[index].is_dismantled())
@@ -461,4 +502,29 @@ test "and for a crew that has yet to report a stage that ended an hour ago, or t
   }
 
   expect kept >= 50 and redone >= 50
+}
+
+test "and for a farm whose turbines are nearly all dismantled" {
+  var rng = random.new(4), overtaken = 0, left_out = 0
+  for _ in 0..3000 {
+    var world = busy_world(edit rng)
+    for edit job in world.jobs {
+      if rng.below(6) == 0 { continue }
+      job.phase = :paused
+      job.booked = none
+    }
+
+    // Half of the farms have a day with no wind, on which every order loses the same electricity.
+    if rng.below(2) == 0 { world.winds = [0; 12] }
+    plan = world.check_plan()
+    if plan.unplaced.values().has(:crew_busy) { left_out += 1 }
+    if world.jobs[0].crew == world.jobs[1].crew
+        and plan.proposals.get("0") is some(older)
+        and plan.proposals.get("1") is some(younger)
+        and younger[0] < older[0] {
+      overtaken += 1
+    }
+  }
+
+  expect overtaken >= 50 and left_out >= 50
 }
