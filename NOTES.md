@@ -4,6 +4,9 @@
 - **What if the wind rules out a stage that has to follow an unreported one with no pause?** The plan
   proposes both again, even in the hour for the report, as it does in the middle of the first. Once
   that one is reported, only the second is proposed. The plan could wait for the report instead.
+- **Is a job being worked on if one stage is `missed` and a later one's time has come?** Yes, so that
+  its crew isn't sent away in the middle of that stage. It goes after the jobs that are due, and before
+  the other dismantled ones, even if another order would lose less.
 
 ## Rules that must always hold
 1. No stage is confirmed in an hour whose forecast is missing or above its limit.
@@ -16,7 +19,8 @@
    period that's given an end.
 5. No crew is booked for two jobs at once.
 6. No work is recorded on a turbine until a controller has stopped it.
-7. When a plan says that it loses the least electricity, no other times for its jobs lose less.
+7. When a plan says `optimal`, no other times for its dismantled jobs that keep the rules below lose
+   less, and nor do any for its waiting jobs around those.
 8. Once the turbine is stopped for a job, none of its stages is `missed` until an hour after that
    stage's booked end.
 
@@ -33,13 +37,14 @@ Planning
 - Sound bookings are never moved. A controller has to release one before confirming other times.
 - A controller may break off a stage that could go on, by releasing its booking or replacing an
   unworkable one, since only they can know whether the crew has really begun.
-- A dismantled turbine's job gets its crew's first free window, even after its `finish_by`. The
-  waiting jobs are then fitted around that, and rule 7 is about them. If a crew has several, one
-  that's being worked on goes first, then those whose next stage is due (below), with the earliest
-  first, and then the oldest.
-- If a crew can't do everything, the earliest `finish_by` goes first, and then the oldest job. A job
-  is never left out to save electricity.
-- Among plans that lose the same electricity, the one with fewer stopped hours wins.
+- A job that's being worked on gets its crew's first free window. Then so do those whose next stage is
+  due (below), with the earliest first, and then the oldest.
+- The other dismantled jobs get the times that lose the least between them, and the waiting jobs are
+  fitted around those. A dismantled job may run past its `finish_by`.
+- If a crew can't do everything, the oldest dismantled jobs are kept. Of waiting jobs, the earliest
+  `finish_by` goes first, and then the oldest. A job is never left out to save electricity.
+- Among plans that lose the same electricity, the one with fewer stopped hours wins. After that, the
+  oldest dismantled job starts as soon as it can, then the next oldest, and so on.
 - Nothing is booked in an hour that has begun, but a stage that's being worked on may keep its time.
   A plan breaks one off only for the weather. If the later stages have to wait for another booking of
   the crew's, the job is `crew_busy` until that stage is reported, and its next free window is kept.

@@ -72,10 +72,12 @@ On a stopped turbine, a crew has one hour from a stage's booked end to report it
 The service can't tell a late report from late work. The next stage keeps its booked hours, so a crew
 that really overran will work past them, in hours whose wind nobody checked.
 
-A plan has `"optimal": true` if the search finished, so that no other times for its waiting jobs lose
-less. That's usual for up to about eight jobs that are linked by crews or turbines. For more, it's the
-best that a limited search found, and every proposal in it is still workable. That takes a fraction
-of a second, or a few seconds for hundreds of crews and a forecast of a few hours.
+A plan first places the jobs that are being worked on or are due, then the other dismantled jobs, and
+then the waiting ones. It has `"optimal": true` if the searches for both of the last two finished, so
+that no other times for either lose less. That's usual for up to about eight jobs of each kind that
+are linked by crews or turbines. For more, it's the best that a limited search found, and every
+proposal in it is still workable. That takes a fraction of a second, or a few seconds for hundreds of
+crews and a forecast of a few hours.
 
 A farm may have 500 turbines, with 200 points in a power table, and 500 open jobs of 20 stages. A
 forecast may reach 31 days ahead, and `/stops` covers up to 366 days at a time.
@@ -120,9 +122,10 @@ from a job that has to go on, and only a report or a new booking changes when a 
 So are the roles that may change each table.
 
 **Only tested:**
-- (7) That workable times are found, and that an optimal plan loses the least. Both are compared with
-  trying every choice on small farms, which have sound and unworkable bookings, dismantled turbines,
-  nights and dates (src/plan.tests).
+- (7) That workable times are found, and that an optimal plan loses the least, for its dismantled jobs
+  and for its waiting ones. Both are compared with trying every choice on small farms, which have
+  sound and unworkable bookings, dismantled turbines, nights and dates (src/plan.tests). So are
+  searches that are cut short (src/schedule.tests).
 - (3, 4) Which jobs, period, forecast and power table a list, a plan or an estimate is made from, the
   marks in an upload's reply, and the JSON. Random days of work are compared with a logbook, hour by
   hour (src/logbook.tests). That a repeated write shows the latest marks is tested in src/main.tests.

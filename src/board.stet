@@ -66,16 +66,15 @@ pub fn Board.stop_turbine(edit self, turbine: Size, span: Span) {
   @turbines[turbine].change_uses(span, 1)
 }
 
+// Takes back one `stop_turbine`.
+pub fn Board.restart_turbine(edit self, turbine: Size, span: Span) {
+  @turbines[turbine].change_uses(span, -1)
+}
+
 pub fn Board.hold_crew(edit self, crew: Size, span: Span) { @crews[crew].change_uses(span, 1) }
 
 // Takes back one `hold_crew`.
 pub fn Board.free_crew(edit self, crew: Size, span: Span) { @crews[crew].change_uses(span, -1) }
-
-// Takes back one `stop_turbine` and one `hold_crew`.
-pub fn Board.free(edit self, turbine: Size, crew: Size, span: Span) {
-  @turbines[turbine].change_uses(span, -1)
-  @free_crew(crew, span)
-}
 
 pub fn Board.is_crew_free(self, crew: Size, span: Span) -> Bool {
   @crews[crew].unused_in(span).hours == span.end - span.start
@@ -95,7 +94,8 @@ test "an hour costs nothing while any job stops the turbine in it" {
   expect board.added_cost(0, all) == Cost { watt_hours: 4000, hours: 1 }
   expect not board.is_crew_free(0, all) and board.is_crew_free(0, Span { start: 3, end: 4 })
 
-  board.free(0, 0, middle)
+  board.restart_turbine(0, middle)
+  board.free_crew(0, middle)
   expect board.added_cost(0, all) == Cost { watt_hours: 4300, hours: 2 }
   expect board.is_crew_free(0, all)
 }

@@ -5,13 +5,13 @@ import ./forecast { Forecast }
 import ./hours { Hour, Span }
 import ./job { Job }
 import ./power { PowerTable }
-import ./resume { due_run, urgency }
+import ./resume { due_hour, due_run, urgency }
 import ./schedule { schedule }
-import ./search { Task }
+import ./search { Kind, Task }
 import ./stops { Period, hourly_loss, stopped_hours }
 import ./windows { starts_in, windows_for }
 
-// This takes about a quarter of a second.
+// This takes about a quarter of a second. Dismantled and waiting jobs have as many each.
 const search_steps = 50_000_000
 
 pub type Obstacle = no_window | crew_busy
@@ -97,6 +97,39 @@ fn breaks_off_a_stage(windows: [Span], chosen: Span, now: Hour) -> Bool {
   windows[0].start <= now < chosen.start
 }
 
+// Proposes the times that lose the least between these jobs, around what's on the board. If they
+// don't all fit, the first in the list are kept.
+fn Plan.add_cheapest(
+  edit self,
+  kind: Kind,
+  jobs: [(Text, Job)],
+  take board: Board,
+  numbers: Numbering,
+  forecast: Forecast,
+  now: Hour,
+) {
+  tasks = jobs.map(((_, job)) => {
+    // A dismantled turbine is stopped already, so a longer window costs it nothing more.
+    windows = windows_for(job, forecast, now)
+    useful = if kind is :dismantled { windows } else { shortest(windows) }
+    Task {
+      turbine: numbers.turbine(job),
+      crew: numbers.crew(job),
+      windows: useful.map(window => numbers.on_board(window)),
+    }
+  })
+
+  found = schedule(kind, tasks, board, search_steps)
+  for index, (id, job) in jobs {
+    match found.chosen[index] {
+      some(window) => @proposals[id] = starts_in(job, forecast, numbers.off_board(window), now)
+      none => @unplaced[id] = obstacle(tasks[index].windows)
+    }
+  }
+
+  if not found.is_optimal { @is_optimal = false }
+}
+
 // `open` has the oldest job first, which breaks ties in urgency. `tables` is by turbine.
 pub fn make_plan(
   open: Map<Text, Job>,
@@ -106,26 +139,29 @@ pub fn make_plan(
 ) -> Plan {
   numbers = Numbering(open, now)
   var board = empty_board(numbers, tables, forecast), plan = Plan {}
-  var dismantled = List<(Text, Job)>(), waiting = List<(Text, Job)>()
+  var going_on = List<(Text, Job)>()
+  var dismantled = List<(Text, Job)>()
+  var waiting = List<(Text, Job)>()
   for id, job in open {
     if is_sound(job, forecast, now) {
       occupy(edit board, numbers, job, forecast, now)
-    } else if job.is_under_way() {
+    } else if job.is_at_work(now) or due_hour(job, forecast, now) is not none {
       // These hours stay its own until it has been given others.
       if held_hours(job, forecast, now) is some(span) {
         board.hold_crew(numbers.crew(job), numbers.on_board(span))
       }
 
+      going_on.push((id, job))
+    } else if job.is_under_way() {
       dismantled.push((id, job))
     } else {
       waiting.push((id, job))
     }
   }
 
-  // A dismantled turbine loses every hour until it's whole, so it gets its crew's first free
-  // window.
-  dismantled.sort_by(((_, job)) => urgency(job, forecast, now))
-  for (id, job) in dismantled {
+  // A job that's being worked on, or is due, gets its crew's first free window.
+  going_on.sort_by(((_, job)) => urgency(job, forecast, now))
+  for (id, job) in going_on {
     if held_hours(job, forecast, now) is some(span) {
       board.free_crew(numbers.crew(job), numbers.on_board(span))
     }
@@ -149,21 +185,14 @@ pub fn make_plan(
     occupy(edit board, numbers, resumed, forecast, now)
   }
 
-  waiting.sort_by(((_, job)) => job.finish_by else Int.max_value())
-  tasks = waiting.map(((_, job)) => Task {
-    turbine: numbers.turbine(job),
-    crew: numbers.crew(job),
-    windows: shortest(windows_for(job, forecast, now)).map(window => numbers.on_board(window)),
-  })
-
-  found = schedule(tasks, board, search_steps)
-  for index, (id, job) in waiting {
-    match found.chosen[index] {
-      some(window) => plan.proposals[id] = starts_in(job, forecast, numbers.off_board(window), now)
-      none => plan.unplaced[id] = obstacle(tasks[index].windows)
-    }
+  plan.add_cheapest(:dismantled, dismantled, board, numbers, forecast, now)
+  for (id, job) in dismantled {
+    var resumed = copy job
+    if plan.proposals.get(id) is some(starts) { resumed.book(starts) }
+    occupy(edit board, numbers, resumed, forecast, now)
   }
 
-  plan.is_optimal = found.is_optimal
+  waiting.sort_by(((_, job)) => job.finish_by else Int.max_value())
+  plan.add_cheapest(:waiting, waiting, board, numbers, forecast, now)
   plan
 }

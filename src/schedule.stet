@@ -2,7 +2,7 @@
 // good one by small moves, and then spends the steps that are left on trying to beat it.
 import ./board { Board }
 import ./hours { Span }
-import ./search { Search, Task }
+import ./search { Kind, Search, Task }
 
 // `is_optimal` says that no other windows for the placed tasks lose less, and that each of the rest
 // could only be placed by leaving out a more urgent one.
@@ -13,12 +13,14 @@ const moves_per_budget = 50
 
 // The tasks are in order of urgency. Each gets its cheapest free window however few steps there
 // are.
-pub fn schedule(take tasks: List<Task>, take board: Board, max_steps: Int) -> Schedule {
-  var search = Search(tasks, board)
+pub fn schedule(kind: Kind, take tasks: List<Task>, take board: Board, max_steps: Int) -> Schedule {
+  var search = Search(kind, tasks, board)
   move_steps = max_steps / moves_per_budget
   var is_optimal = true
   for index in 0..search.tasks.size {
-    if admit(edit search, index, move_steps, max_steps / 2) is :unsure { is_optimal = false }
+    admission = admit(edit search, index, move_steps, max_steps / 2)
+    if admission is :unsure { is_optimal = false }
+    if admission is not :placed { search.leave_out(index) }
   }
 
   improve(edit search, move_steps, max_steps * 3 / 4)

@@ -6,22 +6,32 @@ import ./hours { Span }
 // A job, reduced to what the search needs. Its windows are in the board's hours, earliest first.
 pub data Task { turbine: Size, crew: Size, windows: List<Span> }
 
+// What a search's tasks have in common. A dismantled task's turbine is stopped from the first hour
+// until its window ends, and none of its windows may end before an earlier one does.
+pub type Kind = waiting | dismantled
+
 // A step is one look at a window or an hour. Work is limited by steps and not by time, so that the
 // same farm always gets the same plan.
 pub type Search {
   pub readonly tasks: List<Task>,
   pub readonly chosen: List<Span?>,
   pub readonly steps: Int = 0,
+  kind: Kind,
   board: Board,
 }
 
-pub fn Search.new(take tasks: List<Task>, take board: Board) -> Search {
+pub fn Search.new(kind: Kind, take tasks: List<Task>, take board: Board) -> Search {
   chosen = List<Span?>.filled(tasks.size, none)
-  Search { tasks, chosen, board }
+  Search { tasks, chosen, kind, board }
+}
+
+// The hours that a window stops its task's turbine for.
+fn Search.stop_for(self, window: Span) -> Span {
+  if @kind is :dismantled { Span { start: 0, end: window.end } } else { window }
 }
 
 fn Search.place(edit self, index: Size, window: Span) {
-  @board.stop_turbine(@tasks[index].turbine, window)
+  @board.stop_turbine(@tasks[index].turbine, @stop_for(window))
   @board.hold_crew(@tasks[index].crew, window)
   @chosen[index] = window
   @steps += @board.hours
@@ -30,15 +40,23 @@ fn Search.place(edit self, index: Size, window: Span) {
 // Returns what that saves, or none if the task had no place.
 fn Search.lift(edit self, index: Size) -> Cost? {
   window = try @chosen[index].take()
-  @board.free(@tasks[index].turbine, @tasks[index].crew, window)
+  @board.restart_turbine(@tasks[index].turbine, @stop_for(window))
+  @board.free_crew(@tasks[index].crew, window)
   @steps += @board.hours
-  @board.added_cost(@tasks[index].turbine, window)
+  @board.added_cost(@tasks[index].turbine, @stop_for(window))
+}
+
+// A dismantled turbine whose task gets no place stays stopped, so other tasks add nothing to it.
+pub fn Search.leave_out(edit self, index: Size) {
+  if @kind is :dismantled {
+    @board.stop_turbine(@tasks[index].turbine, Span { start: 0, end: @board.hours })
+  }
 }
 
 // Returns none if the crew is busy.
 fn Search.cost_of(self, task: Task, window: Span) -> Cost? {
   if @board.is_crew_free(task.crew, window) {
-    @board.added_cost(task.turbine, window)
+    @board.added_cost(task.turbine, @stop_for(window))
   } else {
     none
   }
@@ -141,12 +159,101 @@ fn Search.options(edit self, index: Size, base: Cost, best: Cost?) -> List<(Cost
 
 const steps_to_sort = 10
 
+// Dismantled tasks gain nothing by waiting, so only their order has to be chosen. This tries each
+// order for those that are `left`. `places` has a window for each of the group, and for one that's
+// left it's the first that it might still get, so no order from here on can beat `places` itself.
+// allow(may-not-terminate): each level takes one from `left`, which has at most 500 tasks.
+fn Search.try_orders(edit self, edit attempt: Attempt, places: [Span], left: [Size]) {
+  cost = @cost_until_whole(attempt.group, places)
+  if not attempt.is_beaten_by(cost, places) { return }
+
+  soonest = left.min_by(at => places[at].end) else {
+    attempt.places = places.map(window => some(window))
+    attempt.cost = cost
+    attempt.is_improved = true
+    return
+  }
+
+  // A crew never waits for one task for so long that it could have done another.
+  crew = @tasks[attempt.group[soonest]].crew
+  for next in left {
+    if @tasks[attempt.group[next]].crew != crew or places[next].start >= places[soonest].end {
+      continue
+    }
+
+    if @steps >= attempt.last_step {
+      attempt.is_complete = false
+      return
+    }
+
+    rest = left.filter(at => at != next)
+    moved = @put_behind(attempt.group, places, next, rest) else continue
+    @try_orders(edit attempt, moved, rest)
+  }
+}
+
+// Moves those of the rest that have the same crew as `next` to their first windows after it.
+// Returns none if one of them has none.
+fn Search.put_behind(
+  edit self,
+  group: [Size],
+  places: [Span],
+  next: Size,
+  rest: [Size],
+) -> List<Span>? {
+  var moved = copy places
+  for at in rest {
+    if @tasks[group[at]].crew == @tasks[group[next]].crew and places[at].start < places[next].end {
+      moved[at] = try @first_free(group[at], places[next].end)
+    }
+  }
+
+  moved
+}
+
+fn Search.first_free(edit self, index: Size, from: Int) -> Span? {
+  task = @tasks[index]
+  later = task.windows[task.windows.partition_point(window => window.start < from)..]
+  at = later.find_where(window => @board.is_crew_free(task.crew, window)) else later.size
+  @steps += steps_to_sort + at
+  later.get(at)
+}
+
+// Each turbine is charged once, up to the end of the last of its tasks.
+fn Search.cost_until_whole(edit self, group: [Size], places: [Span]) -> Cost {
+  @steps += steps_to_sort * group.size
+  var ends = Map<Size, Int>(), total = Cost {}
+  for at, index in group {
+    edit end = ends.get_or_insert(@tasks[index].turbine, 0)
+    end = max(end, places[at].end)
+  }
+
+  for turbine, end in ends {
+    total = total.plus(@board.added_cost(turbine, Span { start: 0, end }))
+  }
+
+  total
+}
+
+// Between equal costs, the first task that differs has to start sooner.
+fn Attempt.is_beaten_by(self, cost: Cost, places: [Span]) -> Bool {
+  if @cost != some(cost) { return beats(cost, @cost) }
+  for at, window in places {
+    best = @places[at] else panic("a group that has a cost has places")
+    if window != best { return window.start < best.start }
+  }
+
+  false
+}
+
 // `is_complete` says that nothing better was left untried.
 pub data Outcome { is_improved: Bool, is_complete: Bool }
 
 // Moves the group to the cheapest windows that can be found in about `max_steps`. If one of its
 // tasks has no place, any windows for all of them are an improvement. Otherwise nothing moves.
-pub fn Search.rearrange(edit self, group: [Size], max_steps: Int) -> Outcome {
+pub fn Search.rearrange(edit self, indexes: [Size], max_steps: Int) -> Outcome {
+  // Dismantled tasks break ties by their order in the group.
+  group = if @kind is :dismantled { indexes.sorted() } else { copy indexes }
   places = group.map(index => @chosen[index])
   var current: Cost? = Cost {}
   for index in group {
@@ -155,7 +262,16 @@ pub fn Search.rearrange(edit self, group: [Size], max_steps: Int) -> Outcome {
   }
 
   var attempt = Attempt { group: copy group, last_step: @steps + max_steps, places, cost: current }
-  @branch(edit attempt, Cost {})
+  match @kind {
+    :waiting => @branch(edit attempt, Cost {})
+    :dismantled => {
+      firsts = group.filter_map(index => @first_free(index, 0))
+      if firsts.size == group.size {
+        @try_orders(edit attempt, firsts, List.filled_by(group.size, at => Size(at)))
+      }
+    }
+  }
+
   for at, index in group {
     if attempt.places[at] is some(window) { @place(index, window) }
   }

@@ -1,13 +1,14 @@
 import ./small_farms { SmallFarm }
 
 test "a complete search finds the least loss, or that there's no plan" (farm: SmallFarm) {
-  var search = Search(farm.tasks(), farm.board())
+  kind = each(Kind.all)
+  var search = Search(kind, farm.tasks(kind), farm.board())
   everyone = List.filled_by(search.tasks.size, index => Size(index))
   outcome = search.rearrange(everyone, 1_000_000_000)
-  least = farm.least_loss(List.filled(everyone.size, true))
+  least = farm.least_loss(kind, List.filled(everyone.size, true))
   expect outcome == Outcome { is_improved: least is not none, is_complete: true }
   expect search.chosen.all(window => (window is none) == (least is none))
-  if least is not none { expect farm.loss(search.chosen) == least }
+  if least is not none { expect farm.loss(kind, search.chosen) == least }
 
   found = copy search.chosen
   expect not search.rearrange(everyone, 1_000_000_000).is_improved and search.chosen == found
@@ -15,6 +16,6 @@ test "a complete search finds the least loss, or that there's no plan" (farm: Sm
 
 test "a search that runs out of steps says so" {
   task = Task { turbine: 0, crew: 0, windows: [Span { start: 0, end: 1 }] }
-  var search = Search([task], Board(1, [[5]], 1))
+  var search = Search(each(Kind.all), [task], Board(1, [[5]], 1))
   expect search.rearrange([0], 0) == Outcome { is_improved: false, is_complete: false }
 }

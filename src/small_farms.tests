@@ -1,7 +1,7 @@
 // Farms that are small enough to try every plan for, and a plain way to do that.
 import ./board { Board }
 import ./hours { Span }
-import ./search { Task }
+import ./search { Kind, Task }
 
 const hour_count = 10
 
@@ -14,11 +14,15 @@ pub data SmallTask { turbine: Pick, crew: Pick, windows: Windows }
 pub type SmallTasks = List<SmallTask> where 1 <= it.size <= 5
 pub data SmallFarm { prices: [[Price; 10]; 2], listed: SmallTasks }
 
-pub fn SmallFarm.tasks(self) -> List<Task> {
-  @listed.map(task => Task {
-    turbine: task.turbine,
-    crew: task.crew,
-    windows: task.windows.sorted().map(((start, length)) => Span { start, end: start + length }),
+pub fn SmallFarm.tasks(self, kind: Kind) -> List<Task> {
+  @listed.map(task => {
+    var windows =
+      task.windows.sorted().map(((start, length)) => Span { start, end: start + length })
+    if kind is :dismantled {
+      for at in 1..windows.size { windows[at].end = max(windows[at].end, windows[at - 1].end) }
+    }
+
+    Task { turbine: task.turbine, crew: task.crew, windows }
   })
 }
 
@@ -27,9 +31,13 @@ pub fn SmallFarm.board(self) -> Board {
 }
 
 // The watt-hours and the hours that a plan loses, or none if a crew would be in two places.
-pub fn SmallFarm.loss(self, plan: [Span?]) -> (Int, Int)? {
+pub fn SmallFarm.loss(self, kind: Kind, plan: [Span?]) -> (Int, Int)? {
   var stopped = Set<(Int, Int)>(), busy = Set<(Int, Int)>()
   for index, task in @listed {
+    if kind is :dismantled {
+      for hour in 0..(plan[index]?.end else hour_count) { stopped.add((task.turbine, hour)) }
+    }
+
     window = plan[index] else continue
     for hour in window.start..window.end {
       if not busy.add((task.crew, hour)) { return none }
@@ -41,9 +49,9 @@ pub fn SmallFarm.loss(self, plan: [Span?]) -> (Int, Int)? {
 }
 
 // The least loss of any plan that places just the wanted tasks, or none if there's no such plan.
-pub fn SmallFarm.least_loss(self, wanted: [Bool]) -> (Int, Int)? {
+pub fn SmallFarm.least_loss(self, kind: Kind, wanted: [Bool]) -> (Int, Int)? {
   var plans: List<List<Span?>> = [[]]
-  for index, task in @tasks() {
+  for index, task in @tasks(kind) {
     choices: List<Span?> = if wanted[index] {
       task.windows.map(window => some(window))
     } else {
@@ -53,5 +61,5 @@ pub fn SmallFarm.least_loss(self, wanted: [Bool]) -> (Int, Int)? {
     plans = plans.flat_map(plan => choices.map(choice => plan + [choice]))
   }
 
-  plans.filter_map(plan => @loss(plan)).min()
+  plans.filter_map(plan => @loss(kind, plan)).min()
 }

@@ -1,7 +1,7 @@
 import server/scenarios { Reply, wait }
 import /src/farm {
-  add_job, at, book_at, controller, crew, expect_stops, planner, report_done, stop_for, upload,
-  with_farm,
+  add_job, at, book_at, controller, crew, expect_stops, planner, power_table, report_done, stop_for,
+  upload, with_farm,
 }
 
 with scenarios
@@ -219,8 +219,8 @@ test "a plan doesn't break off a stage because a later one has to wait for the c
 }
 
 // Adds one of norte's jobs, whose turbine is stopped and whose booking has been released.
-fn dismantled(turbine: Str, hours: Int) -> Text {
-  id = add_job("norte", turbine, [(hours, 10, true)])
+fn dismantled(turbine: Str, hours: Int, more: Str = "") -> Text {
+  id = add_job("norte", turbine, [(hours, 10, true)], more)
   expect book_at(id, [11]).status() == 200 and stop_for(id).status() == 200
   expect controller().delete("/jobs/{id}/booking").status() == 204
   id
@@ -281,5 +281,28 @@ test "but an older one moves to make room for another" {
     _ = upload([(10, 16, 5), (14, 15, 15)])
     _ = confirm_plan([("T1", 10, 16, 4000), ("T2", 10, 14, 2000)])
     expect booked_start(long) == at(11) and booked_start(short) == at(15)
+  })
+}
+
+// In a steady wind, and on turbines that are alike, it's best to do the shortest job first.
+test "a crew's many dismantled turbines get a good order, which is optimal only if that's known" {
+  with_farm(() => {
+    _ = upload([(10, 400, 5)])
+    count = each(8, 30)
+    lengths = List.filled_by(count, index => 1 + (count - index) * 7 % 10)
+    for index, hours in lengths {
+      _ = planner().put("/turbines/D{index}", power_table)
+      _ = dismantled("D{index}", hours, `,"shift":{"from":0,"until":24}`)
+    }
+
+    var stopped_hours = 0, ready = 1
+    for hours in lengths.sorted() {
+      ready += hours
+      stopped_hours += ready
+    }
+
+    plan = controller().get("/plan")
+    expect plan.json_at("estimate.lost_kwh") == "{500 * stopped_hours}.000"
+    expect plan.json_at("optimal") == "{count == 8}"
   })
 }
