@@ -64,9 +64,10 @@ Anyone with a token may read everything.
 | `GET /healthz` | no token | Says that the server is ready |
 
 A booking's `mark` is `sound`, or `unworkable` with a `problem` of `too_windy`, `no_forecast`,
-`missed` or `forbidden_pause`. A job is unplaced for `no_window` or `crew_busy`. A refusal has an
-`error` code and a `message`. A write may have an `idempotency-key` header, which makes it safe to
-repeat for a day. A repeat changes nothing, and any marks in its reply are the latest.
+`missed` or `forbidden_pause`. A job is unplaced for `no_window`, `crew_busy` or `too_late`, which
+means that its turbine isn't stopped for it, and even calm couldn't now meet its `finish_by`. A
+refusal has an `error` code and a `message`. A write may have an `idempotency-key` header, which makes
+it safe to repeat for a day. A repeat changes nothing, and any marks in its reply are the latest.
 
 On a stopped turbine, a crew has one hour from a stage's booked end to report it, before it's `missed`.
 The service can't tell a late report from late work. The next stage keeps its booked hours, so a crew
@@ -131,7 +132,8 @@ So are the roles that may change each table.
   hour (src/logbook.tests). That a repeated write shows the latest marks is tested in src/main.tests.
 - (2) That a plan keeps a crew for a stage that's being worked on, is in the hour for its report or is
   due, and that the stages that have begun keep their times (src/plan.tests).
-- That a job is refused if no weather would let it be booked (src/routes/jobs.tests).
+- That a job is refused if no weather would let it be booked (src/routes/jobs.tests), and is
+  `too_late` once none would let it meet its date (src/plan.tests).
 - Which hours are in a shift, and which jobs count as open or under way. The proofs take those from
   `Shift.has`, `Job.is_open` and `Job.is_under_way`.
 - Reading times, signing in, races, crashes, disk faults and the largest farm.

@@ -9,12 +9,12 @@ import ./resume { due_hour, due_run, urgency }
 import ./schedule { schedule }
 import ./search { Kind, Task }
 import ./stops { Period, hourly_loss, stopped_hours }
-import ./windows { starts_in, windows_for }
+import ./windows { is_too_late, starts_in, windows_for }
 
 // This takes about a quarter of a second. Dismantled and waiting jobs have as many each.
 const search_steps = 50_000_000
 
-pub type Obstacle = no_window | crew_busy
+pub type Obstacle = no_window | too_late | crew_busy
 
 // Both maps are by job id, with the most urgent first.
 pub data Plan {
@@ -88,8 +88,9 @@ fn shortest(windows: [Span]) -> List<Span> {
   kept.reversed()
 }
 
-fn obstacle(windows: [Span]) -> Obstacle {
-  if windows.is_empty() { :no_window } else { :crew_busy }
+fn obstacle(job: Job, windows: [Span], now: Hour) -> Obstacle {
+  if not windows.is_empty() { return :crew_busy }
+  if is_too_late(job, now) { :too_late } else { :no_window }
 }
 
 // Whether the chosen window begins again a stage that's being worked on, and could go on.
@@ -123,7 +124,7 @@ fn Plan.add_cheapest(
   for index, (id, job) in jobs {
     match found.chosen[index] {
       some(window) => @proposals[id] = starts_in(job, forecast, numbers.off_board(window), now)
-      none => @unplaced[id] = obstacle(tasks[index].windows)
+      none => @unplaced[id] = obstacle(job, tasks[index].windows, now)
     }
   }
 
@@ -174,7 +175,7 @@ pub fn make_plan(
       resumed.book(starts)
       plan.proposals[id] = starts
     } else {
-      plan.unplaced[id] = obstacle(windows)
+      plan.unplaced[id] = obstacle(job, windows, now)
 
       // Its crew still has to go on as far as the next pause, and will need a window after that.
       for needed in [due_run(job, forecast, now), free] {

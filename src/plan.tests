@@ -256,7 +256,16 @@ fn World.real_plan(self) -> Plan {
 }
 
 fn World.expect_unplaced(self, plan: Plan, index: Int) {
-  reason: Obstacle = if @choices(@jobs[index]).is_empty() { :no_window } else { :crew_busy }
+  job = @jobs[index]
+  calm = World { ..self, winds: [0; 12], gaps: [] }
+  reason: Obstacle = if not @choices(job).is_empty() {
+    :crew_busy
+  } else if not job.is_dismantled() and job.finish_by is not none and calm.choices(job).is_empty() {
+    :too_late
+  } else {
+    :no_window
+  }
+
   expect plan.unplaced.get("{index}") == some(reason)
 }
 
@@ -441,6 +450,7 @@ test "so does a plan for a busy farm, with bookings, dismantled turbines, nights
   for _ in 0..3000 {
     world = busy_world(edit rng)
     plan = world.check_plan()
+    if plan.unplaced.values().has(:too_late) { seen.increment("too late") }
     for index, job in world.jobs {
       starts = plan.proposals.get("{index}") else continue
       hours = job.turbine_hours(starts)
@@ -462,7 +472,7 @@ test "so does a plan for a busy farm, with bookings, dismantled turbines, nights
   }
 
   // Each kind of case has to come up often, or this would pass without trying it.
-  expect seen.size == 5 and seen.values().all(count => count >= 50)
+  expect seen.size == 6 and seen.values().all(count => count >= 50)
 }
 
 test "and so does one for a crew that's in the middle of a stage, and has other bookings" {

@@ -92,3 +92,14 @@ pub fn soonest_end(job: Job, now: Hour) -> Hour? {
   windows = windows_for(Job { ..job, finish_by: none }, calm, first - 1)
   windows.first_where(window => window.end - window.start <= horizon)?.end
 }
+
+// Whether a job couldn't meet its date even with no wind, from the next hour on.
+pub fn is_too_late(job: Job, now: Hour) -> Bool {
+  deadline = job.deadline() else return false
+  match soonest_end(job, now) {
+    some(end) => deadline < end
+
+    // The job has grown longer than a forecast, as it can while its time spans a clock change.
+    none => deadline <= now + 1 + horizon
+  }
+}

@@ -72,3 +72,11 @@ test "the windows are the shortest of all the times that could be confirmed" (
   expect windows == expected.map(starts => span_of(stages, starts))
   expect windows.map(window => starts_in(job, forecast, window, now)) == expected
 }
+
+test "a job that's longer than a forecast is too late only if its date is within that" {
+  stage = Stage { name: "work", hours: 744, max_wind: 1, can_pause_after: true }
+  stages = [stage, Stage { ..stage, hours: 1 }]
+  job = Job { turbine: "T1", crew: "norte", title: "Repair", stages, shift: shifts[0] }
+  expect is_too_late(Job { ..job, finish_by: now + 745 }, now)
+  expect not is_too_late(Job { ..job, finish_by: now + 746 }, now)
+}

@@ -1,7 +1,7 @@
 import server/scenarios { Reply, wait }
 import /src/farm {
-  add_job, at, book_at, controller, crew, expect_stops, planner, power_table, report_done, stop_for,
-  upload, with_farm,
+  add_job, at, book_at, controller, crew, expect_stops, planner, power_table, report_done,
+  status_of, stop_for, upload, with_farm,
 }
 
 with scenarios
@@ -304,5 +304,33 @@ test "a crew's many dismantled turbines get a good order, which is optimal only 
     plan = controller().get("/plan")
     expect plan.json_at("estimate.lost_kwh") == "{500 * stopped_hours}.000"
     expect plan.json_at("optimal") == "{count == 8}"
+  })
+}
+
+fn unplaced_reason() -> Text { controller().get("/plan").text_at("unplaced.0.reason") }
+
+test "a job is too late once even calm couldn't meet its date, and stays open" {
+  with_farm(() => {
+    _ = upload([(10, 72, 5), (10, 20, 15)])
+    id = add_job("norte", "T1", [(2, 10, true)], ",\"finish_by\":\"{at(14)}\"")
+    wait(1h + 5m)
+    expect unplaced_reason() == "no_window"
+    wait(1h)
+    expect unplaced_reason() == "too_late" and status_of(id) == "waiting"
+
+    calm = upload([(10, 72, 0)])
+    expect calm.text_at("unplaced.0.reason") == "too_late" and calm.int_at("proposals.size") == 0
+    expect crew().post("/jobs/{id}/cancel", "").status() == 200
+    expect controller().get("/plan").int_at("unplaced.size") == 0
+  })
+}
+
+test "a job isn't too late if its turbine is stopped for it" {
+  with_farm(() => {
+    _ = upload([(10, 72, 5)])
+    _ = dismantled("T1", 2, ",\"finish_by\":\"{at(14)}\"")
+    _ = upload([(10, 72, 15)])
+    wait(6h)
+    expect unplaced_reason() == "no_window"
   })
 }
