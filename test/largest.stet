@@ -1,6 +1,6 @@
 // Runs the largest farm that the limits allow through the built server: 500 turbines with 200
 // points each, 744 hours of forecast, and 500 open jobs of 20 stages. Then it kills the server, and
-// checks that the bookings were really on the disk.
+// checks that the bookings were really on the disk. Last, it plans as many dismantled jobs.
 import exec
 import json
 import settings
@@ -78,6 +78,36 @@ fn lost_kwh() -> Text {
   json.parse(client("controller").get("/stops").body).at("lost_kwh").json()
 }
 
+// Sends a controller's request about each job that a plan has a proposal for.
+fn for_each_job(plan: json.Doc, method: Str, action: Str) {
+  for proposal in plan.at("proposals").items() {
+    id = proposal.at("job").text()
+    _ = client("controller").request("/jobs/{id}/{action}", web.Request { method })
+  }
+}
+
+fn check_dismantled() {
+  add_jobs()
+  booked = upload_forecast(0)
+  _ = client("controller").post("/bookings", :json(booked.root().json()))
+  for_each_job(booked, "POST", "stop-turbine")
+  for_each_job(booked, "DELETE", "booking")
+
+  from = Clock.now().round_down(1h)
+  year = json.parse(client("controller").get("/stops?from={from}&until={from + 24h * 366}").body)
+  if year.at("stops").items().map(stop => stop.at("hours").int()) != List.filled(250, 366 * 24) {
+    panic("a dismantled turbine wasn't stopped for the whole period")
+  }
+
+  plan = upload_forecast(0)
+  if plan.at("proposals").items().count() != 500 { panic("some dismantled jobs weren't placed") }
+  if plan.at("optimal").bool() {
+    panic("an order that can't be known to be best was called so")
+  }
+
+  _ = client("controller").post("/bookings", :json(plan.root().json()))
+}
+
 fn main() {
   var server = start()
   add_turbines()
@@ -100,5 +130,7 @@ fn main() {
   _ = client("controller").post("/bookings", :json(review.root().json()))
   if lost_kwh() != review.at("estimate").at("lost_kwh").json() { panic("the estimate was wrong") }
 
+  for_each_job(plan, "POST", "cancel")
+  check_dismantled()
   if exec.stop(server, :term, 10s) is not :exited(0) { panic("the server didn't stop cleanly") }
 }
