@@ -124,8 +124,6 @@ fn date_problem(job: Job, starts: [Hour], now: Hour) -> Problem? {
   claim (result is none) == keeps_dates(job, starts, now)
 
   for index, hour in starts {
-    invariant every earlier in 0..index { is_open_hour(job, earlier, starts[earlier], now) }
-
     if not job.may_start(index, hour, now) {
       return Problem { fault: :already_begun, stage: index, hour }
     }
