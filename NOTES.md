@@ -15,8 +15,8 @@
    from a job that has to go on.
 3. A booking is never shown as sound once the latest forecast makes it unworkable.
 4. A turbine counts as stopped for as long as it's dismantled, and each stopped hour is charged
-   once, however many jobs share it. With no sound booking, that's every hour still to come of a
-   period that's given an end.
+   once, however many jobs share it. One that has no sound booking is stopped in every hour still to
+   come of a period that's given an end.
 5. No crew is booked for two jobs at once.
 6. No work is recorded on a turbine until a controller has stopped it.
 7. When a plan says `optimal`, no other times for its dismantled jobs that keep the rules below lose
@@ -50,8 +50,8 @@ Planning
   the crew's, the job is `crew_busy` until that stage is reported, and its next free window is kept.
 - A job is refused if its work between two pauses is longer than its shift, if its shifts would take
   more than 31 days, or if it couldn't meet its `finish_by` even with no wind, from the next hour on.
-- Once that's so of the `finish_by` of a job whose turbine isn't stopped for it, the job is unplaced
-  as `too_late`. It gets no late proposal, and stays open until it's canceled.
+- Once an accepted job couldn't meet its `finish_by` in that way, it's unplaced as `too_late`, unless
+  its turbine is stopped for it. It gets no late proposal, and stays open until it's canceled.
 
 Marks
 - A wind equal to the limit is workable. The wind during a pause doesn't matter.
