@@ -32,7 +32,7 @@ test "the windows are the shortest of all the times that could be confirmed" (
   weather: List<(Offset, Small?)>,
   shift: Small,
   dates: (Offset?, Offset?),
-  booked: (Bool, Bool)?,  // Whether it began an hour ago, and whether it has pauses.
+  booked: (Bool, Bool)?,  // Whether it began an hour ago, and whether it pauses where it may.
   unpaused_until: Offset?,
 ) {
   stages = small.map(it => Stage {
@@ -48,7 +48,9 @@ test "the windows are the shortest of all the times that could be confirmed" (
   if booked is some((has_run_an_hour, has_pauses)) {
     first = if has_run_an_hour { now - 1 } else { now }
     job.book(List.filled_by(stages.size, index => {
-      first + if has_pauses { 3 * index } else { stages[..index].sum(stage => Int(stage.hours)) }
+      first + stages[..index].sum(
+        it => it.hours + if has_pauses and it.can_pause_after { 1 } else { 0 }
+      )
     }))
 
     job.stop_turbine(0)
