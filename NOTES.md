@@ -1,12 +1,11 @@
 # Notes
 
 ## Open questions about the spec
-- **What if the wind rules out a stage that has to follow an unreported one with no pause?** The plan
-  proposes both again, even in the hour for the report, as it does in the middle of the first. Once
-  that one is reported, only the second is proposed. The plan could wait for the report instead.
-- **Is a job being worked on if one stage is `missed` and a later one's time has come?** Yes, so that
-  its crew isn't sent away in the middle of that stage. It goes after the jobs that are due, and before
-  the other dismantled ones, even if another order would lose less.
+- **How does a controller take back a `repair` that was named by mistake?** A field that's left out
+  stays as it was, and anything but an open job gets 400, so `null` is refused. They have to name
+  another job, cancel that one, or end the breakdown and record it again. `null` could clear it.
+- **Can a breakdown be wiped out if it was recorded by mistake?** No. An ended one stays for good, so
+  the least that it can cost is the current hour, by correcting `since` before ending it.
 
 ## Rules that must always hold
 1. No stage is confirmed in an hour whose forecast is missing or above its limit.
@@ -19,10 +18,12 @@
    come of a period that's given an end.
 5. No crew is booked for two jobs at once.
 6. No work is recorded on a turbine until a controller has stopped it.
-7. When a plan says `optimal`, no other times for its dismantled jobs that keep the rules below lose
-   less, and nor do any for its waiting jobs around those.
+7. When a plan says `optimal`, no other times for its repairs and dismantled jobs that keep the rules
+   below lose less, and nor do any for its waiting jobs around those.
 8. Once the turbine is stopped for a job, none of its stages is `missed` until an hour after that
    stage's booked end.
+9. A turbine counts as stopped in every hour of a breakdown, whatever becomes of its jobs, and each
+   hour is charged once.
 
 ## Other rules
 Crews
@@ -39,19 +40,24 @@ Planning
   unworkable one, since only they can know whether the crew has really begun.
 - A job that's being worked on gets its crew's first free window. Then so do those whose next stage is
   due (below), with the earliest first, and then the oldest.
-- The other dismantled jobs get the times that lose the least between them, and the waiting jobs are
-  fitted around those. A dismantled job may run past its `finish_by`.
-- If a crew can't do everything, the oldest dismantled jobs are kept. Of waiting jobs, the earliest
-  `finish_by` goes first, and then the oldest. A job is never left out to save electricity.
+- A job with a `missed` stage is still being worked on if a later one's time has come. It goes after
+  the jobs that are due, and before the other dismantled ones, even if another order would lose less.
+- Repairs and the other dismantled jobs get the times that lose the least between them, and the waiting
+  jobs are fitted around those. A repair or a dismantled job may run past its `finish_by`.
+- If a crew can't do everything, the oldest repairs and dismantled jobs are kept. Of waiting jobs, the
+  earliest `finish_by` goes first, and then the oldest. A job is never left out to save electricity.
 - Among plans that lose the same electricity, the one with fewer stopped hours wins. After that, the
-  oldest dismantled job starts as soon as it can, then the next oldest, and so on.
+  oldest repair or dismantled job starts as soon as it can, then the next oldest, and so on.
+- If the wind rules out a stage that has to follow an unreported one with no pause, the plan proposes
+  both again, even in the hour for the report. Once the first is reported, only the second is proposed.
 - Nothing is booked in an hour that has begun, but a stage that's being worked on may keep its time.
   A plan breaks one off only for the weather. If the later stages have to wait for another booking of
   the crew's, the job is `crew_busy` until that stage is reported, and its next free window is kept.
 - A job is refused if its work between two pauses is longer than its shift, if its shifts would take
   more than 31 days, or if it couldn't meet its `finish_by` even with no wind, from the next hour on.
 - Once an accepted job couldn't meet its `finish_by` in that way, it's unplaced as `too_late`, unless
-  its turbine is stopped for it. It gets no late proposal, and stays open until it's canceled.
+  it's a repair or its turbine is stopped for it. It gets no late proposal, and stays open until it's
+  canceled.
 
 Marks
 - A wind equal to the limit is workable. The wind during a pause doesn't matter.
@@ -82,6 +88,24 @@ After a finished stage that allows no pause
 - Nothing makes a controller confirm those hours, so a job with no booking can still be left waiting.
 - A stage that's reported early can leave such a pause in its booking, which is then unworkable.
 
+Breakdowns
+- A breakdown's `since` is the current hour by default, is never later, and is at most 366 days earlier.
+  Its `repair` is an open job on that turbine. Recording it again corrects just the fields that are sent.
+- It ends when its repair's last stage is reported, or when a controller ends it, and in no other way.
+  Canceling the repair, even under way, leaves the turbine broken with no repair.
+- A job that's no longer the repair is an ordinary one again, and keeps its booking, even a late one.
+- A broken turbine is stopped from `since` to the end of its repair's sound booking, and always in the
+  current hour. With no such booking the stop is `open_ended`, as a dismantled turbine's is.
+- An ended breakdown stays in the stops for good, through the hour in which it ended. A later one may
+  reach back over its hours, which still count once.
+- `breakdown_kwh` is the part of `lost_kwh` that falls in a breakdown's hours, whatever jobs share them.
+  A stop's `jobs` has a repair only for the hours that the job would stop the turbine for anyway.
+- Other jobs add no loss to a plan in the hours when their turbine is broken.
+- A broken turbine isn't isolated, so a controller still has to stop it for a job.
+- A repair's `delayed_by` is for the window that would end it soonest if its crew had no other job, and
+  of several, the last to start. It has the jobs whose sound bookings hold the crew in that window,
+  earliest first, and is empty if there's no window. Other jobs don't have the field.
+
 Forecasts and losses
 - There is one forecast for the whole farm. A new one replaces every hour that's still to come, so an
   hour that it leaves out is missing.
@@ -96,5 +120,6 @@ Forecasts and losses
 - A job with no sound booking loses nothing unless its turbine is already stopped. That stop is then
   `open_ended`, and runs to `until`. With no `until`, and in a plan's estimate, it ends with the
   forecast, but never before the end of the current hour or of the period's first hour.
-- A controller who cancels a job that's under way is saying that the turbine can run again.
-- Turbines and closed jobs are never removed, and there's no limit on closed jobs.
+- A controller who cancels a job that's under way is saying that the turbine can run again, unless
+  it's broken.
+- Turbines, closed jobs and ended breakdowns are never removed, and there's no limit on the last two.
