@@ -49,7 +49,9 @@ Anyone with a token may read everything.
 | Route | Who | What it does |
 |-|-|-|
 | `PUT /turbines/:id` | planner | Adds a turbine, or replaces its `power_table` |
-| `GET /turbines`, `GET /turbines/:id` | | Lists the turbines, or shows a power table |
+| `GET /turbines`, `GET /turbines/:id` | | Lists the `turbines` and those that are `broken`, or shows a power table and any open `breakdown` |
+| `PUT /turbines/:id/breakdown` | controller | Records or corrects a breakdown. It may have `since`, the hour in which the turbine broke |
+| `DELETE /turbines/:id/breakdown` | controller | Ends a breakdown, as after a remote reset, or gets 409 `not_broken` |
 | `PUT /forecast` | planner | Replaces the forecast. The reply marks each of the `bookings`, and has a plan's fields |
 | `GET /forecast` | | Shows it from the current hour on |
 | `POST /jobs` | crew | Submits a job, which may also have `not_before`, `finish_by` and a `shift` such as `{"from": 22, "until": 6}` |

@@ -98,6 +98,17 @@ pub fn report_done(id: Str, stage: Int, crew_name: Str = "norte") -> Reply {
   crew(crew_name).post("/jobs/{id}/stages/{stage}/done", "")
 }
 
+pub fn record_breakdown(turbine: Str, since: Int? = none) -> Reply {
+  var body = json.object()
+  if since is some(hour) { body = body.put("since", at(hour)) }
+  controller().put("/turbines/{turbine}/breakdown", body.finish())
+}
+
+pub fn end_breakdown(turbine: Str) -> Reply { controller().delete("/turbines/{turbine}/breakdown") }
+
+// The ids of the broken turbines, as JSON.
+pub fn broken() -> Text { crew().get("/turbines").json_at("broken") }
+
 // Asks for the stops, and leaves out each of the period's ends that's none.
 pub fn stops_between(from: Int?, until: Int?) -> Reply {
   given = [("from", from), ("until", until)].filter_map(((name, hour)) => {

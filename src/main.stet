@@ -8,6 +8,7 @@ import server/http
 import server/saved_state
 import ./access
 import ./routes/bookings
+import ./routes/breakdowns
 import ./routes/forecasts
 import ./routes/jobs
 import ./routes/losses
@@ -18,6 +19,7 @@ import ./state { database }
 
 fn add_routes(edit router: http.Router<Text>) {
   turbines.add_routes(edit router)
+  breakdowns.add_routes(edit router)
   forecasts.add_routes(edit router)
   jobs.add_routes(edit router)
   bookings.add_routes(edit router)

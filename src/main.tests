@@ -4,8 +4,9 @@ import server/access_test { Customer }
 import server/request_search
 import server/scenarios { Reply, kill, start, wait }
 import ./farm {
-  add_job, at, book_at, booking_body, controller, crew, forecast_body, job_body, planner,
-  power_table, report_done, status_of, stop_for, upload, with_farm, with_server,
+  add_job, at, book_at, booking_body, controller, crew, end_breakdown, forecast_body, job_body,
+  planner, power_table, record_breakdown, report_done, status_of, stop_for, upload, with_farm,
+  with_server,
 }
 
 with scenarios
@@ -186,6 +187,9 @@ fn set_up(name: Str) -> Customer {
     if step == 0 { _ = report_done(id, 2) }
   }
 
+  _ = record_breakdown(name, since: 8)
+  _ = end_breakdown(name)
+  _ = record_breakdown(name)
   Customer {
     people: [controller(), planner(), crew()],
     refused: [
@@ -193,7 +197,8 @@ fn set_up(name: Str) -> Customer {
       (crew(), "POST /bookings"),
       (crew(), "POST /jobs/:id/stop-turbine"),
       (planner(), "POST DELETE /*"),
-      (controller(), "PUT /*"),
+      (planner(), "PUT /turbines/:id/breakdown"),
+      (controller(), "PUT /* except /turbines/:id/breakdown"),
       (controller(), "POST /jobs"),
       (controller(), "POST /jobs/:id/stages/:number/done"),
     ],

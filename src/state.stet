@@ -3,6 +3,7 @@ import server/saved_state { Tx }
 import server/store
 import ./access { is_by, is_by_its_crew, may_cancel }
 import ./booking { clashes, is_double_booked, refusal }
+import ./breakdown { Breakdown }
 import ./forecast { Forecast, horizon }
 import ./hours { Hour, Span, hour_of }
 import ./job { Job, Stage, longest_stage, span_of }
@@ -23,7 +24,18 @@ pub JobIndexes is store.Indexes<Text, Job> {
   }
 }
 
+pub data BreakdownIndexes {
+  open: store.Index<Text>,  // By turbine.
+}
+
+pub BreakdownIndexes is store.Indexes<Text, Breakdown> {
+  fn add_keys(edit self, _id: Text, breakdown: Breakdown) {
+    if breakdown.end is none { @open.add_unique(breakdown.turbine) }
+  }
+}
+
 pub type State {
+  pub breakdowns: store.Table<Text, Breakdown, store.InMemory, BreakdownIndexes> = store.Table(),
   pub jobs: store.Table<Text, Job, store.InMemory, JobIndexes> = store.Table(),
   pub turbines: store.Table<Text, Turbine> = store.Table(),
   winds: store.Table<Hour, Wind> = store.Table(),  // Past hours keep the last forecast they had.
@@ -44,6 +56,19 @@ pub fn State.open_jobs(self) -> Map<Text, Job> {
 
 pub fn State.power_table(self, turbine: Str) -> PowerTable {
   @turbines.get(turbine)?.power_table else panic("a job's turbine is never removed")
+}
+
+// The breakdown that a turbine has now, and its key.
+pub fn State.open_breakdown(self, turbine: Str) -> (Text, Breakdown)? {
+  @breakdowns.find(it => it.open, turbine)
+}
+
+// The breakdowns that haven't ended, in the order of their turbines' ids.
+pub fn State.open_breakdowns(self) -> List<Breakdown> { @breakdowns.all_by(it => it.open).values() }
+
+pub fn State.end_breakdown(edit self, turbine: Str, now: Hour) {
+  (key, was) = @open_breakdown(turbine) else panic("the turbine is broken")
+  @breakdowns.put(key, Breakdown { ..was, end: was.end_so_far(now) })
 }
 
 // The wind that's stored for an hour.
@@ -247,10 +272,29 @@ fn keeps_history(before: State, after: State, now: Hour) -> Bool {
   })
 }
 
+// A breakdown ends no sooner than the current hour does, and is then kept as it is for good.
+inline fn keeps_breakdowns(before: State, after: State, now: Hour) -> Bool {
+  after.breakdowns.all_changes(before.breakdowns, (_, old_breakdown, new_breakdown) => {
+    was = old_breakdown else return true
+    breakdown = new_breakdown else return false
+    if was.end is not none { return breakdown == was }
+    breakdown.turbine == was.turbine and match breakdown.end {
+      some(end) => breakdown.since == was.since and end > was.since and end > now
+      none => true
+    }
+  })
+}
+
+fn guard_breakdowns(before: State, after: State, edit tx: Tx) {
+  is_controller = is_by(tx, :controller)
+  by_controller = after.breakdowns.all_changes(before.breakdowns, (_, _, _) => is_controller)
+  tx.guard_rule("only a controller records or ends a breakdown", by_controller)
+}
+
 pub State is saved_state.Stored {
   fn rules(before: State, after: State, edit tx: Tx) {
     // A new table won't compile until it's listed here.
-    State { jobs, turbines, winds } = after
+    State { breakdowns: _, jobs, turbines, winds } = after
 
     is_planner = is_by(tx, :planner)
     by_planner = turbines.all_changes(before.turbines, (_, _, _) => is_planner)
@@ -302,6 +346,13 @@ pub State is saved_state.Stored {
       keeps_its_work(before, after),
     )
     proved require kept_work
+
+    guard_breakdowns(before, after, edit tx)
+    kept_breakdowns = tx.keeps_rule(
+      "a breakdown keeps its hours when it ends, and for good",
+      keeps_breakdowns(before, after, hour_of(tx.now)),
+    )
+    proved require kept_breakdowns
 
     tx.guard_rule(
       "at most 500 jobs are open",

@@ -215,3 +215,47 @@ test "only a report or a new booking changes when a job is due to go on" {
     edit_job(edit state, job => job.resumes_at = each(none, some(9)))
   })
 }
+
+fn broken_since(since: Hour) -> State {
+  var state = State {}
+  state.breakdowns.put("b", Breakdown { turbine: "T0", since })
+  state
+}
+
+fn edit_breakdown(edit state: State, change: fn(edit Breakdown)) {
+  _ = state.breakdowns.update("b", change)
+}
+
+test "only a controller records or ends a breakdown" {
+  role = each(Role.all)
+  is_controller = role is :controller
+  new = Breakdown { turbine: "T0", since: 0 }
+  expect is_allowed(State {}, role, state => state.breakdowns.put("b", new)) == is_controller
+
+  before = broken_since(-5)
+  expect is_allowed(before, role, state => edit_breakdown(edit state, it => it.since = 0))
+    == is_controller
+  expect is_allowed(before, role, state => state.end_breakdown("T0", 0)) == is_controller
+}
+
+test "a breakdown keeps its hours when it ends, and for good" {
+  var before = broken_since(-5)
+  if each(true, false) { before.end_breakdown("T0", -2) }
+  expect not is_allowed(before, :controller, state => match each(0..4) {
+    0 => state.breakdowns.remove("b")
+    1 => edit_breakdown(edit state, it => it.turbine = "T1")
+    2 => edit_breakdown(edit state, it => it.end = 0)
+    else => state.breakdowns.put("b", Breakdown { turbine: "T0", since: -3, end: 1 })
+  })
+}
+
+test "an ended breakdown isn't opened again, and one that's ahead of the clock keeps an hour" {
+  var before = broken_since(3)
+  expect not is_allowed(before, :controller, state => edit_breakdown(edit state, it => it.end = 1))
+  expect is_allowed(before, :controller, state => state.end_breakdown("T0", 0))
+
+  before.end_breakdown("T0", 0)
+  expect not is_allowed(before, :controller, state => {
+    edit_breakdown(edit state, it => it.end = none)
+  })
+}
