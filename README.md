@@ -62,7 +62,7 @@ Anyone with a token may read everything.
 | `POST /jobs/:id/stop-turbine` | controller | Records that the turbine is stopped, for a job with a sound booking |
 | `POST /jobs/:id/stages/:number/done` | its crew | Reports the next stage, counting from 1. The last one ends the job and its stop |
 | `POST /jobs/:id/cancel` | controller, or its crew before the stop | Closes a job unfinished |
-| `GET /stops` | | Lists the stops and their `lost_kwh`, from the current hour on, or between `from` and `until`. An `open_ended` stop runs to `until`, or else to the forecast's end |
+| `GET /stops` | | Lists the stops, their `lost_kwh` and the `breakdown_kwh` that's part of it, from the current hour on, or between `from` and `until`. An `open_ended` stop runs to `until`, or else to the forecast's end |
 | `GET /healthz` | no token | Says that the server is ready |
 
 A booking's `mark` is `sound`, or `unworkable` with a `problem` of `too_windy`, `no_forecast`,

@@ -130,3 +130,13 @@ pub fn expect_stops(reply: Reply, stops: [(Text, Int, Int, Int)], path: Str = ""
 
   expect reply.json_at("{path}lost_kwh") == "{stops.sum(stop => stop.3)}.000"
 }
+
+// Each stop's part that falls in a breakdown's hours, in kWh.
+pub fn expect_breakdown_kwh(reply: Reply, parts: [Int], path: Str = "") {
+  expect reply.int_at("{path}stops.size") == parts.size
+  for index, part in parts {
+    expect reply.json_at("{path}stops.{index}.breakdown_kwh") == "{part}.000"
+  }
+
+  expect reply.json_at("{path}breakdown_kwh") == "{parts.sum()}.000"
+}

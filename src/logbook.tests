@@ -3,8 +3,8 @@
 import random
 import server/scenarios { kill, start, wait }
 import ./farm {
-  add_job, at, book_at, controller, crew, expect_stops, report_done, stop_for, stops_between,
-  upload, with_farm,
+  add_job, at, book_at, controller, crew, end_breakdown, expect_breakdown_kwh, expect_stops,
+  record_breakdown, report_done, stop_for, stops_between, upload, with_farm,
 }
 
 with scenarios
@@ -20,8 +20,15 @@ data Entry {
   closed_in: Int? = none,
 }
 
+data Outage { turbine: Text, since: Int, ended_in: Int? = none }
+
 // Hours count from midnight on the first day.
-data Logbook { now: Int = 10, winds: Map<Int, Int> = Map(), jobs: List<Entry> = [] }
+data Logbook {
+  now: Int = 10,
+  winds: Map<Int, Int> = Map(),
+  jobs: List<Entry> = [],
+  outages: List<Outage> = [],
+}
 
 fn hour_in(time: Str) -> Int {
   (day, hour) = (time[8..10].to_int(), time[11..13].to_int())
@@ -80,6 +87,23 @@ fn Logbook.act_on(edit self, index: Int, edit rng: random.Rng) {
   }
 }
 
+// A controller records, corrects or ends a breakdown.
+fn Logbook.act_on_turbine(edit self, edit rng: random.Rng) {
+  turbine = "T{1 + rng.below(2)}"
+  open = @outages.find_where(outage => outage.turbine == turbine and outage.ended_in is none)
+  if rng.below(3) == 0 {
+    expect end_breakdown(turbine).status() == if open is none { 409 } else { 200 }
+    if open is some(index) { @outages[index].ended_in = @now }
+    return
+  }
+
+  since: Int? = if rng.below(2) == 0 { @now - rng.below(8) } else { none }
+  expect record_breakdown(turbine, since).status() == 200
+  if open is none { @outages.push(Outage { turbine, since: @now }) }
+  edit outage = @outages[open else @outages.size - 1]
+  if since is some(hour) { outage.since = hour }
+}
+
 // Returns the first hour of the job's booking, the hour after its last, and whether it's sound.
 fn Logbook.check_booking(self, job: Entry) -> (Int, Int, Bool)? {
   shown = crew().get("/jobs/{job.id}")
@@ -134,19 +158,37 @@ fn Logbook.check(self, period_start: Int, period_end: Int?) {
     }
   }
 
-  var stops = List<(Text, Int, Int, Int)>()
+  var broken = Set<(Text, Int)>()
+  for outage in @outages {
+    until = match outage.ended_in {
+      some(last) => last + 1
+      none => max(open_end, @now + 1)
+    }
+
+    for hour in max(outage.since, period_start)..min(until, period_end else until) {
+      broken.add((outage.turbine, hour))
+    }
+  }
+
+  stopped.add_all(broken)
+  var stops = List<(Text, Int, Int, Int)>(), broken_parts = List<Int>()
   for (turbine, first) in stopped.keys().sorted_by(it => (it.1, it.0[..])) {
     if stopped.has((turbine, first - 1)) { continue }
-    var end = first, lost = 0
+    var end = first, lost = 0, broken_part = 0
     while stopped.has((turbine, end)) {
-      lost += 100 * (@winds.get(end) else 20)
+      kwh = 100 * (@winds.get(end) else 20)
+      lost += kwh
+      if broken.has((turbine, end)) { broken_part += kwh }
       end += 1
     }
 
     stops.push((turbine, first, end, lost))
+    broken_parts.push(broken_part)
   }
 
-  expect_stops(stops_between(period_start, period_end), stops)
+  shown = stops_between(period_start, period_end)
+  expect_stops(shown, stops)
+  expect_breakdown_kwh(shown, broken_parts)
 }
 
 fn Logbook.step(edit self, edit rng: random.Rng) {
@@ -178,12 +220,14 @@ fn Logbook.step(edit self, edit rng: random.Rng) {
 
 test "marks, crews and losses agree with a logbook, whatever is done" {
   set_time_limit(5m)
-  seed = each(0..24)
+  seed = each(0..40)
+  has_breakdowns = seed >= 24  // They can hide a job's stop, so most runs have none.
   var rng = random.new(seed), periods = random.new(100 + seed)
   with_farm(() => {
     var logbook = Logbook {}
     logbook.forecast(edit rng)
     for _ in 0..60 {
+      if has_breakdowns and rng.below(4) == 0 { logbook.act_on_turbine(edit rng) }
       logbook.step(edit rng)
       logbook.check(1, none)
 

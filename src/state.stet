@@ -26,11 +26,15 @@ pub JobIndexes is store.Indexes<Text, Job> {
 
 pub data BreakdownIndexes {
   open: store.Index<Text>,  // By turbine.
+  ended: store.Index<Hour>,
 }
 
 pub BreakdownIndexes is store.Indexes<Text, Breakdown> {
   fn add_keys(edit self, _id: Text, breakdown: Breakdown) {
-    if breakdown.end is none { @open.add_unique(breakdown.turbine) }
+    match breakdown.end {
+      some(end) => @ended.add(end)
+      none => @open.add_unique(breakdown.turbine)
+    }
   }
 }
 
@@ -55,7 +59,7 @@ pub fn State.open_jobs(self) -> Map<Text, Job> {
 }
 
 pub fn State.power_table(self, turbine: Str) -> PowerTable {
-  @turbines.get(turbine)?.power_table else panic("a job's turbine is never removed")
+  @turbines.get(turbine)?.power_table else panic("a turbine is never removed")
 }
 
 // The breakdown that a turbine has now, and its key.

@@ -1,5 +1,6 @@
 // When turbines stand still, and the electricity that's lost by it.
 import ./booking { is_sound }
+import ./breakdown { Breakdown }
 import ./forecast { Forecast }
 import ./hours { Hour, Span }
 import ./job { Job, end_of_work }
@@ -13,9 +14,12 @@ spec fn lost_until(job: Job, now: Hour) -> Int? {
 // The hours that someone asks about, which they needn't give an end to.
 pub data Period { from: Hour, until: Hour? = none }
 
+// A stop whose end nobody knows runs to the period's. If there's none, that's for as far as the
+// forecast goes, and at least for the period's first hour.
+fn Period.open_end(self, forecast: Forecast) -> Hour { @until else max(forecast.end(), @from + 1) }
+
 // The hours in which a job has stopped its turbine, or is expected to. That includes its pauses. A
-// turbine that's dismantled, with no sound booking, stays stopped to the period's end. If there's
-// none, that's for as far as the forecast goes, and at least for the period's first hour.
+// turbine that's dismantled, with no sound booking, stays stopped to the period's open end.
 pub fn stopped_hours(job: Job, forecast: Forecast, now: Hour, period: Period) -> Span? {
   // A dismantled turbine is stopped now, whatever has become of its booking.
   claim if job.progress is :under_way(since) {
@@ -65,8 +69,13 @@ pub fn stopped_hours(job: Job, forecast: Forecast, now: Hour, period: Period) ->
   if not job.is_open() { return job.stopped_so_far(now) }
   booked = if is_sound(job, forecast, now) { job.booked_span() } else { none }
   so_far = job.stopped_so_far(now) else return booked
-  end = booked?.end else period.until else max(forecast.end(), period.from + 1)
-  Span { start: so_far.start, end: max(so_far.end, end) }
+  Span { start: so_far.start, end: max(so_far.end, booked?.end else period.open_end(forecast)) }
+}
+
+// The hours in which a breakdown has stopped its turbine, or is expected to.
+pub fn broken_hours(breakdown: Breakdown, forecast: Forecast, now: Hour, period: Period) -> Span {
+  end = breakdown.end else max(breakdown.end_so_far(now), period.open_end(forecast))
+  Span { start: breakdown.since, end }
 }
 
 pub fn hourly_loss(points: PowerTable, forecast: Forecast, hour: Hour) -> Output {

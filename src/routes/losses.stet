@@ -9,7 +9,7 @@ import /src/hours { Hour, Span, Stamp, hour_of }
 import /src/job { Job }
 import /src/power { Kwh }
 import /src/state { State, database }
-import /src/stops { Period, combine, stopped_hours }
+import /src/stops { Period, broken_hours, combine, stopped_hours }
 
 pub fn add_routes(edit router: http.Router<Text>) { router.read("GET /stops", show) }
 
@@ -19,12 +19,20 @@ pub data StopReply {
   end: Stamp,
   hours: Int,
   lost_kwh: Kwh,
+  breakdown_kwh: Kwh,  // The part of that which falls in a breakdown's hours.
   hours_without_forecast: Int,
-  open_ended: Bool,  // The turbine is dismantled, and nobody knows when the work will end.
+  open_ended: Bool,  // The turbine is dismantled or broken, and nobody knows until when.
   jobs: List<Text>,
 }
 
-pub data Estimate { from: Stamp, until: Stamp, lost_kwh: Kwh, stops: List<StopReply> }
+pub data Estimate {
+  from: Stamp,
+  until: Stamp,
+  lost_kwh: Kwh,
+  breakdown_kwh: Kwh,
+  stops: List<StopReply>,
+}
+
 pub Estimate is Json
 
 // A period with no end is shown for as far as a forecast can reach.
@@ -32,10 +40,16 @@ fn hours_in(period: Period, now: Hour) -> Span {
   Span { start: period.from, end: period.until else now + 1 + horizon }
 }
 
-data Need { job: Text, span: Span, is_open_ended: Bool }
+// Hours that a turbine is stopped in. `job` is none if that's for a breakdown.
+data Need { job: Text?, span: Span, is_open_ended: Bool }
 
-// What these open jobs, and the state's closed ones, lose in a period.
-pub fn estimate(state: State, open: Map<Text, Job>, period: Period, now: Hour) -> Estimate {
+// The needs of these open jobs, and of the state's closed jobs and breakdowns, by turbine.
+fn needs_in(
+  state: State,
+  open: Map<Text, Job>,
+  period: Period,
+  now: Hour,
+) -> Map<Text, List<Need>> {
   shown = hours_in(period, now)
   current = state.forecast_around(now)
   var needs = Map<Text, List<Need>>()
@@ -54,28 +68,46 @@ pub fn estimate(state: State, open: Map<Text, Job>, period: Period, now: Hour) -
     }
   }
 
+  ended = state.breakdowns.all_by(it => it.ended).after(shown.start).values()
+  for breakdown in state.open_breakdowns() + ended {
+    span = broken_hours(breakdown, current, now, period)
+    if span.overlaps(shown) {
+      is_open_ended = breakdown.end is none
+      needs.get_or_insert(breakdown.turbine, []).push(Need { job: none, span, is_open_ended })
+    }
+  }
+
+  needs
+}
+
+// What these open jobs, and the state's closed jobs and breakdowns, lose in a period.
+pub fn estimate(state: State, open: Map<Text, Job>, period: Period, now: Hour) -> Estimate {
+  shown = hours_in(period, now)
   forecast = state.forecast_for(shown)
   var stops = List<StopReply>()
-  for turbine, needed in needs {
-    spans = needed.map(need => need.span)
-    for stop in combine(spans, shown, state.power_table(turbine), forecast) {
+  for turbine, needed in needs_in(state, open, period, now) {
+    points = state.power_table(turbine)
+    for stop in combine(needed.map(need => need.span), shown, points, forecast) {
       sharing = needed.filter(need => need.span.overlaps(stop.span))
+      broken = sharing.filter(need => need.job is none).map(need => need.span)
       stops.push(StopReply {
         turbine,
         start: Stamp(stop.span.start),
         end: Stamp(stop.span.end),
         hours: stop.span.end - stop.span.start,
         lost_kwh: stop.lost,
+        breakdown_kwh: combine(broken, stop.span, points, forecast).sum(part => part.lost),
         hours_without_forecast: forecast.count_missing(stop.span),
         open_ended: sharing.any(need => need.is_open_ended),
-        jobs: sharing.map(need => need.job),
+        jobs: sharing.filter_map(need => need.job),
       })
     }
   }
 
   stops.sort_by(stop => (stop.start.hour, stop.turbine[..]))
   lost_kwh = stops.sum(stop => stop.lost_kwh)
-  Estimate { from: Stamp(shown.start), until: Stamp(shown.end), lost_kwh, stops }
+  breakdown_kwh = stops.sum(stop => stop.breakdown_kwh)
+  Estimate { from: Stamp(shown.start), until: Stamp(shown.end), lost_kwh, breakdown_kwh, stops }
 }
 
 data Wanted is http.Query { from: Stamp?, until: Stamp? }

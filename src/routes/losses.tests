@@ -1,7 +1,7 @@
 import server/scenarios { wait }
 import /src/farm {
-  add_job, book_at, controller, crew, expect_stops, planner, report_done, stop_for, stops_between,
-  upload, with_farm,
+  add_job, book_at, controller, crew, end_breakdown, expect_breakdown_kwh, expect_stops, planner,
+  record_breakdown, report_done, stop_for, stops_between, upload, with_farm,
 }
 
 with scenarios
@@ -113,5 +113,41 @@ test "with no end, it's stopped to the forecast's, and in the current hour and t
     wait(12h)
     expect_stops(stops_between(18, none), [("T1", 18, 23, 2 * 500 + 3 * 2000)])
     expect_stops(crew().get("/plan"), [("T1", 22, 23, 2000)], "estimate.")
+  })
+}
+
+test "a broken turbine is stopped with no job, and its hours are kept once that ends" {
+  with_farm(() => {
+    _ = upload([(10, 72, 5)])
+    _ = record_breakdown("T1", since: 8)
+    open = stops_between(8, 14)
+    expect_stops(open, [("T1", 8, 14, 6000)])
+    expect open.json_at("stops.0.open_ended") == "true" and open.json_at("stops.0.jobs") == "[]"
+    expect open.int_at("stops.0.hours") == 6 and open.int_at("stops.0.hours_without_forecast") == 2
+    expect_stops(crew().get("/plan"), [("T1", 10, 72, 31_000)], "estimate.")
+
+    wait(2h + 5m)
+    _ = end_breakdown("T1")
+    wait(each(0h, 100h))
+    ended = stops_between(8, 14)
+    expect_stops(ended, [("T1", 8, 13, 5500)])
+    expect_breakdown_kwh(ended, [5500])
+    expect ended.json_at("stops.0.open_ended") == "false"
+  })
+}
+
+test "hours that two breakdowns and a job share are charged once" {
+  with_farm(() => {
+    _ = upload([(10, 72, 5)])
+    _ = book_at(add_job("norte", "T1", [(4, 10, true)]), [12])
+    wait(1h)
+    _ = record_breakdown("T1", since: 10)
+    _ = end_breakdown("T1")
+    wait(1h)
+    _ = record_breakdown("T1", since: 11)
+    _ = end_breakdown("T1")
+    reply = stops_between(0, none)
+    expect_stops(reply, [("T1", 10, 16, 3000)])
+    expect_breakdown_kwh(reply, [1500])
   })
 }
