@@ -50,7 +50,7 @@ Anyone with a token may read everything.
 |-|-|-|
 | `PUT /turbines/:id` | planner | Adds a turbine, or replaces its `power_table` |
 | `GET /turbines`, `GET /turbines/:id` | | Lists the `turbines` and those that are `broken`, or shows a power table and any open `breakdown` |
-| `PUT /turbines/:id/breakdown` | controller | Records or corrects a breakdown. It may have `since`, the hour in which the turbine broke |
+| `PUT /turbines/:id/breakdown` | controller | Records or corrects a breakdown. It may have `since`, the hour in which the turbine broke, and `repair`, the open job that will mend it |
 | `DELETE /turbines/:id/breakdown` | controller | Ends a breakdown, as after a remote reset, or gets 409 `not_broken` |
 | `PUT /forecast` | planner | Replaces the forecast. The reply marks each of the `bookings`, and has a plan's fields |
 | `GET /forecast` | | Shows it from the current hour on |
@@ -60,7 +60,7 @@ Anyone with a token may read everything.
 | `POST /bookings` | controller | Confirms all of the `proposals` or none. Send a plan as it is, part of one, or your own times: `{"proposals": [{"job": ID, "stages": [{"start": TIME}]}]}` |
 | `DELETE /jobs/:id/booking` | controller | Releases a booking, so that the job is planned again |
 | `POST /jobs/:id/stop-turbine` | controller | Records that the turbine is stopped, for a job with a sound booking |
-| `POST /jobs/:id/stages/:number/done` | its crew | Reports the next stage, counting from 1. The last one ends the job and its stop |
+| `POST /jobs/:id/stages/:number/done` | its crew | Reports the next stage, counting from 1. The last one ends the job and its stop, and a repair's breakdown |
 | `POST /jobs/:id/cancel` | controller, or its crew before the stop | Closes a job unfinished |
 | `GET /stops` | | Lists the stops, their `lost_kwh` and the `breakdown_kwh` that's part of it, from the current hour on, or between `from` and `until`. An `open_ended` stop runs to `until`, or else to the forecast's end |
 | `GET /healthz` | no token | Says that the server is ready |

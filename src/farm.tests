@@ -98,9 +98,10 @@ pub fn report_done(id: Str, stage: Int, crew_name: Str = "norte") -> Reply {
   crew(crew_name).post("/jobs/{id}/stages/{stage}/done", "")
 }
 
-pub fn record_breakdown(turbine: Str, since: Int? = none) -> Reply {
+pub fn record_breakdown(turbine: Str, since: Int? = none, repair: Text? = none) -> Reply {
   var body = json.object()
   if since is some(hour) { body = body.put("since", at(hour)) }
+  if repair is some(id) { body = body.put("repair", id) }
   controller().put("/turbines/{turbine}/breakdown", body.finish())
 }
 

@@ -1,4 +1,4 @@
-// A repair, as its crew described it, and how far it has got.
+// A job, as its crew described it, and how far it has got.
 import json { Json }
 import ./hours { Hour, Span, hour_of_day }
 import ./power { Wind }
@@ -68,6 +68,9 @@ pub data Job {
   // When the next stage could begin after the last report, or else was last confirmed for. It
   // outlasts a release, so that releasing a booking can't allow a pause.
   resumes_at: Hour? = none,
+
+  // Whether this job will mend its turbine's breakdown. That only counts while the job is open.
+  is_repair: Bool = false,
 }
 
 pub fn Job.is_open(self) -> Bool { @progress is :not_started | :under_way(_) }

@@ -20,7 +20,7 @@ data Entry {
   closed_in: Int? = none,
 }
 
-data Outage { turbine: Text, since: Int, ended_in: Int? = none }
+data Outage { turbine: Text, since: Int, repair: Text? = none, ended_in: Int? = none }
 
 // Hours count from midnight on the first day.
 data Logbook {
@@ -85,6 +85,13 @@ fn Logbook.act_on(edit self, index: Int, edit rng: random.Rng) {
       job.closed_in = now
     }
   }
+
+  if job.closed_in is none { return }
+  (id, is_finished) = (copy job.id, job.done == job.stages.size)
+  for edit outage in @outages {
+    if outage.ended_in is not none or outage.repair != some(id) { continue }
+    if is_finished { outage.ended_in = now } else { outage.repair = none }
+  }
 }
 
 // A controller records, corrects or ends a breakdown.
@@ -98,10 +105,13 @@ fn Logbook.act_on_turbine(edit self, edit rng: random.Rng) {
   }
 
   since: Int? = if rng.below(2) == 0 { @now - rng.below(8) } else { none }
-  expect record_breakdown(turbine, since).status() == 200
+  jobs = @jobs.filter(job => job.turbine == turbine and job.closed_in is none)
+  repair = jobs.get(rng.below(jobs.size + 1))?.id
+  expect record_breakdown(turbine, since, repair).status() == 200
   if open is none { @outages.push(Outage { turbine, since: @now }) }
   edit outage = @outages[open else @outages.size - 1]
   if since is some(hour) { outage.since = hour }
+  if repair is not none { outage.repair = repair }
 }
 
 // Returns the first hour of the job's booking, the hour after its last, and whether it's sound.
@@ -160,9 +170,12 @@ fn Logbook.check(self, period_start: Int, period_end: Int?) {
 
   var broken = Set<(Text, Int)>()
   for outage in @outages {
-    until = match outage.ended_in {
-      some(last) => last + 1
-      none => max(open_end, @now + 1)
+    repair = @jobs.first_where(job => outage.repair == some(job.id))
+    booking = if repair is some(job) { @check_booking(job) } else { none }
+    until = match (outage.ended_in, booking) {
+      (some(last), _) => last + 1
+      (none, some((_, end, true))) => max(end, @now + 1)
+      (none, _) => max(open_end, @now + 1)
     }
 
     for hour in max(outage.since, period_start)..min(until, period_end else until) {

@@ -4,9 +4,9 @@ import server/access_test { Customer }
 import server/request_search
 import server/scenarios { Reply, kill, start, wait }
 import ./farm {
-  add_job, at, book_at, booking_body, controller, crew, end_breakdown, forecast_body, job_body,
-  planner, power_table, record_breakdown, report_done, status_of, stop_for, upload, with_farm,
-  with_server,
+  add_job, at, book_at, booking_body, broken, controller, crew, end_breakdown, forecast_body,
+  job_body, planner, power_table, record_breakdown, report_done, status_of, stop_for, upload,
+  with_farm, with_server,
 }
 
 with scenarios
@@ -40,6 +40,18 @@ test "whatever fails, a plan is confirmed whole or not at all, and so is a forec
 
     hours = crew().get("/forecast").int_at("hours.size")
     expect hours == 2 or (hours == 9 and uploaded.end is not :status(200))
+  })
+}
+
+test "whatever fails, a repair's last report and the end of its breakdown are saved together" {
+  with_farm(() => {
+    _ = upload([(11, 20, 5)])
+    id = add_job("norte", "T1", [(2, 10, true)])
+    _ = record_breakdown("T1", repair: id)
+    _ = book_at(id, [11])
+    _ = stop_for(id)
+    _ = simulate(() => report_done(id, 1))
+    expect broken() == if status_of(id) == "finished" { "[]" } else { `["T1"]` }
   })
 }
 
@@ -179,6 +191,7 @@ fn set_up(name: Str) -> Customer {
   for step in 0..4 {
     dates = ",\"not_before\":\"{at(11)}\",\"finish_by\":\"{at(48)}\""
     id = add_job("norte", name, [(1, 10, true), (1, 10, true)], dates)
+    _ = record_breakdown(name, repair: id)
     if step == 3 { continue }
     _ = book_at(id, [first + 2 * step, first + 2 * step + 1])
     if step == 2 { continue }
@@ -189,7 +202,7 @@ fn set_up(name: Str) -> Customer {
 
   _ = record_breakdown(name, since: 8)
   _ = end_breakdown(name)
-  _ = record_breakdown(name)
+  _ = record_breakdown(name, repair: add_job("norte", name, [(1, 10, true)]))
   Customer {
     people: [controller(), planner(), crew()],
     refused: [

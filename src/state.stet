@@ -15,12 +15,14 @@ pub data Turbine { power_table: PowerTable }
 pub data JobIndexes {
   list: store.Index<Text>,
   restarted: store.Index<Hour>,  // When a closed job's stop ended.
+  repairs: store.Index<Text>,    // By turbine.
 }
 
 pub JobIndexes is store.Indexes<Text, Job> {
   fn add_keys(edit self, _id: Text, job: Job) {
     @list.add(if job.is_open() { "open" } else { "closed" })
     if job.progress is :finished(stop) | :canceled(some(stop)) { @restarted.add(stop.end) }
+    if job.is_repair and job.is_open() { @repairs.add_unique(job.turbine) }
   }
 }
 
@@ -70,9 +72,18 @@ pub fn State.open_breakdown(self, turbine: Str) -> (Text, Breakdown)? {
 // The breakdowns that haven't ended, in the order of their turbines' ids.
 pub fn State.open_breakdowns(self) -> List<Breakdown> { @breakdowns.all_by(it => it.open).values() }
 
+// The id of the open job that will mend a broken turbine.
+pub fn State.repair_of(self, turbine: Str) -> Text? { @jobs.find(it => it.repairs, turbine)?.0 }
+
+// Makes any repair of this turbine an ordinary job again.
+pub fn State.drop_repair(edit self, turbine: Str) {
+  if @repair_of(turbine) is some(id) { _ = @jobs.update(id, job => job.is_repair = false) }
+}
+
 pub fn State.end_breakdown(edit self, turbine: Str, now: Hour) {
   (key, was) = @open_breakdown(turbine) else panic("the turbine is broken")
   @breakdowns.put(key, Breakdown { ..was, end: was.end_so_far(now) })
+  @drop_repair(turbine)
 }
 
 // The wind that's stored for an hour.
@@ -289,10 +300,41 @@ inline fn keeps_breakdowns(before: State, after: State, now: Hour) -> Bool {
   })
 }
 
+// Whether a change has finished the job that was a turbine's repair.
+fn is_mended(before: State, after: State, turbine: Str) -> Bool {
+  before.repair_of(turbine) is some(id) and after.jobs.get(id)?.progress is some(:finished(_))
+}
+
+fn has_no_stray_repair(state: State, turbine: Str) -> Bool {
+  state.repair_of(turbine) is none or state.open_breakdown(turbine) is not none
+}
+
 fn guard_breakdowns(before: State, after: State, edit tx: Tx) {
   is_controller = is_by(tx, :controller)
-  by_controller = after.breakdowns.all_changes(before.breakdowns, (_, _, _) => is_controller)
-  tx.guard_rule("only a controller records or ends a breakdown", by_controller)
+  is_allowed = after.breakdowns.all_changes(before.breakdowns, (_, was, new_breakdown) => {
+    is_controller
+      or (was is not none
+        and new_breakdown is some(breakdown)
+        and breakdown.end is not none
+        and is_mended(before, after, breakdown.turbine))
+  })
+
+  tx.guard_rule("only a controller changes a breakdown, unless its repair ends it", is_allowed)
+
+  has_same_repairs = after.jobs.all_changes(before.jobs, (_, was, job) => {
+    (was?.is_repair else false) == (job?.is_repair else false)
+  })
+
+  tx.guard_rule("only a controller says which job is a repair", has_same_repairs or is_controller)
+
+  are_broken = after.jobs.all_changes(before.jobs, (_, _, job) => {
+    has_no_stray_repair(after, job?.turbine else return true)
+  })
+    and after.breakdowns.all_old_rows(
+      before.breakdowns,
+      was => has_no_stray_repair(after, was.turbine),
+    )
+  tx.guard_rule("only a broken turbine has a repair", are_broken)
 }
 
 pub State is saved_state.Stored {

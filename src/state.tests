@@ -226,7 +226,7 @@ fn edit_breakdown(edit state: State, change: fn(edit Breakdown)) {
   _ = state.breakdowns.update("b", change)
 }
 
-test "only a controller records or ends a breakdown" {
+test "only a controller records, corrects or resets a breakdown" {
   role = each(Role.all)
   is_controller = role is :controller
   new = Breakdown { turbine: "T0", since: 0 }
@@ -258,4 +258,42 @@ test "an ended breakdown isn't opened again, and one that's ahead of the clock k
   expect not is_allowed(before, :controller, state => {
     edit_breakdown(edit state, it => it.end = none)
   })
+}
+
+fn under_repair(progress: Progress) -> State {
+  var state = broken_since(-5)
+  state.jobs.put("a", Job { ..job_for("norte"), progress, is_repair: true })
+  state
+}
+
+test "a crew ends a breakdown only by finishing its repair" {
+  (is_repair, is_finished) = (each(true, false), each(true, false))
+  var before = under_repair(if is_finished { :under_way(0) } else { :not_started })
+  if not is_repair { before.drop_repair("T0") }
+  is_ended = is_allowed(before, :crew, state => {
+    edit_job(edit state, job => if is_finished { job.finish_stage(0) } else { job.cancel(0) })
+    state.end_breakdown("T0", 0)
+  })
+
+  expect is_ended == (is_repair and is_finished)
+}
+
+test "only a controller says which job is a repair" {
+  role = each(Role.crew, :controller)
+  var before = under_repair(:not_started)
+  expect is_allowed(before, role, state => state.drop_repair("T0")) == (role is :controller)
+
+  before.drop_repair("T0")
+  is_named = is_allowed(before, role, state => edit_job(edit state, job => job.is_repair = true))
+  expect is_named == (role is :controller)
+}
+
+test "only a broken turbine has a repair" {
+  expect not is_allowed(with_job(job_for("norte")), :controller, state => {
+    edit_job(edit state, job => job.is_repair = true)
+  })
+
+  before = under_repair(:not_started)
+  expect is_allowed(before, :controller, state => state.end_breakdown("T0", 0))
+  expect not is_allowed(before, :controller, state => edit_breakdown(edit state, it => it.end = 1))
 }

@@ -18,6 +18,10 @@ pub data Period { from: Hour, until: Hour? = none }
 // forecast goes, and at least for the period's first hour.
 fn Period.open_end(self, forecast: Forecast) -> Hour { @until else max(forecast.end(), @from + 1) }
 
+pub fn sound_span(job: Job, forecast: Forecast, now: Hour) -> Span? {
+  if is_sound(job, forecast, now) { job.booked_span() } else { none }
+}
+
 // The hours in which a job has stopped its turbine, or is expected to. That includes its pauses. A
 // turbine that's dismantled, with no sound booking, stays stopped to the period's open end.
 pub fn stopped_hours(job: Job, forecast: Forecast, now: Hour, period: Period) -> Span? {
@@ -67,14 +71,23 @@ pub fn stopped_hours(job: Job, forecast: Forecast, now: Hour, period: Period) ->
   }
 
   if not job.is_open() { return job.stopped_so_far(now) }
-  booked = if is_sound(job, forecast, now) { job.booked_span() } else { none }
+  booked = sound_span(job, forecast, now)
   so_far = job.stopped_so_far(now) else return booked
   Span { start: so_far.start, end: max(so_far.end, booked?.end else period.open_end(forecast)) }
 }
 
-// The hours in which a breakdown has stopped its turbine, or is expected to.
-pub fn broken_hours(breakdown: Breakdown, forecast: Forecast, now: Hour, period: Period) -> Span {
-  end = breakdown.end else max(breakdown.end_so_far(now), period.open_end(forecast))
+// The hours in which a breakdown has stopped its turbine, or is expected to. `repair` is the open
+// job that will mend that turbine, if there's one.
+pub fn broken_hours(
+  breakdown: Breakdown,
+  repair: read Job?,
+  forecast: Forecast,
+  now: Hour,
+  period: Period,
+) -> Span {
+  if breakdown.end is some(end) { return Span { start: breakdown.since, end } }
+  booked = if repair is some(job) { sound_span(job, forecast, now) } else { none }
+  end = max(breakdown.end_so_far(now), booked?.end else period.open_end(forecast))
   Span { start: breakdown.since, end }
 }
 

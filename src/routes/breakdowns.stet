@@ -6,7 +6,7 @@ import server/verbs { Verbs }
 import /src/access { Controller }
 import /src/breakdown { Breakdown }
 import /src/hours { Hour, Stamp, hour_of }
-import /src/state { database }
+import /src/state { State, database }
 import ./turbines { TurbineId, turbine_reply }
 
 pub fn add_routes(edit router: http.Router<Text>) {
@@ -15,7 +15,7 @@ pub fn add_routes(edit router: http.Router<Text>) {
 }
 
 // A null is refused, since its sender might expect it to clear the field.
-data Report { since: Stamp? = none }
+data Report { since: Stamp? = none, repair: Text? = none }
 Report is Json { null_is_none = false }
 
 fn check_since(since: Hour, now: Hour) {
@@ -23,6 +23,15 @@ fn check_since(since: Hour, now: Hour) {
     reason = error.bad_request("must be the current hour, or at most 366 days before it")
     fail error.with_field(reason, "since")
   }
+}
+
+fn name_repair(edit state: State, turbine: Str, id: Str) {
+  if not (state.jobs.get(id) is some(job) and job.is_open() and job.turbine == turbine) {
+    fail error.with_field(error.bad_request("must be an open job on this turbine"), "repair")
+  }
+
+  state.drop_repair(turbine)
+  _ = state.jobs.update(id, job => job.is_repair = true)
 }
 
 // Records a breakdown, or corrects the fields that are sent of one that's open.
@@ -38,6 +47,7 @@ fn record(
     if not state.turbines.has(id) { fail error.not_found() }
     now = hour_of(tx.now)
     if report.since is some(since) { check_since(since.hour, now) }
+    if report.repair is some(repair) { name_repair(edit state, id, repair) }
 
     match state.open_breakdown(id) {
       some((key, was)) => {

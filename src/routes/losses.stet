@@ -70,9 +70,11 @@ fn needs_in(
 
   ended = state.breakdowns.all_by(it => it.ended).after(shown.start).values()
   for breakdown in state.open_breakdowns() + ended {
-    span = broken_hours(breakdown, current, now, period)
+    repair = if state.repair_of(breakdown.turbine) is some(id) { open.get(id) } else { none }
+    span = broken_hours(breakdown, repair, current, now, period)
     if span.overlaps(shown) {
-      is_open_ended = breakdown.end is none
+      is_open_ended =
+        breakdown.end is none and not (repair is some(job) and is_sound(job, current, now))
       needs.get_or_insert(breakdown.turbine, []).push(Need { job: none, span, is_open_ended })
     }
   }

@@ -19,7 +19,7 @@ pub type TurbineId = Text where 1 <= it.size <= 64
 data NewTurbine is Json { power_table: PowerTable }
 data TurbinesReply is Json { turbines: List<Text>, broken: List<Text> }
 
-pub data BreakdownReply { since: Stamp }
+pub data BreakdownReply { since: Stamp, repair: Text? }
 pub data TurbineReply { id: Text, power_table: PowerTable, breakdown: BreakdownReply? }
 pub TurbineReply is Json
 
@@ -32,8 +32,8 @@ fn list(_: SignedIn<Text>, request: Request) -> TurbinesReply {
 
 pub fn turbine_reply(state: State, id: Str) -> TurbineReply {
   turbine = error.found(state.turbines.get(id))
-  breakdown =
-    state.open_breakdown(id).map(((_, open)) => BreakdownReply { since: Stamp(open.since) })
+  breakdown = state.open_breakdown(id)
+    .map(((_, open)) => BreakdownReply { since: Stamp(open.since), repair: state.repair_of(id) })
   TurbineReply { id, power_table: turbine.power_table, breakdown }
 }
 

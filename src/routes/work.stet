@@ -63,8 +63,10 @@ fn finish_stage(crew: Crew, request: Request, id: Str, number: Int) -> Response 
       fail error.conflict("the next stage is {next}", code: "wrong_stage")
     }
 
-    job.finish_stage(hour_of(tx.now))
+    now = hour_of(tx.now)
+    job.finish_stage(now)
     state.jobs.put(id, job)
+    if job.is_repair and not job.is_open() { state.end_breakdown(job.turbine, now) }
     http.json_of(200, reply_for(state, id, tx.now))
   })
 
