@@ -75,12 +75,12 @@ On a stopped turbine, a crew has one hour from a stage's booked end to report it
 The service can't tell a late report from late work. The next stage keeps its booked hours, so a crew
 that really overran will work past them, in hours whose wind nobody checked.
 
-A plan first places the jobs that are being worked on or are due, then the other dismantled jobs, and
-then the waiting ones. It has `"optimal": true` if the searches for both of the last two finished, so
-that no other times for either lose less. That's usual for up to about eight jobs of each kind that
-are linked by crews or turbines. For more, it's the best that a limited search found, and every
-proposal in it is still workable. That takes a fraction of a second, or a few seconds for hundreds of
-crews and a forecast of a few hours.
+A plan first places the jobs that are being worked on or are due, then the repairs together with the
+other dismantled jobs, and then the waiting ones. It has `"optimal": true` if the searches for both of
+the last two groups finished, so that no other times for either lose less. That's usual for up to about
+eight jobs in each that are linked by crews or turbines. For more, it's the best that a limited search
+found, and every proposal in it is still workable. That takes a fraction of a second, or a few seconds
+for hundreds of crews and a forecast of a few hours.
 
 A farm may have 500 turbines, with 200 points in a power table, and 500 open jobs of 20 stages. A
 forecast may reach 31 days ahead, and `/stops` covers up to 366 days at a time.

@@ -1,6 +1,7 @@
 // Proposes times for every open job that has no sound booking. Sound bookings stay where they are.
 import ./board { Board }
 import ./booking { holds_crew, is_sound }
+import ./breakdown { Breakdown }
 import ./forecast { Forecast }
 import ./hours { Hour, Span }
 import ./job { Job }
@@ -8,7 +9,7 @@ import ./power { PowerTable }
 import ./resume { due_hour, due_run, urgency }
 import ./schedule { schedule }
 import ./search { Kind, Task }
-import ./stops { Period, hourly_loss, stopped_hours }
+import ./stops { Period, broken_hours, hourly_loss, stopped_hours }
 import ./windows { is_too_late, starts_in, windows_for }
 
 // This takes about a quarter of a second. Dismantled and waiting jobs have as many each.
@@ -70,9 +71,28 @@ fn held_hours(job: Job, forecast: Forecast, now: Hour) -> Span? {
   if holds_crew(job, forecast, now) { job.booked_span() } else { none }
 }
 
-// Marks the hours that a job takes as it's booked now.
+// A broken turbine that has no repair is stopped whatever the plan is.
+fn stop_unrepaired(edit board: Board, numbers: Numbering, broken: [Text], open: Map<Text, Job>) {
+  repaired = Set.of(open.filter_map((_, job) => if job.is_repair { job.turbine } else { none }))
+  for turbine in broken {
+    number = numbers.turbines.get(turbine) else continue
+    if not repaired.has(turbine) {
+      board.stop_turbine(number, Span { start: 0, end: board.hours })
+    }
+  }
+}
+
+// Marks the hours that a job takes as it's booked now. A repair's include the wait for it.
 fn occupy(edit board: Board, numbers: Numbering, job: Job, forecast: Forecast, now: Hour) {
-  if stopped_hours(job, forecast, now, Period { from: now }) is some(stop) {
+  period = Period { from: now }
+  stopped: Span? = if job.is_repair {
+    // The board has no past hours, so it doesn't matter when the turbine broke.
+    broken_hours(Breakdown { turbine: job.turbine, since: now }, job, forecast, now, period)
+  } else {
+    stopped_hours(job, forecast, now, period)
+  }
+
+  if stopped is some(stop) {
     board.stop_turbine(numbers.turbine(job), numbers.on_board(stop))
   }
 
@@ -110,7 +130,7 @@ fn Plan.add_cheapest(
   now: Hour,
 ) {
   tasks = jobs.map(((_, job)) => {
-    // A dismantled turbine is stopped already, so a longer window costs it nothing more.
+    // A dismantled or broken turbine is stopped already, so a longer window costs it nothing more.
     windows = windows_for(job, forecast, now)
     useful = if kind is :dismantled { windows } else { shortest(windows) }
     Task {
@@ -131,15 +151,19 @@ fn Plan.add_cheapest(
   if not found.is_optimal { @is_optimal = false }
 }
 
-// `open` has the oldest job first, which breaks ties in urgency. `tables` is by turbine.
+// `open` has the oldest job first, which breaks ties in urgency. `broken` has turbines' ids, and
+// `tables` is by turbine.
 pub fn make_plan(
   open: Map<Text, Job>,
+  broken: [Text],
   tables: Map<Text, PowerTable>,
   forecast: Forecast,
   now: Hour,
 ) -> Plan {
   numbers = Numbering(open, now)
   var board = empty_board(numbers, tables, forecast), plan = Plan {}
+  stop_unrepaired(edit board, numbers, broken, open)
+
   var going_on = List<(Text, Job)>()
   var dismantled = List<(Text, Job)>()
   var waiting = List<(Text, Job)>()
@@ -153,7 +177,8 @@ pub fn make_plan(
       }
 
       going_on.push((id, job))
-    } else if job.is_under_way() {
+    } else if job.is_under_way() or job.is_repair {
+      // A repair is planned as a dismantled job is, since its turbine too is stopped until it ends.
       dismantled.push((id, job))
     } else {
       waiting.push((id, job))

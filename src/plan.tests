@@ -36,18 +36,27 @@ data SmallJob {
   finish_by: Time?,
   phase: Phase,
   booked: (BookedTime, Speed)?,  // Its start, and the hours that it pauses for if it may.
+  is_repair: Bool = false,
 }
 
 type SmallJobs = List<SmallJob> where 1 <= it.size <= 4
 
-// `gaps` are the hours that have no forecast.
-data World { winds: [Speed; 12], gaps: List<Time>, jobs: SmallJobs }
+// `gaps` are the hours that have no forecast, and `is_broken` is by turbine.
+data World {
+  winds: [Speed; 12],
+  gaps: List<Time>,
+  jobs: SmallJobs,
+  is_broken: [Bool; 2] = [false, false],
+}
 
 fn SmallJob.stages(self) -> List<SmallStage> {
   if @second is some(second) { [@first, second] } else { [@first] }
 }
 
 fn SmallJob.is_dismantled(self) -> Bool { @phase is not :waiting }
+
+// Whether its turbine stands still until the job is over.
+fn SmallJob.is_awaited(self) -> Bool { @is_dismantled() or @is_repair }
 
 fn SmallJob.booking(self) -> List<Int>? {
   (start, pause) = try @booked
@@ -106,7 +115,7 @@ fn bits(owner: Pick, start: Int, end: Int) -> u64 {
 fn SmallJob.crew_hours(self, starts: [Int]) -> u64 { bits(@crew, starts[0], @end(starts)) }
 
 fn SmallJob.turbine_hours(self, starts: [Int]) -> u64 {
-  bits(@turbine, if @is_dismantled() { now } else { starts[0] }, @end(starts))
+  bits(@turbine, if @is_awaited() { now } else { starts[0] }, @end(starts))
 }
 
 fn World.wind(self, hour: Int) -> Int? {
@@ -205,10 +214,13 @@ fn World.loss(self, stopped: u64) -> (Int, Int) {
   (kwh, hours)
 }
 
-// Drops the bookings that could never have been confirmed.
+// Drops the bookings that could never have been confirmed, and the repairs that couldn't be named.
 fn World.made_possible(self) -> World {
-  var world = copy self, busy: u64 = 0
+  var world = copy self, busy: u64 = 0, needs_repair = @is_broken
   for edit job in world.jobs {
+    job.is_repair = job.is_repair and needs_repair[job.turbine]
+    if job.is_repair { needs_repair[job.turbine] = false }
+
     starts = job.booking() else continue
     hours = bits(job.crew, starts[0] + now + 2, job.end(starts) + now + 2)  // Past ones count too.
     if (busy & hours) == 0 and job.keeps_its_hours(starts) {
@@ -242,6 +254,7 @@ fn SmallJob.real(self) -> Job {
     progress: if @is_dismantled() { :under_way(0) } else { :not_started },
     booking: @booking(),
     resumes_at: if @phase is :lifted(due) { due } else { none },
+    is_repair: @is_repair,
   }
 }
 
@@ -252,7 +265,8 @@ fn World.real_plan(self) -> Plan {
   tables["T0"] = [Point { wind: 0, kw: 0 }, Point { wind: 4, kw: 400 }]
   tables["T1"] = [Point { wind: 0, kw: 0 }, Point { wind: 4, kw: 800 }]
   winds = List.filled_by(hour_count, hour => @wind(hour).map(speed => Wind(speed)))
-  make_plan(open, tables, Forecast { first: 0, winds }, now)
+  broken: List<Text> = [0, 1].filter(turbine => @is_broken[turbine]).map(turbine => "T{turbine}")
+  make_plan(open, broken, tables, Forecast { first: 0, winds }, now)
 }
 
 fn World.expect_unplaced(self, plan: Plan, index: Int) {
@@ -271,9 +285,16 @@ fn World.expect_unplaced(self, plan: Plan, index: Int) {
 
 fn World.goes_first(self, job: SmallJob) -> Bool { job.is_at_work() or @must_go_on(job) }
 
-// Returns the hours that the sound bookings and the jobs that go first take between them.
+// Returns the hours that are taken by the breakdowns with no repair, the sound bookings and the
+// jobs that go first.
 fn World.check_first_jobs(self, plan: Plan, unsound: [Int]) -> Usage {
   var usage = Usage {}
+  for turbine in 0..2 {
+    if @is_broken[turbine] and not @jobs.any(job => job.is_repair and job.turbine == turbine) {
+      usage.stopped |= bits(turbine, now, hour_count)
+    }
+  }
+
   for job in @jobs {
     usage.busy |= @held_hours(job)
     if @is_sound(job) and job.booking() is some(starts) {
@@ -304,15 +325,15 @@ fn World.check_first_jobs(self, plan: Plan, unsound: [Int]) -> Usage {
   usage
 }
 
-// Tries every time for each of the other dismantled jobs, and adds the hours that the best ones
-// take.
+// Tries every time for each of the other repairs and dismantled jobs, and adds the hours that the
+// best ones take.
 fn World.check_dismantled(self, plan: Plan, unsound: [Int], taken: Usage) -> Usage {
   // Of the times that take the same hours, this keeps those that have the older jobs go first.
   var possible = Map.of_pairs([(taken, List<List<Int>>())])
   var proposed = List<List<Int>>(), left_stopped: u64 = 0
   for index in unsound {
     job = @jobs[index]
-    if not job.is_dismantled() or @goes_first(job) { continue }
+    if not job.is_awaited() or @goes_first(job) { continue }
     choices = @choices(job)
     var with_job = Map<Usage, List<List<Int>>>()
     for usage, times in possible {
@@ -382,7 +403,7 @@ fn World.check_plan(self) -> Plan {
   var proposed = @check_dismantled(plan, unsound, @check_first_jobs(plan, unsound))
   var possible: List<Usage> = [proposed]
   waiting = unsound
-    .filter(index => not @jobs[index].is_dismantled())
+    .filter(index => not @jobs[index].is_awaited())
     .sorted_by(index => @jobs[index].finish_by else hour_count)
   for index in waiting {
     job = @jobs[index]
@@ -537,4 +558,33 @@ test "and for a farm whose turbines are nearly all dismantled" {
   }
 
   expect overtaken >= 50 and left_out >= 50
+}
+
+test "and for a farm that has broken turbines, with repairs and without" {
+  var rng = random.new(5), seen = Map<Text, Int>()
+  for _ in 0..4000 {
+    var drawn = busy_world(edit rng)
+    drawn.is_broken = [true, rng.below(2) == 0]
+    for edit job in drawn.jobs { job.is_repair = rng.below(2) == 0 }
+
+    world = drawn.made_possible()
+    plan = world.check_plan()
+    for index, job in world.jobs {
+      if not job.is_repair { continue }
+      if world.is_sound(job) { seen.increment("booked") }
+      if world.goes_first(job) { seen.increment("goes first") }
+      if plan.unplaced.get("{index}") == some(:crew_busy) { seen.increment("left out") }
+      starts = plan.proposals.get("{index}") else continue
+      for other_index, other in world.jobs[..index] {
+        older = plan.proposals.get("{other_index}") else continue
+        if other.is_awaited() and other.crew == job.crew and starts[0] < older[0] {
+          seen.increment("overtakes")
+        }
+      }
+    }
+
+    if not world.jobs.any(job => job.is_repair) { seen.increment("no repair") }
+  }
+
+  expect seen.size == 5 and seen.values().all(count => count >= 50)
 }

@@ -7,7 +7,8 @@ import ./hours { Span }
 pub data Task { turbine: Size, crew: Size, windows: List<Span> }
 
 // What a search's tasks have in common. A dismantled task's turbine is stopped from the first hour
-// until its window ends, and none of its windows may end before an earlier one does.
+// until its window ends, and none of its windows may end before an earlier one does. A breakdown's
+// repair is such a task too.
 pub type Kind = waiting | dismantled
 
 // A step is one look at a window or an hour. Work is limited by steps and not by time, so that the

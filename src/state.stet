@@ -72,6 +72,8 @@ pub fn State.open_breakdown(self, turbine: Str) -> (Text, Breakdown)? {
 // The breakdowns that haven't ended, in the order of their turbines' ids.
 pub fn State.open_breakdowns(self) -> List<Breakdown> { @breakdowns.all_by(it => it.open).values() }
 
+pub fn State.broken_turbines(self) -> List<Text> { @open_breakdowns().map(it => it.turbine) }
+
 // The id of the open job that will mend a broken turbine.
 pub fn State.repair_of(self, turbine: Str) -> Text? { @jobs.find(it => it.repairs, turbine)?.0 }
 

@@ -35,7 +35,7 @@ pub PlanReply is Json
 pub fn plan_reply(state: State, now: Hour) -> PlanReply {
   var open = state.open_jobs()
   tables = Map.of(open.values(), job => (job.turbine, state.power_table(job.turbine)))
-  plan = make_plan(open, tables, state.forecast_around(now), now)
+  plan = make_plan(open, state.broken_turbines(), tables, state.forecast_around(now), now)
 
   var proposals = List<Proposal>()
   for id, starts in plan.proposals {

@@ -1,7 +1,7 @@
 import server/scenarios { Reply, wait }
 import /src/farm {
-  add_job, at, book_at, controller, crew, expect_stops, planner, power_table, report_done,
-  status_of, stop_for, upload, with_farm,
+  add_job, at, book_at, controller, crew, expect_breakdown_kwh, expect_stops, planner, power_table,
+  record_breakdown, report_done, status_of, stop_for, upload, with_farm,
 }
 
 with scenarios
@@ -332,5 +332,50 @@ test "a job isn't too late if its turbine is stopped for it" {
     _ = upload([(10, 72, 15)])
     wait(6h)
     expect unplaced_reason() == "no_window"
+  })
+}
+
+test "a repair doesn't wait for calm, and another job joins it for nothing" {
+  with_farm(() => {
+    _ = upload([(10, 24, 8), (24, 72, 2)])
+    (repair, other) =
+      (add_job("norte", "T1", [(2, 10, true)]), add_job("sur", "T1", [(2, 10, true)]))
+    running = controller().get("/plan")
+    expect_stops(running, [("T1", 32, 34, 400)], "estimate.")
+    expect_breakdown_kwh(running, [0], "estimate.")
+
+    _ = record_breakdown("T1", repair: repair)
+    expect_breakdown_kwh(confirm_plan([("T1", 10, 13, 2400)]), [2400], "estimate.")
+    expect booked_start(repair) == at(11) and booked_start(other) == at(11)
+    expect report_done(repair, 1).text_at("error") == "turbine_running"
+  })
+}
+
+test "a job on a broken turbine that has no repair adds no loss, so it doesn't wait either" {
+  with_farm(() => {
+    _ = upload([(10, 24, 8), (24, 72, 2)])
+    id = add_job("norte", "T1", [(2, 10, true)])
+    _ = record_breakdown("T1")
+    _ = confirm_plan([("T1", 10, 72, 14 * 800 + 48 * 200)])
+    expect booked_start(id) == at(11)
+  })
+}
+
+test "a repair and a dismantled job get the order that loses the least" {
+  with_farm(() => {
+    _ = upload([(10, 72, 5)])
+    long = dismantled("T1", 8)
+    repair = add_job("norte", "T2", [(1, 10, true)])
+    _ = record_breakdown("T2", repair: repair)
+    if each(true, false) {
+      plan = confirm_plan([("T1", 10, 20, 5000), ("T2", 10, 12, 1000)])
+      expect_breakdown_kwh(plan, [0, 1000], "estimate.")
+      expect booked_start(repair) == at(11) and booked_start(long) == at(12)
+    } else {
+      _ = planner().put("/turbines/T2", `{"power_table":[{"wind":0,"kw":0},{"wind":20,"kw":200}]}`)
+      plan = confirm_plan([("T1", 10, 19, 4500), ("T2", 10, 20, 500)])
+      expect_breakdown_kwh(plan, [0, 500], "estimate.")
+      expect booked_start(long) == at(11) and booked_start(repair) == at(19)
+    }
   })
 }

@@ -26,7 +26,7 @@ pub TurbineReply is Json
 fn list(_: SignedIn<Text>, request: Request) -> TurbinesReply {
   database.read(request, state => TurbinesReply {
     turbines: state.turbines.all().keys(),
-    broken: state.open_breakdowns().map(breakdown => breakdown.turbine),
+    broken: state.broken_turbines(),
   })
 }
 
