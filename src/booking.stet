@@ -106,9 +106,11 @@ fn order_problem(stages: [Stage], starts: [Hour]) -> Problem? {
 pub spec fn keeps_dates(job: Job, starts: [Hour], now: Hour) -> Bool {
   (every index in 0..starts.size { is_open_hour(job, index, starts[index], now) })
     and starts[0] >= (job.not_before else starts[0])
-    and if job.progress is not :under_way(_) and job.finish_by is some(deadline) {
-      end_of_work(job.stages, starts) <= deadline
-    }
+    and if job.progress is not :under_way(_)
+        and not job.is_repair
+        and job.finish_by is some(deadline) {
+          end_of_work(job.stages, starts) <= deadline
+        }
 }
 
 pub spec fn is_on_shift(job: Job, starts: [Hour]) -> Bool {

@@ -53,6 +53,12 @@ test "a job starts after the current hour, and keeps to its dates" {
   expect fault(dated, [10, 12, 15]) == :after_finish_by
 }
 
+test "a repair may run past its finish_by, but can't start before its not_before" {
+  dated = Job { ..repair, not_before: midnight + 10, finish_by: midnight + 15, is_repair: true }
+  expect fault(dated, [10, 12, 32]) is none
+  expect fault(dated, [9, 11, 14]) == :before_not_before
+}
+
 test "work stays inside the shift" {
   expect fault(repair, [17, 19, 32]) is none
   expect fault(repair, [18, 20, 32]) == :off_shift

@@ -80,9 +80,9 @@ pub fn Job.is_under_way(self) -> Bool { @progress is :under_way(_) }
 // People number a job's stages from 1, and count those that are done.
 pub fn Job.stage_number(self, index: Int) -> Int { @done.size + index + 1 }
 
-// A dismantled turbine has to be put back together, however late that is.
+// A dismantled turbine has to be put back together, and a broken one mended, however late that is.
 pub fn Job.deadline(self) -> Hour? {
-  if @is_under_way() { none } else { @finish_by }
+  if @is_under_way() or @is_repair { none } else { @finish_by }
 }
 
 // The first hour in which a stage's report is overdue. A crew can only report a stage once it's

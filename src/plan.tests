@@ -186,7 +186,7 @@ fn World.choices(self, job: SmallJob) -> List<List<Int>> {
     job.may_begin(starts[0])
       and (starts.size == 1 or starts[1] > now or job.booking() == some(starts))
       and job.keeps_its_hours(starts)
-      and (job.is_dismantled() or job.end(starts) <= (job.finish_by else hour_count))
+      and (job.is_awaited() or job.end(starts) <= (job.finish_by else hour_count))
       and @is_calm(job, starts)
       and not @pauses_needlessly(job, starts[0])
   })
@@ -274,7 +274,7 @@ fn World.expect_unplaced(self, plan: Plan, index: Int) {
   calm = World { ..self, winds: [0; 12], gaps: [] }
   reason: Obstacle = if not @choices(job).is_empty() {
     :crew_busy
-  } else if not job.is_dismantled() and job.finish_by is not none and calm.choices(job).is_empty() {
+  } else if not job.is_awaited() and job.finish_by is not none and calm.choices(job).is_empty() {
     :too_late
   } else {
     :no_window
@@ -575,6 +575,10 @@ test "and for a farm that has broken turbines, with repairs and without" {
       if world.goes_first(job) { seen.increment("goes first") }
       if plan.unplaced.get("{index}") == some(:crew_busy) { seen.increment("left out") }
       starts = plan.proposals.get("{index}") else continue
+      if not job.is_dismantled() and job.end(starts) > (job.finish_by else hour_count) {
+        seen.increment("late")
+      }
+
       for other_index, other in world.jobs[..index] {
         older = plan.proposals.get("{other_index}") else continue
         if other.is_awaited() and other.crew == job.crew and starts[0] < older[0] {
@@ -586,5 +590,5 @@ test "and for a farm that has broken turbines, with repairs and without" {
     if not world.jobs.any(job => job.is_repair) { seen.increment("no repair") }
   }
 
-  expect seen.size == 5 and seen.values().all(count => count >= 50)
+  expect seen.size == 6 and seen.values().all(count => count >= 50)
 }

@@ -1,7 +1,7 @@
 import server/scenarios { Reply, wait }
 import /src/farm {
-  add_job, at, book_at, controller, crew, expect_breakdown_kwh, expect_stops, planner, power_table,
-  record_breakdown, report_done, status_of, stop_for, upload, with_farm,
+  add_job, at, book_at, controller, crew, end_breakdown, expect_breakdown_kwh, expect_stops,
+  planner, power_table, record_breakdown, report_done, status_of, stop_for, upload, with_farm,
 }
 
 with scenarios
@@ -377,5 +377,26 @@ test "a repair and a dismantled job get the order that loses the least" {
       expect_breakdown_kwh(plan, [0, 500], "estimate.")
       expect booked_start(long) == at(11) and booked_start(repair) == at(19)
     }
+  })
+}
+
+test "a repair is never too late, and keeps its late booking once it's an ordinary job again" {
+  with_farm(() => {
+    _ = upload([(10, 72, 5), (10, 20, 15)])
+    id = add_job("norte", "T1", [(2, 10, true)], ",\"finish_by\":\"{at(14)}\"")
+    wait(2h + 5m)
+    expect unplaced_reason() == "too_late"
+
+    _ = record_breakdown("T1", repair: id)
+    expect upload([(10, 72, 15)]).text_at("unplaced.0.reason") == "no_window"
+    _ = upload([(10, 72, 5), (10, 20, 15)])
+    _ = confirm_plan([("T1", 12, 34, 8 * 1500 + 14 * 500)])
+    expect end_breakdown("T1").status() == 200
+    expect booked_start(id) == at(32)
+      and crew().get("/jobs/{id}").text_at("booking.mark") == "sound"
+
+    _ = controller().delete("/jobs/{id}/booking")
+    expect unplaced_reason() == "too_late"
+      and book_at(id, [32]).text_at("error") == "after_finish_by"
   })
 }
