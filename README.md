@@ -83,6 +83,10 @@ eight jobs in each that are linked by crews or turbines. For more, it's the best
 found, and every proposal in it is still workable. That takes a fraction of a second, or a few seconds
 for hundreds of crews and a forecast of a few hours.
 
+A plan moves no sound booking, even for a repair. So a repair's proposal, or its entry in `unplaced`,
+has `delayed_by`: the ids of the jobs whose sound bookings hold its crew in the window that would end
+it soonest. A controller can release those and ask again.
+
 A farm may have 500 turbines, with 200 points in a power table, and 500 open jobs of 20 stages. A
 forecast may reach 31 days ahead, and `/stops` covers up to 366 days at a time.
 

@@ -1,6 +1,6 @@
 // Proposes times for every open job that has no sound booking. Sound bookings stay where they are.
 import ./board { Board }
-import ./booking { holds_crew, is_sound }
+import ./booking { holds_crew }
 import ./breakdown { Breakdown }
 import ./forecast { Forecast }
 import ./hours { Hour, Span }
@@ -9,7 +9,7 @@ import ./power { PowerTable }
 import ./resume { due_hour, due_run, urgency }
 import ./schedule { schedule }
 import ./search { Kind, Task }
-import ./stops { Period, broken_hours, hourly_loss, stopped_hours }
+import ./stops { Period, broken_hours, hourly_loss, sound_span, stopped_hours }
 import ./windows { is_too_late, starts_in, windows_for }
 
 // This takes about a quarter of a second. Dismantled and waiting jobs have as many each.
@@ -17,10 +17,11 @@ const search_steps = 50_000_000
 
 pub type Obstacle = no_window | too_late | crew_busy
 
-// Both maps are by job id, with the most urgent first.
+// The maps are by job id, and the first two have the most urgent first.
 pub data Plan {
   proposals: Map<Text, List<Hour>> = Map(),
   unplaced: Map<Text, Obstacle> = Map(),
+  delayed_by: Map<Text, List<Text>> = Map(),  // For each repair that has no sound booking.
   is_optimal: Bool = true,
 }
 
@@ -151,6 +152,18 @@ fn Plan.add_cheapest(
   if not found.is_optimal { @is_optimal = false }
 }
 
+// The hours that a job's sound booking holds its crew for.
+data Held { job: Text, crew: Text, span: Span }
+
+// The jobs that hold a repair's crew in the window that would end it soonest, earliest first.
+fn in_the_way(repair: Job, bookings: [Held], forecast: Forecast, now: Hour) -> List<Text> {
+  window = shortest(windows_for(repair, forecast, now)).first() else return []
+  bookings
+    .filter(held => held.crew == repair.crew and held.span.overlaps(window))
+    .sorted_by(held => held.span.start)
+    .map(held => held.job)
+}
+
 // `open` has the oldest job first, which breaks ties in urgency. `broken` has turbines' ids, and
 // `tables` is by turbine.
 pub fn make_plan(
@@ -164,12 +177,14 @@ pub fn make_plan(
   var board = empty_board(numbers, tables, forecast), plan = Plan {}
   stop_unrepaired(edit board, numbers, broken, open)
 
+  var bookings = List<Held>()
   var going_on = List<(Text, Job)>()
   var dismantled = List<(Text, Job)>()
   var waiting = List<(Text, Job)>()
   for id, job in open {
-    if is_sound(job, forecast, now) {
+    if sound_span(job, forecast, now) is some(booked) {
       occupy(edit board, numbers, job, forecast, now)
+      bookings.push(Held { job: id, crew: job.crew, span: booked })
     } else if job.is_at_work(now) or due_hour(job, forecast, now) is not none {
       // These hours stay its own until it has been given others.
       if held_hours(job, forecast, now) is some(span) {
@@ -182,6 +197,12 @@ pub fn make_plan(
       dismantled.push((id, job))
     } else {
       waiting.push((id, job))
+    }
+  }
+
+  for (id, job) in going_on + dismantled {
+    if job.is_repair {
+      plan.delayed_by[id] = in_the_way(job, bookings, forecast, now)
     }
   }
 

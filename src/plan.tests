@@ -393,8 +393,29 @@ fn World.check_no_stage_is_broken_off(self, plan: Plan) {
   }
 }
 
+// The sound bookings that hold a repair's crew in the times that end soonest, and start last.
+fn World.delayed_by(self, repair: SmallJob) -> List<Text> {
+  best = @choices(repair).min_by(starts => (repair.end(starts), -starts[0])) else return []
+  var found = List<Text>()
+  for hour in best[0]..repair.end(best) {
+    for index, job in @jobs {
+      starts = job.booking() else continue
+      if job.crew == repair.crew and @is_sound(job) and starts[0] <= hour < job.end(starts) {
+        found.push_unique("{index}")
+      }
+    }
+  }
+
+  found
+}
+
 fn World.check_plan(self) -> Plan {
   plan = @real_plan()
+  for index, job in @jobs {
+    expect plan.delayed_by.get("{index}")
+      == if job.is_repair and not @is_sound(job) { some(@delayed_by(job)) } else { none }
+  }
+
   @check_no_stage_is_broken_off(plan)
   @check_nobody_is_called_away(plan)
   unsound = List.filled_by(@jobs.size, index => index).filter(index => not @is_sound(@jobs[index]))
@@ -572,6 +593,7 @@ test "and for a farm that has broken turbines, with repairs and without" {
     for index, job in world.jobs {
       if not job.is_repair { continue }
       if world.is_sound(job) { seen.increment("booked") }
+      if plan.delayed_by.get("{index}")?.size is some(1..=3) { seen.increment("delayed") }
       if world.goes_first(job) { seen.increment("goes first") }
       if plan.unplaced.get("{index}") == some(:crew_busy) { seen.increment("left out") }
       starts = plan.proposals.get("{index}") else continue
@@ -590,5 +612,5 @@ test "and for a farm that has broken turbines, with repairs and without" {
     if not world.jobs.any(job => job.is_repair) { seen.increment("no repair") }
   }
 
-  expect seen.size == 6 and seen.values().all(count => count >= 50)
+  expect seen.size == 7 and seen.values().all(count => count >= 50)
 }

@@ -18,9 +18,17 @@ pub data Proposal {
   title: Text,
   replaces_booking: Bool,
   stages: List<StageReply>,
+  delayed_by: List<Text>?,  // Only a repair has this, here or when it's unplaced.
 }
 
-pub data Unplaced { job: Text, turbine: Text, crew: Text, title: Text, reason: Obstacle }
+pub data Unplaced {
+  job: Text,
+  turbine: Text,
+  crew: Text,
+  title: Text,
+  reason: Obstacle,
+  delayed_by: List<Text>?,
+}
 
 // The estimate is for the whole farm, if all of the proposals are confirmed.
 pub data PlanReply {
@@ -47,6 +55,7 @@ pub fn plan_reply(state: State, now: Hour) -> PlanReply {
       title: job.title,
       replaces_booking: job.booking is not none,
       stages: stage_replies(job.stages, job.stage_number(0), starts),
+      delayed_by: plan.delayed_by.get(id),
     })
 
     job.book(starts)
@@ -54,7 +63,14 @@ pub fn plan_reply(state: State, now: Hour) -> PlanReply {
 
   unplaced = plan.unplaced.map((id, reason) => {
     job = open.get(id) else panic("only open jobs are planned")
-    Unplaced { job: id, turbine: job.turbine, crew: job.crew, title: job.title, reason }
+    Unplaced {
+      job: id,
+      turbine: job.turbine,
+      crew: job.crew,
+      title: job.title,
+      reason,
+      delayed_by: plan.delayed_by.get(id),
+    }
   })
 
   PlanReply {

@@ -1,3 +1,4 @@
+import json
 import server/scenarios { Reply, wait }
 import /src/farm {
   add_job, at, book_at, controller, crew, end_breakdown, expect_breakdown_kwh, expect_stops,
@@ -398,5 +399,48 @@ test "a repair is never too late, and keeps its late booking once it's an ordina
     _ = controller().delete("/jobs/{id}/booking")
     expect unplaced_reason() == "too_late"
       and book_at(id, [32]).text_at("error") == "after_finish_by"
+  })
+}
+
+test "a sound booking isn't moved for a repair, but the plan says what to release" {
+  with_farm(() => {
+    _ = upload([(10, 72, 5)])
+    routine = add_job("norte", "T2", [(6, 10, true)])
+    _ = book_at(routine, [11])
+    _ = record_breakdown("T1", repair: add_job("norte", "T1", [(4, 10, true)]))
+    held_up = controller().get("/plan")
+    expect held_up.text_at("proposals.0.stages.0.start") == at(32)
+    expect held_up.json_at("proposals.0.delayed_by") == json.encode([routine])
+    expect held_up.json_at("estimate.lost_kwh") == "16000.000"
+
+    _ = controller().delete("/jobs/{routine}/booking")
+    freed = controller().get("/plan")
+    expect freed.text_at("proposals.0.stages.0.start") == at(11)
+    expect freed.json_at("proposals.0.delayed_by") == "[]"
+    expect not freed.json_at("proposals.1").contains("delayed_by")
+    expect freed.json_at("estimate.lost_kwh") == "5500.000"
+  })
+}
+
+test "a repair is delayed by its crew's sound bookings in its shortest window, earliest first" {
+  with_farm(() => {
+    _ = upload([(10, 20, 5)])
+    ids = [(19, 10), (18, 10), (17, 5), (11, 10)].map(((start, limit)) => {
+      id = add_job("norte", "T2", [(1, limit, true)])
+      expect book_at(id, [start]).status() == 200
+      id
+    })
+
+    expect book_at(add_job("sur", "T2", [(1, 10, true)]), [18]).status() == 200
+    _ = record_breakdown("T1", repair: add_job("norte", "T1", [(2, 10, true), (1, 4, true)]))
+
+    // Its last stage can only be at 19:00, and the booking at 17:00 is now unworkable.
+    plan = upload([(10, 20, 6), (19, 20, 4)])
+    expect plan.text_at("unplaced.0.reason") == "crew_busy"
+    expect plan.json_at("unplaced.0.delayed_by") == json.encode([ids[1], ids[0]])
+
+    too_windy = upload([(10, 20, 5)])
+    expect too_windy.text_at("unplaced.0.reason") == "no_window"
+    expect too_windy.json_at("unplaced.0.delayed_by") == "[]"
   })
 }
