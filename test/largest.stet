@@ -1,6 +1,7 @@
 // Runs the largest farm that the limits allow through the built server: 500 turbines with 200
 // points each, 744 hours of forecast, and 500 open jobs of 20 stages. Then it kills the server, and
-// checks that the bookings were really on the disk. Last, it plans as many dismantled jobs.
+// checks that the bookings were really on the disk. Last, it plans as many dismantled jobs,
+// and as many repairs of turbines that have been broken for a year.
 import exec
 import json
 import settings
@@ -43,7 +44,7 @@ fn add_turbines() {
   }
 }
 
-fn add_jobs() {
+fn add_jobs(turbine_count: Int = 250) {
   stages = List.filled_by(20, index => {
     json.object()
       .put("name", "\u{1}".repeat(200))  // JSON spells each of these in six bytes.
@@ -54,8 +55,7 @@ fn add_jobs() {
   })
 
   for number in 0..500 {
-    fields =
-      "\"turbine\":\"T{number % 250}\",\"title\":\"Overhaul\",\"shift\":\{\"from\":0,\"until\":24}"
+    fields = "\"turbine\":\"T{number % turbine_count}\",\"title\":\"Overhaul\",\"shift\":\{\"from\":0,\"until\":24}"
     body: Text = "\{{fields},\"stages\":[{stages.join(",")}]}"
     _ = client("crew{number * 7 / 5 % crew_count}").post("/jobs", :json(body))
   }
@@ -78,6 +78,10 @@ fn lost_kwh() -> Text {
   json.parse(client("controller").get("/stops").body).at("lost_kwh").json()
 }
 
+fn year_of_stops(from: Moment) -> json.Doc {
+  json.parse(client("controller").get("/stops?from={from}&until={from + 24h * 366}").body)
+}
+
 // Sends a controller's request about each job that a plan has a proposal for.
 fn for_each_job(plan: json.Doc, method: Str, action: Str) {
   for proposal in plan.at("proposals").items() {
@@ -93,8 +97,7 @@ fn check_dismantled() {
   for_each_job(booked, "POST", "stop-turbine")
   for_each_job(booked, "DELETE", "booking")
 
-  from = Clock.now().round_down(1h)
-  year = json.parse(client("controller").get("/stops?from={from}&until={from + 24h * 366}").body)
+  year = year_of_stops(Clock.now().round_down(1h))
   if year.at("stops").items().map(stop => stop.at("hours").int()) != List.filled(250, 366 * 24) {
     panic("a dismantled turbine wasn't stopped for the whole period")
   }
@@ -106,6 +109,39 @@ fn check_dismantled() {
   }
 
   _ = client("controller").post("/bookings", :json(plan.root().json()))
+  for_each_job(plan, "POST", "cancel")
+}
+
+fn check_broken() {
+  add_jobs(500)
+  since = Clock.now().round_down(1h) - 24h * 365
+  for proposal in upload_forecast(0).at("proposals").items() {
+    body = json.object().put("since", "{since}").put("repair", proposal.at("job").text()).finish()
+    path: Url = "/turbines/{proposal.at("turbine").text()}/breakdown"
+    _ = client("controller").request(path, web.Request { method: "PUT", body: :json(body) })
+  }
+
+  year = year_of_stops(since)
+  if year.at("stops").items().map(stop => stop.at("hours").int()) != List.filled(500, 366 * 24) {
+    panic("a broken turbine wasn't stopped for the whole period")
+  }
+
+  if year.at("breakdown_kwh").json() != year.at("lost_kwh").json() {
+    panic("some of a breakdown's hours were reported as planned work")
+  }
+
+  plan = upload_forecast(0)
+  if plan.at("proposals").items().count() != 500 { panic("some repairs weren't placed") }
+  _ = client("controller").post("/bookings", :json(plan.root().json()))
+  if lost_kwh() != plan.at("estimate").at("lost_kwh").json() { panic("the estimate was wrong") }
+
+  for number in 0..500 {
+    _ = client("controller")
+      .request("/turbines/T{number}/breakdown", web.Request { method: "DELETE" })
+  }
+
+  hours = year_of_stops(since).at("stops").items().map(stop => stop.at("hours").int()).sum()
+  if hours < 500 * 365 * 24 { panic("an ended breakdown lost its hours") }
 }
 
 fn main() {
@@ -132,5 +168,6 @@ fn main() {
 
   for_each_job(plan, "POST", "cancel")
   check_dismantled()
+  check_broken()
   if exec.stop(server, :term, 10s) is not :exited(0) { panic("the server didn't stop cleanly") }
 }
