@@ -5,8 +5,8 @@ that sacrifice the least electricity.
 
 A **planner** uploads power tables and hourly forecasts. **Crews** submit jobs as stages. The service
 proposes times, combines jobs on the same turbine and estimates the lost production. A **controller**
-confirms the bookings and stops the turbines. [NOTES.md](NOTES.md) has the rules, and the decisions
-that the spec left open.
+confirms the bookings, stops the turbines and records their breakdowns. [NOTES.md](NOTES.md) has the
+rules, and the decisions that the spec left open.
 
 ## Running it
 
@@ -76,6 +76,9 @@ On a stopped turbine, a crew has one hour from a stage's booked end to report it
 The service can't tell a late report from late work. The next stage keeps its booked hours, so a crew
 that really overran will work past them, in hours whose wind nobody checked.
 
+A broken turbine counts as stopped until its repair's sound booking ends, and its stop is `open_ended`
+if there's no such booking. It isn't isolated, so a controller still has to stop it for each job.
+
 A plan first places the jobs that are being worked on or are due, then the repairs together with the
 other dismantled jobs, and then the waiting ones. It has `"optimal": true` if the searches for both of
 the last two groups finished, so that no other times for either lose less. That's usual for up to about
@@ -98,10 +101,10 @@ store's word for its tables.
 **Proved,** for every input to the function that decides it:
 - (1, 2) Times are accepted for a job exactly when each hour of each stage has a forecast at or below
   that stage's limit, the stages are in order and pause only where they may, and they keep to the
-  job's dates and shift (`refusal`). A stage can only have an hour that has begun by keeping its
-  booked time. After a finished stage that allows no pause, the next can't be put off past both the
-  hour that it's due in and the first that's workable, unless the weather rules out the hour that
-  it's due in (`is_put_off`).
+  job's dates and shift, except that a repair or a dismantled job may pass its `finish_by`
+  (`refusal`). A stage can only have an hour that has begun by keeping its booked time. After a
+  finished stage that allows no pause, the next can't be put off past both the hour that it's due in
+  and the first that's workable, unless the weather rules out the hour that it's due in (`is_put_off`).
 - (1, 3) Saving a forecast replaces every hour to come and no past one, and reading it back gives each
   hour its stored wind (`replace_forecast`, `forecast_around`). A proposal that's accepted is stored
   with the times that it asked for, and the stored winds allow them (`book`).
@@ -114,29 +117,39 @@ store's word for its tables.
   booking, and always in the current hour. With no sound booking, it's stopped to the period's
   `until`, or if there's none, to the end of the forecast and in the period's first hour. A closed job
   keeps the stop that it had, and no other job has one (`stopped_hours`).
-- (4) A turbine's stops cover exactly the hours that its jobs need, and their losses add up to one
-  charge for each of those hours (`combine`). An hour costs what the power table gives for its wind,
-  or the highest output if it has no forecast (`hourly_loss`).
+- (9) An open breakdown's hours run from its `since` to the end of its repair's sound booking, and at
+  least to the end of the current hour. With no such booking they run as far as a dismantled
+  turbine's. An ended one has the hours that it recorded (`broken_hours`). Finding a turbine's
+  breakdowns and its repair is only tested.
+- (4, 9) A turbine's stops cover exactly the hours that its jobs and breakdowns need, and their losses
+  add up to one charge for each of those hours (`combine`). An hour costs what the power table gives
+  for its wind, or the highest output if it has no forecast (`hourly_loss`).
 - (5) Two bookings whose stages are in order clash exactly when they need the same crew in the same
   hour (`clashes`).
 
-**Proved of every route** (4, 6): no stage is recorded, and no job is finished, until a controller has
+**Proved of every route** (4, 6, 9): no stage is recorded, and no job is finished, until a controller has
 stopped the turbine. From then on the job keeps its turbine, and no stage is dropped. The stop lasts
-until the last stage or a controller's cancel, and the closed job records all of it.
+until the last stage or a controller's cancel, and the closed job records all of it. No breakdown is
+removed or moved to another turbine. One that ends keeps its `since`, lasts at least through the current
+hour, and never changes again.
 
-**Checked on every change** to the stored data, whichever route makes it (1, 2, 5): a new booking
+**Checked on every change** to the stored data, whichever route makes it (1, 2, 5, 9): a new booking
 passes `refusal`, only a controller makes or releases one, no crew is put in two places or booked away
 from a job that has to go on, and only a report or a new booking changes when a job is due to go on.
-So are the roles that may change each table.
+Only a controller records a breakdown or names its repair, only a controller or the end of that repair
+ends it, and only a broken turbine has a repair. The roles that may change each table are checked too.
 
 **Only tested:**
-- (7) That workable times are found, and that an optimal plan loses the least, for its dismantled jobs
-  and for its waiting ones. Both are compared with trying every choice on small farms, which have
-  sound and unworkable bookings, dismantled turbines, nights and dates (src/plan.tests). So are
-  searches that are cut short (src/schedule.tests).
-- (3, 4) Which jobs, period, forecast and power table a list, a plan or an estimate is made from, the
-  marks in an upload's reply, and the JSON. Random days of work are compared with a logbook, hour by
-  hour (src/logbook.tests). That a repeated write shows the latest marks is tested in src/main.tests.
+- (7) That workable times are found, and that an optimal plan loses the least, for its repairs and
+  dismantled jobs and for its waiting ones. Both are compared with trying every choice on small farms,
+  which have sound and unworkable bookings, dismantled and broken turbines, nights and dates
+  (src/plan.tests). So are `delayed_by`, and searches that are cut short (src/schedule.tests).
+- (3, 4, 9) Which jobs, breakdowns, period, forecast and power table a list, a plan or an estimate is
+  made from, `breakdown_kwh`, the marks in an upload's reply, and the JSON. Random days of work and
+  breakdowns are compared with a logbook, hour by hour (src/logbook.tests). That a repeated write shows
+  the latest marks is tested in src/main.tests.
+- Which `since` and `repair` are accepted, and that a repair's last report does end its breakdown, in
+  that hour (src/routes/breakdowns.tests).
 - (2) That a plan keeps a crew for a stage that's being worked on, is in the hour for its report or is
   due, and that the stages that have begun keep their times (src/plan.tests).
 - That a job is refused if no weather would let it be booked (src/routes/jobs.tests), and is

@@ -85,6 +85,33 @@ pub fn broken_hours(
   now: Hour,
   period: Period,
 ) -> Span {
+  // Whatever has become of its repair, a broken turbine has been stopped since it broke, and is
+  // now.
+  claim result.start == breakdown.since
+  claim if breakdown.end is none { result.end > max(breakdown.since, now) }
+
+  // An ended breakdown keeps its hours, whatever the forecast, the time or a later repair.
+  claim if breakdown.end is some(end) { result.end == end }
+
+  // An open one lasts to the end of its repair's sound booking, or else to the period's open end.
+  claim if breakdown.end is none {
+    result.end == max(
+      max(breakdown.since, now) + 1,
+      if repair is some(job) and is_sound(job, forecast, now) and job.booking is some(starts) {
+        end_of_work(job.stages, starts)
+      } else {
+        period.until else max(forecast.first + forecast.winds.size, period.from + 1)
+      },
+    )
+  }
+
+  // A turbine that nobody is booked to mend never seems to run again before a given end.
+  claim if breakdown.end is none
+      and not (repair is some(job) and is_sound(job, forecast, now))
+      and period.until is some(until) {
+    every hour in breakdown.since..until { result.start <= hour < result.end }
+  }
+
   if breakdown.end is some(end) { return Span { start: breakdown.since, end } }
   booked = if repair is some(job) { sound_span(job, forecast, now) } else { none }
   end = max(breakdown.end_so_far(now), booked?.end else period.open_end(forecast))
