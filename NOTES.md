@@ -1,11 +1,12 @@
 # Notes
 
 ## Open questions about the spec
-- **How does a controller take back a `repair` that was named by mistake?** A field that's left out
-  stays as it was, and anything but an open job gets 400, so `null` is refused. They have to name
-  another job, cancel that one, or end the breakdown and record it again. `null` could clear it.
-- **Can a breakdown be wiped out if it was recorded by mistake?** No. An ended one stays for good, so
-  the least that it can cost is the current hour, by correcting `since` before ending it.
+- **What should happen if the new crew isn't free for a job that's handed to it?** The ticket hands over
+  any open job with its booking, but that can break rule 5 or rule 2. Those handovers get 409
+  `crew_busy`, and the controller can release the booking that's in the way and ask again.
+- **Should an unworkable booking give way to a handover, as it does to a confirmation?** It doesn't,
+  since a handover changes only the crew. It can't stay either, since a later forecast or a late report
+  could make it sound, so the handover is refused. It could be released, and listed in the reply.
 
 ## Rules that must always hold
 1. No stage is confirmed in an hour whose forecast is missing or above its limit.
@@ -24,6 +25,8 @@
    stage's booked end.
 9. A turbine counts as stopped in every hour of a breakdown, whatever becomes of its jobs, and each
    hour is charged once.
+10. Only a controller changes a job's crew, and only its present crew reports its stages.
+11. Handing a job over never ends or shortens its turbine's stop.
 
 ## Other rules
 Crews
@@ -32,6 +35,17 @@ Crews
 - A crew has one job at a time, from the first stage that's left to the last, and needs no time to
   travel. Different crews may share a stopped turbine.
 - There's no quota, so one crew may take all 500 open jobs, and the others are then refused.
+
+Handing a job over
+- Only the crew changes. The job keeps its id, age, stages, shift, dates and booking, and is still any
+  repair that it was. From then on it counts as if the new crew had submitted it.
+- The name has to be exactly that of a crew with a token. That's checked first, and then that the job
+  exists and is open. Naming the crew that has the job then changes nothing, and is never `crew_busy`.
+- It's refused as `crew_busy` if the job's booking shares an hour with one of the new crew's, even if
+  either is unworkable or the hour has passed.
+- So it is if the job is booked in hours that the new crew is kept for (below), or they're booked in
+  hours that it would keep them for. As in a confirmation, a booked job that's being worked on, or is
+  due as soon, may have those hours.
 
 Planning
 - The service never moves a booking by itself. It proposes, and a controller confirms.
@@ -91,6 +105,8 @@ After a finished stage that allows no pause
 Breakdowns
 - A breakdown's `since` is the current hour by default, is never later, and is at most 366 days earlier.
   Its `repair` is an open job on that turbine. Recording it again corrects just the fields that are sent.
+- A `repair` of `null` is refused. To take one back, a controller names another job, cancels that one,
+  or ends the breakdown and records it again.
 - It ends when its repair's last stage is reported, or when a controller ends it, and in no other way.
   Canceling the repair, even under way, leaves the turbine broken with no repair.
 - A job that's no longer the repair is an ordinary one again, and keeps its booking, even a late one.
@@ -98,6 +114,8 @@ Breakdowns
   current hour. With no such booking the stop is `open_ended`, as a dismantled turbine's is.
 - An ended breakdown stays in the stops for good, through the hour in which it ended. A later one may
   reach back over its hours, which still count once.
+- One that was recorded by mistake can't be wiped out. The least that it can cost is the current hour,
+  by correcting `since` before ending it.
 - `breakdown_kwh` is the part of `lost_kwh` that falls in a breakdown's hours, whatever jobs share them.
   A stop's `jobs` has a repair only for the hours that the job would stop the turbine for anyway.
 - Other jobs add no loss to a plan in the hours when their turbine is broken.
