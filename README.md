@@ -61,6 +61,7 @@ Anyone with a token may read everything.
 | `DELETE /jobs/:id/booking` | controller | Releases a booking, so that the job is planned again |
 | `POST /jobs/:id/stop-turbine` | controller | Records that the turbine is stopped, for a job with a sound booking |
 | `POST /jobs/:id/stages/:number/done` | its crew | Reports the next stage, counting from 1. The last one ends the job and its stop, and a repair's breakdown |
+| `PUT /jobs/:id/crew` | controller | Hands an open job to the `crew` that's named, as in `{"crew": "sur"}`. Nothing else about it changes |
 | `POST /jobs/:id/cancel` | controller, or its crew before the stop | Closes a job unfinished |
 | `GET /stops` | | Lists the stops, their `lost_kwh` and the `breakdown_kwh` that's part of it, from the current hour on, or between `from` and `until`. An `open_ended` stop runs to `until`, or else to the forecast's end |
 | `GET /healthz` | no token | Says that the server is ready |

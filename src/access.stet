@@ -27,6 +27,8 @@ pub fn tokens_from_env() -> Tokens {
   Tokens { crews, planners, controllers }
 }
 
+pub fn Tokens.has_crew(self, name: Str) -> Bool { @crews.has(name) }
+
 pub fn sign_in(tokens: Tokens, request: http.SignInRequest) -> auth.SignIn<Text> {
   if auth.verify_token(request.bearer(), tokens.crews) is some(proof) {
     return auth.by_proof(proof, Role.crew.number)

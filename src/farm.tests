@@ -98,6 +98,12 @@ pub fn report_done(id: Str, stage: Int, crew_name: Str = "norte") -> Reply {
   crew(crew_name).post("/jobs/{id}/stages/{stage}/done", "")
 }
 
+pub fn crew_body(name: Str) -> Text { json.object().put("crew", name).finish() }
+
+pub fn hand_to(id: Str, name: Str) -> Reply { controller().put("/jobs/{id}/crew", crew_body(name)) }
+
+pub fn crew_of(id: Str) -> Text { crew().get("/jobs/{id}").text_at("crew") }
+
 pub fn record_breakdown(turbine: Str, since: Int? = none, repair: Text? = none) -> Reply {
   var body = json.object()
   if since is some(hour) { body = body.put("since", at(hour)) }

@@ -10,6 +10,7 @@ import ./access
 import ./routes/bookings
 import ./routes/breakdowns
 import ./routes/forecasts
+import ./routes/handovers
 import ./routes/jobs
 import ./routes/losses
 import ./routes/plans
@@ -22,6 +23,7 @@ fn add_routes(edit router: http.Router<Text>) {
   breakdowns.add_routes(edit router)
   forecasts.add_routes(edit router)
   jobs.add_routes(edit router)
+  handovers.add_routes(edit router)
   bookings.add_routes(edit router)
   work.add_routes(edit router)
   losses.add_routes(edit router)
@@ -38,7 +40,7 @@ fn main() {
 
   // Check the settings first, since opening the data may upgrade it, and that can't be undone.
   http_config.validate(host)
-  with saved_state.Store = database.open() {
+  with saved_state.Store = database.open(), settings.Given = settings.give(tokens) {
     cores.each(config.core_count(port), _ => {
       http.serve(
         host,

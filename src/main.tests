@@ -5,8 +5,8 @@ import server/request_search
 import server/scenarios { Reply, kill, start, wait }
 import ./farm {
   add_job, at, book_at, booking_body, broken, controller, crew, end_breakdown, forecast_body,
-  job_body, planner, power_table, record_breakdown, report_done, status_of, stop_for, upload,
-  with_farm, with_server,
+  hand_to, job_body, planner, power_table, record_breakdown, report_done, status_of, stop_for,
+  upload, with_farm, with_server,
 }
 
 with scenarios
@@ -200,6 +200,7 @@ fn set_up(name: Str) -> Customer {
     if step == 0 { _ = report_done(id, 2) }
   }
 
+  _ = hand_to(add_job("norte", name, [(1, 10, true)]), "sur")
   _ = record_breakdown(name, since: 8)
   _ = end_breakdown(name)
   _ = record_breakdown(name, repair: add_job("norte", name, [(1, 10, true)]))
@@ -211,7 +212,8 @@ fn set_up(name: Str) -> Customer {
       (crew(), "POST /jobs/:id/stop-turbine"),
       (planner(), "POST DELETE /*"),
       (planner(), "PUT /turbines/:id/breakdown"),
-      (controller(), "PUT /* except /turbines/:id/breakdown"),
+      (planner(), "PUT /jobs/:id/crew"),
+      (controller(), "PUT /* except /turbines/:id/breakdown /jobs/:id/crew"),
       (controller(), "POST /jobs"),
       (controller(), "POST /jobs/:id/stages/:number/done"),
     ],

@@ -45,6 +45,12 @@ pub fn reply_for(state: State, id: Str, moment: Moment) -> JobReply {
   job_reply(id, error.found(state.jobs.get(id)), state.forecast_around(now), now)
 }
 
+// A repeated request gets the first one's reply, whose mark may no longer be true.
+pub fn up_to_date(take response: Response, id: Str) -> Response {
+  if not response.is_repeat or response.status != 200 { return response }
+  http.json_of(200, reply_for(database.state(), id, Clock.now())).as_repeat()
+}
+
 fn show(_: SignedIn<Text>, id: Str) -> JobReply { reply_for(database.state(), id, Clock.now()) }
 
 type Stages = List<Stage> where 1 <= it.size <= 20

@@ -6,17 +6,11 @@ import /src/access { Controller, Crew, is_by, is_by_its_crew }
 import /src/booking { is_sound }
 import /src/hours { hour_of }
 import /src/state { database }
-import ./jobs { reply_for }
+import ./jobs { reply_for, up_to_date }
 
 pub fn add_routes(edit router: http.Router<Text>) {
   router.write("POST /jobs/:id/stop-turbine", stop_turbine)
   router.write("POST /jobs/:id/stages/:number/done", finish_stage)
-}
-
-// A repeated request gets the first one's reply, whose mark may no longer be true.
-fn up_to_date(take response: Response, id: Str) -> Response {
-  if not response.is_repeat or response.status != 200 { return response }
-  http.json_of(200, reply_for(database.state(), id, Clock.now())).as_repeat()
 }
 
 fn stop_turbine(controller: Controller, request: Request, id: Str) -> Response {

@@ -1,0 +1,32 @@
+// The route by which a controller hands a job to another crew.
+import error
+import json { Json }
+import settings
+import server/http { Request, Response }
+import server/verbs { Verbs }
+import /src/access { Controller, Tokens }
+import /src/job { Job }
+import /src/state { database }
+import ./jobs { reply_for, up_to_date }
+
+pub fn add_routes(edit router: http.Router<Text>) { router.write("PUT /jobs/:id/crew", hand_over) }
+
+data Handover is Json { crew: Text }
+
+fn hand_over(controller: Controller, request: Request, id: Str, sent: Handover) -> Response {
+  response = database.write(request, controller.caller, (state, tx) => {
+    if not settings.Given<Tokens>.get().has_crew(sent.crew) {
+      fail error.with_field(error.bad_request("must be the name of a crew with a token"), "crew")
+    }
+
+    job = error.found(state.jobs.get(id))
+    if not job.is_open() {
+      fail error.conflict("the job is already closed", code: "closed")
+    }
+
+    if job.crew != sent.crew { state.jobs.put(id, Job { ..job, crew: sent.crew }) }
+    http.json_of(200, reply_for(state, id, tx.now))
+  })
+
+  up_to_date(response, id)
+}

@@ -1,0 +1,151 @@
+import server/scenarios { kill, start, wait }
+import /src/farm {
+  add_job, at, book_at, controller, crew, crew_body, crew_of, expect_stops, hand_to, planner,
+  record_breakdown, report_done, stop_for, stops_between, upload, with_farm,
+}
+
+with scenarios
+
+// The forecast is 5 m/s from 10:00 on Monday to the end of Wednesday.
+fn with_calm(scene: fn()) {
+  with_farm(() => {
+    _ = upload([(10, 72, 5)])
+    scene()
+  })
+}
+
+fn short_job(crew_name: Str, turbine: Str) -> Text { add_job(crew_name, turbine, [(2, 10, true)]) }
+
+test "a job that's handed over is the new crew's for good, and only they may cancel it" {
+  with_calm(() => {
+    id = short_job("norte", "T1")
+    handed = hand_to(id, "sur")
+    expect handed.status() == 200
+    expect handed.text_at("crew") == "sur" and handed.text_at("status") == "waiting"
+    expect controller().get("/plan").text_at("proposals.0.crew") == "sur"
+
+    kill()
+    start([])
+    expect crew_of(id) == "sur"
+    again = hand_to(id, "sur")
+    expect again.status() == 200 and again.body == handed.body
+
+    expect crew("norte").post("/jobs/{id}/cancel", "").status() == 403
+    expect crew("sur").post("/jobs/{id}/cancel", "").status() == 200
+    closed = hand_to(id, each("norte", "sur"))
+    expect closed.status() == 409 and closed.text_at("error") == "closed"
+  })
+}
+
+test "a booked job keeps its booking, and frees its old crew" {
+  with_calm(() => {
+    id = short_job("norte", "T1")
+    _ = book_at(id, [11])
+    expect_stops(crew().get("/stops"), [("T1", 11, 13, 1000)])
+
+    handed = hand_to(id, "sur")
+    expect handed.text_at("status") == "booked" and handed.text_at("booking.mark") == "sound"
+    expect (handed.text_at("stages.0.start"), handed.text_at("stages.0.end")) == (at(11), at(13))
+    expect_stops(crew().get("/stops"), [("T1", 11, 13, 1000)])
+    expect book_at(short_job("norte", "T2"), [11]).status() == 200
+    expect book_at(short_job("sur", "T2"), [11]).text_at("error") == "crew_busy"
+  })
+}
+
+test "a job keeps its shift and its dates" {
+  with_calm(() => {
+    dates = ",\"not_before\":\"{at(22)}\",\"finish_by\":\"{at(48)}\""
+    id = add_job("norte", "T1", [(2, 10, true)], dates + `,"shift":{"from":22,"until":6}`)
+    before = crew().get("/jobs/{id}").body
+    expect hand_to(id, "sur").body == before.replace(`"crew":"norte"`, `"crew":"sur"`)
+  })
+}
+
+test "a dismantled turbine stays stopped, and only the new crew finishes the job" {
+  with_calm(() => {
+    id = add_job("norte", "T1", [(2, 10, true), (2, 10, true)])
+    _ = book_at(id, [11, 32])
+    _ = stop_for(id)
+    wait(2h + 50m)
+    expect report_done(id, 1).status() == 200
+
+    handed = hand_to(id, "sur")
+    expect handed.text_at("status") == "under_way" and handed.text_at("booking.mark") == "sound"
+    expect handed.int_at("done.size") == 1
+    expect_stops(stops_between(10, none), [("T1", 10, 34, 12_000)])
+    expect crew(each("norte", "sur")).post("/jobs/{id}/cancel", "").status() == 403
+
+    wait(21h)
+    expect report_done(id, 2, "norte").status() == 403
+    expect report_done(id, 2, "sur").text_at("status") == "finished"
+  })
+}
+
+test "a repair that's held up goes ahead once it, or the job in its way, is handed over" {
+  with_calm(() => {
+    routine = add_job("norte", "T2", [(6, 10, true)])
+    _ = book_at(routine, [11])
+    repair = add_job("norte", "T1", [(4, 10, true)])
+    _ = record_breakdown("T1", repair: repair)
+    held_up = controller().get("/plan")
+    expect held_up.text_at("proposals.0.stages.0.start") == at(32)
+    expect held_up.json_at("proposals.0.delayed_by") == json.encode([copy routine])
+
+    expect hand_to(each(repair, routine), "sur").status() == 200
+    expect crew().get("/turbines/T1").text_at("breakdown.repair") == repair
+    freed = controller().get("/plan")
+    expect freed.text_at("proposals.0.stages.0.start") == at(11)
+    expect freed.json_at("proposals.0.delayed_by") == "[]"
+    expect freed.json_at("estimate.lost_kwh") == "5500.000"
+  })
+}
+
+test "a job keeps its age" {
+  with_calm(() => {
+    (older, newer) = (short_job("sur", "T1"), short_job("norte", "T2"))
+    _ = record_breakdown("T1", repair: older)
+    _ = record_breakdown("T2", repair: newer)
+    expect hand_to(older, "norte").status() == 200
+
+    plan = controller().get("/plan")
+    expect plan.text_at("proposals.0.job") == older and plan.text_at("proposals.1.job") == newer
+    expect plan.text_at("proposals.0.stages.0.start") == at(11)
+    expect plan.text_at("proposals.1.stages.0.start") == at(13)
+    expect plan.json_at("estimate.lost_kwh") == "4000.000"
+  })
+}
+
+test "an unworkable booking is kept, and can be sound again for the new crew" {
+  with_calm(() => {
+    id = short_job("norte", "T1")
+    _ = book_at(id, [11])
+    _ = upload([(10, 72, 5), (11, 12, 15)])
+    handed = hand_to(id, "sur")
+    expect handed.text_at("booking.mark") == "unworkable"
+    expect handed.text_at("booking.problem.reason") == "too_windy"
+
+    _ = upload([(10, 72, 5)])
+    expect crew().get("/jobs/{id}").text_at("booking.mark") == "sound" and crew_of(id) == "sur"
+  })
+}
+
+test "only a controller hands a job over, and only to a crew that has a token" {
+  with_calm(() => {
+    id = short_job("norte", "T1")
+    for caller in [crew("norte"), crew("sur"), planner()] {
+      expect caller.put("/jobs/{id}/crew", crew_body("sur")).status() == 403
+    }
+
+    expect hand_to("nothing", "sur").status() == 404
+    for body in ["", "\{}", `{"crew":null}`] {
+      expect controller().put("/jobs/{id}/crew", body).status() == 400
+    }
+
+    for name in ["este", "Sur", "sur ", "", "pilar", "carmen"] {
+      reply = hand_to(id, name)
+      expect reply.status() == 400 and reply.text_at("field") == "crew"
+    }
+
+    expect crew_of(id) == "norte"
+  })
+}
