@@ -5,13 +5,25 @@ import settings
 import server/http { Request, Response }
 import server/verbs { Verbs }
 import /src/access { Controller, Tokens }
+import /src/booking { clashes }
 import /src/job { Job }
-import /src/state { database }
+import /src/state { State, database }
 import ./jobs { reply_for, up_to_date }
 
 pub fn add_routes(edit router: http.Router<Text>) { router.write("PUT /jobs/:id/crew", hand_over) }
 
 data Handover is Json { crew: Text }
+
+// Refuses a job that its new crew isn't free for. An unworkable booking counts too, since a later
+// forecast could make it sound.
+fn check_crew_is_free(state: State, id: Str, handed: Job) {
+  for other_id, other in state.open_jobs() {
+    if other_id == id { continue }
+    if clashes(handed, other) {
+      fail error.conflict("its booking overlaps another of that crew's", code: "crew_busy")
+    }
+  }
+}
 
 fn hand_over(controller: Controller, request: Request, id: Str, sent: Handover) -> Response {
   response = database.write(request, controller.caller, (state, tx) => {
@@ -24,7 +36,12 @@ fn hand_over(controller: Controller, request: Request, id: Str, sent: Handover) 
       fail error.conflict("the job is already closed", code: "closed")
     }
 
-    if job.crew != sent.crew { state.jobs.put(id, Job { ..job, crew: sent.crew }) }
+    if job.crew != sent.crew {
+      handed = Job { ..job, crew: sent.crew }
+      check_crew_is_free(state, id, handed)
+      state.jobs.put(id, handed)
+    }
+
     http.json_of(200, reply_for(state, id, tx.now))
   })
 

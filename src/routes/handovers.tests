@@ -1,3 +1,4 @@
+import tasks
 import server/scenarios { kill, start, wait }
 import /src/farm {
   add_job, at, book_at, controller, crew, crew_body, crew_of, expect_stops, hand_to, planner,
@@ -147,5 +148,61 @@ test "only a controller hands a job over, and only to a crew that has a token" {
     }
 
     expect crew_of(id) == "norte"
+  })
+}
+
+fn expect_crew_busy(id: Str, name: Str) {
+  before = crew().get("/jobs").body
+  reply = hand_to(id, name)
+  expect reply.status() == 409 and reply.text_at("error") == "crew_busy"
+  expect crew().get("/jobs").body == before
+}
+
+fn release(id: Str) {
+  expect controller().delete("/jobs/{id}/booking").status() == 204
+}
+
+test "a crew isn't handed a job that's booked over one of its own, even in a pause" {
+  with_calm(() => {
+    paused = add_job("norte", "T1", [(1, 10, true), (1, 10, true)])
+    other = short_job("sur", "T2")
+    first = each(11..=18)
+    expect book_at(paused, [13, 17]).status() == 200 and book_at(other, [first]).status() == 200
+
+    (id, name) = each((copy paused, "sur"), (copy other, "norte"))
+    if 12 <= first <= 17 {
+      expect_crew_busy(id, name)
+      release(each(paused, other))
+    }
+
+    expect hand_to(id, name).text_at("crew") == name
+  })
+}
+
+test "nor when either booking is unworkable, since both could be sound again" {
+  with_calm(() => {
+    (id, other) = (short_job("norte", "T1"), short_job("sur", "T2"))
+    _ = book_at(id, [11])
+    _ = book_at(other, [12])
+    windy = each(11, 12, 13)
+    _ = upload([(10, 72, 5), (windy, windy + 1, 15)])
+    expect_crew_busy(id, "sur")
+  })
+}
+
+test "when a handover races bookings that would put its crew in two places, one is refused" {
+  with_calm(() => {
+    (id, other) = (short_job("norte", "T1"), short_job("sur", "T2"))
+    if each(true, false) { _ = book_at(id, [12]) }
+    replies = simulate(only: [], () => tasks.map_index(3, i => match i {
+      0 => hand_to(id, "sur")
+      1 => book_at(other, [12])
+      else => book_at(id, [12])
+    }))
+
+    expect replies.count(reply => reply.status() == 200) == 2
+    expect replies.first_where(reply => reply.status() == 409)?.text_at("error")
+      == some("crew_busy")
+    expect crew_of(id) == if replies[0].status() == 200 { "sur" } else { "norte" }
   })
 }
