@@ -166,3 +166,10 @@ pub fn calls_crew_away(job: Job, span: Span, other: Job, forecast: Forecast, now
     and run.overlaps(span)
     and urgency(other, forecast, now) < urgency(job, forecast, now)
 }
+
+// Whether the booking that either job has now would take their crew from the other one.
+pub fn either_calls_crew_away(job: Job, other: Job, forecast: Forecast, now: Hour) -> Bool {
+  (job.booked_span() is some(span) and calls_crew_away(job, span, other, forecast, now))
+    or (other.booked_span() is some(other_span)
+      and calls_crew_away(other, other_span, job, forecast, now))
+}

@@ -8,7 +8,7 @@ import ./forecast { Forecast, horizon }
 import ./hours { Hour, Span, hour_of }
 import ./job { Job, Stage, longest_stage, span_of }
 import ./power { PowerTable, Wind }
-import ./resume { calls_crew_away }
+import ./resume { calls_crew_away, either_calls_crew_away }
 
 pub data Turbine { power_table: PowerTable }
 
@@ -234,6 +234,29 @@ fn guard_crews(before: State, after: State, edit tx: Tx) {
   tx.guard_rule("no crew is booked for two jobs at once", crews_are_free)
 }
 
+// Tests each job that a change has given to another crew.
+fn all_handovers(before: State, after: State, rule: fn(Text, Job) -> Bool) -> Bool {
+  after.jobs.all_changes(before.jobs, (id, old_job, new_job) => {
+    (some(was), some(job)) = (old_job, new_job) else return true
+    job.crew == was.crew or rule(id, job)
+  })
+}
+
+fn guard_handovers(before: State, after: State, edit tx: Tx) {
+  now = hour_of(tx.now)
+  crews_can_go_on = all_handovers(before, after, (id, job) => {
+    forecast = after.forecast_around(now)
+    after.open_jobs().all((other_id, other) => {
+      other_id == id or not either_calls_crew_away(job, other, forecast, now)
+    })
+  })
+
+  tx.guard_rule(
+    "no handover leaves a crew booked away from a job that has to go on",
+    crews_can_go_on,
+  )
+}
+
 // Whether a stop runs from when a job's turbine was stopped to at least the end of the current
 // hour.
 fn covers_stop(stop: Span, job: Job, now: Hour) -> Bool {
@@ -372,6 +395,7 @@ pub State is saved_state.Stored {
 
     guard_bookings(before, after, edit tx)
     guard_crews(before, after, edit tx)
+    guard_handovers(before, after, edit tx)
     tx.guard_rule(
       "only a report or a new booking changes when a job is due to go on",
       keeps_history(before, after, hour_of(tx.now)),

@@ -138,6 +138,21 @@ test "no crew is booked away from a job that has to go on" {
 
 fn edit_job(edit state: State, change: fn(edit Job)) { _ = state.jobs.update("a", change) }
 
+fn hand_over(edit state: State, id: Str, crew: Str) {
+  _ = state.jobs.update(id, job => job.crew = crew)
+}
+
+test "no handover leaves a crew booked away from a job that has to go on" {
+  lift = Stage { name: "lift", hours: 1, max_wind: 10, can_pause_after: false }
+  due = Job { ..job_for("norte"), done: [lift], progress: :under_way(0), resumes_at: 8 }
+  var before = with_weather(due)
+  before.jobs.put("b", job_for("sur"))
+  start = each(9, 10)
+  book(edit before, "b", start)
+  (id, crew) = each(("a", "sur"), ("b", "norte"))
+  expect is_allowed(before, :controller, state => hand_over(edit state, id, crew)) == (start == 10)
+}
+
 test "no work is recorded until a controller has stopped the turbine" {
   before = with_job(job_for("norte"))
   expect is_allowed(before, :controller, state => edit_job(edit state, job => job.stop_turbine(0)))

@@ -6,7 +6,9 @@ import server/http { Request, Response }
 import server/verbs { Verbs }
 import /src/access { Controller, Tokens }
 import /src/booking { clashes }
+import /src/hours { Hour, hour_of }
 import /src/job { Job }
+import /src/resume { either_calls_crew_away }
 import /src/state { State, database }
 import ./jobs { reply_for, up_to_date }
 
@@ -16,11 +18,19 @@ data Handover is Json { crew: Text }
 
 // Refuses a job that its new crew isn't free for. An unworkable booking counts too, since a later
 // forecast could make it sound.
-fn check_crew_is_free(state: State, id: Str, handed: Job) {
+fn check_crew_is_free(state: State, id: Str, handed: Job, now: Hour) {
+  forecast = state.forecast_around(now)
   for other_id, other in state.open_jobs() {
     if other_id == id { continue }
     if clashes(handed, other) {
       fail error.conflict("its booking overlaps another of that crew's", code: "crew_busy")
+    }
+
+    if either_calls_crew_away(handed, other, forecast, now) {
+      fail error.conflict(
+        "a booking would keep that crew from a job that has to go on",
+        code: "crew_busy",
+      )
     }
   }
 }
@@ -38,7 +48,7 @@ fn hand_over(controller: Controller, request: Request, id: Str, sent: Handover) 
 
     if job.crew != sent.crew {
       handed = Job { ..job, crew: sent.crew }
-      check_crew_is_free(state, id, handed)
+      check_crew_is_free(state, id, handed, hour_of(tx.now))
       state.jobs.put(id, handed)
     }
 

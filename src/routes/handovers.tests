@@ -206,3 +206,77 @@ test "when a handover races bookings that would put its crew in two places, one 
     expect crew_of(id) == if replies[0].status() == 200 { "sur" } else { "norte" }
   })
 }
+
+// It's 12:50, and norte has just reported a stage that allows no pause. The next one is due from
+// 13:00 to 15:00, though it's booked to begin at `booked_for`.
+fn due_job(booked_for: Int = 13) -> Text {
+  id = add_job("norte", "T1", [(2, 10, false), (2, 10, true)])
+  expect book_at(id, [booked_for - 2, booked_for]).status() == 200
+  expect stop_for(id).status() == 200
+  wait(2h + 50m)
+  expect report_done(id, 1).status() == 200
+  id
+}
+
+test "a job that has to go on is still due for its new crew, who are kept for it" {
+  with_calm(() => {
+    id = due_job()
+    expect hand_to(id, "sur").text_at("booking.mark") == "sound"
+    release(id)
+    expect book_at(id, [14]).text_at("error") == "forbidden_pause"
+    expect book_at(short_job("sur", "T2"), [13]).text_at("error") == "crew_busy"
+    expect book_at(short_job("norte", "T2"), [13]).status() == 200
+  })
+}
+
+test "no handover leaves a crew booked in the hours that a job has to go on in" {
+  with_calm(() => {
+    // A job that's reported early is due all the same, whatever its booking says.
+    is_early = each(true, false)
+    due = due_job(if is_early { 58 } else { 13 })
+    if not is_early { release(due) }
+    other = short_job("sur", "T2")
+    first = each(13..=15)
+    expect book_at(other, [first]).status() == 200
+
+    (id, name) = each((copy due, "sur"), (copy other, "norte"))
+    if first < 15 {
+      expect_crew_busy(id, name)
+      release(other)
+    }
+
+    expect hand_to(id, name).text_at("crew") == name
+    expect book_at(due, [13]).status() == 200
+  })
+}
+
+test "a job that the weather has paused can be handed to a crew that's booked then" {
+  with_calm(() => {
+    id = due_job()
+    release(id)
+    _ = book_at(add_job("sur", "T2", [(2, 20, true)]), [13])
+    expect_crew_busy(id, "sur")
+    _ = upload([(10, 72, 5), (13, 14, 15)])
+    expect hand_to(id, "sur").status() == 200
+  })
+}
+
+test "a stage that's being worked on goes before one that's due, as in a confirmation" {
+  with_calm(() => {
+    working = add_job("sur", "T2", [(4, 10, true)])
+    _ = book_at(working, [11])
+    _ = stop_for(working)
+    id = due_job(58)
+    expect hand_to(id, "sur").status() == 200
+    expect controller().get("/plan").text_at("unplaced.0.reason") == "crew_busy"
+  })
+}
+
+test "naming a job's own crew gets 200, even if they're booked away from it" {
+  with_calm(() => {
+    _ = book_at(short_job("norte", "T2"), [13])
+    id = due_job(58)
+    expect controller().get("/plan").text_at("unplaced.0.reason") == "crew_busy"
+    expect hand_to(id, "norte").body == crew().get("/jobs/{id}").body
+  })
+}
