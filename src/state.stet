@@ -295,6 +295,33 @@ inline fn keeps_its_work(before: State, after: State) -> Bool {
   })
 }
 
+inline fn respects_crews(before: State, after: State, tx: Tx) -> Bool {
+  after.jobs.all_changes(before.jobs, (_, old_job, new_job) => {
+    (some(was), some(job)) = (old_job, new_job) else return true
+    (job.crew == was.crew or is_by(tx, :controller))
+      and (job.done == was.done or is_by_its_crew(tx, was))
+  })
+}
+
+// A stop is worked out from the jobs, the breakdowns and the forecast, so a change that hands a job
+// over leaves all of those as they were, but for the crew.
+inline fn hands_over_alone(before: State, after: State) -> Bool {
+  keeps_crews = after.jobs.all_changes(before.jobs, (_, old_job, new_job) => {
+    (some(was), some(job)) = (old_job, new_job) else return true
+    job.crew == was.crew
+  })
+
+  changes_only_crews = after.jobs.all_changes(before.jobs, (_, old_job, new_job) => {
+    (some(was), some(job)) = (old_job, new_job) else return false
+    job == Job { ..was, crew: job.crew }
+  })
+
+  keeps_crews
+    or (changes_only_crews
+      and after.breakdowns.all_changes(before.breakdowns, (_, _, _) => false)
+      and after.winds.all_changes(before.winds, (_, _, _) => false))
+}
+
 // Rule 2 looks back at these two fields, so editing either would let a forbidden pause through.
 fn keeps_history(before: State, after: State, now: Hour) -> Bool {
   after.jobs.all_changes(before.jobs, (_, old_job, new_job) => {
@@ -418,6 +445,16 @@ pub State is saved_state.Stored {
       keeps_its_work(before, after),
     )
     proved require kept_work
+
+    kept_crews = tx.keeps_rule(
+      "only a controller changes a job's crew, and only its present crew reports its stages",
+      respects_crews(before, after, tx),
+    )
+    proved require kept_crews
+
+    kept_the_rest =
+      tx.keeps_rule("a handover changes only the crew", hands_over_alone(before, after))
+    proved require kept_the_rest
 
     guard_breakdowns(before, after, edit tx)
     kept_breakdowns = tx.keeps_rule(

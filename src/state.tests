@@ -153,6 +153,40 @@ test "no handover leaves a crew booked away from a job that has to go on" {
   expect is_allowed(before, :controller, state => hand_over(edit state, id, crew)) == (start == 10)
 }
 
+test "only a controller changes a job's crew" {
+  role = each(Role.all)
+  (from, to) = each(("norte", "sur"), ("sur", "norte"))
+  is_handed = is_allowed(with_job(job_for(from)), role, state => hand_over(edit state, "a", to))
+  expect is_handed == (role is :controller)
+}
+
+test "only its present crew reports a job's stages" {
+  (role, crew) = (each(Role.all), each("norte", "sur"))
+  before = with_job(Job { ..job_for(crew), progress: :under_way(0) })
+  is_reported = is_allowed(before, role, state => edit_job(edit state, job => job.finish_stage(0)))
+  expect is_reported == (role is :crew and crew == "norte")
+}
+
+test "a handover changes only the crew" {
+  var before = with_weather(Job { ..job_for("norte"), progress: :under_way(0) })
+  book(edit before, "a", 8)
+  before.jobs.put("b", job_for("norte"))
+  before.breakdowns.put("b", Breakdown { turbine: "T0", since: -5 })
+  (change, crew) = (each(0..5), each("norte", "sur"))
+  is_saved = is_allowed(before, :controller, state => {
+    hand_over(edit state, "a", crew)
+    match change {
+      0 => cancel(edit state)
+      1 => edit_job(edit state, job => job.release())
+      2 => edit_job(edit state, job => job.is_repair = true)
+      3 => book(edit state, "b", 10)
+      else => state.end_breakdown("T0", 0)
+    }
+  })
+
+  expect is_saved == (crew == "norte")
+}
+
 test "no work is recorded until a controller has stopped the turbine" {
   before = with_job(job_for("norte"))
   expect is_allowed(before, :controller, state => edit_job(edit state, job => job.stop_turbine(0)))

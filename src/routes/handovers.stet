@@ -4,7 +4,7 @@ import json { Json }
 import settings
 import server/http { Request, Response }
 import server/verbs { Verbs }
-import /src/access { Controller, Tokens }
+import /src/access { Controller, Tokens, is_by }
 import /src/booking { clashes }
 import /src/hours { Hour, hour_of }
 import /src/job { Job }
@@ -37,6 +37,9 @@ fn check_crew_is_free(state: State, id: Str, handed: Job, now: Hour) {
 
 fn hand_over(controller: Controller, request: Request, id: Str, sent: Handover) -> Response {
   response = database.write(request, controller.caller, (state, tx) => {
+    // The proof of rule 10 can't see who was admitted to the route.
+    if not is_by(tx, :controller) { panic("only a controller is admitted") }
+
     if not settings.Given<Tokens>.get().has_crew(sent.crew) {
       fail error.with_field(error.bad_request("must be the name of a crew with a token"), "crew")
     }
