@@ -118,6 +118,37 @@ pub fn broken_hours(
   Span { start: breakdown.since, end }
 }
 
+// Whichever crew has a job, it stops its turbine for the same hours.
+pub proof fn stop_ignores_crew(
+  job: Job,
+  crew: Text,
+  forecast: Forecast,
+  now: Hour,
+  period: Period,
+) {
+  claim stopped_hours(Job { ..job, crew }, forecast, now, period)
+    == stopped_hours(job, forecast, now, period)
+}
+
+// So does a breakdown, whichever crew has its repair.
+pub proof fn breakdown_ignores_crew(
+  breakdown: Breakdown,
+  repair: Job,
+  crew: Text,
+  forecast: Forecast,
+  now: Hour,
+  period: Period,
+) {
+  claim {
+    handed = Job { ..repair, crew }
+    if broken_hours(breakdown, repair, forecast, now, period) returns _
+        and broken_hours(breakdown, handed, forecast, now, period) returns _ {
+      broken_hours(breakdown, handed, forecast, now, period)
+        == broken_hours(breakdown, repair, forecast, now, period)
+    }
+  }
+}
+
 pub fn hourly_loss(points: PowerTable, forecast: Forecast, hour: Hour) -> Output {
   claim match forecast.expected(hour) {
     some(wind) => is_output(points, wind, result)
