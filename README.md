@@ -70,8 +70,8 @@ A booking's `mark` is `sound`, or `unworkable` with a `problem` of `too_windy`, 
 `missed` or `forbidden_pause`. A job is unplaced for `no_window`, `crew_busy` or `too_late`, which
 means that it isn't a repair, its turbine isn't stopped for it, and even calm couldn't now meet its
 `finish_by`. A refusal has an `error` code and a `message`. A write may have an `idempotency-key`
-header, which makes it safe to repeat for a day. A repeat changes nothing, and any marks in its reply
-are the latest.
+header, which makes it safe to repeat for a day. A repeat changes nothing, and any marks and crews in
+its reply are the latest.
 
 On a stopped turbine, a crew has one hour from a stage's booked end to report it, before it's `missed`.
 The service can't tell a late report from late work. The next stage keeps its booked hours, so a crew

@@ -4,9 +4,9 @@ import server/access_test { Customer }
 import server/request_search
 import server/scenarios { Reply, kill, start, wait }
 import ./farm {
-  add_job, at, book_at, booking_body, broken, controller, crew, end_breakdown, forecast_body,
-  hand_to, job_body, planner, power_table, record_breakdown, report_done, status_of, stop_for,
-  upload, with_farm, with_server,
+  add_job, at, book_at, booking_body, broken, controller, crew, crew_body, crew_of, end_breakdown,
+  forecast_body, hand_to, job_body, planner, power_table, record_breakdown, report_done, status_of,
+  stop_for, upload, with_farm, with_server,
 }
 
 with scenarios
@@ -83,6 +83,7 @@ fn send_writes(count: Int, id: Str, other: Text) -> List<Reply> {
       planner(),
       controller(),
       crew(),
+      controller(),
     ][step].with_header("idempotency-key", "step-{step}")
     match step {
       0 => client.post("/bookings", booking_body([(copy id, [12, 13])]))
@@ -91,7 +92,8 @@ fn send_writes(count: Int, id: Str, other: Text) -> List<Reply> {
       3 => client.post("/jobs/{id}/stages/1/done", "")
       4 => client.put("/forecast", forecast_body([(11, 20, 5)]))
       5 => client.delete("/jobs/{other}/booking")
-      else => client.post("/jobs/{other}/cancel", "")
+      6 => client.post("/jobs/{other}/cancel", "")
+      else => client.put("/jobs/{id}/crew", crew_body("sur"))
     }
   })
 }
@@ -101,7 +103,7 @@ test "no repeated write shows a booking as sound once it isn't" {
     _ = upload([(11, 20, 5)])
     id = add_job("norte", "T1", [(1, 10, true), (1, 10, true)])
     other = add_job("norte", "T2", [(1, 10, true)])
-    count = each(1..=7)
+    count = each(1..=8)
     first = send_writes(count, id, other)
     expect first.all(reply => reply.status() is 200 | 204) and first[0].body.contains(`"sound"`)
 
@@ -114,6 +116,22 @@ test "no repeated write shows a booking as sound once it isn't" {
     for index, repeat in send_writes(count, id, other) {
       expect repeat.status() == first[index].status() and not repeat.body.contains(`"sound"`)
     }
+  })
+}
+
+test "no repeated write names a job's old crew, or hands it back" {
+  with_farm(() => {
+    _ = upload([(11, 20, 5)])
+    id = submit_once(0).text_at("id")
+    sender = controller().with_header("idempotency-key", "keep")
+    expect sender.put("/jobs/{id}/crew", crew_body("norte")).status() == 200
+    expect hand_to(id, "sur").status() == 200
+
+    submitted = submit_once(0)
+    expect submitted.status() == 201 and submitted.contains("x-already-done")
+    expect submitted.text_at("id") == id and submitted.text_at("crew") == "sur"
+    expect sender.put("/jobs/{id}/crew", crew_body("norte")).text_at("crew") == "sur"
+    expect crew_of(id) == "sur" and crew().get("/jobs").int_at("jobs.size") == 1
   })
 }
 

@@ -95,7 +95,7 @@ fn submit(crew: Crew, request: Request, new: NewJob) -> Response {
     finish_by: new.finish_by?.hour,
   }
 
-  database.write(request, crew.caller, (state, tx) => {
+  response = database.write(request, crew.caller, (state, tx) => {
     check_possible(job, hour_of(tx.now))
     if not state.turbines.has(job.turbine) {
       fail error.with_field(error.bad_request("has no power table"), "turbine")
@@ -105,6 +105,12 @@ fn submit(crew: Crew, request: Request, new: NewJob) -> Response {
     state.jobs.insert(id, job)
     Created(reply_for(state, id, tx.now)).respond()
   })
+
+  // A repeated request gets the first one's reply, unless that no longer names the job's crew.
+  if not response.is_repeat or response.status != 201 { return response }
+  first = json.parse(response.bytes() else panic("the reply has no secret in it"))
+  latest = reply_for(database.state(), first.at("id").text(), Clock.now())
+  if latest.crew == crew.caller.id { response } else { Created(latest).respond().as_repeat() }
 }
 
 fn cancel(caller: SignedIn<Text>, request: Request, id: Str) -> Response {
