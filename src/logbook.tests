@@ -4,7 +4,7 @@ import random
 import server/scenarios { kill, start, wait }
 import ./farm {
   add_job, at, book_at, controller, crew, end_breakdown, expect_breakdown_kwh, expect_stops,
-  record_breakdown, report_done, stop_for, stops_between, upload, with_farm,
+  hand_to, record_breakdown, report_done, stop_for, stops_between, upload, with_farm,
 }
 
 with scenarios
@@ -112,6 +112,37 @@ fn Logbook.act_on_turbine(edit self, edit rng: random.Rng) {
   edit outage = @outages[open else @outages.size - 1]
   if since is some(hour) { outage.since = hour }
   if repair is not none { outage.repair = repair }
+}
+
+fn Entry.follows_no_pause(self) -> Bool { @done > 0 and not @stages[@done - 1].2 }
+
+// A controller hands an open job to the other crew.
+fn Logbook.hand_over(edit self, edit rng: random.Rng) {
+  open = @jobs.filter(job => job.closed_in is none)
+  job = rng.choice(open) else return
+  name = if job.crew == "norte" { "sur" } else { "norte" }
+  theirs = open.filter(other => other.crew == name)
+  overlaps = @check_booking(job) is some((first, end, _)) and theirs.any(other => {
+    @check_booking(other) is some((other_first, other_end, _))
+      and first < other_end
+      and other_first < end
+  })
+
+  (shown, stops) = (crew().get("/jobs/{job.id}").body, stops_between(1, none).body)
+  reply = hand_to(job.id, name)
+  expect stops_between(1, none).body == stops
+  if reply.status() != 200 {
+    // The logbook doesn't know which hours a job is due in, but only whether it may be due.
+    expect overlaps or job.follows_no_pause() or theirs.any(other => other.follows_no_pause())
+    expect reply.text_at("error") == "crew_busy" and crew().get("/jobs/{job.id}").body == shown
+    return
+  }
+
+  expect not overlaps and reply.body == shown.replace("\"{job.crew}\"", "\"{name}\"")
+  expect report_done(job.id, job.done + 1, job.crew).status() == 403
+  for edit entry in @jobs {
+    if entry.id == job.id { entry.crew = name }
+  }
 }
 
 // Returns the first hour of the job's booking, the hour after its last, and whether it's sound.
@@ -233,14 +264,16 @@ fn Logbook.step(edit self, edit rng: random.Rng) {
 
 test "marks, crews and losses agree with a logbook, whatever is done" {
   set_time_limit(5m)
-  seed = each(0..40)
-  has_breakdowns = seed >= 24  // They can hide a job's stop, so most runs have none.
+  seed = each(0..56)
+  has_breakdowns = 24 <= seed < 48  // They can hide a job's stop, so most runs have none.
+  has_handovers = seed >= 40
   var rng = random.new(seed), periods = random.new(100 + seed)
   with_farm(() => {
     var logbook = Logbook {}
     logbook.forecast(edit rng)
     for _ in 0..60 {
       if has_breakdowns and rng.below(4) == 0 { logbook.act_on_turbine(edit rng) }
+      if has_handovers and rng.below(3) == 0 { logbook.hand_over(edit rng) }
       logbook.step(edit rng)
       logbook.check(1, none)
 

@@ -143,6 +143,7 @@ type Event =
   | confirm_plan
   | start_work
   | report
+  | hand_over(Few)
   | pass(Few)
 
 type Events = List<Event> where it.size <= 25
@@ -192,6 +193,12 @@ test "whatever has happened, the plan can be confirmed, and loses what it said" 
         :start_work => for (id, _, _) in jobs_that_are("booked") { _ = stop_for(id) }
         :report => for (id, name, stage) in jobs_that_are("under_way") {
           expect report_done(id, stage, name).status() == 200
+        }
+        :hand_over(index) => {
+          open = ["under_way", "booked", "waiting"].flat_map(status => jobs_that_are(status))
+          (id, name, _) = open.get(index) else continue
+          reply = hand_to(id, if name == "sur" { "norte" } else { "sur" })
+          expect reply.status() == 200 or reply.text_at("error") == "crew_busy"
         }
         :pass(hours) => wait(1h * (hours + 1))
       }
