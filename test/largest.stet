@@ -1,7 +1,7 @@
 // Runs the largest farm that the limits allow through the built server: 500 turbines with 200
 // points each, 744 hours of forecast, and 500 open jobs of 20 stages. Then it kills the server, and
-// checks that the bookings were really on the disk. Last, it plans as many dismantled jobs,
-// and as many repairs of turbines that have been broken for a year.
+// checks that the bookings were really on the disk. Last, it plans as many dismantled jobs, which
+// are all handed to other crews, and as many repairs of turbines that have been broken for a year.
 import exec
 import json
 import settings
@@ -9,11 +9,11 @@ import web
 
 fn token(role: Str) -> Text { "{role}-0123456789abcdef" }
 
-const crew_count = 50
+const crew_count = 50  // One more has a token, and submits nothing.
 
 fn start() -> exec.Child {
   program = settings.program("PROGRAM") else panic("PROGRAM isn't set")
-  crews = List.filled_by(crew_count, number => "crew{number}:{token("crew{number}")}")
+  crews = List.filled_by(crew_count + 1, number => "crew{number}:{token("crew{number}")}")
   options = exec.Start {
     output: :pipe,
     error: :discard,
@@ -90,11 +90,30 @@ fn for_each_job(plan: json.Doc, method: Str, action: Str) {
   }
 }
 
+// Hands each crew's jobs to the next, beginning with the last crew, so that the next is always
+// free.
+fn hand_all_over(plan: json.Doc) {
+  from = Clock.now().round_down(1h)
+  stops = year_of_stops(from).root().json()
+  for number in reverse 0..crew_count {
+    body = json.object().put("crew", "crew{number + 1}").finish()
+    for proposal in plan.at("proposals").items() {
+      if proposal.at("crew").text() != "crew{number}" { continue }
+      id = proposal.at("job").text()
+      _ = client("controller")
+        .request("/jobs/{id}/crew", web.Request { method: "PUT", body: :json(body) })
+    }
+  }
+
+  if year_of_stops(from).root().json() != stops { panic("a handover changed the stops") }
+}
+
 fn check_dismantled() {
   add_jobs()
   booked = upload_forecast(0)
   _ = client("controller").post("/bookings", :json(booked.root().json()))
   for_each_job(booked, "POST", "stop-turbine")
+  hand_all_over(booked)
   for_each_job(booked, "DELETE", "booking")
 
   year = year_of_stops(Clock.now().round_down(1h))
