@@ -43,9 +43,9 @@ Handing a job over
   exists and is open. Naming the crew that has the job then changes nothing, and is never `crew_busy`.
 - It's refused as `crew_busy` if the job's booking shares an hour with one of the new crew's, even if
   either is unworkable or the hour has passed.
-- So it is if the job is booked in hours that the new crew is kept for (below), or they're booked in
-  hours that it would keep them for. As in a confirmation, a booked job that's being worked on, or is
-  due as soon, may have those hours.
+- It's also refused if the job has any booking in hours that the new crew is kept for (below), or they
+  have one in hours that it would keep them for. As in a confirmation, a job that's being worked on, or
+  is due as soon, may have those hours, and the other one then waits.
 
 Planning
 - The service never moves a booking by itself. It proposes, and a controller confirms.

@@ -5,8 +5,8 @@ that sacrifice the least electricity.
 
 A **planner** uploads power tables and hourly forecasts. **Crews** submit jobs as stages. The service
 proposes times, combines jobs on the same turbine and estimates the lost production. A **controller**
-confirms the bookings, stops the turbines and records their breakdowns. [NOTES.md](NOTES.md) has the
-rules, and the decisions that the spec left open.
+confirms the bookings, stops the turbines, records their breakdowns and hands jobs to other crews.
+[NOTES.md](NOTES.md) has the rules, and the decisions that the spec left open.
 
 ## Running it
 
@@ -89,7 +89,11 @@ for hundreds of crews and a forecast of a few hours.
 
 A plan moves no sound booking, even for a repair. So a repair's proposal, or its entry in `unplaced`,
 has `delayed_by`: the ids of the jobs whose sound bookings hold its crew in the window that would end
-it soonest. A controller can release those and ask again.
+it soonest. A controller can release those and ask again, or hand them or the repair to another crew.
+
+A job keeps its booking when it's handed over, so the new crew has to be free for it. The request gets
+409 `crew_busy` if that booking overlaps one of theirs, even an unworkable one, or if they'd be booked
+away from a job that has to go on. A controller can release the booking that's in the way and ask again.
 
 A farm may have 500 turbines, with 200 points in a power table, and 500 open jobs of 20 stages. A
 forecast may reach 31 days ahead, and `/stops` covers up to 366 days at a time.
@@ -127,6 +131,8 @@ store's word for its tables.
   for its wind, or the highest output if it has no forecast (`hourly_loss`).
 - (5) Two bookings whose stages are in order clash exactly when they need the same crew in the same
   hour (`clashes`).
+- (11) A job's stop, and the hours of a breakdown that it repairs, are the same whichever crew has it
+  (`stop_ignores_crew`, `breakdown_ignores_crew`).
 
 **Proved of every route** (4, 6, 9): no stage is recorded, and no job is finished, until a controller has
 stopped the turbine. From then on the job keeps its turbine, and no stage is dropped. The stop lasts
@@ -134,11 +140,16 @@ until the last stage or a controller's cancel, and the closed job records all of
 removed or moved to another turbine. One that ends keeps its `since`, lasts at least through the current
 hour, and never changes again.
 
+**Also proved of every route** (10, 11): only a controller changes a job's crew, and only the crew that
+has a job records its stages. A change that hands a job over alters nothing else about any job, and no
+breakdown or forecast.
+
 **Checked on every change** to the stored data, whichever route makes it (1, 2, 5, 9): a new booking
-passes `refusal`, only a controller makes or releases one, no crew is put in two places or booked away
-from a job that has to go on, and only a report or a new booking changes when a job is due to go on.
-Only a controller records a breakdown or names its repair, only a controller or the end of that repair
-ends it, and only a broken turbine has a repair. The roles that may change each table are checked too.
+passes `refusal`, only a controller makes or releases one, no booking or handover puts a crew in two
+places or books it away from a job that has to go on, and only a report or a new booking changes when a
+job is due to go on. Only a controller records a breakdown or names its repair, only a controller or
+the end of that repair ends it, and only a broken turbine has a repair. The roles that may change each
+table are checked too.
 
 **Only tested:**
 - (7) That workable times are found, and that an optimal plan loses the least, for its repairs and
@@ -146,9 +157,11 @@ ends it, and only a broken turbine has a repair. The roles that may change each 
   which have sound and unworkable bookings, dismantled and broken turbines, nights and dates
   (src/plan.tests). So are `delayed_by`, and searches that are cut short (src/schedule.tests).
 - (3, 4, 9) Which jobs, breakdowns, period, forecast and power table a list, a plan or an estimate is
-  made from, `breakdown_kwh`, the marks in an upload's reply, and the JSON. Random days of work and
-  breakdowns are compared with a logbook, hour by hour (src/logbook.tests). That a repeated write shows
-  the latest marks is tested in src/main.tests.
+  made from, `breakdown_kwh`, the marks in an upload's reply, and the JSON. Random days of work,
+  breakdowns and handovers are compared with a logbook, hour by hour (src/logbook.tests). That a
+  repeated write shows the latest marks and crews is tested in src/main.tests.
+- Which handovers are accepted, and that plans and replies then treat the job as the new crew's
+  (src/routes/handovers.tests).
 - Which `since` and `repair` are accepted, and that a repair's last report does end its breakdown, in
   that hour (src/routes/breakdowns.tests).
 - (2) That a plan keeps a crew for a stage that's being worked on, is in the hour for its report or is
