@@ -104,19 +104,22 @@ The numbers are those of the rules in NOTES.md. Proofs are about calls that retu
 store's word for its tables.
 
 **Proved,** for every input to the function that decides it:
-- (1, 2) Times are accepted for a job exactly when each hour of each stage has a forecast at or below
-  that stage's limit, the stages are in order and pause only where they may, and they keep to the
-  job's dates and shift, except that a repair or a dismantled job may pass its `finish_by`
-  (`refusal`). A stage can only have an hour that has begun by keeping its booked time. After a
-  finished stage that allows no pause, the next can't be put off past both the hour that it's due in
-  and the first that's workable, unless the weather rules out the hour that it's due in (`is_put_off`).
+- (1, 2) Times suit a job exactly when all of these hold (`refusal`, `is_put_off`). A confirmation also
+  needs a free crew, which is checked on every change (below).
+  - Each hour of each stage has a forecast at or below that stage's limit.
+  - The stages are in order, and pause only where they may.
+  - They keep to the job's shift and dates. A repair or a dismantled job may pass its `finish_by`.
+  - No stage is given an hour that has begun, unless it's keeping its booked time.
+  - After a finished stage that allows no pause, the next isn't put off. It starts by the hour that it's
+    due in, or else in the first workable one. If the weather rules out the due hour, it may wait longer.
 - (1, 3) Saving a forecast replaces every hour to come and no past one, and reading it back gives each
   hour its stored wind (`replace_forecast`, `forecast_around`). A proposal that's accepted is stored
   with the times that it asked for, and the stored winds allow them (`book`).
-- (3, 8) A booking is marked sound exactly when each hour of each stage that's left has such a forecast,
-  it isn't missed, and its next stage isn't put off in that way. It's missed exactly when its first
-  hour has ended with the turbine running, or an hour has passed since its next stage's booked end
-  (`mark`). A job's reply is given that mark (`job_reply`).
+- (3) A booking is sound exactly when the forecast allows each hour of each stage that's left, it isn't
+  missed, and its next stage isn't put off (`mark`). A job's reply says `sound` just then (`job_reply`).
+- (8) A booking is missed exactly when its first hour has ended before a controller stopped the turbine
+  for that job, or an hour has passed since its next stage's booked end (`mark`). A stop for another
+  job doesn't count, and nor does a breakdown.
 - (4) A sound booking stops its turbine from its first stage to its last, with the pauses, and for no
   longer. A dismantled turbine is stopped from when a controller said so to the end of its sound
   booking, and always in the current hour. With no sound booking, it's stopped to the period's
@@ -134,32 +137,39 @@ store's word for its tables.
 - (11) A job's stop, and the hours of a breakdown that it repairs, are the same whichever crew has it
   (`stop_ignores_crew`, `breakdown_ignores_crew`).
 
-**Proved of every route** (4, 6, 9): no stage is recorded, and no job is finished, until a controller has
-stopped the turbine. From then on the job keeps its turbine, and no stage is dropped. The stop lasts
-until the last stage or a controller's cancel, and the closed job records all of it. No breakdown is
-removed or moved to another turbine. One that ends keeps its `since`, lasts at least through the current
-hour, and never changes again.
+**Proved of every route:**
+- (6) No stage is recorded, and no job is finished, until a controller has stopped the turbine for it.
+- (4) From then on the job keeps its turbine, and no stage is dropped. The stop lasts until the last
+  stage is reported or the job is canceled, and the job records all of it when it closes.
+- (9) No breakdown is removed or moved to another turbine. One that ends keeps its `since`, lasts at
+  least through the current hour, and never changes again.
+- (10) Only a controller changes a job's crew, and only the crew that has a job records its stages.
+- (11) A handover changes nothing else about any job, and no breakdown or forecast.
 
-**Also proved of every route** (10, 11): only a controller changes a job's crew, and only the crew that
-has a job records its stages. A change that hands a job over alters nothing else about any job, and no
-breakdown or forecast.
+These proofs rely on src/access.stet, which is only tested. It decides who is a controller, whether a
+caller is a job's crew, and that only a controller may cancel once the turbine is stopped.
 
-**Checked on every change** to the stored data, whichever route makes it (1, 2, 5, 9): a new booking
-passes `refusal`, only a controller makes or releases one, no booking or handover puts a crew in two
-places or books it away from a job that has to go on, and only a report or a new booking changes when a
-job is due to go on. Only a controller records a breakdown or names its repair, only a controller or
-the end of that repair ends it, and only a broken turbine has a repair. The roles that may change each
-table are checked too.
+**Checked on every change** to the stored data, whichever route makes it:
+- (1, 2) A new booking's times suit its job, and only a controller makes or releases one.
+- (5) No booking or handover puts a crew in two places.
+- (2) Nor does one book a crew away from a job that has to go on, except for a job that's being worked
+  on or is due as soon. Only a report or a new booking changes when a job is due.
+- (4) No job is removed, and a closed one never changes, so its stop is kept.
+- (9) Only a controller records a breakdown or names its repair. Only a controller or the end of that
+  repair ends it, and only a broken turbine has a repair.
+- Each table is changed only by the roles that may change it.
 
 **Only tested:**
 - (7) That workable times are found, and that an optimal plan loses the least, for its repairs and
   dismantled jobs and for its waiting ones. Both are compared with trying every choice on small farms,
   which have sound and unworkable bookings, dismantled and broken turbines, nights and dates
-  (src/plan.tests). So are `delayed_by`, and searches that are cut short (src/schedule.tests).
+  (src/plan.tests). So are `delayed_by`, and searches that are cut short (src/schedule.tests). A plan
+  that isn't `optimal` can leave out jobs that would fit (bug 1 in [REVIEWS.md](REVIEWS.md)).
 - (3, 4, 9) Which jobs, breakdowns, period, forecast and power table a list, a plan or an estimate is
-  made from, `breakdown_kwh`, the marks in an upload's reply, and the JSON. Random days of work,
-  breakdowns and handovers are compared with a logbook, hour by hour (src/logbook.tests). That a
-  repeated write shows the latest marks and crews is tested in src/main.tests.
+  made from, `breakdown_kwh`, the marks in an upload's reply, the `problem` that a reply gives, and
+  the JSON. Random days of work, breakdowns and handovers are compared with a logbook, hour by hour
+  (src/logbook.tests). That a repeated write shows the latest marks and crews is tested in
+  src/main.tests.
 - Which handovers are accepted, and that plans and replies then treat the job as the new crew's
   (src/routes/handovers.tests).
 - Which `since` and `repair` are accepted, and that a repair's last report does end its breakdown, in
