@@ -72,3 +72,55 @@ README.md or NOTES.md allows each of these. Each was tried, and could hurt someo
   which was then seen in a scene of the unchanged program.
 - In a copy, `is_by_its_crew` was made to let sur report any job, and `may_cancel` to let a crew cancel
   after the stop. All 78 claims were still proved, so README.md now says that those are only tested.
+
+## 2027-01-07, of 80e3508
+
+No new bug. The code is the same as above, so bugs 1 and 2 are still there. The cases start as those do.
+
+### For the owner to decide
+NOTES.md or README.md allows each of these, but each could hurt someone. The numbers go on from those
+above. The first example in each of 9 to 12 was seen in a scene of the unchanged program, and the rest
+on a copy whose hour could be set.
+
+9. **A dismantled turbine can wait for days while plans give its crew routine work.** The wind is 5 all
+   week. A on T1 has two stages of 2 hours with no pause between, booked at 11:00 and 13:00. The crew also
+   has B from 16:00 to 20:00, and C all Tuesday. Only A's first stage is done. At 16:10 the plan calls A
+   `crew_busy`, says `optimal`, and gives Wednesday, the crew's first free day, to a new 12-hour job.
+   Booking A on Wednesday gets 409 `forbidden_pause`. Once that plan is confirmed, A is still `crew_busy`
+   on Tuesday evening. Releasing a booking is the way out, but only a repair is told which one.
+10. **A stop can't be undone without canceling the job.** T1 is stopped for a 2-hour job at 11:00, and
+    before any work the forecast changes to 15 m/s until 08:00 on Thursday. The turbine is whole, but
+    counts as dismantled, and the plan estimates 105,000 kWh. To let it run, the job has to be canceled
+    and typed in again.
+11. **A forecast has no age.** Sending an older, calm one after one of 25 m/s makes a booking `sound`
+    again, and its turbine can be stopped. If uploads cease, a job is still confirmed as `sound` on a
+    forecast that's 20 days old, and no reply says when it was made. Uploading yesterday's hours alone
+    gets 200, and wipes every hour to come.
+12. **A repair starts days early for no gain, and costs another job its date.** The wind is 12, but 9
+    from 11:00 to 13:00 on Monday, and 5 from 08:00 on Thursday. T1's repair has 1 hour with a limit of
+    15, a pause, and 2 hours with a limit of 8. B on T2 takes 2 hours, and has to finish by the end of
+    Wednesday. The plan starts the repair at 11:00, calls B `crew_busy` and says `optimal`. Starting it on
+    Wednesday evening ends it in the same hour, at the same loss, and leaves B its only window. With such
+    a repair, four dated jobs and random weather, 18 of 59 plans left out a job that a later start
+    would have let in. The crew is free again once the first stage is reported, which may be too late.
+13. **Two jobs on one turbine keep no order,** though NOTES.md says that work which leaves it whole in
+    between should be two jobs. If the second needs Tuesday's calm, the first can be put on Wednesday.
+14. **A power table that ends at the rated wind makes a gale look free.** With the points (3, 0) and
+    (13, 2000), a job with a limit of 15 is put in two hours of 14 m/s rather than 5, at 0 kWh.
+
+### What else was tried, and held
+- On the built server: data saved by 67452b6 and 347cc87 and opened by this version, each of the store's
+  files cut short, damaged or removed, two servers on one folder, 40 plans at once, and plans during
+  uploads. Also winds such as 10.004 and 1e1, other spellings of a time, odd turbine ids, and one name
+  in two roles.
+- 80 farms of 500 jobs, with repairs, dismantled jobs or a mixture. Each plan took under a second, and
+  could be confirmed. A confirmation whose reply is over 1 MiB, as for 500 jobs of 20 stages, gets 409
+  `already_done` when it's repeated under its idempotency key. That's the server library's limit.
+- The rest ran on the copy. For 994 small farms, some across a clock change, a separate search of every
+  choice agreed with the plan on the jobs kept, the loss, the ties, `delayed_by` and the estimate.
+- For 20 to 80 jobs, plans that weren't `optimal` were usually within 5% of the best that a longer
+  search found. The worst lost 1,375 kWh where 1,087 was possible.
+- 1,800 random runs, 300 of them with the clock set back, tried to book by hand what a plan had left
+  out, and to confirm parts of plans. They found only bug 2, three times.
+- A year of 10,980 finished jobs. Its losses matched a separate count, whole and in pieces, and paging
+  gave each job once.
