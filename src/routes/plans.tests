@@ -444,3 +444,48 @@ test "a repair is delayed by its crew's sound bookings in its shortest window, e
     expect too_windy.json_at("unplaced.0.delayed_by") == "[]"
   })
 }
+
+// Adds jobs of four hours for norte, each on a turbine of its own. Returns their ids.
+fn backlog(count: Size) -> List<Text> {
+  List.filled_by(count, number => {
+    _ = planner().put("/turbines/N{number}", power_table)
+    add_job("norte", "N{number}", [(4, 10, true)])
+  })
+}
+
+// The time at which a plan proposes to begin each job, by the job's id.
+fn proposed_starts(plan: Reply) -> Map<Text, Text> {
+  Map.of_pairs(List.filled_by(plan.int_at("proposals.size"), index => {
+    (plan.text_at("proposals.{index}.job"), plan.text_at("proposals.{index}.stages.0.start"))
+  }))
+}
+
+test "jobs that just fill a crew's days are all placed, though cheap hours lie across them" {
+  set_time_limit(120s)
+  with_farm(() => {
+    (days, lost) = each((3, 24_000), (7, 56_000))
+    midnights = List.filled_by(days, day => 24 * (day + 1))
+    _ = upload(midnights.flat_map(hour => [(hour, hour + 24, 8), (hour + 10, hour + 14, 4)]))
+    _ = backlog(3 * days)
+
+    plan = controller().get("/plan")
+    expect proposed_starts(plan).values().sorted()
+      == midnights.flat_map(hour => [at(hour + 8), at(hour + 12), at(hour + 16)])
+    expect plan.json_at("estimate.lost_kwh") == "{lost}.000"
+    expect controller().post("/bookings", plan.body).status() == 200
+  })
+}
+
+test "one crew's backlog doesn't cost another crew's job its only window" {
+  set_time_limit(120s)
+  with_farm(() => {
+    _ = upload([(24, 96, 8), (34, 38, 4)])
+    waiting = backlog(each(40, 400))
+    (a, b) = (add_job("sur", "T1", [(4, 10, true)]), add_job("sur", "T2", [(4, 5, true)]))
+
+    plan = controller().get("/plan")
+    starts = proposed_starts(plan)
+    expect starts.keys() == waiting[..9] + [a, copy b] and starts.get(b) == some(at(34))
+    expect plan.json_at("estimate.lost_kwh") == "32000.000"
+  })
+}
