@@ -1,12 +1,9 @@
 # Notes
 
 ## Open questions about the spec
-- **What should happen if the new crew isn't free for a job that's handed to it?** The ticket hands over
-  any open job with its booking, but that can break rule 5 or rule 2. Those handovers get 409
-  `crew_busy`, and the controller can release the booking that's in the way and ask again.
-- **Should an unworkable booking give way to a handover, as it does to a confirmation?** It doesn't,
-  since a handover changes only the crew. It can't stay either, since a later forecast or a late report
-  could make it sound, so the handover is refused. It could be released, and listed in the reply.
+- **May the times of repairs and dismantled jobs cost a waiting job its place?** Rule 12 says that no
+  waiting job is left out to save electricity, but rule 7 gives those jobs the times that lose the least,
+  and fits the waiting ones around them. Rule 7 is kept, so rule 12 is about the hours that they leave.
 
 ## Rules that must always hold
 1. No stage is confirmed in an hour whose forecast is missing or above its limit.
@@ -27,6 +24,7 @@
    hour is charged once.
 10. Only a controller changes a job's crew, and only its present crew reports its stages.
 11. Handing a job over never ends or shortens its turbine's stop.
+12. No waiting job is left out to save electricity, or because of another crew's waiting jobs.
 
 ## Other rules
 Crews
@@ -42,7 +40,7 @@ Handing a job over
 - The name has to be exactly that of a crew with a token. That's checked first, and then that the job
   exists and is open. Naming the crew that has the job then changes nothing, and is never `crew_busy`.
 - It's refused as `crew_busy` if the job's booking shares an hour with one of the new crew's, even if
-  either is unworkable or the hour has passed.
+  either is unworkable or the hour has passed. No booking is released to make way for it.
 - It's also refused if the job has any booking in hours that the new crew is kept for (below), or they
   have one in hours that it would keep them for. As in a confirmation, a job that's being worked on, or
   is due as soon, may have those hours, and the other one then waits.
@@ -59,7 +57,9 @@ Planning
 - Repairs and the other dismantled jobs get the times that lose the least between them, and the waiting
   jobs are fitted around those. A repair or a dismantled job may run past its `finish_by`.
 - If a crew can't do everything, the oldest repairs and dismantled jobs are kept. Of waiting jobs, the
-  earliest `finish_by` goes first, and then the oldest. A job is never left out to save electricity.
+  earliest `finish_by` goes first, and then the oldest.
+- A plan that isn't `optimal` keeps a crew's jobs at least as well, in that order, as giving each in turn
+  its earliest free window would.
 - Among plans that lose the same electricity, the one with fewer stopped hours wins. After that, the
   oldest repair or dismantled job starts as soon as it can, then the next oldest, and so on.
 - If the wind rules out a stage that has to follow an unreported one with no pause, the plan proposes

@@ -85,7 +85,16 @@ other dismantled jobs, and then the waiting ones. It has `"optimal": true` if th
 the last two groups finished, so that no other times for either lose less. That's usual for up to about
 eight jobs in each that are linked by crews or turbines. For more, it's the best that a limited search
 found, and every proposal in it is still workable. That takes a fraction of a second, or a few seconds
-for hundreds of crews and a forecast of a few hours.
+for a crew with hundreds of jobs too many, or for hundreds of crews and a forecast of a few hours.
+
+Which of a crew's jobs are kept is settled before any price is looked at, and whatever other crews have
+waiting. They're kept at least as well as by giving each in turn, most urgent first, its earliest free
+window. These can still be left out as `crew_busy`:
+- A job that only fits if a more urgent one is left out, or a sound booking is moved.
+- A waiting job that only fits if the crew's repairs and dismantled jobs are given other times.
+- In a plan that isn't `optimal`, a job that only fits if several of its crew's others change places, in
+  a way that the limited search didn't find. The cheaper times that are then chosen can happen to leave
+  it room, and it's proposed once those are confirmed.
 
 A plan moves no sound booking, even for a repair. So a repair's proposal, or its entry in `unplaced`,
 has `delayed_by`: the ids of the jobs whose sound bookings hold its crew in the window that would end
@@ -163,8 +172,10 @@ caller is a job's crew, and that only a controller may cancel once the turbine i
 - (7) That workable times are found, and that an optimal plan loses the least, for its repairs and
   dismantled jobs and for its waiting ones. Both are compared with trying every choice on small farms,
   which have sound and unworkable bookings, dismantled and broken turbines, nights and dates
-  (src/plan.tests). So are `delayed_by`, and searches that are cut short (src/schedule.tests). A plan
-  that isn't `optimal` can leave out jobs that would fit (bug 1 in [REVIEWS.md](REVIEWS.md)).
+  (src/plan.tests). So are `delayed_by`, and searches that are cut short (src/schedule.tests).
+- (12) That crowded farms keep the same jobs at any prices and with or without other crews, and at least
+  as well as by earliest windows (src/schedule.tests). Which jobs a crew keeps is also compared with
+  trying every order (src/fit.tests).
 - (3, 4, 9) Which jobs, breakdowns, period, forecast and power table a list, a plan or an estimate is
   made from, `breakdown_kwh`, the marks in an upload's reply, the `problem` that a reply gives, and
   the JSON. Random days of work, breakdowns and handovers are compared with a logbook, hour by hour

@@ -2,6 +2,7 @@
 import ./board { Board }
 import ./booking { holds_crew }
 import ./breakdown { Breakdown }
+import ./fit { tightest }
 import ./forecast { Forecast }
 import ./hours { Hour, Span }
 import ./job { Job }
@@ -12,7 +13,8 @@ import ./search { Kind, Task }
 import ./stops { Period, broken_hours, hourly_loss, sound_span, stopped_hours }
 import ./windows { is_too_late, starts_in, windows_for }
 
-// This takes about a quarter of a second. Dismantled and waiting jobs have as many each.
+// This takes about a quarter of a second, and up to a second more if crews have more jobs than fit.
+// Dismantled and waiting jobs have as many each.
 const search_steps = 50_000_000
 
 pub type Obstacle = no_window | too_late | crew_busy
@@ -102,13 +104,6 @@ fn occupy(edit board: Board, numbers: Numbering, job: Job, forecast: Forecast, n
   }
 }
 
-// Of the windows that end in the same hour, only the last to start is worth trying.
-fn shortest(windows: [Span]) -> List<Span> {
-  var kept = windows.reversed()
-  kept.dedup_by(window => window.end)
-  kept.reversed()
-}
-
 fn obstacle(job: Job, windows: [Span], now: Hour) -> Obstacle {
   if not windows.is_empty() { return :crew_busy }
   if is_too_late(job, now) { :too_late } else { :no_window }
@@ -130,15 +125,10 @@ fn Plan.add_cheapest(
   forecast: Forecast,
   now: Hour,
 ) {
-  tasks = jobs.map(((_, job)) => {
-    // A dismantled or broken turbine is stopped already, so a longer window costs it nothing more.
-    windows = windows_for(job, forecast, now)
-    useful = if kind is :dismantled { windows } else { shortest(windows) }
-    Task {
-      turbine: numbers.turbine(job),
-      crew: numbers.crew(job),
-      windows: useful.map(window => numbers.on_board(window)),
-    }
+  tasks = jobs.map(((_, job)) => Task {
+    turbine: numbers.turbine(job),
+    crew: numbers.crew(job),
+    windows: windows_for(job, forecast, now).map(window => numbers.on_board(window)),
   })
 
   found = schedule(kind, tasks, board, search_steps)
@@ -157,7 +147,7 @@ data Held { job: Text, crew: Text, span: Span }
 
 // The jobs that hold a repair's crew in the window that would end it soonest, earliest first.
 fn in_the_way(repair: Job, bookings: [Held], forecast: Forecast, now: Hour) -> List<Text> {
-  window = shortest(windows_for(repair, forecast, now)).first() else return []
+  window = tightest(windows_for(repair, forecast, now)).first() else return []
   bookings
     .filter(held => held.crew == repair.crew and held.span.overlaps(window))
     .sorted_by(held => held.span.start)

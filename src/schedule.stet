@@ -1,6 +1,8 @@
 // Chooses windows for a whole farm's tasks. Trying every plan can take for ever, so this makes a
-// good one by small moves, and then spends the steps that are left on trying to beat it.
+// good one by small moves, and then spends the steps that are left on trying to beat it. No move
+// adds or drops a task.
 import ./board { Board }
+import ./fit { Fit, fit, tightest }
 import ./hours { Span }
 import ./search { Kind, Search, Task }
 
@@ -11,16 +13,30 @@ pub data Schedule { chosen: List<Span?>, is_optimal: Bool }
 // One move may use this share of the steps, so that a hard one can't starve the others.
 const moves_per_budget = 50
 
-// The tasks are in order of urgency. Each gets its cheapest free window however few steps there
-// are.
+// Deciding which tasks are kept takes steps of its own. Each task brings its crew this share of the
+// budget, so that no crew can use up another's.
+const tasks_per_budget = 500
+
+// The tasks are in order of urgency. Which of them are kept is settled before any price is looked
+// at.
 pub fn schedule(kind: Kind, take tasks: List<Task>, take board: Board, max_steps: Int) -> Schedule {
-  var search = Search(kind, tasks, board)
+  fitted = fit_each_crew(tasks, board, max_steps / tasks_per_budget)
+
+  // A dismantled or broken turbine is stopped already, so a longer window costs it nothing more.
+  if kind is :waiting {
+    for edit task in tasks { task.windows = tightest(task.windows) }
+  }
+
+  var search = Search(kind, tasks, board), is_optimal = fitted.is_sure
   move_steps = max_steps / moves_per_budget
-  var is_optimal = true
-  for index in 0..search.tasks.size {
-    admission = admit(edit search, index, move_steps, max_steps / 2)
-    if admission is :unsure { is_optimal = false }
-    if admission is not :placed { search.leave_out(index) }
+  for index, place in fitted.places {
+    if place is none {
+      search.leave_out(index)
+    } else if search.chosen[index] is none
+        and not admit(edit search, index, move_steps, max_steps / 2) {
+      // The cheap places have left no room, so the crew starts from those that are known to fit.
+      search.reset_crew(search.tasks[index].crew, fitted.places)
+    }
   }
 
   improve(edit search, move_steps, max_steps * 3 / 4)
@@ -35,6 +51,19 @@ pub fn schedule(kind: Kind, take tasks: List<Task>, take board: Board, max_steps
   Schedule { chosen: search.chosen, is_optimal }
 }
 
+fn fit_each_crew(tasks: [Task], board: Board, steps_per_task: Int) -> Fit {
+  var all = Fit { places: List.filled(tasks.size, none) }
+  for crew, indexes in List.filled_by(tasks.size, index => index).group_by(it => tasks[it].crew) {
+    free = indexes.map(index => tasks[index].windows.filter(it => board.is_crew_free(crew, it)))
+    found = fit(free, steps_per_task)
+    for at, index in indexes { all.places[index] = found.places[at] }
+
+    if not found.is_sure { all.is_sure = false }
+  }
+
+  all
+}
+
 fn placed_where(search: Search, is_wanted: fn(Task) -> Bool) -> List<Size> {
   var found = List<Size>()
   for index, task in search.tasks {
@@ -44,22 +73,19 @@ fn placed_where(search: Search, is_wanted: fn(Task) -> Bool) -> List<Size> {
   found
 }
 
-type Admission = placed | impossible | unsure
-
-// Finds a task a place, and moves its crew's other tasks if it has to. None of those is dropped.
-fn admit(edit search: Search, index: Size, move_steps: Int, last_step: Int) -> Admission {
-  if search.place_cheapest(index) { return :placed }
+// Finds a task a cheap place, and moves its crew's other tasks if it has to. Returns false if it
+// finds none in time.
+fn admit(edit search: Search, index: Size, move_steps: Int, last_step: Int) -> Bool {
+  if search.place_cheapest(index) { return true }
 
   crew = search.tasks[index].crew
   others = placed_where(search, task => task.crew == crew)
-  if others.is_empty() or search.tasks[index].windows.is_empty() { return :impossible }
   for other in others {
-    if search.steps >= last_step { return :unsure }
-    if search.rearrange([index, other], move_steps).is_improved { return :placed }
+    if search.steps >= last_step { return false }
+    if search.rearrange([index, other], move_steps).is_improved { return true }
   }
 
-  outcome = search.rearrange(others + [index], move_steps)
-  if outcome.is_improved { :placed } else if outcome.is_complete { :impossible } else { :unsure }
+  search.rearrange(others + [index], move_steps).is_improved
 }
 
 fn are_linked(task: Task, other: Task) -> Bool {

@@ -288,3 +288,12 @@ pub fn Search.place_cheapest(edit self, index: Size) -> Bool {
   @place(index, window)
   true
 }
+
+// Moves all of a crew's tasks to these places, which it has to be free in. They're by task.
+pub fn Search.reset_crew(edit self, crew: Size, places: [Span?]) {
+  for index, place in places {
+    if @tasks[index].crew != crew { continue }
+    _ = @lift(index)
+    if place is some(window) { @place(index, window) }
+  }
+}
