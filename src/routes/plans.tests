@@ -489,3 +489,61 @@ test "one crew's backlog doesn't cost another crew's job its only window" {
     expect plan.json_at("estimate.lost_kwh") == "32000.000"
   })
 }
+
+// What a plan says of one job, as the path of its proposal or of its entry in `unplaced`.
+fn entry_for(plan: Reply, id: Str) -> Text {
+  for list in ["proposals", "unplaced"] {
+    for index in 0..plan.int_at("{list}.size") {
+      if plan.text_at("{list}.{index}.job") == id { return "{list}.{index}" }
+    }
+  }
+
+  panic("the plan doesn't have that job")
+}
+
+fn expect_held_up(id: Str, blocker: Text) -> Reply {
+  plan = controller().get("/plan")
+  expect plan.text_at("{entry_for(plan, id)}.reason") == "crew_busy"
+  expect plan.json_at("{entry_for(plan, id)}.delayed_by") == json.encode([blocker])
+  plan
+}
+
+test "a due job that's held up keeps its crew's first free window, and is told what to release" {
+  with_farm(() => {
+    for id in ["T3", "T4"] { _ = planner().put("/turbines/{id}", power_table) }
+
+    _ = upload([(10, 168, 5)])
+    a = add_job("norte", "T1", [(2, 10, false), (2, 10, true)])
+    (b, c) = (add_job("norte", "T2", [(4, 10, true)]), add_job("norte", "T3", [(12, 10, true)]))
+    expect book_at(a, [11, 13]).status() == 200
+    expect book_at(b, [16]).status() == 200 and book_at(c, [32]).status() == 200
+    _ = stop_for(a)
+    wait(2h + 50m)
+    _ = report_done(a, 1)
+    wait(3h)
+    _ = stop_for(b)
+    wait(20m)
+
+    d = add_job("norte", "T4", [(12, 10, true)])
+    expect proposed_starts(controller().get("/plan")).get(d) == some(at(80))
+    expect controller().post("/bookings", expect_held_up(a, b).body).status() == 200
+
+    // What a controller may confirm by hand hasn't changed.
+    expect book_at(a, [56]).text_at("error") == "forbidden_pause"
+    by_hand = add_job("norte", "T4", [(1, 10, true)])
+    expect book_at(by_hand, [56]).status() == 200
+    _ = controller().post("/jobs/{by_hand}/cancel", "")
+
+    wait(3h + 40m)
+    _ = report_done(b, 1)
+    _ = expect_held_up(a, c)
+
+    wait(12h)
+    _ = stop_for(c)
+    wait(12h)
+    _ = report_done(c, 1)
+    plan = controller().get("/plan")
+    expect proposed_starts(plan).get(a) == some(at(56))
+    expect plan.json_at("{entry_for(plan, a)}.delayed_by") == "[]"
+  })
+}
