@@ -173,6 +173,11 @@ fn World.due_hours(self, job: SmallJob) -> u64 {
 
 // Every booking that could be confirmed for the job, with the earliest first.
 fn World.choices(self, job: SmallJob) -> List<List<Int>> {
+  @workable_times(job).filter(starts => not @pauses_needlessly(job, starts[0]))
+}
+
+// These include the times that a job which is due could only get by waiting for them.
+fn World.workable_times(self, job: SmallJob) -> List<List<Int>> {
   var found = List<List<Int>>()
   for start in 0..hour_count {
     if job.second is none or not job.first.can_pause {
@@ -188,7 +193,6 @@ fn World.choices(self, job: SmallJob) -> List<List<Int>> {
       and job.keeps_its_hours(starts)
       and (job.is_awaited() or job.end(starts) <= (job.finish_by else hour_count))
       and @is_calm(job, starts)
-      and not @pauses_needlessly(job, starts[0])
   })
 }
 
@@ -317,7 +321,8 @@ fn World.check_first_jobs(self, plan: Plan, unsound: [Int]) -> Usage {
     } else {
       @expect_unplaced(plan, index)
       usage.stopped |= bits(job.turbine, now, hour_count)
-      kept |= @due_hours(job) | (free.map(starts => job.crew_hours(starts)) else 0)
+      next = @workable_times(job).first_where(it => others.plus(job, it) is not none)
+      kept |= @due_hours(job) | (next.map(starts => job.crew_hours(starts)) else 0)
       usage.busy |= kept
     }
   }
@@ -393,14 +398,14 @@ fn World.check_no_stage_is_broken_off(self, plan: Plan) {
   }
 }
 
-// The sound bookings that hold a repair's crew in the times that end soonest, and start last.
-fn World.delayed_by(self, repair: SmallJob) -> List<Text> {
-  best = @choices(repair).min_by(starts => (repair.end(starts), -starts[0])) else return []
+// The sound bookings that hold a job's crew in the times that end soonest, and start last.
+fn World.delayed_by(self, awaited: SmallJob) -> List<Text> {
+  best = @choices(awaited).min_by(starts => (awaited.end(starts), -starts[0])) else return []
   var found = List<Text>()
-  for hour in best[0]..repair.end(best) {
+  for hour in best[0]..awaited.end(best) {
     for index, job in @jobs {
       starts = job.booking() else continue
-      if job.crew == repair.crew and @is_sound(job) and starts[0] <= hour < job.end(starts) {
+      if job.crew == awaited.crew and @is_sound(job) and starts[0] <= hour < job.end(starts) {
         found.push_unique("{index}")
       }
     }
@@ -413,7 +418,7 @@ fn World.check_plan(self) -> Plan {
   plan = @real_plan()
   for index, job in @jobs {
     expect plan.delayed_by.get("{index}")
-      == if job.is_repair and not @is_sound(job) { some(@delayed_by(job)) } else { none }
+      == if job.is_awaited() and not @is_sound(job) { some(@delayed_by(job)) } else { none }
   }
 
   @check_no_stage_is_broken_off(plan)
@@ -613,4 +618,31 @@ test "and for a farm that has broken turbines, with repairs and without" {
   }
 
   expect seen.size == 7 and seen.values().all(count => count >= 50)
+}
+
+// One crew has all of the jobs, and the first is due, with a short booking in or near its hours.
+fn world_with_a_due_job(edit rng: random.Rng) -> World {
+  var world = busy_world(edit rng)
+  for edit job in world.jobs {
+    job.crew = 0
+    if rng.below(3) > 0 { job.rota = :around_the_clock }
+  }
+
+  for edit wind in world.winds { wind = min(wind, rng.below(5)) }
+
+  world.jobs[0].phase = :lifted(rng.below(4))
+  world.jobs[0].booked = none
+  world.jobs[1].second = none
+  world.jobs[1].booked = (2 + rng.below(2), 0)
+  world.made_possible()
+}
+
+test "and for a crew that's booked in the hours that a job has to go on in" {
+  var rng = random.new(6), held_up = 0
+  for _ in 0..3000 {
+    plan = world_with_a_due_job(edit rng).check_plan()
+    if plan.unplaced.get("0") == some(:crew_busy) and not plan.proposals.is_empty() { held_up += 1 }
+  }
+
+  expect held_up >= 200
 }
