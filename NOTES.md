@@ -4,6 +4,9 @@
 - **May the times of repairs and dismantled jobs cost a waiting job its place?** Rule 12 says that no
   waiting job is left out to save electricity, but rule 7 gives those jobs the times that lose the least,
   and fits the waiting ones around them. Rule 7 is kept, so rule 12 is about the hours that they leave.
+- **Should the window that's kept for a held-up job give way to one that's due later, in those hours?**
+  It doesn't, since the hours go to no job that goes after it. The later one is `crew_busy`, as its crew
+  is kept and not free, though a controller may still confirm it by hand.
 
 ## Rules that must always hold
 1. No stage is confirmed in an hour whose forecast is missing or above its limit.
@@ -67,6 +70,9 @@ Planning
 - Nothing is booked in an hour that has begun, but a stage that's being worked on may keep its time.
   A plan breaks one off only for the weather. If the later stages have to wait for another booking of
   the crew's, the job is `crew_busy` until that stage is reported, and its next free window is kept.
+- A repair has `delayed_by`, and so does a job whose turbine is stopped for it. It's for the window that
+  would end the job soonest if its crew had no other, and of several, the last to start. It has the jobs
+  whose sound bookings hold the crew in that window, earliest first, and is empty if there's no window.
 - A job is refused if its work between two pauses is longer than its shift, if its shifts would take
   more than 31 days, or if it couldn't meet its `finish_by` even with no wind, from the next hour on.
 - Once an accepted job couldn't meet its `finish_by` in that way, it's unplaced as `too_late`, unless
@@ -99,6 +105,8 @@ After a finished stage that allows no pause
   job of its crew's is no excuse: the plan says `crew_busy` until a controller releases that one.
 - The crew is kept for those hours, up to the next pause that's allowed, even if they aren't booked.
   Only a job that's being worked on, or is due as soon, may be given them. Others get `crew_busy`.
+- A plan that can't place such a job also keeps the crew's first free window for it, and gives those
+  hours to no job that goes after it. A controller may still confirm another job in them by hand.
 - Nothing makes a controller confirm those hours, so a job with no booking can still be left waiting.
 - A stage that's reported early can leave such a pause in its booking, which is then unworkable.
 
@@ -120,9 +128,6 @@ Breakdowns
   A stop's `jobs` has a repair only for the hours that the job would stop the turbine for anyway.
 - Other jobs add no loss to a plan in the hours when their turbine is broken.
 - A broken turbine isn't isolated, so a controller still has to stop it for a job.
-- A repair's `delayed_by` is for the window that would end it soonest if its crew had no other job, and
-  of several, the last to start. It has the jobs whose sound bookings hold the crew in that window,
-  earliest first, and is empty if there's no window. Other jobs don't have the field.
 
 Forecasts and losses
 - There is one forecast for the whole farm. A new one replaces every hour that's still to come, so an

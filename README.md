@@ -96,9 +96,11 @@ window. These can still be left out as `crew_busy`:
   a way that the limited search didn't find. The cheaper times that are then chosen can happen to leave
   it room, and it's proposed once those are confirmed.
 
-A plan moves no sound booking, even for a repair. So a repair's proposal, or its entry in `unplaced`,
-has `delayed_by`: the ids of the jobs whose sound bookings hold its crew in the window that would end
-it soonest. A controller can release those and ask again, or hand them or the repair to another crew.
+A plan moves no sound booking, even for a repair or a job whose turbine is stopped for it. So such a
+job's proposal, or its entry in `unplaced`, has `delayed_by`: the ids of the jobs whose sound bookings
+hold its crew in the window that would end it soonest. A controller can release those and ask again, or
+hand them or the job to another crew. If the job is due to go on and can't be placed, the plan keeps its
+crew's first free window for it meanwhile.
 
 A job keeps its booking when it's handed over, so the new crew has to be free for it. The request gets
 409 `crew_busy` if that booking overlaps one of theirs, even an unworkable one, or if they'd be booked

@@ -11,7 +11,7 @@ import ./resume { due_hour, due_run, urgency }
 import ./schedule { schedule }
 import ./search { Kind, Task }
 import ./stops { Period, broken_hours, hourly_loss, sound_span, stopped_hours }
-import ./windows { is_too_late, starts_in, windows_for }
+import ./windows { is_too_late, starts_in, windows_after_any_wait, windows_for }
 
 // This takes about a quarter of a second, and up to a second more if crews have more jobs than fit.
 // Dismantled and waiting jobs have as many each.
@@ -23,7 +23,7 @@ pub type Obstacle = no_window | too_late | crew_busy
 pub data Plan {
   proposals: Map<Text, List<Hour>> = Map(),
   unplaced: Map<Text, Obstacle> = Map(),
-  delayed_by: Map<Text, List<Text>> = Map(),  // For each repair that has no sound booking.
+  delayed_by: Map<Text, List<Text>> = Map(),  // For repairs and jobs that are under way.
   is_optimal: Bool = true,
 }
 
@@ -145,11 +145,11 @@ fn Plan.add_cheapest(
 // The hours that a job's sound booking holds its crew for.
 data Held { job: Text, crew: Text, span: Span }
 
-// The jobs that hold a repair's crew in the window that would end it soonest, earliest first.
-fn in_the_way(repair: Job, bookings: [Held], forecast: Forecast, now: Hour) -> List<Text> {
-  window = tightest(windows_for(repair, forecast, now)).first() else return []
+// The jobs that hold a job's crew in the window that would end it soonest, earliest first.
+fn in_the_way(job: Job, bookings: [Held], forecast: Forecast, now: Hour) -> List<Text> {
+  window = tightest(windows_for(job, forecast, now)).first() else return []
   bookings
-    .filter(held => held.crew == repair.crew and held.span.overlaps(window))
+    .filter(held => held.crew == job.crew and held.span.overlaps(window))
     .sorted_by(held => held.span.start)
     .map(held => held.job)
 }
@@ -191,9 +191,7 @@ pub fn make_plan(
   }
 
   for (id, job) in going_on + dismantled {
-    if job.is_repair {
-      plan.delayed_by[id] = in_the_way(job, bookings, forecast, now)
-    }
+    plan.delayed_by[id] = in_the_way(job, bookings, forecast, now)
   }
 
   // A job that's being worked on, or is due, gets its crew's first free window.
@@ -214,7 +212,9 @@ pub fn make_plan(
       plan.unplaced[id] = obstacle(job, windows, now)
 
       // Its crew still has to go on as far as the next pause, and will need a window after that.
-      for needed in [due_run(job, forecast, now), free] {
+      next = windows_after_any_wait(job, forecast, now)
+        .first_where(it => board.is_crew_free(numbers.crew(job), numbers.on_board(it)))
+      for needed in [due_run(job, forecast, now), next] {
         if needed is some(span) { board.hold_crew(numbers.crew(job), numbers.on_board(span)) }
       }
     }

@@ -62,8 +62,18 @@ fn Timetable.starts_from(self, job: Job, start: Hour) -> List<Hour>? {
 // A window for each hour that the job can start in, with the earliest first. Each ends as soon as
 // it can, since a longer one would only hold the turbine and the crew for more hours.
 pub fn windows_for(job: Job, forecast: Forecast, now: Hour) -> List<Span> {
+  windows_by(due_hour(job, forecast, now), job, forecast, now)
+}
+
+// These include the later ones that a job which is due can't be booked for, but may have to wait
+// for.
+pub fn windows_after_any_wait(job: Job, forecast: Forecast, now: Hour) -> List<Span> {
+  windows_by(none, job, forecast, now)
+}
+
+// The windows that start by the hour `due`, or else the first one.
+fn windows_by(due: Hour?, job: Job, forecast: Forecast, now: Hour) -> List<Span> {
   timetable = Timetable(job, forecast, job.working_since(now) else now + 1, now)
-  due = due_hour(job, forecast, now)
   var windows = List<Span>()
   for start in timetable.first..forecast.end() {
     if due is some(latest) and start > latest and not windows.is_empty() { break }

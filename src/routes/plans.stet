@@ -18,7 +18,7 @@ pub data Proposal {
   title: Text,
   replaces_booking: Bool,
   stages: List<StageReply>,
-  delayed_by: List<Text>?,  // Only a repair has this, here or when it's unplaced.
+  delayed_by: List<Text>?,  // Only for a repair or a job that's under way, as in Unplaced.
 }
 
 pub data Unplaced {
