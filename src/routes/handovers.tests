@@ -1,5 +1,5 @@
 import tasks
-import server/scenarios { kill, start, wait }
+import server/scenarios { Reply, kill, start, wait }
 import /src/farm {
   add_job, at, book_at, controller, crew, crew_body, crew_of, expect_stops, hand_to, planner,
   record_breakdown, report_done, stop_for, stops_between, upload, with_farm,
@@ -261,14 +261,14 @@ test "a job that the weather has paused can be handed to a crew that's booked th
   })
 }
 
-test "a stage that's being worked on goes before one that's due, as in a confirmation" {
+test "a stage that's being worked on is no exception, as it is in a confirmation" {
   with_calm(() => {
     working = add_job("sur", "T2", [(4, 10, true)])
     _ = book_at(working, [11])
     _ = stop_for(working)
     id = due_job(58)
-    expect hand_to(id, "sur").status() == 200
-    expect controller().get("/plan").text_at("unplaced.0.reason") == "crew_busy"
+    expect_crew_busy(id, "sur")
+    expect controller().get("/plan").text_at("proposals.0.stages.0.start") == at(13)
   })
 }
 
@@ -278,5 +278,65 @@ test "naming a job's own crew gets 200, even if they're booked away from it" {
     id = due_job(58)
     expect controller().get("/plan").text_at("unplaced.0.reason") == "crew_busy"
     expect hand_to(id, "norte").body == crew().get("/jobs/{id}").body
+  })
+}
+
+// Its stages of one hour and two allow no pause, and are booked at 11:00 and 12:00. Its turbine is
+// stopped.
+fn lift(crew_name: Str, turbine: Str) -> Text {
+  id = add_job(crew_name, turbine, [(1, 10, false), (2, 10, true)])
+  expect book_at(id, [11, 12]).status() == 200 and stop_for(id).status() == 200
+  id
+}
+
+fn report_and_release(id: Str, crew_name: Str) {
+  expect report_done(id, 1, crew_name).status() == 200
+  release(id)
+}
+
+fn expect_noon(plan: Reply, index: Int, id: Str, crew_name: Str) {
+  expect plan.text_at("proposals.{index}.job") == id
+  expect plan.text_at("proposals.{index}.crew") == crew_name
+  expect plan.text_at("proposals.{index}.stages.0.start") == at(12)
+}
+
+test "a due job and one that's being worked on aren't put on one crew" {
+  with_calm(() => {
+    (a, b) = (lift("norte", "T1"), add_job("sur", "T2", [(6, 10, true)]))
+    expect book_at(b, [11]).status() == 200 and stop_for(b).status() == 200
+    wait(1h + 50m)
+    report_and_release(a, "norte")
+    expect_crew_busy(a, "sur")
+    expect_crew_busy(b, "norte")
+
+    plan = controller().get("/plan")
+    expect_noon(plan, 0, a, "norte")
+    expect plan.json_at("estimate.lost_kwh") == "4500.000"
+  })
+}
+
+test "but a due job can go to a crew that's booked once it's over" {
+  with_calm(() => {
+    a = lift("norte", "T1")
+    expect book_at(add_job("sur", "T2", [(6, 10, true)]), [14]).status() == 200
+    wait(1h + 50m)
+    report_and_release(a, "norte")
+    expect hand_to(a, "sur").status() == 200
+    expect_noon(controller().get("/plan"), 0, a, "sur")
+  })
+}
+
+test "two jobs that are due in the same hours aren't put on one crew, though neither is booked" {
+  with_calm(() => {
+    (a, b) = (lift("norte", "T1"), lift("sur", "T2"))
+    wait(1h + 50m)
+    report_and_release(a, "norte")
+    report_and_release(b, "sur")
+    expect_crew_busy(a, "sur")
+
+    plan = controller().get("/plan")
+    expect_noon(plan, 0, a, "norte")
+    expect_noon(plan, 1, b, "sur")
+    expect plan.json_at("estimate.lost_kwh") == "3000.000"
   })
 }
