@@ -287,7 +287,7 @@ pub fn holds_crew(job: Job, forecast: Forecast, now: Hour) -> Bool {
 }
 
 // A booking takes its crew from the start of its first stage to the end of its last.
-spec fn takes_crew(job: Job, hour: Int) -> Bool {
+pub spec fn takes_crew(job: Job, hour: Int) -> Bool {
   job.booking is some(starts)
     and 0 < starts.size == job.stages.size
     and starts[0] <= hour < end_of_work(job.stages, starts)

@@ -1,6 +1,6 @@
 // When a job has to go on, after a finished stage that allows no pause. A run is the stages that
 // are left, up to the first pause that the crew allows.
-import ./booking { is_calm_hour }
+import ./booking { is_calm_hour, takes_crew }
 import ./forecast { Forecast }
 import ./hours { Hour, Span }
 import ./job { Job, Shift, Stage, first_run, longest_stage }
@@ -167,8 +167,23 @@ pub fn calls_crew_away(job: Job, span: Span, other: Job, forecast: Forecast, now
     and urgency(other, forecast, now) < urgency(job, forecast, now)
 }
 
+spec fn is_in(hours: Span?, hour: Int) -> Bool {
+  hours is some(span) and span.start <= hour < span.end
+}
+
 // Whether the booking that either job has now would take their crew from the other one.
 pub fn either_calls_crew_away(job: Job, other: Job, forecast: Forecast, now: Hour) -> Bool {
+  require job.stages.size > 0 and other.stages.size > 0
+
+  // In no hour that either job has to go on in is their crew booked or kept for the other.
+  claim if job.crew == other.crew and not result {
+    (run, other_run) = (due_run(job, forecast, now), due_run(other, forecast, now))
+    every hour: Int {
+      not (is_in(run, hour) and (takes_crew(other, hour) or is_in(other_run, hour)))
+        and not (is_in(other_run, hour) and takes_crew(job, hour))
+    }
+  }
+
   (job.booked_span() is some(span) and calls_crew_away(job, span, other, forecast, now))
     or (other.booked_span() is some(other_span)
       and calls_crew_away(other, other_span, job, forecast, now))

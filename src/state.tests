@@ -153,6 +153,43 @@ test "no handover leaves a crew booked away from a job that has to go on" {
   expect is_allowed(before, :controller, state => hand_over(edit state, id, crew)) == (start == 10)
 }
 
+// A job of two hours, and the hours that it's booked for or keeps its crew for. A booking in hour 0
+// is being worked on.
+fn job_with_hours(crew: Str, due: Hour?, booked: Hour?) -> (Job, Set<Hour>) {
+  var job = Job { ..job_for(crew), shift: Shift { from: 0, until: 24 }, progress: :under_way(0) }
+  var hours = Set<Hour>()
+  if booked is some(start) {
+    job.book([start])
+    hours.extend([start, start + 1])
+  }
+
+  if due is some(start) {
+    job.done = [Stage { name: "lift", hours: 1, max_wind: 10, can_pause_after: false }]
+    job.resumes_at = start
+    if booked != some(0) { hours.extend([start, start + 1]) }
+  }
+
+  (job, hours)
+}
+
+test "a job is handed over just when the two crews' jobs need no hour in common" {
+  dues: List<Hour?> = [none, 1, 2, 3, 5]
+  bookings: List<Hour?> = [none, 0, 1, 2, 4, 6]
+  situations = dues.flat_map(due => bookings.map(booked => (due, booked)))
+  for (due, booked) in situations {
+    for (other_due, other_booked) in situations {
+      (job, hours) = job_with_hours("norte", due, booked)
+      (other, other_hours) = job_with_hours("sur", other_due, other_booked)
+      var before = with_job(job)
+      before.jobs.put("b", other)
+      for hour in 0..8 { before.winds.put(hour, 10) }
+
+      is_handed = is_allowed(before, :controller, state => hand_over(edit state, "a", "sur"))
+      expect is_handed == not hours.has_any(other_hours)
+    }
+  }
+}
+
 test "only a controller changes a job's crew" {
   role = each(Role.all)
   (from, to) = each(("norte", "sur"), ("sur", "norte"))
