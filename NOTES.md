@@ -28,6 +28,7 @@
 10. Only a controller changes a job's crew, and only its present crew reports its stages.
 11. Handing a job over never ends or shortens its turbine's stop.
 12. No waiting job is left out to save electricity, or because of another crew's waiting jobs.
+13. A handover never takes a crew from a job that has to go on.
 
 ## Other rules
 Crews
@@ -44,9 +45,9 @@ Handing a job over
   exists and is open. Naming the crew that has the job then changes nothing, and is never `crew_busy`.
 - It's refused as `crew_busy` if the job's booking shares an hour with one of the new crew's, even if
   either is unworkable or the hour has passed. No booking is released to make way for it.
-- It's also refused if the job has any booking in hours that the new crew is kept for (below), or they
-  have one in hours that it would keep them for. As in a confirmation, a job that's being worked on, or
-  is due as soon, may have those hours, and the other one then waits.
+- It's also refused if it would give one crew a due job and another, and the hours that the due one keeps
+  its crew for (below) meet those that the other has any booking in or keeps its crew for. Being worked
+  on, or due as soon, is no exception here, as it is in a confirmation.
 
 Planning
 - The service never moves a booking by itself. It proposes, and a controller confirms.

@@ -103,8 +103,9 @@ hand them or the job to another crew. If the job is due to go on and can't be pl
 crew's first free window for it meanwhile.
 
 A job keeps its booking when it's handed over, so the new crew has to be free for it. The request gets
-409 `crew_busy` if that booking overlaps one of theirs, even an unworkable one, or if they'd be booked
-away from a job that has to go on. A controller can release the booking that's in the way and ask again.
+409 `crew_busy` if that booking overlaps one of theirs, even an unworkable one, or if either job has to
+go on in hours that the other is booked for or has to go on in. A controller can release a booking that's
+in the way and ask again.
 
 A farm may have 500 turbines, with 200 points in a power table, and 500 open jobs of 20 stages. A
 forecast may reach 31 days ahead, and `/stops` covers up to 366 days at a time.
@@ -145,6 +146,9 @@ store's word for its tables.
   for its wind, or the highest output if it has no forecast (`hourly_loss`).
 - (5) Two bookings whose stages are in order clash exactly when they need the same crew in the same
   hour (`clashes`).
+- (13) If two jobs pass the test for a handover, neither is booked or kept in the hours that the other
+  keeps its crew for (`either_calls_crew_away`). Those hours are taken from `due_run`, and that they last
+  up to the next pause is only tested.
 - (11) A job's stop, and the hours of a breakdown that it repairs, are the same whichever crew has it
   (`stop_ignores_crew`, `breakdown_ignores_crew`).
 
@@ -163,8 +167,9 @@ caller is a job's crew, and that only a controller may cancel once the turbine i
 **Checked on every change** to the stored data, whichever route makes it:
 - (1, 2) A new booking's times suit its job, and only a controller makes or releases one.
 - (5) No booking or handover puts a crew in two places.
-- (2) Nor does one book a crew away from a job that has to go on, except for a job that's being worked
-  on or is due as soon. Only a report or a new booking changes when a job is due.
+- (2) No booking takes a crew from a job that has to go on, except for a job that's being worked on or
+  is due as soon. Only a report or a new booking changes when a job is due.
+- (13) No handover does so for any job.
 - (4) No job is removed, and a closed one never changes, so its stop is kept.
 - (9) Only a controller records a breakdown or names its repair. Only a controller or the end of that
   repair ends it, and only a broken turbine has a repair.

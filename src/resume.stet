@@ -171,7 +171,8 @@ spec fn is_in(hours: Span?, hour: Int) -> Bool {
   hours is some(span) and span.start <= hour < span.end
 }
 
-// Whether the booking that either job has now would take their crew from the other one.
+// Whether one of these jobs has to go on in hours that the other needs their crew for. Unlike a
+// confirmation, a handover makes no exception for the more urgent job.
 pub fn either_calls_crew_away(job: Job, other: Job, forecast: Forecast, now: Hour) -> Bool {
   require job.stages.size > 0 and other.stages.size > 0
 
@@ -184,7 +185,17 @@ pub fn either_calls_crew_away(job: Job, other: Job, forecast: Forecast, now: Hou
     }
   }
 
-  (job.booked_span() is some(span) and calls_crew_away(job, span, other, forecast, now))
-    or (other.booked_span() is some(other_span)
-      and calls_crew_away(other, other_span, job, forecast, now))
+  claim if result {
+    job.crew == other.crew and (must_go_on(job, forecast, now) or must_go_on(other, forecast, now))
+  }
+
+  job.crew == other.crew
+    and (meets_due_run(job, other, forecast, now) or meets_due_run(other, job, forecast, now))
+}
+
+// Whether a job is booked for, or keeps its crew for, any of the hours that `due` has to go on in.
+fn meets_due_run(job: Job, due: Job, forecast: Forecast, now: Hour) -> Bool {
+  run = due_run(due, forecast, now) else return false
+  (job.booked_span() is some(booked) and booked.overlaps(run))
+    or (due_run(job, forecast, now) is some(kept) and kept.overlaps(run))
 }

@@ -251,10 +251,7 @@ fn guard_handovers(before: State, after: State, edit tx: Tx) {
     })
   })
 
-  tx.guard_rule(
-    "no handover leaves a crew booked away from a job that has to go on",
-    crews_can_go_on,
-  )
+  tx.guard_rule("no handover takes a crew from a job that has to go on", crews_can_go_on)
 }
 
 // Whether a stop runs from when a job's turbine was stopped to at least the end of the current

@@ -142,7 +142,7 @@ fn hand_over(edit state: State, id: Str, crew: Str) {
   _ = state.jobs.update(id, job => job.crew = crew)
 }
 
-test "no handover leaves a crew booked away from a job that has to go on" {
+test "no handover takes a crew from a job that has to go on" {
   lift = Stage { name: "lift", hours: 1, max_wind: 10, can_pause_after: false }
   due = Job { ..job_for("norte"), done: [lift], progress: :under_way(0), resumes_at: 8 }
   var before = with_weather(due)

@@ -27,10 +27,7 @@ fn check_crew_is_free(state: State, id: Str, handed: Job, now: Hour) {
     }
 
     if either_calls_crew_away(handed, other, forecast, now) {
-      fail error.conflict(
-        "a booking would keep that crew from a job that has to go on",
-        code: "crew_busy",
-      )
+      fail error.conflict("it would take that crew from a job that has to go on", code: "crew_busy")
     }
   }
 }
