@@ -547,3 +547,44 @@ test "a due job that's held up keeps its crew's first free window, and is told w
     expect plan.json_at("{entry_for(plan, a)}.delayed_by") == "[]"
   })
 }
+
+test "a due job gets the hour that the same plan moves a missed job out of" {
+  with_farm(() => {
+    _ = upload([(10, 72, 5)])
+    a = add_job("norte", "T1", [(1, 10, false), (1, 10, true)])
+    b = add_job("norte", "T2", [(1, 10, true), (3, 10, true)])
+    expect book_at(a, [11, 12]).status() == 200 and book_at(b, [13, 14]).status() == 200
+    expect stop_for(a).status() == 200 and stop_for(b).status() == 200
+    wait(5h + 10m)
+    _ = report_done(a, 1)
+
+    plan = confirm_plan([("T1", 15, 17, 1000), ("T2", 15, 35, 10_000)])
+    expect plan.int_at("unplaced.size") == 0
+    expect booked_start(a) == at(16) and booked_start(b) == at(17)
+    expect plan.text_at("{entry_for(plan, b)}.stages.1.start") == at(32)
+  })
+}
+
+test "and the hour that it leaves free because a job that's due as soon can't go on" {
+  with_farm(() => {
+    _ = upload([(10, 72, 5)])
+    longer = add_job("norte", "T1", [(1, 10, false), (3, 10, true)])
+    shorter = add_job("norte", "T2", [(1, 10, false), (1, 10, true)])
+    for id in [copy longer, copy shorter] {
+      expect book_at(id, [32, 33]).status() == 200 and stop_for(id).status() == 200
+      expect report_done(id, 1).status() == 200
+      expect controller().delete("/jobs/{id}/booking").status() == 204
+      if id == longer {
+        // Wind lets another job be booked in the hours that this one is due in, and then drops.
+        _ = upload([(10, 72, 5), (13, 14, 15)])
+        expect book_at(add_job("norte", "T2", [(1, 20, true)]), [13]).status() == 200
+        _ = upload([(10, 72, 5)])
+      }
+    }
+
+    plan = controller().get("/plan")
+    expect proposed_starts(plan).get(shorter) == some(at(11))
+    expect plan.text_at("{entry_for(plan, longer)}.reason") == "crew_busy"
+    expect controller().post("/bookings", plan.body).status() == 200
+  })
+}
