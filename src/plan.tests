@@ -289,6 +289,31 @@ fn World.expect_unplaced(self, plan: Plan, index: Int) {
 
 fn World.goes_first(self, job: SmallJob) -> Bool { job.is_at_work() or @must_go_on(job) }
 
+fn World.urgency(self, job: SmallJob) -> Int {
+  if job.is_working() { -1 } else { @due(job) }
+}
+
+// The hours that a job that goes first takes its crew for, once the plan is confirmed.
+fn World.hours_in(self, plan: Plan, index: Int) -> u64 {
+  job = @jobs[index]
+  plan.proposals.get("{index}").map(starts => job.crew_hours(starts)) else @held_hours(job)
+}
+
+// The first of these times that has none of the busy hours.
+fn SmallJob.first_free(self, times: [List<Int>], busy: u64) -> List<Int>? {
+  times.first_where(starts => (@crew_hours(starts) & busy) == 0)
+}
+
+// The same, unless that would break off a stage that could go on.
+fn SmallJob.first_to_propose(self, choices: [List<Int>], busy: u64) -> List<Int>? {
+  starts = try @first_free(choices, busy)
+  if starts[0] <= now or choices.all(it => it[0] > now) { starts } else { none }
+}
+
+fn is_no_later(starts: List<Int>?, other: List<Int>?) -> Bool {
+  other is none or (starts is some(these) and other is some(those) and these <= those)
+}
+
 // Returns the hours that are taken by the breakdowns with no repair, the sound bookings and the
 // jobs that go first.
 fn World.check_first_jobs(self, plan: Plan, unsound: [Int]) -> Usage {
@@ -300,32 +325,48 @@ fn World.check_first_jobs(self, plan: Plan, unsound: [Int]) -> Usage {
   }
 
   for job in @jobs {
-    usage.busy |= @held_hours(job)
     if @is_sound(job) and job.booking() is some(starts) {
       usage.stopped |= job.turbine_hours(starts)
+      usage.busy |= job.crew_hours(starts)
     }
   }
 
-  first_jobs = unsound
-    .filter(index => @goes_first(@jobs[index]))
-    .sorted_by(index => (not @jobs[index].is_working(), @due(@jobs[index])))
-  var kept: u64 = 0
-  for index in first_jobs {
+  first_jobs =
+    unsound.filter(index => @goes_first(@jobs[index])).sorted_by(index => @urgency(@jobs[index]))
+  var unplaced = List<SmallJob>()
+  for at, index in first_jobs {
     job = @jobs[index]
-    others = Usage { ..usage, busy: (usage.busy & ~@held_hours(job)) | kept }
-    choices = @choices(job)
-    free = choices.first_where(it => others.plus(job, it) is not none)
-    if free is some(starts) and (starts[0] <= now or choices.all(it => it[0] > now)) {
-      expect plan.proposals.get("{index}") == some(starts)
-      usage = others.plus(job, starts) else panic("the crew is free")
-    } else {
-      @expect_unplaced(plan, index)
-      usage.stopped |= bits(job.turbine, now, hour_count)
-      next = @workable_times(job).first_where(it => others.plus(job, it) is not none)
-      kept |= @due_hours(job) | (next.map(starts => job.crew_hours(starts)) else 0)
-      usage.busy |= kept
+    var taken = usage.busy
+    for other in unplaced {
+      if @urgency(other) < @urgency(job) { taken |= @due_hours(other) }
     }
+
+    // It gets the first window that the finished plan leaves free. The jobs that go after it can
+    // only have delayed it by hours that they were booked for.
+    var as_planned = taken, as_booked = taken
+    for later in first_jobs[at + 1..] {
+      as_planned |= @hours_in(plan, later)
+      as_booked |= @held_hours(@jobs[later])
+    }
+
+    (choices, proposed) = (@choices(job), plan.proposals.get("{index}"))
+    expect proposed == job.first_to_propose(choices, as_planned)
+    expect is_no_later(proposed, job.first_to_propose(choices, as_booked))
+    usage.busy |= @hours_in(plan, index)
+    if proposed is some(starts) {
+      usage.stopped |= job.turbine_hours(starts)
+      continue
+    }
+
+    @expect_unplaced(plan, index)
+    unplaced.push(job)
+    usage.stopped |= bits(job.turbine, now, hour_count)
+    kept = job.first_free(@workable_times(job), as_planned)
+    expect is_no_later(kept, job.first_free(@workable_times(job), as_booked))
+    if kept is some(starts) { usage.busy |= job.crew_hours(starts) }
   }
+
+  for job in unplaced { usage.busy |= @due_hours(job) }
 
   usage
 }
@@ -645,4 +686,35 @@ test "and for a crew that's booked in the hours that a job has to go on in" {
   }
 
   expect held_up >= 200
+}
+
+// One crew has several jobs that are due or have a missed stage, often in each other's way.
+fn world_of_first_jobs(edit rng: random.Rng) -> World {
+  var world = world_with_a_due_job(edit rng)
+  for edit job in world.jobs[1..] {
+    job.rota = :around_the_clock
+    job.phase = if rng.below(3) == 0 { :stopped } else { :lifted(rng.below(6)) }
+    job.booked = if rng.below(4) == 0 { none } else { (max(rng.below(11) - 4, -1), rng.below(3)) }
+    if rng.below(2) == 0 { job.first.hours = 1 }
+  }
+
+  world.made_possible()
+}
+
+test "and for a crew whose due jobs need hours that the plan moves its other jobs out of" {
+  var rng = random.new(7), vacated = 0, stayed = 0
+  for _ in 0..6000 {
+    world = world_of_first_jobs(edit rng)
+    plan = world.check_plan()
+    wanted = world.jobs[0].crew_hours(world.choices(world.jobs[0]).first() else continue)
+    if not world.jobs.any(
+      job => not world.is_sound(job) and (world.held_hours(job) & wanted) != 0
+    ) {
+      continue
+    }
+
+    if plan.proposals.has("0") { vacated += 1 } else { stayed += 1 }
+  }
+
+  expect vacated >= 100 and stayed >= 100
 }
