@@ -29,6 +29,7 @@
 11. Handing a job over never ends or shortens its turbine's stop.
 12. No waiting job is left out to save electricity, or because of another crew's waiting jobs.
 13. A handover never takes a crew from a job that has to go on.
+14. A plan never calls a due job `crew_busy` if it leaves the crew free for that job's hours.
 
 ## Other rules
 Crews
@@ -56,6 +57,8 @@ Planning
   unworkable one, since only they can know whether the crew has really begun.
 - A job that's being worked on gets its crew's first free window. Then so do those whose next stage is
   due (below), with the earliest first, and then the oldest.
+- For those jobs, hours are free if the same plan moves another job's booking out of them. If that one
+  can't be moved without them, its booking counts, and it keeps any times that it's then given.
 - A job with a `missed` stage is still being worked on if a later one's time has come. It goes after
   the jobs that are due, and before the other dismantled ones, even if another order would lose less.
 - Repairs and the other dismantled jobs get the times that lose the least between them, and the waiting

@@ -192,8 +192,9 @@ caller is a job's crew, and that only a controller may cancel once the turbine i
   (src/routes/handovers.tests).
 - Which `since` and `repair` are accepted, and that a repair's last report does end its breakdown, in
   that hour (src/routes/breakdowns.tests).
-- (2) That a plan keeps a crew for a stage that's being worked on, is in the hour for its report or is
-  due, and that the stages that have begun keep their times (src/plan.tests).
+- (2, 14) That a plan keeps a crew for a stage that's being worked on, is in the hour for its report or
+  is due, that such a job gets the first window that the finished plan leaves free or has one kept for
+  it, and that the stages that have begun keep their times (src/plan.tests).
 - That a job is refused if no weather would let it be booked (src/routes/jobs.tests), and is
   `too_late` once none would let it meet its date (src/plan.tests).
 - Which hours are in a shift, and which jobs count as open or under way. The proofs take those from

@@ -11,6 +11,7 @@ import ./resume { due_hour, due_run, urgency }
 import ./schedule { schedule }
 import ./search { Kind, Task }
 import ./stops { Period, broken_hours, hourly_loss, sound_span, stopped_hours }
+import ./turns { Slot, Turn, take_turns }
 import ./windows { is_too_late, starts_in, windows_after_any_wait, windows_for }
 
 // This takes about a quarter of a second, and up to a second more if crews have more jobs than fit.
@@ -57,6 +58,12 @@ fn Numbering.on_board(self, span: Span) -> Span {
 
 fn Numbering.off_board(self, span: Span) -> Span {
   Span { start: span.start + @first_hour, end: span.end + @first_hour }
+}
+
+// The windows that a job's crew is free in, in the board's hours.
+fn Numbering.free_on(self, board: Board, job: Job, windows: [Span]) -> List<Span> {
+  crew = @crew(job)
+  windows.map(window => @on_board(window)).filter(window => board.is_crew_free(crew, window))
 }
 
 fn empty_board(numbers: Numbering, tables: Map<Text, PowerTable>, forecast: Forecast) -> Board {
@@ -109,9 +116,69 @@ fn obstacle(job: Job, windows: [Span], now: Hour) -> Obstacle {
   if is_too_late(job, now) { :too_late } else { :no_window }
 }
 
-// Whether the chosen window begins again a stage that's being worked on, and could go on.
-fn breaks_off_a_stage(windows: [Span], chosen: Span, now: Hour) -> Bool {
-  windows[0].start <= now < chosen.start
+// A stage that's being worked on, and could go on, is never begun again.
+fn without_breaking_off(windows: [Span], now: Hour) -> [Span] {
+  if windows.first() is some(first) and first.start <= now { windows[..1] } else { windows }
+}
+
+// `windows` are the job's own.
+fn turn_for(
+  job: Job,
+  windows: [Span],
+  board: Board,
+  numbers: Numbering,
+  forecast: Forecast,
+  now: Hour,
+) -> Turn {
+  Turn {
+    urgency: urgency(job, forecast, now),
+    windows: numbers.free_on(board, job, without_breaking_off(windows, now)),
+    after_any_wait: numbers.free_on(board, job, windows_after_any_wait(job, forecast, now)),
+    held: held_hours(job, forecast, now).map(span => numbers.on_board(span)),
+    due_run: due_run(job, forecast, now).map(span => numbers.on_board(span)),
+  }
+}
+
+// Proposes its crew's first free window for each of these jobs, which have the most urgent first,
+// and marks the hours that they take.
+fn Plan.add_first_free(
+  edit self,
+  jobs: [(Text, Job)],
+  edit board: Board,
+  numbers: Numbering,
+  forecast: Forecast,
+  now: Hour,
+) {
+  windows = jobs.map(((_, job)) => windows_for(job, forecast, now))
+  var slots = List.filled(jobs.size, Slot.held_up(none))
+  for _, indexes in List.filled_by(jobs.size, index => index).group_by(it => jobs[it].1.crew) {
+    turns = indexes.map(it => turn_for(jobs[it].1, windows[it], board, numbers, forecast, now))
+    for at, slot in take_turns(turns, board.hours) { slots[indexes[at]] = slot }
+  }
+
+  for index, (id, job) in jobs {
+    var resumed = copy job
+    match slots[index] {
+      :placed(given) => {
+        // The board leaves out any part of a window that has begun.
+        window = windows[index].first_where(it => numbers.on_board(it) == given)
+          else panic("a job is given one of its own windows")
+        starts = starts_in(job, forecast, window, now)
+        resumed.book(starts)
+        @proposals[id] = starts
+      }
+      :held_up(kept) => {
+        @unplaced[id] = obstacle(job, windows[index], now)
+
+        // Its crew still has to go on as far as the next pause, and will need a window after that.
+        for needed in [due_run(job, forecast, now).map(run => numbers.on_board(run)), kept] {
+          if needed is some(span) { board.hold_crew(numbers.crew(job), span) }
+        }
+      }
+    }
+
+    occupy(edit board, numbers, resumed, forecast, now)
+  }
 }
 
 // Proposes the times that lose the least between these jobs, around what's on the board. If they
@@ -176,11 +243,6 @@ pub fn make_plan(
       occupy(edit board, numbers, job, forecast, now)
       bookings.push(Held { job: id, crew: job.crew, span: booked })
     } else if job.is_at_work(now) or due_hour(job, forecast, now) is not none {
-      // These hours stay its own until it has been given others.
-      if held_hours(job, forecast, now) is some(span) {
-        board.hold_crew(numbers.crew(job), numbers.on_board(span))
-      }
-
       going_on.push((id, job))
     } else if job.is_under_way() or job.is_repair {
       // A repair is planned as a dismantled job is, since its turbine too is stopped until it ends.
@@ -194,33 +256,8 @@ pub fn make_plan(
     plan.delayed_by[id] = in_the_way(job, bookings, forecast, now)
   }
 
-  // A job that's being worked on, or is due, gets its crew's first free window.
   going_on.sort_by(((_, job)) => urgency(job, forecast, now))
-  for (id, job) in going_on {
-    if held_hours(job, forecast, now) is some(span) {
-      board.free_crew(numbers.crew(job), numbers.on_board(span))
-    }
-
-    windows = windows_for(job, forecast, now)
-    free = windows.first_where(it => board.is_crew_free(numbers.crew(job), numbers.on_board(it)))
-    var resumed = copy job
-    if free is some(window) and not breaks_off_a_stage(windows, window, now) {
-      starts = starts_in(job, forecast, window, now)
-      resumed.book(starts)
-      plan.proposals[id] = starts
-    } else {
-      plan.unplaced[id] = obstacle(job, windows, now)
-
-      // Its crew still has to go on as far as the next pause, and will need a window after that.
-      next = windows_after_any_wait(job, forecast, now)
-        .first_where(it => board.is_crew_free(numbers.crew(job), numbers.on_board(it)))
-      for needed in [due_run(job, forecast, now), next] {
-        if needed is some(span) { board.hold_crew(numbers.crew(job), numbers.on_board(span)) }
-      }
-    }
-
-    occupy(edit board, numbers, resumed, forecast, now)
-  }
+  plan.add_first_free(going_on, edit board, numbers, forecast, now)
 
   plan.add_cheapest(:dismantled, dismantled, board, numbers, forecast, now)
   for (id, job) in dismantled {

@@ -349,6 +349,13 @@ fn World.check_first_jobs(self, plan: Plan, unsound: [Int]) -> Usage {
       as_booked |= @held_hours(@jobs[later])
     }
 
+    // With three or more, a later job may have to have this one's hours, to free an earlier one's.
+    of_crew = first_jobs.filter(other => @jobs[other].crew == job.crew)
+    if of_crew.size >= 3
+        and of_crew.any(it => plan.proposals.has("{it}") and @held_hours(@jobs[it]) != 0) {
+      as_booked = as_planned
+    }
+
     (choices, proposed) = (@choices(job), plan.proposals.get("{index}"))
     expect proposed == job.first_to_propose(choices, as_planned)
     expect is_no_later(proposed, job.first_to_propose(choices, as_booked))
