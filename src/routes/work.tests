@@ -1,6 +1,7 @@
 import server/scenarios { wait }
 import /src/farm {
-  add_job, at, book_at, controller, crew, report_done, status_of, stop_for, upload, with_farm,
+  add_job, at, book_at, controller, crew, expect_stops, record_breakdown, report_done, status_of,
+  stop_for, stops_between, upload, with_farm,
 }
 
 with scenarios
@@ -339,5 +340,58 @@ test "a later stage has its own hour, even once an earlier one is missed" {
     expect booking_of(id, "problem.reason") == "missed"
     expect book_at(add_job("norte", "T2", [(1, 10, true)]), [17]).text_at("error") == "crew_busy"
     expect report_done(id, 1).text_at("booking.mark") == "sound"
+  })
+}
+
+// Norte's job of two hours on T1, and sur's of four, are both booked at 11:00. Returns their ids.
+fn booked_together(turbine_for_sur: Str = "T1") -> (Text, Text) {
+  _ = upload([(10, 72, 5)])
+  a = add_job("norte", "T1", [(2, 10, true)])
+  b = add_job("sur", turbine_for_sur, [(4, 10, true)])
+  expect book_at(a, [11]).status() == 200 and book_at(b, [11]).status() == 200
+  (a, b)
+}
+
+test "a stop is recorded late for a job whose turbine has been stopped for another" {
+  with_farm(() => {
+    (a, b) = booked_together()
+    _ = stop_for(a)
+    wait(2h + 10m)
+    expect booking_of(b, "problem.reason") == "missed"
+    expect report_done(b, 1, "sur").text_at("error") == "turbine_running"
+
+    late = stop_for(b)
+    expect late.status() == 200
+    expect late.text_at("status") == "under_way" and late.text_at("booking.mark") == "sound"
+    expect (late.text_at("stages.0.start"), late.text_at("stages.0.end")) == (at(11), at(15))
+
+    wait(40m)
+    expect report_done(a, 1).status() == 200
+    wait(2h)
+    expect report_done(b, 1, "sur").status() == 200
+    expect_stops(stops_between(10, 20), [("T1", 10, 15, 2500)])
+  })
+}
+
+type Obstacle = restarted | other_turbine | only_broken | windy
+
+test "but not once it has run again, for a breakdown, or for a booking that wouldn't be sound" {
+  with_farm(() => {
+    obstacle = each(Obstacle.all)
+    (a, b) = booked_together(if obstacle is :other_turbine { "T2" } else { "T1" })
+    first = if obstacle is :only_broken { record_breakdown("T1") } else { stop_for(a) }
+    expect first.status() == 200
+    wait(2h + 5m)
+    if obstacle is :windy { _ = upload([(10, 72, 5), (14, 15, 15)]) }
+    wait(5m)
+    if obstacle is :restarted {
+      wait(40m)
+      expect report_done(a, 1).status() == 200
+      wait(20m)
+    }
+
+    refused = stop_for(b)
+    expect refused.status() == 409 and refused.text_at("error") == "not_sound"
+    expect status_of(b) == "booked" and booking_of(b, "problem.reason") == "missed"
   })
 }
