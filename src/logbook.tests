@@ -1,7 +1,7 @@
 // Runs a farm for a few days at random, and keeps a logbook of its own. After each step, the marks
 // and the losses that the server shows have to agree with the logbook, hour by hour.
 import random
-import server/scenarios { kill, start, wait }
+import server/scenarios { Reply, kill, start, wait }
 import ./farm {
   add_job, at, book_at, controller, crew, end_breakdown, expect_breakdown_kwh, expect_stops,
   hand_to, record_breakdown, report_done, stop_for, stops_between, upload, with_farm,
@@ -28,6 +28,7 @@ data Logbook {
   winds: Map<Int, Int> = Map(),
   jobs: List<Entry> = [],
   outages: List<Outage> = [],
+  late_stops: Int = 0,
 }
 
 fn hour_in(time: Str) -> Int {
@@ -58,6 +59,42 @@ fn Logbook.submit(edit self, edit rng: random.Rng) {
   @jobs.push(Entry { id: add_job(name, turbine, stages), crew: name, turbine, stages })
 }
 
+fn Logbook.is_stopped_for_a_job(self, turbine: Str, hour: Int) -> Bool {
+  @jobs.any(job => {
+    job.turbine == turbine
+      and job.stopped_in is some(since)
+      and since <= hour <= (job.closed_in else @now)
+  })
+}
+
+// The hour that a job's stop would count from, or none if it can't be recorded now.
+fn Logbook.stop_would_begin(self, job: Entry) -> Int? {
+  if job.stopped_in is not none { return none }
+  (first, _, is_sound) = try @check_booking(job)
+  if first >= @now {
+    return if is_sound { @now } else { none }
+  }
+
+  starts = job.starts_in(crew().get("/jobs/{job.id}"))
+  is_workable = every index in 0..starts.size {
+    (hours, limit, _) = job.stages[index]
+    @is_calm(starts[index], hours, limit) and @now <= starts[index] + hours
+  }
+
+  is_shared = every hour in first..@now + 1 { @is_stopped_for_a_job(job.turbine, hour) }
+  if is_workable and is_shared { first } else { none }
+}
+
+// A controller tries to stop the turbine for an open job.
+fn Logbook.stop(edit self, index: Int) {
+  since = @stop_would_begin(@jobs[index])
+  expect stop_for(@jobs[index].id).status() == if since is none { 409 } else { 200 }
+  if since is some(hour) {
+    @jobs[index].stopped_in = hour
+    if hour < @now { @late_stops += 1 }
+  }
+}
+
 // Someone does something to an open job, which the server may refuse.
 fn Logbook.act_on(edit self, index: Int, edit rng: random.Rng) {
   now = @now
@@ -73,7 +110,7 @@ fn Logbook.act_on(edit self, index: Int, edit rng: random.Rng) {
 
       expect book_at(job.id, starts).status() is 200 | 409
     }
-    3..=5 => if stop_for(job.id).status() == 200 { job.stopped_in = now }
+    3..=5 => return @stop(index)
     6..=8 => {
       is_recorded = report_done(job.id, job.done + 1, job.crew).status() == 200
       expect is_recorded == (job.stopped_in is not none)
@@ -145,25 +182,29 @@ fn Logbook.hand_over(edit self, edit rng: random.Rng) {
   }
 }
 
+fn Entry.starts_in(self, shown: Reply) -> List<Int> {
+  List.filled_by(@stages.size - @done, i => hour_in(shown.text_at("stages.{i}.start")))
+}
+
+fn Logbook.is_calm(self, start: Int, hours: Int, limit: Int) -> Bool {
+  every hour in start..start + hours { @winds.get(hour) is some(wind) and wind <= limit }
+}
+
 // Returns the first hour of the job's booking, the hour after its last, and whether it's sound.
 fn Logbook.check_booking(self, job: Entry) -> (Int, Int, Bool)? {
   shown = crew().get("/jobs/{job.id}")
   if not shown.body.contains(`"mark"`) { return none }
 
-  starts =
-    List.filled_by(job.stages.size - job.done, i => hour_in(shown.text_at("stages.{i}.start")))
+  starts = job.starts_in(shown)
   var ready = starts[0], may_pause = false
   var is_workable = job.stopped_in is not none or starts[0] >= @now
   for index, (hours, limit, can_pause) in job.stages[job.done..] {
     expect starts[index] == ready or (may_pause and starts[index] > ready)
     ready = starts[index] + hours
     may_pause = can_pause
-    is_calm = every hour in starts[index]..ready {
-      @winds.get(hour) is some(wind) and wind <= limit
-    }
 
     // The hour after a stage is for its report.
-    if not is_calm or ready + 1 <= @now { is_workable = false }
+    if not @is_calm(starts[index], hours, limit) or ready + 1 <= @now { is_workable = false }
   }
 
   is_sound = shown.text_at("booking.mark") == "sound"
@@ -281,5 +322,38 @@ test "marks, crews and losses agree with a logbook, whatever is done" {
       from = logbook.now - 10 + periods.below(60)
       logbook.check(from, if periods.below(3) == 0 { none } else { from + 1 + periods.below(48) })
     }
+  })
+}
+
+// Each crew always has a job, which is booked for the next hour if it can be, so stops often
+// overlap.
+test "a stop is recorded late just when other jobs have had its turbine stopped all along" {
+  set_time_limit(5m)
+  var rng = random.new(each(0..3))
+  with_farm(() => {
+    var logbook = Logbook {}
+    for _ in 0..200 {
+      if logbook.now % 6 == 4 { logbook.forecast(edit rng) }
+      for name in ["norte", "sur"] {
+        index = logbook.jobs.find_where(job => job.crew == name and job.closed_in is none) else {
+          turbine = if rng.below(6) == 0 { "T2" } else { "T1" }
+          stages: List<(Int, Int, Bool)> = [(1 + rng.below(4), 10 + rng.below(3), true)]
+          id = add_job(name, turbine, stages, `,"shift":{"from":0,"until":24}`)
+          _ = book_at(id, [logbook.now + 1])
+          logbook.jobs.push(Entry { id, crew: name, turbine, stages })
+          continue
+        }
+
+        if rng.below(3) == 0 { logbook.stop(index) }
+        logbook.act_on(index, edit rng)
+      }
+
+      if rng.below(10) == 0 { logbook.act_on_turbine(edit rng) }
+      wait(1h)
+      logbook.now += 1
+    }
+
+    logbook.check(1, none)
+    expect logbook.late_stops >= 5
   })
 }
