@@ -91,9 +91,13 @@ Marks
 - On a stopped turbine, a crew has one hour from a stage's booked end to report it. Until then the
   stage counts as being worked on. It keeps its time, and so does a later stage whose time has come,
   but no other stage can be moved into that hour. That hour's wind doesn't count against it.
-- A booking is `missed` if its first hour ends before the turbine is stopped, or a stage's hour for
-  its report ends without one. Reporting the stage late clears that. Until then the crew still counts
+- A booking is `missed` if its first hour ends before the turbine is stopped for it, or a stage's hour
+  for its report ends without one. Reporting the stage late clears that. Until then the crew still counts
   as in the middle of any later stage whose time has come, up to the end of that stage's own hour.
+- Each job needs its own stop. A controller may record one late if other jobs have had the turbine
+  stopped from the booking's first hour until now, and the booking would be sound had it been in time. A
+  breakdown doesn't count. The job keeps its booked times, and its stop counts from that first hour.
+- For that, a stop covers the whole of any hour that it touches, and several jobs' stops may join up.
 - A stage that's interrupted is booked again in full.
 - A stage is reported after the fact, so its report is accepted whatever the time or the forecast.
 - A late report doesn't mean late work, so the next stage keeps its booked hours. Until a missed

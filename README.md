@@ -59,7 +59,7 @@ Anyone with a token may read everything.
 | `GET /plan` | | Has `proposals` for the jobs with no sound booking, those that are `unplaced`, and the farm's `estimate` if it's all confirmed |
 | `POST /bookings` | controller | Confirms all of the `proposals` or none. Send a plan as it is, part of one, or your own times: `{"proposals": [{"job": ID, "stages": [{"start": TIME}]}]}` |
 | `DELETE /jobs/:id/booking` | controller | Releases a booking, so that the job is planned again |
-| `POST /jobs/:id/stop-turbine` | controller | Records that the turbine is stopped, for a job with a sound booking |
+| `POST /jobs/:id/stop-turbine` | controller | Records that the turbine is stopped, for a job with a sound booking, or late for one that shares a stop |
 | `POST /jobs/:id/stages/:number/done` | its crew | Reports the next stage, counting from 1. The last one ends the job and its stop, and a repair's breakdown |
 | `PUT /jobs/:id/crew` | controller | Hands an open job to the `crew` that's named, as in `{"crew": "sur"}`. Nothing else about it changes |
 | `POST /jobs/:id/cancel` | controller, or its crew before the stop | Closes a job unfinished |
@@ -76,6 +76,10 @@ its reply are the latest.
 On a stopped turbine, a crew has one hour from a stage's booked end to report it, before it's `missed`.
 The service can't tell a late report from late work. The next stage keeps its booked hours, so a crew
 that really overran will work past them, in hours whose wind nobody checked.
+
+Jobs that share a stop each need their own `stop-turbine`, and one is `missed` if its first hour ends
+without it. It can still be recorded, and keep its times, if other jobs have had the turbine stopped ever
+since and the booking would otherwise be sound. A breakdown doesn't count as such a stop.
 
 A broken turbine counts as stopped until its repair's sound booking ends, and its stop is `open_ended`
 if there's no such booking. It isn't isolated, so a controller still has to stop it for each job.
@@ -129,11 +133,14 @@ store's word for its tables.
   with the times that it asked for, and the stored winds allow them (`book`).
 - (3) A booking is sound exactly when the forecast allows each hour of each stage that's left, it isn't
   missed, and its next stage isn't put off (`mark`). A job's reply says `sound` just then (`job_reply`).
-- (8) A booking is missed exactly when its first hour has ended before a controller stopped the turbine
-  for that job, or an hour has passed since its next stage's booked end (`mark`). A stop for another
-  job doesn't count, and nor does a breakdown.
+- (8) A booking is missed exactly when its first hour has ended and the job has no stop of its own, or
+  an hour has passed since its next stage's booked end (`mark`). A stop for another job doesn't count,
+  and nor does a breakdown.
+- (6) A stop can be recorded exactly when the booking is sound, or when it's only missed for want of one
+  and other jobs' stops cover every hour from its first to the current one. It then counts from that
+  first hour (`first_stopped_hour`). Finding those other stops is only tested.
 - (4) A sound booking stops its turbine from its first stage to its last, with the pauses, and for no
-  longer. A dismantled turbine is stopped from when a controller said so to the end of its sound
+  longer. A dismantled turbine is stopped from its stop's first hour to the end of its sound
   booking, and always in the current hour. With no sound booking, it's stopped to the period's
   `until`, or if there's none, to the end of the forecast and in the period's first hour. A closed job
   keeps the stop that it had, and no other job has one (`stopped_hours`).
@@ -170,6 +177,7 @@ caller is a job's crew, and that only a controller may cancel once the turbine i
 - (2) No booking takes a crew from a job that has to go on, except for a job that's being worked on or
   is due as soon. Only a report or a new booking changes when a job is due.
 - (13) No handover does so for any job.
+- (4, 6) A stop is only recorded late if other jobs have had that turbine stopped ever since.
 - (4) No job is removed, and a closed one never changes, so its stop is kept.
 - (9) Only a controller records a breakdown or names its repair. Only a controller or the end of that
   repair ends it, and only a broken turbine has a repair.

@@ -142,7 +142,7 @@ pub fn Job.book(edit self, starts: [Hour]) {
 
 pub fn Job.release(edit self) { @booking = none }
 
-pub fn Job.stop_turbine(edit self, now: Hour) { @progress = :under_way(now) }
+pub fn Job.stop_turbine(edit self, since: Hour) { @progress = :under_way(since) }
 
 // The hours that the job has stopped its turbine for, counting the current one. That's at least one
 // hour, even if the clock has been set back.

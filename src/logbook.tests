@@ -123,7 +123,27 @@ fn Logbook.act_on(edit self, index: Int, edit rng: random.Rng) {
     }
   }
 
-  if job.closed_in is none { return }
+  if job.closed_in is not none { @end_repair(index) }
+}
+
+// A job of one stage is reported if its turbine is stopped for it, and is otherwise canceled.
+fn Logbook.close(edit self, index: Int) {
+  now = @now
+  edit job = @jobs[index]
+  if job.stopped_in is none {
+    expect controller().post("/jobs/{job.id}/cancel", "").status() == 200
+  } else {
+    expect report_done(job.id, 1, job.crew).status() == 200
+    job.done = 1
+  }
+
+  job.closed_in = now
+  @end_repair(index)
+}
+
+// Any breakdown that a closed job was the repair of ends, or is left with no repair.
+fn Logbook.end_repair(edit self, index: Int) {
+  (now, job) = (@now, @jobs[index])
   (id, is_finished) = (copy job.id, job.done == job.stages.size)
   for edit outage in @outages {
     if outage.ended_in is not none or outage.repair != some(id) { continue }
@@ -332,20 +352,24 @@ test "a stop is recorded late just when other jobs have had its turbine stopped 
   var rng = random.new(each(0..3))
   with_farm(() => {
     var logbook = Logbook {}
-    for _ in 0..200 {
+    for _ in 0..160 {
       if logbook.now % 6 == 4 { logbook.forecast(edit rng) }
       for name in ["norte", "sur"] {
         index = logbook.jobs.find_where(job => job.crew == name and job.closed_in is none) else {
           turbine = if rng.below(6) == 0 { "T2" } else { "T1" }
-          stages: List<(Int, Int, Bool)> = [(1 + rng.below(4), 10 + rng.below(3), true)]
+          stages: List<(Int, Int, Bool)> = [(1 + rng.below(4), 10 + rng.below(6), true)]
           id = add_job(name, turbine, stages, `,"shift":{"from":0,"until":24}`)
           _ = book_at(id, [logbook.now + 1])
           logbook.jobs.push(Entry { id, crew: name, turbine, stages })
+          if name == "norte" and rng.below(3) > 0 { logbook.stop(logbook.jobs.size - 1) }
           continue
         }
 
-        if rng.below(3) == 0 { logbook.stop(index) }
-        logbook.act_on(index, edit rng)
+        // The controller is always in time for norte, and usually late for sur.
+        is_late =
+          logbook.check_booking(logbook.jobs[index]) is some((first, _, _)) and first < logbook.now
+        if name == "norte" or is_late or rng.below(6) == 0 { logbook.stop(index) }
+        if rng.below(4) == 0 { logbook.close(index) }
       }
 
       if rng.below(10) == 0 { logbook.act_on_turbine(edit rng) }

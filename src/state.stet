@@ -9,6 +9,7 @@ import ./hours { Hour, Span, hour_of }
 import ./job { Job, Stage, longest_stage, span_of }
 import ./power { PowerTable, Wind }
 import ./resume { calls_crew_away, either_calls_crew_away }
+import ./stops { is_stopped_since }
 
 pub data Turbine { power_table: PowerTable }
 
@@ -58,6 +59,20 @@ pub fn State.open_jobs(self) -> Map<Text, Job> {
   }
 
   Map.of_pairs(@jobs.all_with_key(it => it.list, "open").to_list())
+}
+
+// The hours that jobs have stopped a turbine for so far. Stops that ended by `from` are left out.
+pub fn State.job_stops(self, turbine: Str, from: Hour, now: Hour) -> List<Span> {
+  var stops = List<Span>()
+  for row in @jobs.all_with_key(it => it.list, "open") {
+    if row.value().turbine == turbine { stops.push(row.value().stopped_so_far(now) else continue) }
+  }
+
+  for row in @jobs.all_by(it => it.restarted).after(from) {
+    if row.value().turbine == turbine { stops.push(row.value().stopped_so_far(now) else continue) }
+  }
+
+  stops
 }
 
 pub fn State.power_table(self, turbine: Str) -> PowerTable {
@@ -254,6 +269,16 @@ fn guard_handovers(before: State, after: State, edit tx: Tx) {
   tx.guard_rule("no handover takes a crew from a job that has to go on", crews_can_go_on)
 }
 
+fn are_late_stops_shared(before: State, after: State, now: Hour) -> Bool {
+  after.jobs.all_changes(before.jobs, (_, old_job, new_job) => {
+    (some(was), some(job)) = (old_job, new_job) else return true
+    :under_way(since) = job.progress else return true
+    was.is_under_way()
+      or since >= now
+      or is_stopped_since(before.job_stops(job.turbine, since, now), since, now)
+  })
+}
+
 // Whether a stop runs from when a job's turbine was stopped to at least the end of the current
 // hour.
 fn covers_stop(stop: Span, job: Job, now: Hour) -> Bool {
@@ -423,6 +448,11 @@ pub State is saved_state.Stored {
     tx.guard_rule(
       "only a report or a new booking changes when a job is due to go on",
       keeps_history(before, after, hour_of(tx.now)),
+    )
+
+    tx.guard_rule(
+      "a stop is only recorded late if other jobs have had its turbine stopped since",
+      are_late_stops_shared(before, after, hour_of(tx.now)),
     )
 
     kept_stopped_first = tx.keeps_rule(

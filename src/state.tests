@@ -231,6 +231,22 @@ test "no work is recorded until a controller has stopped the turbine" {
   expect not is_allowed(before, :crew, state => edit_job(edit state, job => job.done = job.stages))
 }
 
+test "a stop is only recorded late if other jobs have had its turbine stopped since" {
+  var before = broken_since(-5)
+  before.jobs.put("a", job_for("norte"))
+  (turbine, end, since) = (each("T0", "T1"), each(-2, -1), each(-5..0))
+  before.jobs.put("b", Job {
+    ..job_for("sur"),
+    turbine,
+    progress: :canceled(Span { start: -4, end }),
+  })
+
+  before.jobs.put("c", Job { ..job_for("sur"), turbine, progress: :under_way(-1) })
+  is_recorded =
+    is_allowed(before, :controller, state => edit_job(edit state, job => job.stop_turbine(since)))
+  expect is_recorded == (turbine == "T0" and since >= if end == -1 { -4 } else { -1 })
+}
+
 test "a stop lasts until the last stage is done or a controller cancels" {
   before = with_job(Job { ..job_for("norte"), progress: :under_way(0) })
   expect is_allowed(before, :crew, state => edit_job(edit state, job => job.finish_stage(0)))

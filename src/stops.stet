@@ -1,5 +1,5 @@
 // When turbines stand still, and the electricity that's lost by it.
-import ./booking { is_sound }
+import ./booking { can_go_ahead, is_calm, is_sound }
 import ./breakdown { Breakdown }
 import ./forecast { Forecast }
 import ./hours { Hour, Span }
@@ -219,4 +219,37 @@ pub fn combine(needed: [Span], period: Span, points: PowerTable, forecast: Forec
   }
 
   stops
+}
+
+// Whether these stops have kept a turbine still from an hour to the end of the current one.
+pub fn is_stopped_since(stops: [Span], since: Hour, now: Hour) -> Bool {
+  claim result == every hour in since..now + 1 { is_needed(stops, hour) }
+
+  every hour in since..now + 1 { stops.any(stop => stop.has(hour)) }
+}
+
+// The hour that a job's stop counts from if it's recorded now, or none if it can't be. It's never
+// after the booking's first hour. `shared` has the stops that its turbine has had for other jobs.
+pub fn first_stopped_hour(job: Job, shared: [Span], forecast: Forecast, now: Hour) -> Hour? {
+  require job.progress is :not_started and job.done.is_empty()
+
+  // No stop is recorded for work that the wind rules out, or for an hour that the turbine ran in.
+  claim if result is some(since) {
+    job.booking is some(starts)
+      and is_calm(job.stages, starts, forecast)
+      and since == min(starts[0], now)
+      and (since == now or every hour in since..now + 1 { is_needed(shared, hour) })
+  }
+
+  // It can be in time for any sound booking, or late in a shared stop until a report is overdue.
+  claim (result is not none)
+    == (job.booking is some(starts)
+      and (can_go_ahead(job, starts, forecast, now)
+        or (starts[0] < now <= starts[0] + job.stages[0].hours
+          and is_calm(job.stages, starts, forecast)
+          and every hour in starts[0]..now + 1 { is_needed(shared, hour) })))
+
+  since = min((try job.booking)[0], now)
+  if not is_sound(Job { ..job, progress: :under_way(since) }, forecast, now) { return none }
+  if since == now or is_stopped_since(shared, since, now) { since } else { none }
 }

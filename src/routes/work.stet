@@ -3,9 +3,9 @@ import error
 import server/http { Request, Response }
 import server/verbs { Verbs }
 import /src/access { Controller, Crew, is_by, is_by_its_crew }
-import /src/booking { is_sound }
 import /src/hours { hour_of }
 import /src/state { database }
+import /src/stops { first_stopped_hour }
 import ./jobs { reply_for, up_to_date }
 
 pub fn add_routes(edit router: http.Router<Text>) {
@@ -24,11 +24,10 @@ fn stop_turbine(controller: Controller, request: Request, id: Str) -> Response {
       fail error.conflict("the job is under way or closed", code: "not_waiting")
     }
 
-    if not is_sound(job, state.forecast_around(now), now) {
-      fail error.conflict("the job has no sound booking", code: "not_sound")
-    }
-
-    job.stop_turbine(now)
+    shared = state.job_stops(job.turbine, job.booked_span()?.start else now, now)
+    since = first_stopped_hour(job, shared, state.forecast_around(now), now)
+      else fail error.conflict("the job has no sound booking", code: "not_sound")
+    job.stop_turbine(since)
     state.jobs.put(id, job)
     http.json_of(200, reply_for(state, id, tx.now))
   })
