@@ -1,7 +1,8 @@
 // Runs the largest farm that the limits allow through the built server: 500 turbines with 200
 // points each, 744 hours of forecast, and 500 open jobs of 20 stages. Then it kills the server, and
-// checks that the bookings were really on the disk. Last, it plans as many dismantled jobs, which
-// are all handed to other crews, and as many repairs of turbines that have been broken for a year.
+// checks that the bookings were really on the disk. Last, it plans as many jobs for one crew, as
+// many that are due to go on, as many dismantled ones, which are all handed to other crews, and as
+// many repairs of turbines that have been broken for a year.
 import exec
 import json
 import settings
@@ -44,7 +45,7 @@ fn add_turbines() {
   }
 }
 
-fn add_jobs(turbine_count: Int = 250) {
+fn add_jobs(turbine_count: Int = 250, crews: Int = crew_count) {
   stages = List.filled_by(20, index => {
     json.object()
       .put("name", "\u{1}".repeat(200))  // JSON spells each of these in six bytes.
@@ -57,15 +58,15 @@ fn add_jobs(turbine_count: Int = 250) {
   for number in 0..500 {
     fields = "\"turbine\":\"T{number % turbine_count}\",\"title\":\"Overhaul\",\"shift\":\{\"from\":0,\"until\":24}"
     body: Text = "\{{fields},\"stages\":[{stages.join(",")}]}"
-    _ = client("crew{number * 7 / 5 % crew_count}").post("/jobs", :json(body))
+    _ = client("crew{number * 7 / 5 % crews}").post("/jobs", :json(body))
   }
 }
 
-fn upload_forecast(extra_wind: Int) -> json.Doc {
+fn upload_forecast(extra_wind: Int, first_wind: Int = 99) -> json.Doc {
   now = Clock.now().round_down(1h)
   hours = List.filled_by(744, at => {
     // Nothing can be booked in the first hour, in case that begins while this runs.
-    wind = if at == 0 { 99 } else { (at % 53 - 26).abs() / 2 + at % 3 + extra_wind }
+    wind = if at == 0 { first_wind } else { (at % 53 - 26).abs() / 2 + at % 3 + extra_wind }
     "\{\"time\":\"{now + 1h * (at + 1)}\",\"wind\":{wind}}"
   })
 
@@ -106,6 +107,44 @@ fn hand_all_over(plan: json.Doc) {
   }
 
   if year_of_stops(from).root().json() != stops { panic("a handover changed the stops") }
+}
+
+fn cancel_all(plan: json.Doc) {
+  for_each_job(plan, "POST", "cancel")
+  for job in plan.at("unplaced").items() {
+    _ = client("controller")
+      .request("/jobs/{job.at("job").text()}/cancel", web.Request { method: "POST" })
+  }
+}
+
+// The forecast has room for 37 of these jobs at most.
+fn check_one_crew() {
+  add_jobs(crews: 1)
+  plan = upload_forecast(0)
+  if plan.at("proposals").items().count() < 30 { panic("a busy crew was left idle") }
+  _ = client("controller").post("/bookings", :json(plan.root().json()))
+  cancel_all(plan)
+}
+
+// Each job's first stage allows no pause, and is reported early, so all of them are due at once.
+fn check_due() {
+  add_jobs()
+  booked = upload_forecast(0)
+  _ = client("controller").post("/bookings", :json(booked.root().json()))
+  for_each_job(booked, "POST", "stop-turbine")
+
+  // They're due in the next hour, which mustn't begin while this runs.
+  left = Clock.now().round_down(1h) + 1h - Clock.now()
+  if left < 1m { _ = Timer.sleep(left + 1s) }
+  for proposal in booked.at("proposals").items() {
+    path: Url = "/jobs/{proposal.at("job").text()}/stages/1/done"
+    _ = client(proposal.at("crew").text()).request(path, web.Request { method: "POST" })
+  }
+
+  plan = upload_forecast(0, first_wind: 0)
+  if plan.at("unplaced").items().count() < 400 { panic("a crew was given several due jobs") }
+  _ = client("controller").post("/bookings", :json(plan.root().json()))
+  for_each_job(booked, "POST", "cancel")
 }
 
 fn check_dismantled() {
@@ -186,6 +225,8 @@ fn main() {
   if lost_kwh() != review.at("estimate").at("lost_kwh").json() { panic("the estimate was wrong") }
 
   for_each_job(plan, "POST", "cancel")
+  check_one_crew()
+  check_due()
   check_dismantled()
   check_broken()
   if exec.stop(server, :term, 10s) is not :exited(0) { panic("the server didn't stop cleanly") }
