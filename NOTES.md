@@ -6,7 +6,8 @@
   and fits the waiting ones around them. Rule 7 is kept, so rule 12 is about the hours that they leave.
 - **Should the window that's kept for a held-up job give way to one that's due later, in those hours?**
   It doesn't, since the hours go to no job that goes after it. The later one is `crew_busy`, as its crew
-  is kept and not free, though a controller may still confirm it by hand.
+  is kept and not free, and has a window kept in turn, which can hold up a third. A controller may still
+  confirm it by hand.
 
 ## Rules that must always hold
 1. No stage is confirmed in an hour whose forecast is missing or above its limit.
@@ -46,9 +47,9 @@ Handing a job over
   exists and is open. Naming the crew that has the job then changes nothing, and is never `crew_busy`.
 - It's refused as `crew_busy` if the job's booking shares an hour with one of the new crew's, even if
   either is unworkable or the hour has passed. No booking is released to make way for it.
-- It's also refused if it would give one crew a due job and another, and the hours that the due one keeps
-  its crew for (below) meet those that the other has any booking in or keeps its crew for. Being worked
-  on, or due as soon, is no exception here, as it is in a confirmation.
+- It's also refused if it puts a due job on one crew with another, and the hours that the due one keeps
+  its crew for (below) meet those that the other has any booking in or keeps its crew for. Unlike a
+  confirmation, it makes no exception for a job that's being worked on or is due as soon.
 
 Planning
 - The service never moves a booking by itself. It proposes, and a controller confirms.

@@ -94,7 +94,8 @@ for a crew with hundreds of jobs too many, or for hundreds of crews and a foreca
 Which of a crew's jobs are kept is settled before any price is looked at, and whatever other crews have
 waiting. They're kept at least as well as by giving each in turn, most urgent first, its earliest free
 window. These can still be left out as `crew_busy`:
-- A job that only fits if a more urgent one is left out, or a sound booking is moved.
+- A job that only fits if a more urgent one is left out or loses hours that are kept for it, or if a
+  sound booking is moved.
 - A waiting job that only fits if the crew's repairs and dismantled jobs are given other times.
 - In a plan that isn't `optimal`, a job that only fits if several of its crew's others change places, in
   a way that the limited search didn't find. The cheaper times that are then chosen can happen to leave
@@ -153,9 +154,9 @@ store's word for its tables.
   for its wind, or the highest output if it has no forecast (`hourly_loss`).
 - (5) Two bookings whose stages are in order clash exactly when they need the same crew in the same
   hour (`clashes`).
-- (13) If two jobs pass the test for a handover, neither is booked or kept in the hours that the other
-  keeps its crew for (`either_calls_crew_away`). Those hours are taken from `due_run`, and that they last
-  up to the next pause is only tested.
+- (13) If two jobs of one crew pass the test for a handover, neither is booked for, or has to go on in,
+  an hour that the other has to go on in (`either_calls_crew_away`). Those hours are taken from `due_run`,
+  and that they're the right ones, up to the next pause, is only tested.
 - (11) A job's stop, and the hours of a breakdown that it repairs, are the same whichever crew has it
   (`stop_ignores_crew`, `breakdown_ignores_crew`).
 
@@ -193,7 +194,7 @@ caller is a job's crew, and that only a controller may cancel once the turbine i
   trying every order (src/fit.tests).
 - (3, 4, 9) Which jobs, breakdowns, period, forecast and power table a list, a plan or an estimate is
   made from, `breakdown_kwh`, the marks in an upload's reply, the `problem` that a reply gives, and
-  the JSON. Random days of work, breakdowns and handovers are compared with a logbook, hour by hour
+  the JSON. Random days of work, breakdowns, handovers and late stops are compared with a logbook, hour by hour
   (src/logbook.tests). That a repeated write shows the latest marks and crews is tested in
   src/main.tests.
 - Which handovers are accepted, and that plans and replies then treat the job as the new crew's
