@@ -1,14 +1,5 @@
 # Notes
 
-## Open questions about the spec
-- **May the times of repairs and dismantled jobs cost a waiting job its place?** Rule 12 says that no
-  waiting job is left out to save electricity, but rule 7 gives those jobs the times that lose the least,
-  and fits the waiting ones around them. Rule 7 is kept, so rule 12 is about the hours that they leave.
-- **Should the window that's kept for a held-up job give way to one that's due later, in those hours?**
-  It doesn't, since the hours go to no job that goes after it. The later one is `crew_busy`, as its crew
-  is kept and not free, and has a window kept in turn, which can hold up a third. A controller may still
-  confirm it by hand.
-
 ## Rules that must always hold
 1. No stage is confirmed in an hour whose forecast is missing or above its limit.
 2. A booking keeps its stages in order, and pauses only where the crew said that it can. That holds
@@ -28,7 +19,8 @@
    hour is charged once.
 10. Only a controller changes a job's crew, and only its present crew reports its stages.
 11. Handing a job over never ends or shortens its turbine's stop.
-12. No waiting job is left out to save electricity, or because of another crew's waiting jobs.
+12. In the hours that repairs and dismantled jobs leave, no waiting job is left out to save
+    electricity, or because of another crew's waiting jobs.
 13. A handover never takes a crew from a job that has to go on.
 14. A plan never calls a due job `crew_busy` if it leaves the crew free for that job's hours.
 
@@ -64,6 +56,7 @@ Planning
   the jobs that are due, and before the other dismantled ones, even if another order would lose less.
 - Repairs and the other dismantled jobs get the times that lose the least between them, and the waiting
   jobs are fitted around those. A repair or a dismantled job may run past its `finish_by`.
+- Their times are chosen first, so they can cost a waiting job its place.
 - If a crew can't do everything, the oldest repairs and dismantled jobs are kept. Of waiting jobs, the
   earliest `finish_by` goes first, and then the oldest.
 - A plan that isn't `optimal` keeps a crew's jobs at least as well, in that order, as giving each in turn
@@ -115,7 +108,8 @@ After a finished stage that allows no pause
 - The crew is kept for those hours, up to the next pause that's allowed, even if they aren't booked.
   Only a job that's being worked on, or is due as soon, may be given them. Others get `crew_busy`.
 - A plan that can't place such a job also keeps the crew's first free window for it, and gives those
-  hours to no job that goes after it. A controller may still confirm another job in them by hand.
+  hours to no job that goes after it, even one that's due in them. That one is `crew_busy`, and has a
+  window kept in turn, which can hold up a third. A controller may still confirm a job in them by hand.
 - Nothing makes a controller confirm those hours, so a job with no booking can still be left waiting.
 - A stage that's reported early can leave such a pause in its booking, which is then unworkable.
 
