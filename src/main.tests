@@ -1,8 +1,9 @@
 // Scenes that are about the whole server. Each route's own are beside it, in src/routes.
+import io
 import tasks
 import server/access_test { Customer }
 import server/request_search
-import server/scenarios { Reply, kill, start, wait }
+import server/scenarios { Reply, kill, run_command, start, wait }
 import ./farm {
   add_job, at, book_at, booking_body, broken, controller, crew, crew_body, crew_of, end_breakdown,
   forecast_body, hand_to, job_body, planner, power_table, record_breakdown, report_done, status_of,
@@ -132,6 +133,38 @@ test "no repeated write names a job's old crew, or hands it back" {
     expect submitted.text_at("id") == id and submitted.text_at("crew") == "sur"
     expect sender.put("/jobs/{id}/crew", crew_body("norte")).text_at("crew") == "sur"
     expect crew_of(id) == "sur" and crew().get("/jobs").int_at("jobs.size") == 1
+  })
+}
+
+test "a repeated submission gets the first reply, until the job has another crew" {
+  with_farm(() => {
+    _ = upload([(10, 72, 5)])
+    first = submit_once(0)
+    expect book_at(first.text_at("id"), [11]).status() == 200
+    again = submit_once(0)
+    expect again.status() == 201 and again.body == first.body
+    expect again.text_at("status") == "waiting"
+
+    expect hand_to(first.text_at("id"), "sur").status() == 200
+    latest = submit_once(0)
+    expect latest.status() == 201 and latest.text_at("crew") == "sur"
+    expect latest.text_at("status") == "booked" and latest.text_at("booking.mark") == "sound"
+  })
+}
+
+test "a token that's listed for two roles stops the server before it makes its data folder" {
+  settings = [
+    "CREW_TOKENS=norte:shared-0123456789abcdef",
+    "PLANNER_TOKENS=pilar:shared-0123456789abcdef",
+    "CONTROLLER_TOKENS=carmen:carmen-0123456789abcdef",
+  ]
+
+  scenarios.run(main, autostart: false, settings: settings, () => {
+    // A scene's own data folder is there from the start.
+    ended = run_command("DATA=new_data")
+    expect ended.exit_code == 1
+    expect ended.stderr.contains("a token is listed for more than one role")
+    expect not io.exists("new_data")
   })
 }
 

@@ -1,7 +1,7 @@
 import tasks
 import server/scenarios
 import /src/farm {
-  add_job, at, book_at, booking_body, controller, crew, status_of, upload, with_farm,
+  add_job, at, book_at, booking_body, controller, crew, expect_stops, status_of, upload, with_farm,
 }
 
 with scenarios
@@ -43,6 +43,20 @@ test "a refusal says what's wrong, and confirms none of the request" {
     expect book_at("nothing", [11]).status() == 400
     _ = crew().post("/jobs/{bad}/cancel", "")
     expect book_at(bad, [11]).text_at("error") == "closed"
+  })
+}
+
+test "a confirmation may list a job twice, but only at the same times" {
+  with_farm(() => {
+    _ = upload([(10, 72, 5)])
+    id = add_job("norte", "T1", [(2, 10, true)])
+    refused = controller().post("/bookings", booking_body([(id, [11]), (id, [14])]))
+    expect refused.status() == 409 and refused.text_at("error") == "already_booked"
+    expect refused.text_at("field") == "proposals[1]" and status_of(id) == "waiting"
+
+    twice = controller().post("/bookings", booking_body([(id, [11]), (id, [11])]))
+    expect twice.status() == 200 and twice.int_at("confirmed.size") == 2
+    expect_stops(crew().get("/stops"), [("T1", 11, 13, 1000)])
   })
 }
 

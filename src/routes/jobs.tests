@@ -1,6 +1,9 @@
 import random
 import server/scenarios { wait }
-import /src/farm { add_job, at, controller, crew, job_body, planner, status_of, upload, with_farm }
+import /src/farm {
+  add_job, at, book_at, controller, crew, hand_to, job_body, planner, status_of, stop_for, upload,
+  with_farm,
+}
 
 with scenarios
 
@@ -123,5 +126,26 @@ test "its crew or a controller cancels a job, which moves to the closed list" {
     first = crew().get("/jobs?closed=true&limit=1")
     second = crew().get("/jobs?closed=true&limit=1&from={first.text_at("next")}")
     expect first.text_at("jobs.0.id") == ids[0] and second.text_at("jobs.0.id") == ids[1]
+  })
+}
+
+test "a canceled job has no booking to release, and can't be worked on or canceled again" {
+  with_farm(() => {
+    _ = upload([(10, 72, 5)])
+    id = add_job("norte", "T1", [(2, 10, true)])
+    expect controller().delete("/jobs/{id}/booking").status() == 404
+    expect book_at(id, [11]).status() == 200
+    expect crew().post("/jobs/{id}/cancel", "").status() == 200
+
+    expect controller().delete("/jobs/{id}/booking").status() == 404
+    stopped = stop_for(id)
+    expect stopped.status() == 409 and stopped.text_at("error") == "not_waiting"
+    for action in ["stages/1/done", "cancel"] {
+      refused = crew("norte").post("/jobs/{id}/{action}", "")
+      expect refused.status() == 409 and refused.text_at("error") == "closed"
+      expect crew("sur").post("/jobs/{id}/{action}", "").status() == 403
+    }
+
+    expect hand_to(id, "este").status() == 400
   })
 }

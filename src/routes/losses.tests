@@ -67,6 +67,24 @@ test "a dismantled turbine stays stopped when its booking fails, until the job i
   })
 }
 
+test "a past stop keeps the winds that it had, and is priced by the current power table" {
+  with_farm(() => {
+    _ = upload([(10, 72, 5)])
+    id = add_job("norte", "T1", [(2, 10, true)])
+    _ = book_at(id, [11])
+    _ = stop_for(id)
+    wait(2h + 50m)
+    expect report_done(id, 1).status() == 200
+    wait(2h)
+    expect upload([(10, 72, 9)]).status() == 200
+    expect_stops(stops_between(10, 20), [("T1", 10, 13, 1500)])
+
+    doubled = `{"power_table":[{"wind":0,"kw":0},{"wind":20,"kw":4000}]}`
+    expect planner().put("/turbines/T1", doubled).status() == 200
+    expect_stops(stops_between(10, 20), [("T1", 10, 13, 3000)])
+  })
+}
+
 test "a period that's empty or too long is refused" {
   with_farm(() => {
     expect crew().get("/stops?until=2027-03-01T00:00:00Z").status() == 400

@@ -588,3 +588,46 @@ test "and the hour that it leaves free because a job that's due as soon can't go
     expect controller().post("/bookings", plan.body).status() == 200
   })
 }
+
+test "a repair starts as soon as it can, even if that costs a waiting job its only window" {
+  with_farm(() => {
+    _ = upload([(10, 96, 12), (11, 13, 9), (80, 96, 5)])
+    repair = add_job("norte", "T1", [(1, 15, true), (2, 8, true)])
+    _ = record_breakdown("T1", repair: repair)
+    waiting = add_job("norte", "T2", [(2, 10, true)], ",\"finish_by\":\"{at(72)}\"")
+
+    plan = confirm_plan([("T1", 10, 82, 84_400)])
+    expect proposed_starts(plan).get(repair) == some(at(11))
+    expect plan.text_at("{entry_for(plan, repair)}.stages.1.start") == at(80)
+    expect plan.text_at("{entry_for(plan, waiting)}.reason") == "crew_busy"
+  })
+}
+
+test "the window that's kept for a held-up job doesn't go to a job that's due in it" {
+  with_farm(() => {
+    for id in ["T3", "T4"] { _ = planner().put("/turbines/{id}", power_table) }
+
+    _ = upload([(10, 72, 5)])
+    a = add_job("norte", "T1", [(1, 10, false), (2, 10, true)])
+    b = add_job("norte", "T2", [(1, 10, false), (2, 10, true)])
+    expect book_at(a, [32, 33]).status() == 200 and book_at(b, [36, 37]).status() == 200
+    expect stop_for(a).status() == 200 and stop_for(b).status() == 200
+    c = add_job("norte", "T3", [(3, 20, true)])
+    expect book_at(c, [11]).status() == 200
+
+    // Wind forces a pause on B, which is then due at 14:00.
+    _ = upload([(10, 72, 5), (11, 12, 15)])
+    expect report_done(b, 1).status() == 200
+    expect controller().delete("/jobs/{b}/booking").status() == 204
+    expect book_at(b, [14]).status() == 200
+    expect controller().delete("/jobs/{b}/booking").status() == 204
+
+    _ = upload([(10, 72, 5)])
+    expect report_done(a, 1).status() == 200
+    d = add_job("norte", "T4", [(2, 10, true)])
+    plan = expect_held_up(a, c)
+    expect plan.text_at("{entry_for(plan, b)}.reason") == "crew_busy"
+    expect proposed_starts(plan).get(d) == some(at(18))
+    expect book_at(b, [14]).status() == 200
+  })
+}

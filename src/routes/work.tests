@@ -373,6 +373,20 @@ test "a stop is recorded late for a job whose turbine has been stopped for anoth
   })
 }
 
+test "a stop can be recorded late in the hour in which the other job's stop ended" {
+  with_farm(() => {
+    (a, b) = booked_together()
+    _ = stop_for(a)
+    wait(2h + 50m)
+    expect report_done(a, 1).status() == 200
+    wait(5m)
+
+    late = stop_for(b)
+    expect late.status() == 200 and late.text_at("booking.mark") == "sound"
+    expect_stops(stops_between(10, 20), [("T1", 10, 15, 2500)])
+  })
+}
+
 type Obstacle = restarted | other_turbine | only_broken | windy
 
 test "but not once it has run again, for a breakdown, or for a booking that wouldn't be sound" {
