@@ -1,7 +1,7 @@
 // What the scenes share. They run the real server on a simulated network, disk and clock, which
 // starts on Monday 2027-03-01 just after 10:00 in Madrid.
 import json
-import server/scenarios { Reply, TestClient, as_user }
+import server/scenarios { Reply, TestClient, as_user, wait }
 import ./main
 
 fn token(name: Str) -> Text { "{name}-0123456789abcdef" }
@@ -56,6 +56,14 @@ pub fn with_farm(scene: fn()) {
   })
 }
 
+// That farm, with a forecast of 5 m/s from 10:00 on Monday to the end of Wednesday.
+pub fn with_calm(scene: fn()) {
+  with_farm(() => {
+    _ = upload([(10, 72, 5)])
+    scene()
+  })
+}
+
 // Each stage is its hours, its wind limit and whether work can pause after it. `more` has any other
 // fields, each after a comma.
 pub fn job_body(turbine: Str, stages: [(Int, Int, Bool)], more: Str = "") -> Text {
@@ -92,10 +100,26 @@ pub fn book_at(id: Str, starts: List<Int>) -> Reply {
   controller().post("/bookings", booking_body([(id, starts)]))
 }
 
+pub fn release(id: Str) {
+  expect controller().delete("/jobs/{id}/booking").status() == 204
+}
+
 pub fn stop_for(id: Str) -> Reply { controller().post("/jobs/{id}/stop-turbine", "") }
 
 pub fn report_done(id: Str, stage: Int, crew_name: Str = "norte") -> Reply {
   crew(crew_name).post("/jobs/{id}/stages/{stage}/done", "")
+}
+
+// Adds a job on T1 whose first two stages take two hours each, with no pause between, and books it
+// from `start`. Norte reports the first at 12:50, so the second is due from 13:00 to 15:00,
+// whatever it's booked for. `later` has any stages after those two, and their starts.
+pub fn due_job(start: Int = 11, later: [((Int, Int, Bool), Int)] = []) -> Text {
+  id = add_job("norte", "T1", [(2, 10, false), (2, 10, true)] + later.map(it => it.0))
+  expect book_at(id, [start, start + 2] + later.map(it => it.1)).status() == 200
+  expect stop_for(id).status() == 200
+  wait(2h + 50m)
+  expect report_done(id, 1).status() == 200
+  id
 }
 
 pub fn crew_body(name: Str) -> Text { json.object().put("crew", name).finish() }

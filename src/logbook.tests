@@ -3,8 +3,8 @@
 import random
 import server/scenarios { Reply, kill, start, wait }
 import ./farm {
-  add_job, at, book_at, controller, crew, end_breakdown, expect_breakdown_kwh, expect_stops,
-  hand_to, record_breakdown, report_done, stop_for, stops_between, upload, with_farm,
+  add_job, book_at, controller, crew, end_breakdown, expect_breakdown_kwh, expect_stops, hand_to,
+  record_breakdown, report_done, stop_for, stops_between, upload, with_farm,
 }
 
 with scenarios

@@ -7,7 +7,7 @@ import server/scenarios { Reply, kill, run_command, start, wait }
 import ./farm {
   add_job, at, book_at, booking_body, broken, controller, crew, crew_body, crew_of, end_breakdown,
   forecast_body, hand_to, job_body, planner, power_table, record_breakdown, report_done, status_of,
-  stop_for, upload, with_farm, with_server,
+  stop_for, upload, with_calm, with_farm, with_server,
 }
 
 with scenarios
@@ -137,8 +137,7 @@ test "no repeated write names a job's old crew, or hands it back" {
 }
 
 test "a repeated submission gets the first reply, until the job has another crew" {
-  with_farm(() => {
-    _ = upload([(10, 72, 5)])
+  with_calm(() => {
     first = submit_once(0)
     expect book_at(first.text_at("id"), [11]).status() == 200
     again = submit_once(0)

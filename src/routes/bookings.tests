@@ -1,7 +1,8 @@
 import tasks
 import server/scenarios
 import /src/farm {
-  add_job, at, book_at, booking_body, controller, crew, expect_stops, status_of, upload, with_farm,
+  add_job, at, book_at, booking_body, controller, crew, expect_stops, status_of, upload, with_calm,
+  with_farm,
 }
 
 with scenarios
@@ -47,8 +48,7 @@ test "a refusal says what's wrong, and confirms none of the request" {
 }
 
 test "a confirmation may list a job twice, but only at the same times" {
-  with_farm(() => {
-    _ = upload([(10, 72, 5)])
+  with_calm(() => {
     id = add_job("norte", "T1", [(2, 10, true)])
     refused = controller().post("/bookings", booking_body([(id, [11]), (id, [14])]))
     expect refused.status() == 409 and refused.text_at("error") == "already_booked"

@@ -2,7 +2,8 @@ import tasks
 import server/scenarios { kill, start, wait }
 import /src/farm {
   add_job, at, book_at, broken, controller, crew, end_breakdown, expect_breakdown_kwh, expect_stops,
-  planner, power_table, record_breakdown, report_done, stop_for, stops_between, upload, with_farm,
+  planner, power_table, record_breakdown, report_done, stop_for, stops_between, upload, with_calm,
+  with_farm,
 }
 
 with scenarios
@@ -94,8 +95,7 @@ test "a repair has to be an open job on that turbine" {
 }
 
 test "a breakdown lasts until its repair is reported, and shares its hours with other jobs" {
-  with_farm(() => {
-    _ = upload([(10, 72, 5)])
+  with_calm(() => {
     (repair, other) =
       (add_job("norte", "T1", [(2, 10, true)]), add_job("sur", "T1", [(4, 10, true)]))
     _ = record_breakdown("T1", since: 9)
@@ -117,8 +117,7 @@ test "a breakdown lasts until its repair is reported, and shares its hours with 
 }
 
 test "a breakdown is open-ended once its repair is unworkable, or canceled" {
-  with_farm(() => {
-    _ = upload([(10, 72, 5)])
+  with_calm(() => {
     id = add_job("norte", "T1", [(2, 10, true)])
     _ = record_breakdown("T1", repair: id)
     _ = book_at(id, [11])
@@ -140,8 +139,7 @@ test "a breakdown is open-ended once its repair is unworkable, or canceled" {
 }
 
 test "a job that's no longer the repair ends no breakdown" {
-  with_farm(() => {
-    _ = upload([(10, 72, 5)])
+  with_calm(() => {
     id = add_job("norte", "T1", [(1, 10, true), (1, 10, true)])
     _ = record_breakdown("T1", repair: id)
     _ = book_at(id, [11, 12])

@@ -1,19 +1,11 @@
 import tasks
 import server/scenarios { Reply, kill, start, wait }
 import /src/farm {
-  add_job, at, book_at, controller, crew, crew_body, crew_of, expect_stops, hand_to, planner,
-  record_breakdown, report_done, stop_for, stops_between, upload, with_farm,
+  add_job, at, book_at, controller, crew, crew_body, crew_of, due_job, expect_stops, hand_to,
+  planner, record_breakdown, release, report_done, stop_for, stops_between, upload, with_calm,
 }
 
 with scenarios
-
-// The forecast is 5 m/s from 10:00 on Monday to the end of Wednesday.
-fn with_calm(scene: fn()) {
-  with_farm(() => {
-    _ = upload([(10, 72, 5)])
-    scene()
-  })
-}
 
 fn short_job(crew_name: Str, turbine: Str) -> Text { add_job(crew_name, turbine, [(2, 10, true)]) }
 
@@ -158,10 +150,6 @@ fn expect_crew_busy(id: Str, name: Str) {
   expect crew().get("/jobs").body == before
 }
 
-fn release(id: Str) {
-  expect controller().delete("/jobs/{id}/booking").status() == 204
-}
-
 test "a crew isn't handed a job that's booked over one of its own, even in a pause" {
   with_calm(() => {
     paused = add_job("norte", "T1", [(1, 10, true), (1, 10, true)])
@@ -207,17 +195,6 @@ test "when a handover races bookings that would put its crew in two places, one 
   })
 }
 
-// It's 12:50, and norte has just reported a stage that allows no pause. The next one is due from
-// 13:00 to 15:00, though it's booked to begin at `booked_for`.
-fn due_job(booked_for: Int = 13) -> Text {
-  id = add_job("norte", "T1", [(2, 10, false), (2, 10, true)])
-  expect book_at(id, [booked_for - 2, booked_for]).status() == 200
-  expect stop_for(id).status() == 200
-  wait(2h + 50m)
-  expect report_done(id, 1).status() == 200
-  id
-}
-
 test "a job that has to go on is still due for its new crew, who are kept for it" {
   with_calm(() => {
     id = due_job()
@@ -233,7 +210,7 @@ test "no handover leaves a crew booked in the hours that a job has to go on in" 
   with_calm(() => {
     // A job that's reported early is due all the same, whatever its booking says.
     is_early = each(true, false)
-    due = due_job(if is_early { 58 } else { 13 })
+    due = due_job(if is_early { 56 } else { 11 })
     if not is_early { release(due) }
     other = short_job("sur", "T2")
     first = each(13..=15)
@@ -266,7 +243,7 @@ test "a stage that's being worked on is no exception, as it is in a confirmation
     working = add_job("sur", "T2", [(4, 10, true)])
     _ = book_at(working, [11])
     _ = stop_for(working)
-    id = due_job(58)
+    id = due_job(56)
     expect_crew_busy(id, "sur")
     expect controller().get("/plan").text_at("proposals.0.stages.0.start") == at(13)
   })
@@ -275,7 +252,7 @@ test "a stage that's being worked on is no exception, as it is in a confirmation
 test "naming a job's own crew gets 200, even if they're booked away from it" {
   with_calm(() => {
     _ = book_at(short_job("norte", "T2"), [13])
-    id = due_job(58)
+    id = due_job(56)
     expect controller().get("/plan").text_at("unplaced.0.reason") == "crew_busy"
     expect hand_to(id, "norte").body == crew().get("/jobs/{id}").body
   })

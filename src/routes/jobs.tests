@@ -2,7 +2,7 @@ import random
 import server/scenarios { wait }
 import /src/farm {
   add_job, at, book_at, controller, crew, hand_to, job_body, planner, status_of, stop_for, upload,
-  with_farm,
+  with_calm, with_farm,
 }
 
 with scenarios
@@ -130,8 +130,7 @@ test "its crew or a controller cancels a job, which moves to the closed list" {
 }
 
 test "a canceled job has no booking to release, and can't be worked on or canceled again" {
-  with_farm(() => {
-    _ = upload([(10, 72, 5)])
+  with_calm(() => {
     id = add_job("norte", "T1", [(2, 10, true)])
     expect controller().delete("/jobs/{id}/booking").status() == 404
     expect book_at(id, [11]).status() == 200

@@ -1,7 +1,7 @@
 import server/scenarios { wait }
 import /src/farm {
   add_job, book_at, controller, crew, end_breakdown, expect_breakdown_kwh, expect_stops, planner,
-  record_breakdown, report_done, stop_for, stops_between, upload, with_farm,
+  record_breakdown, release, report_done, stop_for, stops_between, upload, with_calm, with_farm,
 }
 
 with scenarios
@@ -68,8 +68,7 @@ test "a dismantled turbine stays stopped when its booking fails, until the job i
 }
 
 test "a past stop keeps the winds that it had, and is priced by the current power table" {
-  with_farm(() => {
-    _ = upload([(10, 72, 5)])
+  with_calm(() => {
     id = add_job("norte", "T1", [(2, 10, true)])
     _ = book_at(id, [11])
     _ = stop_for(id)
@@ -107,7 +106,7 @@ fn left_dismantled() {
   id = add_job("norte", "T1", [(2, 10, true)])
   _ = book_at(id, [11])
   _ = stop_for(id)
-  expect controller().delete("/jobs/{id}/booking").status() == 204
+  release(id)
 }
 
 test "a turbine that's left dismantled is stopped to the end of the period that's asked for" {
@@ -135,8 +134,7 @@ test "with no end, it's stopped to the forecast's, and in the current hour and t
 }
 
 test "a broken turbine is stopped with no job, and its hours are kept once that ends" {
-  with_farm(() => {
-    _ = upload([(10, 72, 5)])
+  with_calm(() => {
     _ = record_breakdown("T1", since: 8)
     open = stops_between(8, 14)
     expect_stops(open, [("T1", 8, 14, 6000)])
@@ -155,8 +153,7 @@ test "a broken turbine is stopped with no job, and its hours are kept once that 
 }
 
 test "hours that two breakdowns and a job share are charged once" {
-  with_farm(() => {
-    _ = upload([(10, 72, 5)])
+  with_calm(() => {
     _ = book_at(add_job("norte", "T1", [(4, 10, true)]), [12])
     wait(1h)
     _ = record_breakdown("T1", since: 10)

@@ -1,8 +1,9 @@
 import json
 import server/scenarios { Reply, wait }
 import /src/farm {
-  add_job, at, book_at, controller, crew, end_breakdown, expect_breakdown_kwh, expect_stops,
-  planner, power_table, record_breakdown, report_done, status_of, stop_for, upload, with_farm,
+  add_job, at, book_at, controller, crew, due_job, end_breakdown, expect_breakdown_kwh,
+  expect_stops, planner, power_table, record_breakdown, release, report_done, status_of, stop_for,
+  upload, with_calm, with_farm,
 }
 
 with scenarios
@@ -77,8 +78,7 @@ test "with no forecast, nothing is proposed" {
 }
 
 test "a dismantled turbine is finished first, and other jobs use its stop for nothing" {
-  with_farm(() => {
-    _ = upload([(10, 72, 5)])
+  with_calm(() => {
     id = add_job("norte", "T1", [(1, 10, true), (2, 6, true)])
     _ = book_at(id, [11, 32])
     wait(1h)
@@ -128,20 +128,19 @@ test "a crew isn't sent elsewhere between two stages that allow no pause" {
 }
 
 test "a job that can't pause gets its crew before an older dismantled one" {
-  with_farm(() => {
-    _ = upload([(10, 72, 5)])
+  with_calm(() => {
     older = add_job("norte", "T2", [(1, 10, true), (2, 10, true)])
     id = add_job("norte", "T1", [(1, 10, false), (1, 10, true)])
     _ = book_at(older, [11, 12])
     _ = stop_for(older)
     wait(1h)
     _ = report_done(older, 1)
-    _ = controller().delete("/jobs/{older}/booking")
+    release(older)
     _ = book_at(id, [12, 13])
     _ = stop_for(id)
     wait(1h)
     _ = report_done(id, 1)
-    _ = controller().delete("/jobs/{id}/booking")
+    release(id)
     plan = confirm_plan([("T1", 12, 14, 1000), ("T2", 12, 16, 2000)])
     expect plan.int_at("unplaced.size") == 0
   })
@@ -158,21 +157,17 @@ test "each turbine is planned and charged by its own power table" {
   })
 }
 
-// It's 12:50, and a stage that allows no pause has just been reported. The next is due at 13:00,
-// but has no booking for that hour: either it was released, or the report was early.
+// The job's next stage is due at 13:00, but has no booking for that hour: either it was released,
+// or the report was early. A last stage needs 5 m/s or less.
 fn due_without_its_hours(is_released: Bool) -> Text {
-  _ = upload([(10, 72, 5)])
-  id = add_job("norte", "T1", [(2, 10, false), (2, 10, true), (1, 5, true)])
-  expect book_at(id, if is_released { [11, 13, 15] } else { [32, 34, 36] }).status() == 200
-  _ = stop_for(id)
-  wait(2h + 50m)
-  _ = report_done(id, 1)
-  if is_released { _ = controller().delete("/jobs/{id}/booking") }
+  start = if is_released { 11 } else { 32 }
+  id = due_job(start, later: [((1, 5, true), start + 4)])
+  if is_released { release(id) }
   id
 }
 
 test "a plan leaves a crew the hours that it has to go on in, even if they aren't booked" {
-  with_farm(() => {
+  with_calm(() => {
     id = due_without_its_hours(each(true, false))
     _ = add_job("norte", "T2", [(1, 10, true)])
 
@@ -185,7 +180,7 @@ test "a plan leaves a crew the hours that it has to go on in, even if they aren'
 }
 
 test "nor can a controller book another job in those hours" {
-  with_farm(() => {
+  with_calm(() => {
     id = due_without_its_hours(each(true, false))
     other = add_job("norte", "T2", [(1, 10, true)])
     refused = book_at(other, [each(13, 14)])
@@ -197,8 +192,7 @@ test "nor can a controller book another job in those hours" {
 }
 
 test "a plan doesn't break off a stage because a later one has to wait for the crew" {
-  with_farm(() => {
-    _ = upload([(10, 72, 5)])
+  with_calm(() => {
     id = add_job("norte", "T1", [(4, 10, true), (1, 5, true)])
     _ = book_at(id, [11, 15])
     _ = book_at(add_job("norte", "T2", [(1, 10, true)]), [32])
@@ -223,15 +217,14 @@ test "a plan doesn't break off a stage because a later one has to wait for the c
 fn dismantled(turbine: Str, hours: Int, more: Str = "") -> Text {
   id = add_job("norte", turbine, [(hours, 10, true)], more)
   expect book_at(id, [11]).status() == 200 and stop_for(id).status() == 200
-  expect controller().delete("/jobs/{id}/booking").status() == 204
+  release(id)
   id
 }
 
 fn booked_start(id: Str) -> Text { crew().get("/jobs/{id}").text_at("stages.0.start") }
 
 test "a crew's dismantled turbines are finished in the order that loses the least" {
-  with_farm(() => {
-    _ = upload([(10, 72, 5)])
+  with_calm(() => {
     (long, short) = (dismantled("T1", 8), dismantled("T2", 1))
     _ = confirm_plan([("T1", 10, 20, 5000), ("T2", 10, 12, 1000)])
     expect booked_start(short) == at(11) and booked_start(long) == at(12)
@@ -276,8 +269,7 @@ test "if a crew's dismantled turbines can't all be finished, the oldest are" {
 }
 
 test "but an older one moves to make room for another" {
-  with_farm(() => {
-    _ = upload([(10, 72, 5)])
+  with_calm(() => {
     (short, long) = (dismantled("T1", 1), dismantled("T2", 3))
     _ = upload([(10, 16, 5), (14, 15, 15)])
     _ = confirm_plan([("T1", 10, 16, 4000), ("T2", 10, 14, 2000)])
@@ -327,8 +319,7 @@ test "a job is too late once even calm couldn't meet its date, and stays open" {
 }
 
 test "a job isn't too late if its turbine is stopped for it" {
-  with_farm(() => {
-    _ = upload([(10, 72, 5)])
+  with_calm(() => {
     _ = dismantled("T1", 2, ",\"finish_by\":\"{at(14)}\"")
     _ = upload([(10, 72, 15)])
     wait(6h)
@@ -363,8 +354,7 @@ test "a job on a broken turbine that has no repair adds no loss, so it doesn't w
 }
 
 test "a repair and a dismantled job get the order that loses the least" {
-  with_farm(() => {
-    _ = upload([(10, 72, 5)])
+  with_calm(() => {
     long = dismantled("T1", 8)
     repair = add_job("norte", "T2", [(1, 10, true)])
     _ = record_breakdown("T2", repair: repair)
@@ -396,15 +386,14 @@ test "a repair is never too late, and keeps its late booking once it's an ordina
     expect booked_start(id) == at(32)
       and crew().get("/jobs/{id}").text_at("booking.mark") == "sound"
 
-    _ = controller().delete("/jobs/{id}/booking")
+    release(id)
     expect unplaced_reason() == "too_late"
       and book_at(id, [32]).text_at("error") == "after_finish_by"
   })
 }
 
 test "a sound booking isn't moved for a repair, but the plan says what to release" {
-  with_farm(() => {
-    _ = upload([(10, 72, 5)])
+  with_calm(() => {
     routine = add_job("norte", "T2", [(6, 10, true)])
     _ = book_at(routine, [11])
     _ = record_breakdown("T1", repair: add_job("norte", "T1", [(4, 10, true)]))
@@ -413,7 +402,7 @@ test "a sound booking isn't moved for a repair, but the plan says what to releas
     expect held_up.json_at("proposals.0.delayed_by") == json.encode([routine])
     expect held_up.json_at("estimate.lost_kwh") == "16000.000"
 
-    _ = controller().delete("/jobs/{routine}/booking")
+    release(routine)
     freed = controller().get("/plan")
     expect freed.text_at("proposals.0.stages.0.start") == at(11)
     expect freed.json_at("proposals.0.delayed_by") == "[]"
@@ -549,8 +538,7 @@ test "a due job that's held up keeps its crew's first free window, and is told w
 }
 
 test "a due job gets the hour that the same plan moves a missed job out of" {
-  with_farm(() => {
-    _ = upload([(10, 72, 5)])
+  with_calm(() => {
     a = add_job("norte", "T1", [(1, 10, false), (1, 10, true)])
     b = add_job("norte", "T2", [(1, 10, true), (3, 10, true)])
     expect book_at(a, [11, 12]).status() == 200 and book_at(b, [13, 14]).status() == 200
@@ -566,14 +554,13 @@ test "a due job gets the hour that the same plan moves a missed job out of" {
 }
 
 test "and the hour that it leaves free because a job that's due as soon can't go on" {
-  with_farm(() => {
-    _ = upload([(10, 72, 5)])
+  with_calm(() => {
     longer = add_job("norte", "T1", [(1, 10, false), (3, 10, true)])
     shorter = add_job("norte", "T2", [(1, 10, false), (1, 10, true)])
     for id in [copy longer, copy shorter] {
       expect book_at(id, [32, 33]).status() == 200 and stop_for(id).status() == 200
       expect report_done(id, 1).status() == 200
-      expect controller().delete("/jobs/{id}/booking").status() == 204
+      release(id)
       if id == longer {
         // Wind lets another job be booked in the hours that this one is due in, and then drops.
         _ = upload([(10, 72, 5), (13, 14, 15)])
@@ -604,10 +591,9 @@ test "a repair starts as soon as it can, even if that costs a waiting job its on
 }
 
 test "the window that's kept for a held-up job doesn't go to a job that's due in it" {
-  with_farm(() => {
+  with_calm(() => {
     for id in ["T3", "T4"] { _ = planner().put("/turbines/{id}", power_table) }
 
-    _ = upload([(10, 72, 5)])
     a = add_job("norte", "T1", [(1, 10, false), (2, 10, true)])
     b = add_job("norte", "T2", [(1, 10, false), (2, 10, true)])
     expect book_at(a, [32, 33]).status() == 200 and book_at(b, [36, 37]).status() == 200
@@ -618,9 +604,9 @@ test "the window that's kept for a held-up job doesn't go to a job that's due in
     // Wind forces a pause on B, which is then due at 14:00.
     _ = upload([(10, 72, 5), (11, 12, 15)])
     expect report_done(b, 1).status() == 200
-    expect controller().delete("/jobs/{b}/booking").status() == 204
+    release(b)
     expect book_at(b, [14]).status() == 200
-    expect controller().delete("/jobs/{b}/booking").status() == 204
+    release(b)
 
     _ = upload([(10, 72, 5)])
     expect report_done(a, 1).status() == 200

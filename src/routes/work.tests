@@ -1,7 +1,7 @@
 import server/scenarios { wait }
 import /src/farm {
-  add_job, at, book_at, controller, crew, expect_stops, record_breakdown, report_done, status_of,
-  stop_for, stops_between, upload, with_farm,
+  add_job, at, book_at, controller, crew, due_job, expect_stops, record_breakdown, release,
+  report_done, status_of, stop_for, stops_between, upload, with_calm, with_farm,
 }
 
 with scenarios
@@ -87,29 +87,13 @@ test "only a controller cancels a job whose turbine is stopped" {
   })
 }
 
-// Two stages with no pause between them are booked for 11:00 and 13:00 on Monday. It's 12:50, and
-// the first has just been reported. `later` has any stages after those two, and their starts.
-fn between_stages(later: [((Int, Int, Bool), Int)] = []) -> Text {
-  _ = upload([(10, 72, 5)])
-  id = add_job("norte", "T1", [(2, 10, false), (2, 10, true)] + later.map(it => it.0))
-  expect book_at(id, [11, 13] + later.map(it => it.1)).status() == 200
-  expect stop_for(id).status() == 200
-  wait(2h + 50m)
-  expect report_done(id, 1).status() == 200
-  id
-}
-
-fn release(id: Str) {
-  expect controller().delete("/jobs/{id}/booking").status() == 204
-}
-
 fn proposed_start() -> Text {
   controller().get("/plan").text_at("proposals.0.stages.0.start")
 }
 
 test "releasing a booking doesn't allow a pause that the crew ruled out" {
-  with_farm(() => {
-    id = between_stages()
+  with_calm(() => {
+    id = due_job()
     release(id)
     for start in [14, 32, 56] {
       expect book_at(id, [start]).text_at("error") == "forbidden_pause"
@@ -121,8 +105,8 @@ test "releasing a booking doesn't allow a pause that the crew ruled out" {
 }
 
 test "a stage that should have followed at once, and didn't, gets the first hour that it can" {
-  with_farm(() => {
-    id = between_stages()
+  with_calm(() => {
+    id = due_job()
     if each(true, false) { release(id) }
     wait(4h)
     expect book_at(id, [18]).text_at("error") == "forbidden_pause"
@@ -138,8 +122,8 @@ test "a stage that should have followed at once, and didn't, gets the first hour
 }
 
 test "the weather can force a pause, and the stage is then due at its new time" {
-  with_farm(() => {
-    id = between_stages()
+  with_calm(() => {
+    id = due_job()
     _ = if each(true, false) { upload([(13, 72, 5), (14, 15, 11)]) } else { upload([(15, 72, 5)]) }
     wait(each(0h, 5h))
     expect book_at(id, [34]).text_at("confirmed.0.booking.mark") == "sound"
@@ -151,8 +135,8 @@ test "the weather can force a pause, and the stage is then due at its new time" 
 }
 
 test "wind in a later stage doesn't excuse a pause before this one" {
-  with_farm(() => {
-    id = between_stages([((1, 10, true), 32)])
+  with_calm(() => {
+    id = due_job(later: [((1, 10, true), 32)])
     _ = upload([(13, 72, 5), (32, 33, 15)])
     wait(each(0h, 1h))
     expect book_at(id, [each(14, 33), 36]).text_at("error") == "forbidden_pause"
@@ -161,8 +145,7 @@ test "wind in a later stage doesn't excuse a pause before this one" {
 }
 
 test "a stage that's finished early doesn't leave a sound booking with a pause in it" {
-  with_farm(() => {
-    _ = upload([(10, 72, 5)])
+  with_calm(() => {
     can_pause = each(false, true)
     id = add_job("norte", "T1", [(2, 10, can_pause), (2, 10, true)])
     _ = book_at(id, [56, 58])
@@ -183,8 +166,8 @@ test "a stage that's finished early doesn't leave a sound booking with a pause i
 }
 
 test "a pause that the weather forced stays sound when the weather clears" {
-  with_farm(() => {
-    id = between_stages()
+  with_calm(() => {
+    id = due_job()
     _ = upload([(13, 72, 5), (13, 20, 15)])
     _ = book_at(id, [32])
     expect upload([(13, 72, 5)]).text_at("bookings.0.mark") == "sound"
@@ -242,7 +225,6 @@ test "a report that's sent again doesn't call a booking sound after a windy fore
 // Stages of six hours and one are booked for 11:00 and 18:00, and T1 is stopped. The crew's other
 // job has no booking. Returns both ids.
 fn long_stage_and_other_job() -> (Text, Text) {
-  _ = upload([(10, 72, 5)])
   id = add_job("norte", "T1", [(6, 10, true), (1, 10, true)])
   expect book_at(id, [11, 18]).status() == 200
   expect stop_for(id).status() == 200
@@ -250,7 +232,7 @@ fn long_stage_and_other_job() -> (Text, Text) {
 }
 
 test "a stage that has just ended isn't planned again, and its crew isn't sent elsewhere" {
-  with_farm(() => {
+  with_calm(() => {
     (id, other) = long_stage_and_other_job()
     wait(7h + each(5m, 59m))
     expect booking_of(id, "mark") == "sound"
@@ -262,7 +244,7 @@ test "a stage that has just ended isn't planned again, and its crew isn't sent e
 }
 
 test "a stage is missed an hour after its end, until it's reported" {
-  with_farm(() => {
+  with_calm(() => {
     (id, _) = long_stage_and_other_job()
     wait(8h + 5m)
     expect booking_of(id, "problem.reason") == "missed"
@@ -272,8 +254,7 @@ test "a stage is missed an hour after its end, until it's reported" {
 }
 
 test "there's no extra hour for stopping the turbine" {
-  with_farm(() => {
-    _ = upload([(10, 72, 5)])
+  with_calm(() => {
     id = add_job("norte", "T1", [(each(1, 6), 10, true), (1, 10, true)])
     _ = book_at(id, [11, 18])
     wait(2h + 5m)
@@ -294,7 +275,7 @@ fn confirm_proposed(id: Str, starts: List<Int>) {
 }
 
 test "a stage that waits for its report keeps its time, whatever the wind is in that hour" {
-  with_farm(() => {
+  with_calm(() => {
     (id, _) = long_stage_and_other_job()
     wait(6h + 30m)
     _ = upload([(10, 72, 5), (17, 19, 15)])
@@ -306,8 +287,7 @@ test "a stage that waits for its report keeps its time, whatever the wind is in 
 }
 
 test "so does a later stage whose time has come" {
-  with_farm(() => {
-    _ = upload([(10, 72, 5)])
+  with_calm(() => {
     id = add_job("norte", "T1", [(2, 10, each(false, true)), (2, 10, true), (1, 10, true)])
     _ = book_at(id, [11, 13, 15])
     _ = stop_for(id)
@@ -319,7 +299,7 @@ test "so does a later stage whose time has come" {
 }
 
 test "but no other stage is moved into the hour for the report, which has begun" {
-  with_farm(() => {
+  with_calm(() => {
     (id, _) = long_stage_and_other_job()
     wait(7h + 5m)
     _ = upload([(10, 72, 5), (18, 19, 15)])
@@ -331,8 +311,7 @@ test "but no other stage is moved into the hour for the report, which has begun"
 }
 
 test "a later stage has its own hour, even once an earlier one is missed" {
-  with_farm(() => {
-    _ = upload([(10, 72, 5)])
+  with_calm(() => {
     id = add_job("norte", "T1", [(2, 10, false), (2, 10, true), (1, 10, true)])
     _ = book_at(id, [11, 13, 17])
     _ = stop_for(id)
@@ -345,7 +324,6 @@ test "a later stage has its own hour, even once an earlier one is missed" {
 
 // Norte's job of two hours on T1, and sur's of four, are both booked at 11:00. Returns their ids.
 fn booked_together(turbine_for_sur: Str = "T1") -> (Text, Text) {
-  _ = upload([(10, 72, 5)])
   a = add_job("norte", "T1", [(2, 10, true)])
   b = add_job("sur", turbine_for_sur, [(4, 10, true)])
   expect book_at(a, [11]).status() == 200 and book_at(b, [11]).status() == 200
@@ -353,7 +331,7 @@ fn booked_together(turbine_for_sur: Str = "T1") -> (Text, Text) {
 }
 
 test "a stop is recorded late for a job whose turbine has been stopped for another" {
-  with_farm(() => {
+  with_calm(() => {
     (a, b) = booked_together()
     _ = stop_for(a)
     wait(2h + 10m)
@@ -374,7 +352,7 @@ test "a stop is recorded late for a job whose turbine has been stopped for anoth
 }
 
 test "a stop can be recorded late in the hour in which the other job's stop ended" {
-  with_farm(() => {
+  with_calm(() => {
     (a, b) = booked_together()
     _ = stop_for(a)
     wait(2h + 50m)
@@ -390,7 +368,7 @@ test "a stop can be recorded late in the hour in which the other job's stop ende
 type Obstacle = restarted | other_turbine | only_broken | windy
 
 test "but not once it has run again, for a breakdown, or for a booking that wouldn't be sound" {
-  with_farm(() => {
+  with_calm(() => {
     obstacle = each(Obstacle.all)
     (a, b) = booked_together(if obstacle is :other_turbine { "T2" } else { "T1" })
     first = if obstacle is :only_broken { record_breakdown("T1") } else { stop_for(a) }
