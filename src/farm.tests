@@ -100,6 +100,20 @@ pub fn book_at(id: Str, starts: List<Int>) -> Reply {
   controller().post("/bookings", booking_body([(id, starts)]))
 }
 
+// Confirms the plan as it is, and returns it. Each new booking has to be sound, and the farm's
+// stops have to be those that the plan estimated.
+pub fn confirm_plan() -> Reply {
+  plan = controller().get("/plan")
+  reply = controller().post("/bookings", plan.body)
+  expect reply.status() == 200 and reply.int_at("confirmed.size") == plan.int_at("proposals.size")
+  for index in 0..reply.int_at("confirmed.size") {
+    expect reply.text_at("confirmed.{index}.booking.mark") == "sound"
+  }
+
+  expect crew().get("/stops").body == plan.json_at("estimate")
+  plan
+}
+
 pub fn release(id: Str) {
   expect controller().delete("/jobs/{id}/booking").status() == 204
 }

@@ -3,8 +3,8 @@
 import random
 import server/scenarios { Reply, kill, start, wait }
 import ./farm {
-  add_job, book_at, controller, crew, end_breakdown, expect_breakdown_kwh, expect_stops, hand_to,
-  record_breakdown, report_done, stop_for, stops_between, upload, with_farm,
+  add_job, book_at, confirm_plan, controller, crew, end_breakdown, expect_breakdown_kwh,
+  expect_stops, hand_to, record_breakdown, report_done, stop_for, stops_between, upload, with_farm,
 }
 
 with scenarios
@@ -95,14 +95,38 @@ fn Logbook.stop(edit self, index: Int) {
   }
 }
 
+// A crew tries to report its open job's next stage.
+fn Logbook.report(edit self, index: Int) {
+  edit job = @jobs[index]
+  is_recorded = report_done(job.id, job.done + 1, job.crew).status() == 200
+  expect is_recorded == (job.stopped_in is not none)
+  if is_recorded { job.done += 1 }
+  if job.done == job.stages.size { @note_closed(index) }
+}
+
+fn Logbook.cancel(edit self, index: Int) {
+  expect controller().post("/jobs/{@jobs[index].id}/cancel", "").status() == 200
+  @note_closed(index)
+}
+
+// Any breakdown that the job was the repair of ends, or is left with no repair.
+fn Logbook.note_closed(edit self, index: Int) {
+  @jobs[index].closed_in = @now
+  (now, job) = (@now, @jobs[index])
+  (id, is_finished) = (copy job.id, job.done == job.stages.size)
+  for edit outage in @outages {
+    if outage.ended_in is not none or outage.repair != some(id) { continue }
+    if is_finished { outage.ended_in = now } else { outage.repair = none }
+  }
+}
+
 // Someone does something to an open job, which the server may refuse.
 fn Logbook.act_on(edit self, index: Int, edit rng: random.Rng) {
-  now = @now
-  edit job = @jobs[index]
+  job = @jobs[index]
   match rng.below(10) {
     0 => _ = controller().delete("/jobs/{job.id}/booking")
     1 | 2 => {
-      var starts = List<Int>(), ready = now + rng.below(6)
+      var starts = List<Int>(), ready = @now + rng.below(6)
       for (hours, _, _) in job.stages[job.done..] {
         starts.push(ready)
         ready += hours + rng.below(3) / 2
@@ -110,44 +134,9 @@ fn Logbook.act_on(edit self, index: Int, edit rng: random.Rng) {
 
       expect book_at(job.id, starts).status() is 200 | 409
     }
-    3..=5 => return @stop(index)
-    6..=8 => {
-      is_recorded = report_done(job.id, job.done + 1, job.crew).status() == 200
-      expect is_recorded == (job.stopped_in is not none)
-      if is_recorded { job.done += 1 }
-      if job.done == job.stages.size { job.closed_in = now }
-    }
-    else => {
-      expect controller().post("/jobs/{job.id}/cancel", "").status() == 200
-      job.closed_in = now
-    }
-  }
-
-  if job.closed_in is not none { @end_repair(index) }
-}
-
-// A job of one stage is reported if its turbine is stopped for it, and is otherwise canceled.
-fn Logbook.close(edit self, index: Int) {
-  now = @now
-  edit job = @jobs[index]
-  if job.stopped_in is none {
-    expect controller().post("/jobs/{job.id}/cancel", "").status() == 200
-  } else {
-    expect report_done(job.id, 1, job.crew).status() == 200
-    job.done = 1
-  }
-
-  job.closed_in = now
-  @end_repair(index)
-}
-
-// Any breakdown that a closed job was the repair of ends, or is left with no repair.
-fn Logbook.end_repair(edit self, index: Int) {
-  (now, job) = (@now, @jobs[index])
-  (id, is_finished) = (copy job.id, job.done == job.stages.size)
-  for edit outage in @outages {
-    if outage.ended_in is not none or outage.repair != some(id) { continue }
-    if is_finished { outage.ended_in = now } else { outage.repair = none }
+    3..=5 => @stop(index)
+    6..=8 => @report(index)
+    else => @cancel(index)
   }
 }
 
@@ -300,11 +289,7 @@ fn Logbook.step(edit self, edit rng: random.Rng) {
   open = List.filled_by(@jobs.size, index => index).filter(index => @jobs[index].closed_in is none)
   match rng.below(20) {
     0 | 1 => @forecast(edit rng)
-    2..=4 => {
-      plan = controller().get("/plan")
-      expect controller().post("/bookings", plan.body).status() == 200
-      expect crew().get("/stops").body == plan.json_at("estimate")
-    }
+    2..=4 => _ = confirm_plan()
     5..=7 => {
       hours = [1, 1, 1, 2, 9][rng.below(5)]
       wait(1h * hours)
@@ -369,7 +354,14 @@ test "a stop is recorded late just when other jobs have had its turbine stopped 
         is_late =
           logbook.check_booking(logbook.jobs[index]) is some((first, _, _)) and first < logbook.now
         if name == "norte" or is_late or rng.below(6) == 0 { logbook.stop(index) }
-        if rng.below(4) == 0 { logbook.close(index) }
+        if rng.below(4) > 0 { continue }
+
+        // The job has one stage, so either of these closes it.
+        if logbook.jobs[index].stopped_in is none {
+          logbook.cancel(index)
+        } else {
+          logbook.report(index)
+        }
       }
 
       if rng.below(10) == 0 { logbook.act_on_turbine(edit rng) }

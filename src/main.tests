@@ -5,9 +5,9 @@ import server/access_test { Customer }
 import server/request_search
 import server/scenarios { Reply, kill, run_command, start, wait }
 import ./farm {
-  add_job, at, book_at, booking_body, broken, controller, crew, crew_body, crew_of, end_breakdown,
-  forecast_body, hand_to, job_body, planner, power_table, record_breakdown, report_done, status_of,
-  stop_for, upload, with_calm, with_farm, with_server,
+  add_job, at, book_at, booking_body, broken, confirm_plan, controller, crew, crew_body, crew_of,
+  end_breakdown, forecast_body, hand_to, job_body, planner, power_table, record_breakdown,
+  report_done, status_of, stop_for, upload, with_calm, with_farm, with_server,
 }
 
 with scenarios
@@ -195,23 +195,12 @@ fn jobs_that_are(status: Str) -> List<(Text, Text, Int)> {
     })
 }
 
-fn confirm_whole_plan() {
-  plan = controller().get("/plan")
-  reply = controller().post("/bookings", plan.body)
-  expect reply.status() == 200
-  for index in 0..reply.int_at("confirmed.size") {
-    expect reply.text_at("confirmed.{index}.booking.mark") == "sound"
-  }
-
-  expect crew().get("/stops").body == plan.json_at("estimate")
-}
-
 test "whatever has happened, the plan can be confirmed, and loses what it said" (events: Events) {
   set_time_limit(5m)
   with_farm(() => {
     _ = add_job("norte", "T1", [(3, 10, true), (2, 6, true)])
     _ = upload([(10, 60, 5)])
-    confirm_whole_plan()
+    _ = confirm_plan()
     for event in events {
       match event {
         :submit(size, is_south, can_pause) => {
@@ -221,7 +210,7 @@ test "whatever has happened, the plan can be confirmed, and loses what it said" 
         :new_wind(from, length) => {
           _ = upload([(10, 60, 5), (12 + from, 13 + from + 7 * length, 8 + from)])
         }
-        :confirm_plan => confirm_whole_plan()
+        :confirm_plan => _ = confirm_plan()
         :start_work => for (id, _, _) in jobs_that_are("booked") { _ = stop_for(id) }
         :report => for (id, name, stage) in jobs_that_are("under_way") {
           expect report_done(id, stage, name).status() == 200
@@ -236,7 +225,7 @@ test "whatever has happened, the plan can be confirmed, and loses what it said" 
       }
     }
 
-    confirm_whole_plan()
+    _ = confirm_plan()
   })
 }
 

@@ -1,20 +1,18 @@
 import json
 import server/scenarios { Reply, wait }
 import /src/farm {
-  add_job, at, book_at, controller, crew, due_job, end_breakdown, expect_breakdown_kwh,
-  expect_stops, planner, power_table, record_breakdown, release, report_done, status_of, stop_for,
-  upload, with_calm, with_farm,
+  add_job, at, book_at, confirm_plan, controller, crew, due_job, end_breakdown,
+  expect_breakdown_kwh, expect_stops, planner, power_table, record_breakdown, release, report_done,
+  status_of, stop_for, upload, with_calm, with_farm,
 }
 
 with scenarios
 
-// Expects the plan to have these stops, and the farm to have them once it's confirmed as it is.
-fn confirm_plan(stops: [(Text, Int, Int, Int)]) -> Reply {
-  plan = controller().get("/plan")
-  expect_stops(plan, stops, "estimate.")
+// Confirms the plan, which has to be optimal and have these stops.
+fn confirm_optimal(stops: [(Text, Int, Int, Int)]) -> Reply {
+  plan = confirm_plan()
   expect plan.json_at("optimal") == "true"
-  expect controller().post("/bookings", plan.body).status() == 200
-  expect_stops(controller().get("/stops"), stops)
+  expect_stops(plan, stops, "estimate.")
   plan
 }
 
@@ -22,7 +20,7 @@ test "a job gets the cheapest window in its shift, and the earliest of equals" {
   with_farm(() => {
     _ = upload([(11, 72, 8), (24, 30, 0), (36, 38, 4), (60, 62, 4)])
     _ = add_job("norte", "T1", [(2, 10, true)])
-    _ = confirm_plan([("T1", 36, 38, 800)])
+    _ = confirm_optimal([("T1", 36, 38, 800)])
     expect controller().get("/plan").int_at("proposals.size") == 0
   })
 }
@@ -32,7 +30,7 @@ test "two jobs share a stop that neither would choose alone" {
     _ = upload([(11, 72, 15), (12, 14, 3), (34, 36, 5), (58, 60, 4)])
     _ = add_job("norte", "T1", [(2, 10, true)], ",\"finish_by\":\"{at(48)}\"")
     _ = add_job("sur", "T1", [(2, 10, true)], ",\"not_before\":\"{at(24)}\"")
-    expect confirm_plan([("T1", 34, 36, 1000)]).int_at("estimate.stops.0.jobs.size") == 2
+    expect confirm_optimal([("T1", 34, 36, 1000)]).int_at("estimate.stops.0.jobs.size") == 2
   })
 }
 
@@ -41,7 +39,7 @@ test "a new job joins a stop that's already booked" {
     _ = upload([(11, 48, 9), (12, 14, 1)])
     _ = book_at(add_job("norte", "T1", [(3, 10, true)]), [33])
     _ = add_job("sur", "T1", [(2, 10, true)])
-    _ = confirm_plan([("T1", 33, 36, 2700)])
+    _ = confirm_optimal([("T1", 33, 36, 2700)])
   })
 }
 
@@ -52,7 +50,7 @@ test "a night left dismantled is weighed against a windier day" {
     expect_stops(controller().get("/plan"), [("T1", 60, 64, 3600)], "estimate.")
 
     _ = upload([(11, 72, 12), (18, 34, 1), (60, 64, 9)])
-    _ = confirm_plan([("T1", 18, 34, 1600)])
+    _ = confirm_optimal([("T1", 18, 34, 1600)])
   })
 }
 
@@ -63,7 +61,7 @@ test "a crew's only calm window goes to the job that needs it, and the most urge
     older = add_job("norte", "T1", [(2, 5, true)])
     _ = add_job("norte", "T2", [(2, 5, true)], ",\"finish_by\":\"{at(40)}\"")
     _ = add_job("sur", "T2", [(2, 1, true)])
-    plan = confirm_plan([("T2", 11, 13, 400), ("T1", 18, 20, 2200)])
+    plan = confirm_optimal([("T2", 11, 13, 400), ("T1", 18, 20, 2200)])
     expect plan.text_at("unplaced.0.job") == older
     expect plan.text_at("unplaced.0.reason") == "crew_busy"
     expect plan.text_at("unplaced.1.reason") == "no_window"
@@ -73,7 +71,7 @@ test "a crew's only calm window goes to the job that needs it, and the most urge
 test "with no forecast, nothing is proposed" {
   with_farm(() => {
     _ = add_job("norte", "T1", [(2, 10, true)])
-    expect confirm_plan([]).text_at("unplaced.0.reason") == "no_window"
+    expect confirm_optimal([]).text_at("unplaced.0.reason") == "no_window"
   })
 }
 
@@ -86,7 +84,7 @@ test "a dismantled turbine is finished first, and other jobs use its stop for no
     _ = report_done(id, 1)
     _ = add_job("sur", "T1", [(2, 10, true)])
     _ = upload([(12, 72, 9), (36, 38, 6), (60, 64, 0)])
-    plan = confirm_plan([("T1", 11, 38, 500 + 24 * 900 + 2 * 600)])
+    plan = confirm_optimal([("T1", 11, 38, 500 + 24 * 900 + 2 * 600)])
     expect plan.int_at("proposals.0.stages.0.number") == 2
   })
 }
@@ -104,7 +102,7 @@ test "a crew in the middle of a stage isn't sent elsewhere, and keeps that stage
     expect book_at(other, [13]).text_at("error") == "crew_busy"
 
     _ = upload([(12, 48, 7), (19, 20, 5)])
-    plan = confirm_plan([("T1", 11, 20, 2 * 500 + 7 * 700), ("T2", 32, 33, 700)])
+    plan = confirm_optimal([("T1", 11, 20, 2 * 500 + 7 * 700), ("T2", 32, 33, 700)])
     expect plan.text_at("proposals.0.stages.0.start") == at(11)
   })
 }
@@ -141,7 +139,7 @@ test "a job that can't pause gets its crew before an older dismantled one" {
     wait(1h)
     _ = report_done(id, 1)
     release(id)
-    plan = confirm_plan([("T1", 12, 14, 1000), ("T2", 12, 16, 2000)])
+    plan = confirm_optimal([("T1", 12, 14, 1000), ("T2", 12, 16, 2000)])
     expect plan.int_at("unplaced.size") == 0
   })
 }
@@ -153,7 +151,7 @@ test "each turbine is planned and charged by its own power table" {
     _ = upload([(11, 12, 2), (12, 13, 5)])
     for turbine in ["T1", "T2"] { _ = add_job("norte", turbine, [(1, 10, true)]) }
 
-    _ = confirm_plan([("T2", 11, 12, 400), ("T1", 12, 13, 500)])
+    _ = confirm_optimal([("T2", 11, 12, 400), ("T1", 12, 13, 500)])
   })
 }
 
@@ -226,7 +224,7 @@ fn booked_start(id: Str) -> Text { crew().get("/jobs/{id}").text_at("stages.0.st
 test "a crew's dismantled turbines are finished in the order that loses the least" {
   with_calm(() => {
     (long, short) = (dismantled("T1", 8), dismantled("T2", 1))
-    _ = confirm_plan([("T1", 10, 20, 5000), ("T2", 10, 12, 1000)])
+    _ = confirm_optimal([("T1", 10, 20, 5000), ("T2", 10, 12, 1000)])
     expect booked_start(short) == at(11) and booked_start(long) == at(12)
   })
 }
@@ -237,7 +235,7 @@ test "which isn't always the shortest job first" {
     expect planner().put("/turbines/T2", tenth).status() == 200
     _ = upload([(10, 72, 5)])
     (long, short) = (dismantled("T1", 8), dismantled("T2", 1))
-    _ = confirm_plan([("T1", 10, 19, 4500), ("T2", 10, 20, 500)])
+    _ = confirm_optimal([("T1", 10, 19, 4500), ("T2", 10, 20, 500)])
     expect booked_start(long) == at(11) and booked_start(short) == at(19)
   })
 }
@@ -248,10 +246,10 @@ test "among equal losses, the order with fewer stopped hours wins, and then the 
     older = dismantled("T1", 2)
     if each(true, false) {
       _ = dismantled("T2", 1)
-      _ = confirm_plan([("T1", 10, 14, 0), ("T2", 10, 12, 0)])
+      _ = confirm_optimal([("T1", 10, 14, 0), ("T2", 10, 12, 0)])
     } else {
       _ = dismantled("T1", 1)
-      _ = confirm_plan([("T1", 10, 14, 0)])
+      _ = confirm_optimal([("T1", 10, 14, 0)])
       expect booked_start(older) == at(11)
     }
   })
@@ -262,7 +260,7 @@ test "if a crew's dismantled turbines can't all be finished, the oldest are" {
     _ = upload([(10, 19, 5)])
     _ = dismantled("T1", 8)
     short = dismantled("T2", 1)
-    plan = confirm_plan([("T1", 10, 19, 4500), ("T2", 10, 19, 4500)])
+    plan = confirm_optimal([("T1", 10, 19, 4500), ("T2", 10, 19, 4500)])
     expect plan.text_at("unplaced.0.job") == short
     expect plan.text_at("unplaced.0.reason") == "crew_busy"
   })
@@ -272,7 +270,7 @@ test "but an older one moves to make room for another" {
   with_calm(() => {
     (short, long) = (dismantled("T1", 1), dismantled("T2", 3))
     _ = upload([(10, 16, 5), (14, 15, 15)])
-    _ = confirm_plan([("T1", 10, 16, 4000), ("T2", 10, 14, 2000)])
+    _ = confirm_optimal([("T1", 10, 16, 4000), ("T2", 10, 14, 2000)])
     expect booked_start(long) == at(11) and booked_start(short) == at(15)
   })
 }
@@ -337,7 +335,7 @@ test "a repair doesn't wait for calm, and another job joins it for nothing" {
     expect_breakdown_kwh(running, [0], "estimate.")
 
     _ = record_breakdown("T1", repair: repair)
-    expect_breakdown_kwh(confirm_plan([("T1", 10, 13, 2400)]), [2400], "estimate.")
+    expect_breakdown_kwh(confirm_optimal([("T1", 10, 13, 2400)]), [2400], "estimate.")
     expect booked_start(repair) == at(11) and booked_start(other) == at(11)
     expect report_done(repair, 1).text_at("error") == "turbine_running"
   })
@@ -348,7 +346,7 @@ test "a job on a broken turbine that has no repair adds no loss, so it doesn't w
     _ = upload([(10, 24, 8), (24, 72, 2)])
     id = add_job("norte", "T1", [(2, 10, true)])
     _ = record_breakdown("T1")
-    _ = confirm_plan([("T1", 10, 72, 14 * 800 + 48 * 200)])
+    _ = confirm_optimal([("T1", 10, 72, 14 * 800 + 48 * 200)])
     expect booked_start(id) == at(11)
   })
 }
@@ -359,12 +357,12 @@ test "a repair and a dismantled job get the order that loses the least" {
     repair = add_job("norte", "T2", [(1, 10, true)])
     _ = record_breakdown("T2", repair: repair)
     if each(true, false) {
-      plan = confirm_plan([("T1", 10, 20, 5000), ("T2", 10, 12, 1000)])
+      plan = confirm_optimal([("T1", 10, 20, 5000), ("T2", 10, 12, 1000)])
       expect_breakdown_kwh(plan, [0, 1000], "estimate.")
       expect booked_start(repair) == at(11) and booked_start(long) == at(12)
     } else {
       _ = planner().put("/turbines/T2", `{"power_table":[{"wind":0,"kw":0},{"wind":20,"kw":200}]}`)
-      plan = confirm_plan([("T1", 10, 19, 4500), ("T2", 10, 20, 500)])
+      plan = confirm_optimal([("T1", 10, 19, 4500), ("T2", 10, 20, 500)])
       expect_breakdown_kwh(plan, [0, 500], "estimate.")
       expect booked_start(long) == at(11) and booked_start(repair) == at(19)
     }
@@ -381,7 +379,7 @@ test "a repair is never too late, and keeps its late booking once it's an ordina
     _ = record_breakdown("T1", repair: id)
     expect upload([(10, 72, 15)]).text_at("unplaced.0.reason") == "no_window"
     _ = upload([(10, 72, 5), (10, 20, 15)])
-    _ = confirm_plan([("T1", 12, 34, 8 * 1500 + 14 * 500)])
+    _ = confirm_optimal([("T1", 12, 34, 8 * 1500 + 14 * 500)])
     expect end_breakdown("T1").status() == 200
     expect booked_start(id) == at(32)
       and crew().get("/jobs/{id}").text_at("booking.mark") == "sound"
@@ -546,7 +544,7 @@ test "a due job gets the hour that the same plan moves a missed job out of" {
     wait(5h + 10m)
     _ = report_done(a, 1)
 
-    plan = confirm_plan([("T1", 15, 17, 1000), ("T2", 15, 35, 10_000)])
+    plan = confirm_optimal([("T1", 15, 17, 1000), ("T2", 15, 35, 10_000)])
     expect plan.int_at("unplaced.size") == 0
     expect booked_start(a) == at(16) and booked_start(b) == at(17)
     expect plan.text_at("{entry_for(plan, b)}.stages.1.start") == at(32)
@@ -583,7 +581,7 @@ test "a repair starts as soon as it can, even if that costs a waiting job its on
     _ = record_breakdown("T1", repair: repair)
     waiting = add_job("norte", "T2", [(2, 10, true)], ",\"finish_by\":\"{at(72)}\"")
 
-    plan = confirm_plan([("T1", 10, 82, 84_400)])
+    plan = confirm_optimal([("T1", 10, 82, 84_400)])
     expect proposed_starts(plan).get(repair) == some(at(11))
     expect plan.text_at("{entry_for(plan, repair)}.stages.1.start") == at(80)
     expect plan.text_at("{entry_for(plan, waiting)}.reason") == "crew_busy"

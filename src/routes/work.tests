@@ -1,7 +1,7 @@
-import server/scenarios { wait }
+import server/scenarios { Reply, wait }
 import /src/farm {
-  add_job, at, book_at, controller, crew, due_job, expect_stops, record_breakdown, release,
-  report_done, status_of, stop_for, stops_between, upload, with_calm, with_farm,
+  add_job, at, book_at, confirm_plan, controller, crew, due_job, expect_stops, record_breakdown,
+  release, report_done, status_of, stop_for, stops_between, upload, with_calm, with_farm,
 }
 
 with scenarios
@@ -263,15 +263,11 @@ test "there's no extra hour for stopping the turbine" {
   })
 }
 
-// Expects the plan's first proposal to be these times for the job, and confirms it.
-fn confirm_proposed(id: Str, starts: List<Int>) {
-  plan = controller().get("/plan")
+fn expect_first_proposal(plan: Reply, id: Str, starts: List<Int>) {
   expect plan.text_at("proposals.0.job") == id
   for index, start in starts {
     expect plan.text_at("proposals.0.stages.{index}.start") == at(start)
   }
-
-  expect controller().post("/bookings", plan.body).text_at("confirmed.0.booking.mark") == "sound"
 }
 
 test "a stage that waits for its report keeps its time, whatever the wind is in that hour" {
@@ -282,7 +278,7 @@ test "a stage that waits for its report keeps its time, whatever the wind is in 
     wait(35m)
     expect booking_of(id, "problem.reason") == "too_windy"
     expect crew().get("/jobs/{id}").int_at("booking.problem.stage") == 2
-    confirm_proposed(id, [11, 19])
+    expect_first_proposal(confirm_plan(), id, [11, 19])
   })
 }
 
@@ -294,7 +290,7 @@ test "so does a later stage whose time has come" {
     wait(2h + 30m)
     _ = upload([(10, 72, 5), (15, 16, 15)])
     wait(35m)
-    confirm_proposed(id, [11, 13, 16])
+    expect_first_proposal(confirm_plan(), id, [11, 13, 16])
   })
 }
 
@@ -306,7 +302,7 @@ test "but no other stage is moved into the hour for the report, which has begun"
     refused = book_at(id, [11, 17])
     expect refused.text_at("error") == "already_begun"
     expect refused.text_at("field") == "proposals[0].stages[1]"
-    confirm_proposed(id, [11, 19])
+    expect_first_proposal(confirm_plan(), id, [11, 19])
   })
 }
 
