@@ -314,9 +314,8 @@ fn is_no_later(starts: List<Int>?, other: List<Int>?) -> Bool {
   other is none or (starts is some(these) and other is some(those) and these <= those)
 }
 
-// Returns the hours that are taken by the breakdowns with no repair, the sound bookings and the
-// jobs that go first.
-fn World.check_first_jobs(self, plan: Plan, unsound: [Int]) -> Usage {
+// The hours that the breakdowns with no repair and the sound bookings take, whatever the plan is.
+fn World.fixed_usage(self) -> Usage {
   var usage = Usage {}
   for turbine in 0..2 {
     if @is_broken[turbine] and not @jobs.any(job => job.is_repair and job.turbine == turbine) {
@@ -331,56 +330,79 @@ fn World.check_first_jobs(self, plan: Plan, unsound: [Int]) -> Usage {
     }
   }
 
+  usage
+}
+
+fn union(hours: [u64]) -> u64 {
+  var all: u64 = 0
+  for these in hours { all |= these }
+
+  all
+}
+
+// A job that goes first gets the first window that the finished plan leaves free. `as_planned` has
+// the hours that it doesn't.
+fn World.check_gets_first_free(self, plan: Plan, index: Int, as_planned: u64) {
+  job = @jobs[index]
+  proposed = plan.proposals.get("{index}")
+  expect proposed == job.first_to_propose(@choices(job), as_planned)
+  if proposed is none { @expect_unplaced(plan, index) }
+}
+
+// The jobs that go after it can only have delayed it, or the window that's kept for it, by hours
+// that they were booked for. `as_booked` has those in place of the ones that the plan gives them.
+fn World.check_not_overtaken(self, plan: Plan, index: Int, as_planned: u64, as_booked: u64) {
+  (job, proposed) = (@jobs[index], plan.proposals.get("{index}"))
+  expect is_no_later(proposed, job.first_to_propose(@choices(job), as_booked))
+  if proposed is none {
+    times = @workable_times(job)
+    expect is_no_later(job.first_free(times, as_planned), job.first_free(times, as_booked))
+  }
+}
+
+// If a crew has three or more jobs that go first, and one's booking moves, the third may have to
+// have the second's hours in order to free the first's.
+fn World.allows_overtaking(self, plan: Plan, first_jobs: [Int], crew: Pick) -> Bool {
+  of_crew = first_jobs.filter(index => @jobs[index].crew == crew)
+  of_crew.size >= 3
+    and of_crew.any(index => plan.proposals.has("{index}") and @held_hours(@jobs[index]) != 0)
+}
+
+// Checks each of the jobs that go first, and adds the hours that they take.
+fn World.check_first_jobs(self, plan: Plan, unsound: [Int], fixed: Usage) -> Usage {
   first_jobs =
     unsound.filter(index => @goes_first(@jobs[index])).sorted_by(index => @urgency(@jobs[index]))
-  var unplaced = List<SmallJob>()
+  var usage = fixed, unplaced = List<SmallJob>()
   for at, index in first_jobs {
-    job = @jobs[index]
-    var taken = usage.busy
-    for other in unplaced {
-      if @urgency(other) < @urgency(job) { taken |= @due_hours(other) }
+    (job, later) = (@jobs[index], first_jobs[at + 1..])
+    more_urgent = unplaced.filter(other => @urgency(other) < @urgency(job))
+    taken = usage.busy | union(more_urgent.map(other => @due_hours(other)))
+    as_planned = taken | union(later.map(other => @hours_in(plan, other)))
+    as_booked = taken | union(later.map(other => @held_hours(@jobs[other])))
+
+    @check_gets_first_free(plan, index, as_planned)
+    if not @allows_overtaking(plan, first_jobs, job.crew) {
+      @check_not_overtaken(plan, index, as_planned, as_booked)
     }
 
-    // It gets the first window that the finished plan leaves free. The jobs that go after it can
-    // only have delayed it by hours that they were booked for.
-    var as_planned = taken, as_booked = taken
-    for later in first_jobs[at + 1..] {
-      as_planned |= @hours_in(plan, later)
-      as_booked |= @held_hours(@jobs[later])
-    }
-
-    // With three or more, a later job may have to have this one's hours, to free an earlier one's.
-    of_crew = first_jobs.filter(other => @jobs[other].crew == job.crew)
-    if of_crew.size >= 3
-        and of_crew.any(it => plan.proposals.has("{it}") and @held_hours(@jobs[it]) != 0) {
-      as_booked = as_planned
-    }
-
-    (choices, proposed) = (@choices(job), plan.proposals.get("{index}"))
-    expect proposed == job.first_to_propose(choices, as_planned)
-    expect is_no_later(proposed, job.first_to_propose(choices, as_booked))
     usage.busy |= @hours_in(plan, index)
-    if proposed is some(starts) {
+    if plan.proposals.get("{index}") is some(starts) {
       usage.stopped |= job.turbine_hours(starts)
-      continue
+    } else {
+      unplaced.push(job)
+      usage.stopped |= bits(job.turbine, now, hour_count)
+      kept = job.first_free(@workable_times(job), as_planned)
+      if kept is some(starts) { usage.busy |= job.crew_hours(starts) }
     }
-
-    @expect_unplaced(plan, index)
-    unplaced.push(job)
-    usage.stopped |= bits(job.turbine, now, hour_count)
-    kept = job.first_free(@workable_times(job), as_planned)
-    expect is_no_later(kept, job.first_free(@workable_times(job), as_booked))
-    if kept is some(starts) { usage.busy |= job.crew_hours(starts) }
   }
 
-  for job in unplaced { usage.busy |= @due_hours(job) }
-
+  usage.busy |= union(unplaced.map(job => @due_hours(job)))
   usage
 }
 
 // Tries every time for each of the other repairs and dismantled jobs, and adds the hours that the
 // best ones take.
-fn World.check_dismantled(self, plan: Plan, unsound: [Int], taken: Usage) -> Usage {
+fn World.check_awaited(self, plan: Plan, unsound: [Int], taken: Usage) -> Usage {
   // Of the times that take the same hours, this keeps those that have the older jobs go first.
   var possible = Map.of_pairs([(taken, List<List<Int>>())])
   var proposed = List<List<Int>>(), left_stopped: u64 = 0
@@ -411,6 +433,31 @@ fn World.check_dismantled(self, plan: Plan, unsound: [Int], taken: Usage) -> Usa
     else panic("there's always a way")
   expect proposed == best_times
   best
+}
+
+// Tries every time for each of the waiting jobs, around the hours that are taken.
+fn World.check_waiting(self, plan: Plan, unsound: [Int], taken: Usage) {
+  var proposed = taken, possible: List<Usage> = [taken]
+  waiting = unsound
+    .filter(index => not @jobs[index].is_awaited())
+    .sorted_by(index => @jobs[index].finish_by else hour_count)
+  for index in waiting {
+    job = @jobs[index]
+    choices = @choices(job)
+    with_job = possible.flat_map(usage => choices.filter_map(starts => usage.plus(job, starts)))
+    if with_job.is_empty() {
+      @expect_unplaced(plan, index)
+      continue
+    }
+
+    possible = Set.of(with_job).keys()
+    starts = plan.proposals.get("{index}") else panic("job {index} could have been placed")
+    expect choices.has(starts)
+    proposed = proposed.plus(job, starts) else panic("job {index}'s crew is in two places")
+  }
+
+  stops = Set.of(possible.map(usage => usage.stopped)).keys()
+  expect some(@loss(proposed.stopped)) == stops.map(stopped => @loss(stopped)).min()
 }
 
 // Whatever becomes of a job that could go on in the next hour, and has to, its crew isn't sent to
@@ -474,28 +521,9 @@ fn World.check_plan(self) -> Plan {
   unsound = List.filled_by(@jobs.size, index => index).filter(index => not @is_sound(@jobs[index]))
   expect plan.is_optimal and plan.proposals.size + plan.unplaced.size == unsound.size
 
-  var proposed = @check_dismantled(plan, unsound, @check_first_jobs(plan, unsound))
-  var possible: List<Usage> = [proposed]
-  waiting = unsound
-    .filter(index => not @jobs[index].is_awaited())
-    .sorted_by(index => @jobs[index].finish_by else hour_count)
-  for index in waiting {
-    job = @jobs[index]
-    choices = @choices(job)
-    with_job = possible.flat_map(usage => choices.filter_map(starts => usage.plus(job, starts)))
-    if with_job.is_empty() {
-      @expect_unplaced(plan, index)
-      continue
-    }
-
-    possible = Set.of(with_job).keys()
-    starts = plan.proposals.get("{index}") else panic("job {index} could have been placed")
-    expect choices.has(starts)
-    proposed = proposed.plus(job, starts) else panic("job {index}'s crew is in two places")
-  }
-
-  stops = Set.of(possible.map(usage => usage.stopped)).keys()
-  expect some(@loss(proposed.stopped)) == stops.map(stopped => @loss(stopped)).min()
+  with_first_jobs = @check_first_jobs(plan, unsound, @fixed_usage())
+  with_awaited = @check_awaited(plan, unsound, with_first_jobs)
+  @check_waiting(plan, unsound, with_awaited)
   plan
 }
 
