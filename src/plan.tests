@@ -568,7 +568,7 @@ fn busy_world(edit rng: random.Rng) -> World {
   World { winds, gaps: [rng.below(12)], jobs }.made_possible()
 }
 
-test "so does a plan for a busy farm, with bookings, dismantled turbines, nights and dates" {
+test "plans match the model on busy farms, with bookings, dismantled turbines, nights and dates" {
   var rng = random.new(1), seen = Map<Text, Int>()
   for _ in 0..3000 {
     world = busy_world(edit rng)
@@ -598,7 +598,7 @@ test "so does a plan for a busy farm, with bookings, dismantled turbines, nights
   expect seen.size == 6 and seen.values().all(count => count >= 50)
 }
 
-test "and so does one for a crew that's in the middle of a stage, and has other bookings" {
+test "plans match the model when a crew is in the middle of a stage, and has other bookings" {
   var rng = random.new(2), waits = 0
   for _ in 0..3000 {
     var world = busy_world(edit rng)
@@ -620,7 +620,7 @@ test "and so does one for a crew that's in the middle of a stage, and has other 
   expect waits >= 50
 }
 
-test "and for a crew that has yet to report a stage that ended an hour ago, or two" {
+test "plans match the model when a stage that ended an hour or two ago is still unreported" {
   var rng = random.new(3), kept = 0, redone = 0
   for _ in 0..3000 {
     var world = busy_world(edit rng)
@@ -637,7 +637,7 @@ test "and for a crew that has yet to report a stage that ended an hour ago, or t
   expect kept >= 50 and redone >= 50
 }
 
-test "and for a farm whose turbines are nearly all dismantled" {
+test "plans match the model when nearly all of the turbines are dismantled" {
   var rng = random.new(4), overtaken = 0, left_out = 0
   for _ in 0..3000 {
     var world = busy_world(edit rng)
@@ -662,7 +662,7 @@ test "and for a farm whose turbines are nearly all dismantled" {
   expect overtaken >= 50 and left_out >= 50
 }
 
-test "and for a farm that has broken turbines, with repairs and without" {
+test "plans match the model when turbines are broken, with repairs and without" {
   var rng = random.new(5), seen = Map<Text, Int>()
   for _ in 0..4000 {
     var drawn = busy_world(edit rng)
@@ -713,7 +713,7 @@ fn world_with_a_due_job(edit rng: random.Rng) -> World {
   world.made_possible()
 }
 
-test "and for a crew that's booked in the hours that a job has to go on in" {
+test "plans match the model when a crew is booked in the hours that a job has to go on in" {
   var rng = random.new(6), held_up = 0
   for _ in 0..3000 {
     plan = world_with_a_due_job(edit rng).check_plan()
@@ -736,7 +736,7 @@ fn world_of_first_jobs(edit rng: random.Rng) -> World {
   world.made_possible()
 }
 
-test "and for a crew whose due jobs need hours that the plan moves its other jobs out of" {
+test "plans match the model when due jobs need hours that other jobs are moved out of" {
   var rng = random.new(7), vacated = 0, stayed = 0
   for _ in 0..6000 {
     world = world_of_first_jobs(edit rng)

@@ -167,7 +167,7 @@ test "a crew isn't handed a job that's booked over one of its own, even in a pau
   })
 }
 
-test "nor when either booking is unworkable, since both could be sound again" {
+test "overlapping bookings block a handover even if unworkable, since both could be sound again" {
   with_calm(() => {
     (id, other) = (short_job("norte", "T1"), short_job("sur", "T2"))
     _ = book_at(id, [11])
@@ -292,7 +292,7 @@ test "a due job and one that's being worked on aren't put on one crew" {
   })
 }
 
-test "but a due job can go to a crew that's booked once it's over" {
+test "a due job can be handed to a crew whose booking begins once it's over" {
   with_calm(() => {
     a = lift("norte", "T1")
     expect book_at(add_job("sur", "T2", [(6, 10, true)]), [14]).status() == 200

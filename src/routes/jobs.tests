@@ -41,7 +41,7 @@ test "a job that could never be booked is refused" {
   })
 }
 
-test "so is one whose time has gone, or that no forecast could cover" {
+test "a job whose time has gone, or that no forecast could cover, is refused" {
   with_farm(() => {
     all_day = `,"shift":{"from":0,"until":24}`
     overnight = ",\"not_before\":\"{at(19)}\",\"finish_by\":\"{at(33)}\""

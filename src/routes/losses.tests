@@ -121,7 +121,7 @@ test "a turbine that's left dismantled is stopped to the end of the period that'
   })
 }
 
-test "with no end, it's stopped to the forecast's, and in the current hour and the first asked for" {
+test "an open-ended stop with no until covers the forecast, this hour and the period's first" {
   with_farm(() => {
     left_dismantled()
     expect_stops(stops_between(22, none), [("T1", 22, 23, 2000)])

@@ -177,7 +177,7 @@ test "a plan leaves a crew the hours that it has to go on in, even if they aren'
   })
 }
 
-test "nor can a controller book another job in those hours" {
+test "a controller can't book another job in the unbooked hours that a crew has to go on in" {
   with_calm(() => {
     id = due_without_its_hours(each(true, false))
     other = add_job("norte", "T2", [(1, 10, true)])
@@ -229,7 +229,7 @@ test "a crew's dismantled turbines are finished in the order that loses the leas
   })
 }
 
-test "which isn't always the shortest job first" {
+test "a longer dismantled job goes first if its turbine loses more" {
   with_farm(() => {
     tenth = `{"power_table":[{"wind":0,"kw":0},{"wind":20,"kw":200}]}`
     expect planner().put("/turbines/T2", tenth).status() == 200
@@ -266,7 +266,7 @@ test "if a crew's dismantled turbines can't all be finished, the oldest are" {
   })
 }
 
-test "but an older one moves to make room for another" {
+test "an older dismantled job moves to make room for a newer one" {
   with_calm(() => {
     (short, long) = (dismantled("T1", 1), dismantled("T2", 3))
     _ = upload([(10, 16, 5), (14, 15, 15)])
@@ -551,7 +551,7 @@ test "a due job gets the hour that the same plan moves a missed job out of" {
   })
 }
 
-test "and the hour that it leaves free because a job that's due as soon can't go on" {
+test "a due job gets the hour that's left free because a job that's due as soon can't go on" {
   with_calm(() => {
     longer = add_job("norte", "T1", [(1, 10, false), (3, 10, true)])
     shorter = add_job("norte", "T2", [(1, 10, false), (1, 10, true)])

@@ -134,7 +134,7 @@ test "the weather can force a pause, and the stage is then due at its new time" 
   })
 }
 
-test "wind in a later stage doesn't excuse a pause before this one" {
+test "wind in a later stage doesn't excuse a pause before the stage that's due" {
   with_calm(() => {
     id = due_job(later: [((1, 10, true), 32)])
     _ = upload([(13, 72, 5), (32, 33, 15)])
@@ -282,7 +282,7 @@ test "a stage that waits for its report keeps its time, whatever the wind is in 
   })
 }
 
-test "so does a later stage whose time has come" {
+test "a later stage whose time has come keeps it, while an earlier one waits for its report" {
   with_calm(() => {
     id = add_job("norte", "T1", [(2, 10, each(false, true)), (2, 10, true), (1, 10, true)])
     _ = book_at(id, [11, 13, 15])
@@ -294,7 +294,7 @@ test "so does a later stage whose time has come" {
   })
 }
 
-test "but no other stage is moved into the hour for the report, which has begun" {
+test "no stage is moved into the hour for an earlier one's report, which has begun" {
   with_calm(() => {
     (id, _) = long_stage_and_other_job()
     wait(7h + 5m)
@@ -363,7 +363,7 @@ test "a stop can be recorded late in the hour in which the other job's stop ende
 
 type Obstacle = restarted | other_turbine | only_broken | windy
 
-test "but not once it has run again, for a breakdown, or for a booking that wouldn't be sound" {
+test "no stop is recorded late for a turbine that has run or is only broken, or a windy booking" {
   with_calm(() => {
     obstacle = each(Obstacle.all)
     (a, b) = booked_together(if obstacle is :other_turbine { "T2" } else { "T1" })
