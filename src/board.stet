@@ -49,7 +49,19 @@ fn Timeline.unused_in(self, span: Span) -> Cost {
   Cost { watt_hours: through.watt_hours - before.watt_hours, hours: through.hours - before.hours }
 }
 
-pub type Board { pub readonly hours: Size, turbines: List<Timeline>, crews: List<Timeline> }
+// The hours that one crew is busy in.
+pub type Diary { busy: Timeline }
+
+pub fn Diary.hold(edit self, span: Span) { @busy.change_uses(span, 1) }
+
+// Takes back one `hold`.
+pub fn Diary.free(edit self, span: Span) { @busy.change_uses(span, -1) }
+
+pub fn Diary.is_free(self, span: Span) -> Bool {
+  @busy.unused_in(span).hours == span.end - span.start
+}
+
+pub type Board { pub readonly hours: Size, turbines: List<Timeline>, pub crews: List<Diary> }
 
 // `prices[turbine][hour]` is the watt-hours that stopping it then would lose.
 pub fn Board.new(hours: Size, prices: [List<Int>], crew_count: Size) -> Board {
@@ -58,7 +70,7 @@ pub fn Board.new(hours: Size, prices: [List<Int>], crew_count: Size) -> Board {
   Board {
     hours,
     turbines: prices.map(row => Timeline(row)),
-    crews: List.filled(crew_count, Timeline(List.filled(hours, 0))),
+    crews: List.filled(crew_count, Diary { busy: Timeline(List.filled(hours, 0)) }),
   }
 }
 
@@ -71,15 +83,6 @@ pub fn Board.restart_turbine(edit self, turbine: Size, span: Span) {
   @turbines[turbine].change_uses(span, -1)
 }
 
-pub fn Board.hold_crew(edit self, crew: Size, span: Span) { @crews[crew].change_uses(span, 1) }
-
-// Takes back one `hold_crew`.
-pub fn Board.free_crew(edit self, crew: Size, span: Span) { @crews[crew].change_uses(span, -1) }
-
-pub fn Board.is_crew_free(self, crew: Size, span: Span) -> Bool {
-  @crews[crew].unused_in(span).hours == span.end - span.start
-}
-
 // Hours in which the turbine is stopped anyway add nothing.
 pub fn Board.added_cost(self, turbine: Size, span: Span) -> Cost {
   @turbines[turbine].unused_in(span)
@@ -90,12 +93,12 @@ test "an hour costs nothing while any job stops the turbine in it" {
   (all, middle) = (Span { start: 0, end: 4 }, Span { start: 1, end: 3 })
   board.stop_turbine(0, Span { start: -5, end: 2 })
   board.stop_turbine(0, middle)
-  board.hold_crew(0, middle)
+  board.crews[0].hold(middle)
   expect board.added_cost(0, all) == Cost { watt_hours: 4000, hours: 1 }
-  expect not board.is_crew_free(0, all) and board.is_crew_free(0, Span { start: 3, end: 4 })
+  expect not board.crews[0].is_free(all) and board.crews[0].is_free(Span { start: 3, end: 4 })
 
   board.restart_turbine(0, middle)
-  board.free_crew(0, middle)
+  board.crews[0].free(middle)
   expect board.added_cost(0, all) == Cost { watt_hours: 4300, hours: 2 }
-  expect board.is_crew_free(0, all)
+  expect board.crews[0].is_free(all)
 }

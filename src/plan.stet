@@ -1,17 +1,16 @@
 // Proposes times for every open job that has no sound booking. Sound bookings stay where they are.
 import ./board { Board }
-import ./booking { holds_crew }
 import ./breakdown { Breakdown }
 import ./fit { tightest }
 import ./forecast { Forecast }
 import ./hours { Hour, Span }
-import ./job { Job }
+import ./job { Job, span_of }
 import ./power { PowerTable }
 import ./resume { due_hour, due_run, urgency }
 import ./schedule { schedule }
 import ./search { Kind, Task }
 import ./stops { Period, broken_hours, hourly_loss, sound_span, stopped_hours }
-import ./turns { Slot, Turn, take_turns }
+import ./turns { Turn, take_turns }
 import ./windows { is_too_late, starts_in, windows_after_any_wait, windows_for }
 
 // This takes about a quarter of a second, and up to a second more if crews have more jobs than fit.
@@ -60,12 +59,6 @@ fn Numbering.off_board(self, span: Span) -> Span {
   Span { start: span.start + @first_hour, end: span.end + @first_hour }
 }
 
-// The windows that a job's crew is free in, in the board's hours.
-fn Numbering.free_on(self, board: Board, job: Job, windows: [Span]) -> List<Span> {
-  crew = @crew(job)
-  windows.map(window => @on_board(window)).filter(window => board.is_crew_free(crew, window))
-}
-
 fn empty_board(numbers: Numbering, tables: Map<Text, PowerTable>, forecast: Forecast) -> Board {
   hours = max(forecast.end() - numbers.first_hour, 0)
   prices = numbers.turbines.map((turbine, _) => {
@@ -74,11 +67,6 @@ fn empty_board(numbers: Numbering, tables: Map<Text, PowerTable>, forecast: Fore
   })
 
   Board(hours, prices, numbers.crews.size)
-}
-
-// The hours in which a job's booking keeps its crew from other jobs.
-fn held_hours(job: Job, forecast: Forecast, now: Hour) -> Span? {
-  if holds_crew(job, forecast, now) { job.booked_span() } else { none }
 }
 
 // A broken turbine that has no repair is stopped whatever the plan is.
@@ -92,8 +80,9 @@ fn stop_unrepaired(edit board: Board, numbers: Numbering, broken: [Text], open: 
   }
 }
 
-// Marks the hours that a job takes as it's booked now. A repair's include the wait for it.
-fn occupy(edit board: Board, numbers: Numbering, job: Job, forecast: Forecast, now: Hour) {
+// Marks the hours that a job stops its turbine for, as it's booked now. A repair's include the wait
+// for it.
+fn mark_stop(edit board: Board, numbers: Numbering, job: Job, forecast: Forecast, now: Hour) {
   period = Period { from: now }
   stopped: Span? = if job.is_repair {
     // The board has no past hours, so it doesn't matter when the turbine broke.
@@ -104,10 +93,6 @@ fn occupy(edit board: Board, numbers: Numbering, job: Job, forecast: Forecast, n
 
   if stopped is some(stop) {
     board.stop_turbine(numbers.turbine(job), numbers.on_board(stop))
-  }
-
-  if held_hours(job, forecast, now) is some(span) {
-    board.hold_crew(numbers.crew(job), numbers.on_board(span))
   }
 }
 
@@ -122,19 +107,13 @@ fn without_breaking_off(windows: [Span], now: Hour) -> [Span] {
 }
 
 // `windows` are the job's own.
-fn turn_for(
-  job: Job,
-  windows: [Span],
-  board: Board,
-  numbers: Numbering,
-  forecast: Forecast,
-  now: Hour,
-) -> Turn {
+fn turn_for(job: Job, windows: [Span], numbers: Numbering, forecast: Forecast, now: Hour) -> Turn {
   Turn {
     urgency: urgency(job, forecast, now),
-    windows: numbers.free_on(board, job, without_breaking_off(windows, now)),
-    after_any_wait: numbers.free_on(board, job, windows_after_any_wait(job, forecast, now)),
-    held: held_hours(job, forecast, now).map(span => numbers.on_board(span)),
+    windows: without_breaking_off(windows, now).map(window => numbers.on_board(window)),
+    after_any_wait: windows_after_any_wait(job, forecast, now)
+      .map(window => numbers.on_board(window)),
+    old_booking: job.booked_span().map(span => numbers.on_board(span)),
     due_run: due_run(job, forecast, now).map(span => numbers.on_board(span)),
   }
 }
@@ -150,16 +129,18 @@ fn Plan.add_first_free(
   now: Hour,
 ) {
   windows = jobs.map(((_, job)) => windows_for(job, forecast, now))
-  var slots = List.filled(jobs.size, Slot.held_up(none))
-  for _, indexes in List.filled_by(jobs.size, index => index).group_by(it => jobs[it].1.crew) {
-    turns = indexes.map(it => turn_for(jobs[it].1, windows[it], board, numbers, forecast, now))
-    for at, slot in take_turns(turns, board.hours) { slots[indexes[at]] = slot }
+  var chosen = List<Span?>.filled(jobs.size, none)
+  for crew, indexes in List
+      .filled_by(jobs.size, index => index)
+      .group_by(it => numbers.crew(jobs[it].1)) {
+    turns = indexes.map(it => turn_for(jobs[it].1, windows[it], numbers, forecast, now))
+    for at, window in take_turns(turns, edit board.crews[crew]) { chosen[indexes[at]] = window }
   }
 
   for index, (id, job) in jobs {
     var resumed = copy job
-    match slots[index] {
-      :placed(given) => {
+    match chosen[index] {
+      some(given) => {
         // The board leaves out any part of a window that has begun.
         window = windows[index].first_where(it => numbers.on_board(it) == given)
           else panic("a job is given one of its own windows")
@@ -167,17 +148,10 @@ fn Plan.add_first_free(
         resumed.book(starts)
         @proposals[id] = starts
       }
-      :held_up(kept) => {
-        @unplaced[id] = obstacle(job, windows[index], now)
-
-        // Its crew still has to go on as far as the next pause, and will need a window after that.
-        for needed in [due_run(job, forecast, now).map(run => numbers.on_board(run)), kept] {
-          if needed is some(span) { board.hold_crew(numbers.crew(job), span) }
-        }
-      }
+      none => @unplaced[id] = obstacle(job, windows[index], now)
     }
 
-    occupy(edit board, numbers, resumed, forecast, now)
+    mark_stop(edit board, numbers, resumed, forecast, now)
   }
 }
 
@@ -240,7 +214,8 @@ pub fn make_plan(
   var waiting = List<(Text, Job)>()
   for id, job in open {
     if sound_span(job, forecast, now) is some(booked) {
-      occupy(edit board, numbers, job, forecast, now)
+      mark_stop(edit board, numbers, job, forecast, now)
+      board.crews[numbers.crew(job)].hold(numbers.on_board(booked))
       bookings.push(Held { job: id, crew: job.crew, span: booked })
     } else if job.is_at_work(now) or due_hour(job, forecast, now) is not none {
       going_on.push((id, job))
@@ -262,8 +237,12 @@ pub fn make_plan(
   plan.add_cheapest(:dismantled, dismantled, board, numbers, forecast, now)
   for (id, job) in dismantled {
     var resumed = copy job
-    if plan.proposals.get(id) is some(starts) { resumed.book(starts) }
-    occupy(edit board, numbers, resumed, forecast, now)
+    if plan.proposals.get(id) is some(starts) {
+      resumed.book(starts)
+      board.crews[numbers.crew(job)].hold(numbers.on_board(span_of(job.stages, starts)))
+    }
+
+    mark_stop(edit board, numbers, resumed, forecast, now)
   }
 
   waiting.sort_by(((_, job)) => job.finish_by else Int.max_value())

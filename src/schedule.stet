@@ -54,7 +54,7 @@ pub fn schedule(kind: Kind, take tasks: List<Task>, take board: Board, max_steps
 fn fit_each_crew(tasks: [Task], board: Board, steps_per_task: Int) -> Fit {
   var all = Fit { places: List.filled(tasks.size, none) }
   for crew, indexes in List.filled_by(tasks.size, index => index).group_by(it => tasks[it].crew) {
-    free = indexes.map(index => tasks[index].windows.filter(it => board.is_crew_free(crew, it)))
+    free = indexes.map(index => tasks[index].windows.filter(it => board.crews[crew].is_free(it)))
     found = fit(free, steps_per_task)
     for at, index in indexes { all.places[index] = found.places[at] }
 

@@ -70,7 +70,7 @@ const booked = Span { start: 20, end: 22 }
 // Which of a crew's tasks are placed, with the most urgent first.
 fn CrowdedFarm.kept(self, kind: Kind, max_steps: Int) -> List<List<Bool>> {
   var board = Board(hour_count, @prices, crew_count)
-  for crew in 0..crew_count { board.hold_crew(crew, booked) }
+  for crew in 0..crew_count { board.crews[crew].hold(booked) }
 
   chosen = schedule(kind, @tasks, board, max_steps).chosen
   var kept = List.filled(crew_count, List<Bool>())

@@ -33,7 +33,7 @@ fn Search.stop_for(self, window: Span) -> Span {
 
 fn Search.place(edit self, index: Size, window: Span) {
   @board.stop_turbine(@tasks[index].turbine, @stop_for(window))
-  @board.hold_crew(@tasks[index].crew, window)
+  @board.crews[@tasks[index].crew].hold(window)
   @chosen[index] = window
   @steps += @board.hours
 }
@@ -42,7 +42,7 @@ fn Search.place(edit self, index: Size, window: Span) {
 fn Search.lift(edit self, index: Size) -> Cost? {
   window = try @chosen[index].take()
   @board.restart_turbine(@tasks[index].turbine, @stop_for(window))
-  @board.free_crew(@tasks[index].crew, window)
+  @board.crews[@tasks[index].crew].free(window)
   @steps += @board.hours
   @board.added_cost(@tasks[index].turbine, @stop_for(window))
 }
@@ -56,7 +56,7 @@ pub fn Search.leave_out(edit self, index: Size) {
 
 // Returns none if the crew is busy.
 fn Search.cost_of(self, task: Task, window: Span) -> Cost? {
-  if @board.is_crew_free(task.crew, window) {
+  if @board.crews[task.crew].is_free(window) {
     @board.added_cost(task.turbine, @stop_for(window))
   } else {
     none
@@ -215,7 +215,7 @@ fn Search.put_behind(
 fn Search.first_free(edit self, index: Size, from: Int) -> Span? {
   task = @tasks[index]
   later = task.windows[task.windows.partition_point(window => window.start < from)..]
-  at = later.find_where(window => @board.is_crew_free(task.crew, window)) else later.size
+  at = later.find_where(window => @board.crews[task.crew].is_free(window)) else later.size
   @steps += steps_to_sort + at
   later.get(at)
 }
