@@ -80,9 +80,13 @@ pub fn Job.is_under_way(self) -> Bool { @progress is :under_way(_) }
 // People number a job's stages from 1, and count those that are done.
 pub fn Job.stage_number(self, index: Int) -> Int { @done.size + index + 1 }
 
+// Whether the turbine stands still until this job is over, because it's dismantled for the job or
+// waits for it as a repair.
+pub fn Job.keeps_turbine_down(self) -> Bool { @is_under_way() or @is_repair }
+
 // A dismantled turbine has to be put back together, and a broken one mended, however late that is.
 pub fn Job.deadline(self) -> Hour? {
-  if @is_under_way() or @is_repair { none } else { @finish_by }
+  if @keeps_turbine_down() { none } else { @finish_by }
 }
 
 // The first hour in which a stage's report is overdue. A crew can only report a stage once it's

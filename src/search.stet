@@ -6,10 +6,9 @@ import ./hours { Span }
 // A job, reduced to what the search needs. Its windows are in the board's hours, earliest first.
 pub data Task { turbine: Size, crew: Size, windows: List<Span> }
 
-// What a search's tasks have in common. A dismantled task's turbine is stopped from the first hour
-// until its window ends, and none of its windows may end before an earlier one does. A breakdown's
-// repair is such a task too.
-pub type Kind = waiting | dismantled
+// What a search's tasks have in common. A turbine that's down is stopped from the first hour until
+// its task's window ends, and none of that task's windows may end before an earlier one does.
+pub type Kind = waiting | turbine_down
 
 // A step is one look at a window or an hour. Work is limited by steps and not by time, so that the
 // same farm always gets the same plan.
@@ -28,7 +27,7 @@ pub fn Search.new(kind: Kind, take tasks: List<Task>, take board: Board) -> Sear
 
 // The hours that a window stops its task's turbine for.
 fn Search.stop_for(self, window: Span) -> Span {
-  if @kind is :dismantled { Span { start: 0, end: window.end } } else { window }
+  if @kind is :turbine_down { Span { start: 0, end: window.end } } else { window }
 }
 
 fn Search.place(edit self, index: Size, window: Span) {
@@ -49,7 +48,7 @@ fn Search.lift(edit self, index: Size) -> Cost? {
 
 // A dismantled turbine whose task gets no place stays stopped, so other tasks add nothing to it.
 pub fn Search.leave_out(edit self, index: Size) {
-  if @kind is :dismantled {
+  if @kind is :turbine_down {
     @board.stop_turbine(@tasks[index].turbine, Span { start: 0, end: @board.hours })
   }
 }
@@ -254,7 +253,7 @@ pub data Outcome { is_improved: Bool, is_complete: Bool }
 // tasks has no place, any windows for all of them are an improvement. Otherwise nothing moves.
 pub fn Search.rearrange(edit self, indexes: [Size], max_steps: Int) -> Outcome {
   // Dismantled tasks break ties by their order in the group.
-  group = if @kind is :dismantled { indexes.sorted() } else { copy indexes }
+  group = if @kind is :turbine_down { indexes.sorted() } else { copy indexes }
   places = group.map(index => @chosen[index])
   var current: Cost? = Cost {}
   for index in group {
@@ -265,7 +264,7 @@ pub fn Search.rearrange(edit self, indexes: [Size], max_steps: Int) -> Outcome {
   var attempt = Attempt { group: copy group, last_step: @steps + max_steps, places, cost: current }
   match @kind {
     :waiting => @branch(edit attempt, Cost {})
-    :dismantled => {
+    :turbine_down => {
       firsts = group.filter_map(index => @first_free(index, 0))
       if firsts.size == group.size {
         @try_orders(edit attempt, firsts, List.filled_by(group.size, at => Size(at)))

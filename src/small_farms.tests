@@ -18,7 +18,7 @@ pub fn SmallFarm.tasks(self, kind: Kind) -> List<Task> {
   @listed.map(task => {
     var windows =
       task.windows.sorted().map(((start, length)) => Span { start, end: start + length })
-    if kind is :dismantled {
+    if kind is :turbine_down {
       for at in 1..windows.size { windows[at].end = max(windows[at].end, windows[at - 1].end) }
     }
 
@@ -34,7 +34,7 @@ pub fn SmallFarm.board(self) -> Board {
 pub fn SmallFarm.loss(self, kind: Kind, plan: [Span?]) -> (Int, Int)? {
   var stopped = Set<(Int, Int)>(), busy = Set<(Int, Int)>()
   for index, task in @listed {
-    if kind is :dismantled {
+    if kind is :turbine_down {
       for hour in 0..(plan[index]?.end else hour_count) { stopped.add((task.turbine, hour)) }
     }
 
