@@ -9,7 +9,7 @@ import ./job { Job }
 import ./power { PowerTable }
 import ./resume { due_hour, due_run, urgency }
 import ./schedule { schedule }
-import ./search { Kind, Task }
+import ./search { Kind, Task, TurbineDown, Waiting }
 import ./stops { Period, broken_hours, hourly_loss, stopped_hours }
 import ./turns { Turn, take_turns }
 import ./windows { is_too_late, starts_in, windows_after_any_wait, windows_for }
@@ -92,8 +92,8 @@ pub fn make_plan(
     match alike[0].group {
       :sound => draft.keep_bookings(alike)
       :going_on => draft.add_first_free(alike)
-      :turbine_down => draft.add_cheapest(:turbine_down, alike)
-      :waiting => draft.add_cheapest(:waiting, alike)
+      :turbine_down => draft.add_cheapest<TurbineDown>(alike)
+      :waiting => draft.add_cheapest<Waiting>(alike)
     }
   }
 
@@ -180,7 +180,7 @@ fn without_breaking_off(windows: [Span], now: Hour) -> [Span] {
 
 // Proposes the times that lose the least between these jobs, around what's on the board. If they
 // don't all fit, the first in the list are kept.
-fn Draft.add_cheapest(edit self, kind: Kind, entries: [Entry]) {
+fn Draft.add_cheapest<K: Kind>(edit self, entries: [Entry]) {
   windows = entries.map(entry => windows_for(entry.job, @forecast, @now))
   var tasks = List<Task>()
   for index, entry in entries {
@@ -191,7 +191,7 @@ fn Draft.add_cheapest(edit self, kind: Kind, entries: [Entry]) {
     })
   }
 
-  found = schedule(kind, tasks, @board, search_steps)
+  found = schedule<K>(tasks, @board, search_steps)
   if not found.is_optimal { @plan.is_optimal = false }
   for index, entry in entries {
     if found.chosen[index] is some(window) { @board.crews[entry.crew].hold(window) }

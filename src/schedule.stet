@@ -2,7 +2,7 @@
 // good one by small moves, and then spends the steps that are left on trying to beat it. No move
 // adds or drops a task.
 import ./board { Board }
-import ./fit { Fit, fit, tightest }
+import ./fit { Fit, fit }
 import ./hours { Span }
 import ./search { Kind, Search, Task }
 
@@ -19,15 +19,11 @@ const tasks_per_budget = 500
 
 // The tasks are in order of urgency. Which of them are kept is settled before any price is looked
 // at.
-pub fn schedule(kind: Kind, take tasks: List<Task>, take board: Board, max_steps: Int) -> Schedule {
+pub fn schedule<K: Kind>(take tasks: List<Task>, take board: Board, max_steps: Int) -> Schedule {
   fitted = fit_each_crew(tasks, board, max_steps / tasks_per_budget)
+  for edit task in tasks { K.narrow(edit task.windows) }
 
-  // A dismantled or broken turbine is stopped already, so a longer window costs it nothing more.
-  if kind is :waiting {
-    for edit task in tasks { task.windows = tightest(task.windows) }
-  }
-
-  var search = Search(kind, tasks, board), is_optimal = fitted.is_sure
+  var search = Search<K>(tasks, board), is_optimal = fitted.is_sure
   move_steps = max_steps / moves_per_budget
   for index, place in fitted.places {
     if place is none {
@@ -64,7 +60,7 @@ fn fit_each_crew(tasks: [Task], board: Board, steps_per_task: Int) -> Fit {
   all
 }
 
-fn placed_where(search: Search, is_wanted: fn(Task) -> Bool) -> List<Size> {
+fn placed_where<K: Kind>(search: Search<K>, is_wanted: fn(Task) -> Bool) -> List<Size> {
   var found = List<Size>()
   for index, task in search.tasks {
     if search.chosen[index] is not none and is_wanted(task) { found.push(index) }
@@ -75,7 +71,7 @@ fn placed_where(search: Search, is_wanted: fn(Task) -> Bool) -> List<Size> {
 
 // Finds a task a cheap place, and moves its crew's other tasks if it has to. Returns false if it
 // finds none in time.
-fn admit(edit search: Search, index: Size, move_steps: Int, last_step: Int) -> Bool {
+fn admit<K: Kind>(edit search: Search<K>, index: Size, move_steps: Int, last_step: Int) -> Bool {
   if search.place_cheapest(index) { return true }
 
   crew = search.tasks[index].crew
@@ -94,7 +90,7 @@ fn are_linked(task: Task, other: Task) -> Bool {
 
 // Moves each turbine's tasks together, and each pair that shares a crew or a turbine. When that
 // gains nothing more, it lets a third task move with each pair.
-fn improve(edit search: Search, move_steps: Int, last_step: Int) {
+fn improve<K: Kind>(edit search: Search<K>, move_steps: Int, last_step: Int) {
   placed = placed_where(search, _ => true)
   var pairs = List<List<Size>>()
   for at, index in placed {
@@ -121,7 +117,12 @@ fn improve(edit search: Search, move_steps: Int, last_step: Int) {
 }
 
 // Returns whether any of the moves gained something.
-fn try_moves(edit search: Search, moves: [List<Size>], move_steps: Int, last_step: Int) -> Bool {
+fn try_moves<K: Kind>(
+  edit search: Search<K>,
+  moves: [List<Size>],
+  move_steps: Int,
+  last_step: Int,
+) -> Bool {
   var is_improved = false
   for group in moves {
     if search.steps >= last_step { break }
@@ -132,7 +133,7 @@ fn try_moves(edit search: Search, moves: [List<Size>], move_steps: Int, last_ste
 }
 
 // Splits the placed tasks into groups that have no turbine or crew in common.
-fn independent_groups(search: Search) -> List<List<Size>> {
+fn independent_groups<K: Kind>(search: Search<K>) -> List<List<Size>> {
   var groups = List<List<Size>>(), left = placed_where(search, _ => true)
   while left.pop() is some(first) {
     var group: List<Size> = [first], visited = 0

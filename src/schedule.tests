@@ -1,8 +1,16 @@
 import random
-import ./small_farms { SmallFarm }
+import ./search { TurbineDown, Waiting }
+import ./small_farms { SmallFarm, TaskKind }
+
+fn schedule_as(kind: TaskKind, tasks: List<Task>, board: Board, max_steps: Int) -> Schedule {
+  match kind {
+    :waiting => schedule<Waiting>(tasks, board, max_steps)
+    :turbine_down => schedule<TurbineDown>(tasks, board, max_steps)
+  }
+}
 
 // Each task is placed if that's possible along with the more urgent ones that are.
-fn should_be_placed(kind: Kind, farm: SmallFarm) -> List<Bool> {
+fn should_be_placed(kind: TaskKind, farm: SmallFarm) -> List<Bool> {
   var wanted = List.filled(farm.listed.size, false)
   for index in 0..wanted.size {
     wanted[index] = true
@@ -13,8 +21,8 @@ fn should_be_placed(kind: Kind, farm: SmallFarm) -> List<Bool> {
 }
 
 // Returns whether the schedule says that it's optimal.
-fn check_schedule(kind: Kind, farm: SmallFarm, max_steps: Int) -> Bool {
-  found = schedule(kind, farm.tasks(kind), farm.board(), max_steps)
+fn check_schedule(kind: TaskKind, farm: SmallFarm, max_steps: Int) -> Bool {
+  found = schedule_as(kind, farm.tasks(kind), farm.board(), max_steps)
   for index, task in farm.tasks(kind) {
     if found.chosen[index] is some(window) { expect task.windows.has(window) }
   }
@@ -30,13 +38,13 @@ fn check_schedule(kind: Kind, farm: SmallFarm, max_steps: Int) -> Bool {
 }
 
 test "a small farm gets the best of all plans" (farm: SmallFarm) {
-  expect check_schedule(each(Kind.all), farm, 1_000_000_000)
+  expect check_schedule(each(TaskKind.all), farm, 1_000_000_000)
 }
 
 test "with few steps, a plan is still possible, and is only called optimal if it is" (
   farm: SmallFarm,
 ) {
-  kind = each(Kind.all)
+  kind = each(TaskKind.all)
   for max_steps in [0, 100, 400, 1500, 6000] { _ = check_schedule(kind, farm, max_steps) }
 }
 
@@ -68,11 +76,11 @@ fn crowded_farm(edit rng: random.Rng) -> CrowdedFarm {
 const booked = Span { start: 20, end: 22 }
 
 // Which of a crew's tasks are placed, with the most urgent first.
-fn CrowdedFarm.kept(self, kind: Kind, max_steps: Int) -> List<List<Bool>> {
+fn CrowdedFarm.kept(self, kind: TaskKind, max_steps: Int) -> List<List<Bool>> {
   var board = Board(hour_count, @prices, crew_count)
   for crew in 0..crew_count { board.crews[crew].hold(booked) }
 
-  chosen = schedule(kind, @tasks, board, max_steps).chosen
+  chosen = schedule_as(kind, @tasks, board, max_steps).chosen
   var kept = List.filled(crew_count, List<Bool>())
   var taken = List<List<Span>>.filled(crew_count, [booked])
   for index, task in @tasks {
@@ -100,11 +108,11 @@ fn CrowdedFarm.kept_by_earliest_windows(self, crew: Int) -> List<Bool> {
   kept
 }
 
-fn for_crowded_farms(check: fn(CrowdedFarm, Kind, Int)) {
+fn for_crowded_farms(check: fn(CrowdedFarm, TaskKind, Int)) {
   var rng = random.new(1)
   for _ in 0..25 {
     farm = crowded_farm(edit rng)
-    for kind in Kind.all {
+    for kind in TaskKind.all {
       for max_steps in [0, 20_000, 300_000] { check(farm, kind, max_steps) }
     }
   }

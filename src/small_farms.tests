@@ -1,9 +1,12 @@
 // Farms that are small enough to try every plan for, and a plain way to do that.
 import ./board { Board }
 import ./hours { Span }
-import ./search { Kind, Task }
+import ./search { Task }
 
 const hour_count = 10
+
+// Which of the two searches a farm is for.
+pub type TaskKind = waiting | turbine_down
 
 pub type Pick = Int where 0 <= it <= 1
 pub type Price = Int where 0 <= it <= 9
@@ -14,7 +17,7 @@ pub data SmallTask { turbine: Pick, crew: Pick, windows: Windows }
 pub type SmallTasks = List<SmallTask> where 1 <= it.size <= 5
 pub data SmallFarm { prices: [[Price; 10]; 2], listed: SmallTasks }
 
-pub fn SmallFarm.tasks(self, kind: Kind) -> List<Task> {
+pub fn SmallFarm.tasks(self, kind: TaskKind) -> List<Task> {
   @listed.map(task => {
     var windows =
       task.windows.sorted().map(((start, length)) => Span { start, end: start + length })
@@ -31,7 +34,7 @@ pub fn SmallFarm.board(self) -> Board {
 }
 
 // The watt-hours and the hours that a plan loses, or none if a crew would be in two places.
-pub fn SmallFarm.loss(self, kind: Kind, plan: [Span?]) -> (Int, Int)? {
+pub fn SmallFarm.loss(self, kind: TaskKind, plan: [Span?]) -> (Int, Int)? {
   var stopped = Set<(Int, Int)>(), busy = Set<(Int, Int)>()
   for index, task in @listed {
     if kind is :turbine_down {
@@ -49,7 +52,7 @@ pub fn SmallFarm.loss(self, kind: Kind, plan: [Span?]) -> (Int, Int)? {
 }
 
 // The least loss of any plan that places just the wanted tasks, or none if there's no such plan.
-pub fn SmallFarm.least_loss(self, kind: Kind, wanted: [Bool]) -> (Int, Int)? {
+pub fn SmallFarm.least_loss(self, kind: TaskKind, wanted: [Bool]) -> (Int, Int)? {
   var plans: List<List<Span?>> = [[]]
   for index, task in @tasks(kind) {
     choices: List<Span?> = if wanted[index] {
