@@ -1,6 +1,6 @@
 // Decides which of one crew's tasks are kept, if it can't do them all. A task here is just the
 // windows that its crew is free in, earliest first, so no price or other crew can have a say.
-import ./hours { Span }
+import ./hours { Span, tightest }
 
 // `places` shows that the kept tasks fit. `is_sure` says that each of the rest could only be kept
 // by leaving out a more urgent one.
@@ -10,9 +10,30 @@ pub data Fit { places: List<Span?> = [], is_sure: Bool = true }
 // bounds its memory.
 const most_shares = 10
 
-// Each task, most urgent first, gets its earliest free window. If it has none, this searches for
-// another order of the crew's tasks that has room for it. A step is one look at a task.
+// Putting a task into an order looks at each of the others up to three times: once for how late it
+// can start, and then for whether the new one fits before it, and for when it ends.
+const steps_to_squeeze_past = 3
+
+// The tasks have the most urgent first. A step is one look at a task.
 pub fn fit(tasks: [List<Span>], steps_per_task: Int) -> Fit {
+  // Packing nearly always keeps more, but a search that's cut short can't promise that.
+  (packed, plain) = (pack(tasks, steps_per_task), place_in_turn(tasks))
+  if kept(plain) > kept(packed.places) { Fit { ..packed, places: plain } } else { packed }
+}
+
+fn kept(places: [Span?]) -> List<Bool> { places.map(place => place is not none) }
+
+// Gives each task its earliest free window, and never moves one.
+fn place_in_turn(tasks: [List<Span>]) -> List<Span?> {
+  var places = List<Span?>()
+  for windows in tasks { places.push(first_free(windows, places)) }
+
+  places
+}
+
+// Gives each task the earliest of its tightest windows that's free. If it has none, this searches
+// for another order of the crew's tasks that has room for it.
+fn pack(tasks: [List<Span>], steps_per_task: Int) -> Fit {
   var packer = Packer(tasks), found = Fit {}
   for task in 0..tasks.size {
     found.places.push(first_free(packer.tasks[task].windows, found.places))
@@ -25,16 +46,8 @@ pub fn fit(tasks: [List<Span>], steps_per_task: Int) -> Fit {
     }
   }
 
-  // The packer's tight windows nearly always keep more, but a search that's cut short can't promise
-  // that.
-  var plain = List<Span?>()
-  for windows in tasks { plain.push(first_free(windows, plain)) }
-
-  if kept(plain) > kept(found.places) { found.places = plain }
   found
 }
-
-fn kept(places: [Span?]) -> List<Bool> { places.map(place => place is not none) }
 
 fn first_free(windows: [Span], places: [Span?]) -> Span? {
   taken = places.filter_map(place => place).sorted_by(span => span.start)
@@ -42,16 +55,6 @@ fn first_free(windows: [Span], places: [Span?]) -> Span? {
     next = taken.get(taken.partition_point(span => span.end <= window.start)) else return true
     not next.overlaps(window)
   })
-}
-
-// Drops each window that has another inside it, so the rest start and end in the same order.
-pub fn tightest(windows: [Span]) -> List<Span> {
-  var tight = List<Span>()
-  for window in windows.sorted_by(it => (it.end, -it.start)) {
-    if tight.is_empty() or tight[tight.size - 1].start < window.start { tight.push(window) }
-  }
-
-  tight
 }
 
 // Tasks that have the same windows have the same `shape`, and it's no use swapping them.
@@ -140,12 +143,12 @@ fn Packer.make_room(edit self, task: Size, places: [Span?], max_steps: Int) -> L
   }
 
   @dead_ends.clear()
-  @try_orders(@by_deadline(order + [task]), 0)
+  @find_order(@by_deadline(order + [task]), 0)
 }
 
 // Puts a task into an order that fits, at the first point where the rest can wait for it.
 fn Packer.squeeze_in(edit self, task: Size, order: [Size]) -> List<Size>? {
-  @steps += 3 * order.size
+  @steps += steps_to_squeeze_past * order.size
   var latest = List.filled(order.size + 1, Int.max_value())
   for at, other in reverse order {
     windows = @tasks[other].windows
@@ -165,14 +168,14 @@ fn Packer.squeeze_in(edit self, task: Size, order: [Size]) -> List<Size>? {
 // Finds an order in which the tasks that are left, which are sorted by deadline, fit from this
 // hour.
 // allow(may-not-terminate): each level takes one from `left`, which has at most 500 tasks.
-fn Packer.try_orders(edit self, left: [Size], from: Int) -> List<Size>? {
+fn Packer.find_order(edit self, left: [Size], from: Int) -> List<Size>? {
   if left.is_empty() { return [] }
   @steps += left.size
   if @dead_ends.get(left) is some(hour) and hour <= from { return none }
 
   for (task, window) in @next_choices(left, from) {
     if @is_cut_short() { return none }
-    if @try_orders(left.filter(other => other != task), window.end) is some(rest) {
+    if @find_order(left.filter(other => other != task), window.end) is some(rest) {
       return [task] + rest
     }
   }

@@ -25,6 +25,16 @@ pub fn Span.has(self, hour: Hour) -> Bool { @start <= hour < @end }
 
 pub fn Span.overlaps(self, other: Span) -> Bool { @start < other.end and other.start < @end }
 
+// Drops each span that has another inside it, so the rest start and end in the same order.
+pub fn tightest(spans: [Span]) -> List<Span> {
+  var tight = List<Span>()
+  for span in spans.sorted_by(it => (it.end, -it.start)) {
+    if tight.is_empty() or tight[tight.size - 1].start < span.start { tight.push(span) }
+  }
+
+  tight
+}
+
 // An hour as a request or a reply has it, such as 2027-03-02T08:00:00+01:00.
 pub data Stamp { hour: Hour }
 

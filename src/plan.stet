@@ -2,9 +2,8 @@
 import ./board { Board }
 import ./booking { is_sound }
 import ./breakdown { Breakdown }
-import ./fit { tightest }
 import ./forecast { Forecast }
-import ./hours { Hour, Span }
+import ./hours { Hour, Span, tightest }
 import ./job { Job }
 import ./power { PowerTable }
 import ./resume { due_hour, due_run, urgency }

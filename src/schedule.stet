@@ -10,37 +10,51 @@ import ./search { Kind, Search, Task }
 // could only be placed by leaving out a more urgent one.
 pub data Schedule { chosen: List<Span?>, is_optimal: Bool }
 
-// One move may use this share of the steps, so that a hard one can't starve the others.
-const moves_per_budget = 50
+// How a schedule's steps are shared out. The last three count from its start, so each stage has
+// whatever the one before didn't use.
+data Budget { fit_per_task: Int, per_move: Int, admit_until: Int, improve_until: Int, total: Int }
 
-// Deciding which tasks are kept takes steps of its own. Each task brings its crew this share of the
-// budget, so that no crew can use up another's.
-const tasks_per_budget = 500
+fn Budget.new(total: Int) -> Budget {
+  Budget {
+    // Deciding which tasks are kept takes steps of its own. Each of the farm's 500 tasks brings its
+    // crew a share, so that no crew can use up another's.
+    fit_per_task: total / 500,
+
+    // A hard move mustn't starve the others.
+    per_move: total / 50,
+
+    // The first places only have to be possible, so at least half is left for making them cheaper.
+    admit_until: total / 2,
+
+    // Only a search of whole groups can show that a plan is optimal, so a quarter is left for that.
+    improve_until: total * 3 / 4,
+    total,
+  }
+}
 
 // The tasks are in order of urgency. Which of them are kept is settled before any price is looked
 // at.
 pub fn schedule<K: Kind>(take tasks: List<Task>, take board: Board, max_steps: Int) -> Schedule {
-  fitted = fit_each_crew(tasks, board, max_steps / tasks_per_budget)
+  budget = Budget(max_steps)
+  fitted = fit_each_crew(tasks, board, budget.fit_per_task)
   for edit task in tasks { K.narrow(edit task.windows) }
 
   var search = Search<K>(tasks, board), is_optimal = fitted.is_sure
-  move_steps = max_steps / moves_per_budget
   for index, place in fitted.places {
     if place is none {
       search.leave_out(index)
-    } else if search.chosen[index] is none
-        and not admit(edit search, index, move_steps, max_steps / 2) {
+    } else if search.chosen[index] is none and not admit(edit search, index, budget) {
       // The cheap places have left no room, so the crew starts from those that are known to fit.
       search.reset_crew(search.tasks[index].crew, fitted.places)
     }
   }
 
-  improve(edit search, move_steps, max_steps * 3 / 4)
+  improve(edit search, budget)
 
   // Small groups go first, and leave their unused steps to the large ones.
   groups = independent_groups(search).sorted_by(group => group.size)
   for done, group in groups {
-    share = (max_steps - search.steps) / (groups.size - done)
+    share = (budget.total - search.steps) / (groups.size - done)
     if group.size > 1 and not search.rearrange(group, share).is_complete { is_optimal = false }
   }
 
@@ -71,17 +85,17 @@ fn placed_where<K: Kind>(search: Search<K>, is_wanted: fn(Task) -> Bool) -> List
 
 // Finds a task a cheap place, and moves its crew's other tasks if it has to. Returns false if it
 // finds none in time.
-fn admit<K: Kind>(edit search: Search<K>, index: Size, move_steps: Int, last_step: Int) -> Bool {
+fn admit<K: Kind>(edit search: Search<K>, index: Size, budget: Budget) -> Bool {
   if search.place_cheapest(index) { return true }
 
   crew = search.tasks[index].crew
   others = placed_where(search, task => task.crew == crew)
   for other in others {
-    if search.steps >= last_step { return false }
-    if search.rearrange([index, other], move_steps).is_improved { return true }
+    if search.steps >= budget.admit_until { return false }
+    if search.rearrange([index, other], budget.per_move).is_improved { return true }
   }
 
-  search.rearrange(others + [index], move_steps).is_improved
+  search.rearrange(others + [index], budget.per_move).is_improved
 }
 
 fn are_linked(task: Task, other: Task) -> Bool {
@@ -90,7 +104,7 @@ fn are_linked(task: Task, other: Task) -> Bool {
 
 // Moves each turbine's tasks together, and each pair that shares a crew or a turbine. When that
 // gains nothing more, it lets a third task move with each pair.
-fn improve<K: Kind>(edit search: Search<K>, move_steps: Int, last_step: Int) {
+fn improve<K: Kind>(edit search: Search<K>, budget: Budget) {
   placed = placed_where(search, _ => true)
   var pairs = List<List<Size>>()
   for at, index in placed {
@@ -101,15 +115,15 @@ fn improve<K: Kind>(edit search: Search<K>, move_steps: Int, last_step: Int) {
 
   moves = placed.group_by(index => search.tasks[index].turbine).values() + pairs
   loop {
-    if try_moves(edit search, moves, move_steps, last_step) { continue }
+    if try_moves(edit search, moves, budget) { continue }
     var is_improved = false
     for pair in pairs {
-      if search.steps >= last_step { return }
+      if search.steps >= budget.improve_until { return }
       triples = placed
         .filter(third => third > pair[0] and third != pair[1])
         .filter(third => pair.any(index => are_linked(search.tasks[index], search.tasks[third])))
         .map(third => pair + [third])
-      if try_moves(edit search, triples, move_steps, last_step) { is_improved = true }
+      if try_moves(edit search, triples, budget) { is_improved = true }
     }
 
     if not is_improved { return }
@@ -117,16 +131,11 @@ fn improve<K: Kind>(edit search: Search<K>, move_steps: Int, last_step: Int) {
 }
 
 // Returns whether any of the moves gained something.
-fn try_moves<K: Kind>(
-  edit search: Search<K>,
-  moves: [List<Size>],
-  move_steps: Int,
-  last_step: Int,
-) -> Bool {
+fn try_moves<K: Kind>(edit search: Search<K>, moves: [List<Size>], budget: Budget) -> Bool {
   var is_improved = false
   for group in moves {
-    if search.steps >= last_step { break }
-    if search.rearrange(group, move_steps).is_improved { is_improved = true }
+    if search.steps >= budget.improve_until { break }
+    if search.rearrange(group, budget.per_move).is_improved { is_improved = true }
   }
 
   is_improved

@@ -3,8 +3,7 @@
 part search/waiting, search/turbine_down
 
 import ./board { Board, Cost }
-import ./fit { tightest }
-import ./hours { Span }
+import ./hours { Span, tightest }
 
 // A job, reduced to what the search needs. Its windows are in the board's hours, earliest first.
 pub data Task { turbine: Size, crew: Size, windows: List<Span> }
