@@ -155,7 +155,7 @@ store's word for its tables.
 - (5) Two bookings whose stages are in order clash exactly when they need the same crew in the same
   hour (`clashes`).
 - (13) If two jobs of one crew pass the test for a handover, neither is booked for, or has to go on in,
-  an hour that the other has to go on in (`either_calls_crew_away`). Those hours are taken from `due_run`,
+  an hour that the other has to go on in (`clashes_in_due_hours`). Those hours are taken from `due_run`,
   and that they're the right ones, up to the next pause, is only tested.
 - (11) A job's stop, and the hours of a breakdown that it repairs, are the same whichever crew has it
   (`stop_ignores_crew`, `breakdown_ignores_crew`).

@@ -109,21 +109,33 @@ pub fn due_hour(job: Job, forecast: Forecast, now: Hour) -> Hour? {
   if is_calm_from(job.stages, due, forecast) { due } else { none }
 }
 
+// The first of these hours in which the job could go on, as far as its next pause.
+fn first_hour_to_go_on(job: Job, hours: Span, forecast: Forecast, now: Hour) -> Hour? {
+  claim if result is some(hour) {
+    hours.start <= hour < hours.end and could_go_on(job, hour, forecast, now)
+  }
+
+  claim every hour in hours.start..(result else hours.end) {
+    not could_go_on(job, hour, forecast, now)
+  }
+
+  for hour in hours.start..hours.end {
+    if not job.may_start(0, hour, now) { continue }
+    if job.not_before is some(earliest) and hour < earliest { continue }
+    if is_calm_from(job.stages, hour, forecast) and is_on_shift_from(job, hour) { return hour }
+  }
+
+  none
+}
+
 // Whether beginning the next stage at `start` makes a pause that nothing forces. The hour that it's
 // due in may have passed, or be off shift, so the first one that's still possible is allowed too.
 pub fn is_put_off(job: Job, start: Hour, forecast: Forecast, now: Hour) -> Bool {
   claim result == pauses_needlessly(job, start, forecast, now)
 
   due = due_hour(job, forecast, now) else return false
-  if start <= due { return false }
-
-  for hour in (job.working_since(now) else now + 1)..start {
-    if not job.may_start(0, hour, now) { continue }
-    if job.not_before is some(earliest) and hour < earliest { continue }
-    if is_calm_from(job.stages, hour, forecast) and is_on_shift_from(job, hour) { return true }
-  }
-
-  false
+  sooner = Span { start: job.working_since(now) else now + 1, end: start }
+  start > due and first_hour_to_go_on(job, sooner, forecast, now) is not none
 }
 
 // The hours that a crew needs for going on with a job that's due, whether or not they're booked.
@@ -141,15 +153,9 @@ pub fn due_run(job: Job, forecast: Forecast, now: Hour) -> Span? {
   }
 
   due = try due_hour(job, forecast, now)
-  for hour in (job.working_since(now) else max(due, now + 1))..forecast.end() {
-    if not job.may_start(0, hour, now) { continue }
-    if job.not_before is some(earliest) and hour < earliest { continue }
-    if is_calm_from(job.stages, hour, forecast) and is_on_shift_from(job, hour) {
-      return Span { start: hour, end: hour + first_run(job.stages) }
-    }
-  }
-
-  none
+  hours = Span { start: job.working_since(now) else max(due, now + 1), end: forecast.end() }
+  start = try first_hour_to_go_on(job, hours, forecast, now)
+  Span { start, end: start + first_run(job.stages) }
 }
 
 // Lower is more urgent. A crew goes first to a stage that's being worked on, then to the jobs that
@@ -173,7 +179,7 @@ spec fn is_in(hours: Span?, hour: Int) -> Bool {
 
 // Whether one of these jobs has to go on in hours that the other needs their crew for. Unlike a
 // confirmation, a handover makes no exception for the more urgent job.
-pub fn either_calls_crew_away(job: Job, other: Job, forecast: Forecast, now: Hour) -> Bool {
+pub fn clashes_in_due_hours(job: Job, other: Job, forecast: Forecast, now: Hour) -> Bool {
   require job.stages.size > 0 and other.stages.size > 0
 
   // In no hour that either job has to go on in is their crew booked or kept for the other.

@@ -8,7 +8,7 @@ import ./forecast { Forecast, horizon }
 import ./hours { Hour, Span, hour_of }
 import ./job { Job, Stage, longest_stage, span_of }
 import ./power { PowerTable, Wind }
-import ./resume { calls_crew_away, either_calls_crew_away }
+import ./resume { calls_crew_away, clashes_in_due_hours }
 import ./stops { is_stopped_since }
 
 pub data Turbine { power_table: PowerTable }
@@ -262,7 +262,7 @@ fn guard_handovers(before: State, after: State, edit tx: Tx) {
   crews_can_go_on = all_handovers(before, after, (id, job) => {
     forecast = after.forecast_around(now)
     after.open_jobs().all((other_id, other) => {
-      other_id == id or not either_calls_crew_away(job, other, forecast, now)
+      other_id == id or not clashes_in_due_hours(job, other, forecast, now)
     })
   })
 

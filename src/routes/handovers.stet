@@ -8,7 +8,7 @@ import /src/access { Controller, Tokens, is_by }
 import /src/booking { clashes }
 import /src/hours { Hour, hour_of }
 import /src/job { Job }
-import /src/resume { either_calls_crew_away }
+import /src/resume { clashes_in_due_hours }
 import /src/state { State, database }
 import ./jobs { reply_for, up_to_date }
 
@@ -26,7 +26,7 @@ fn check_crew_is_free(state: State, id: Str, handed: Job, now: Hour) {
       fail error.conflict("its booking overlaps another of that crew's", code: "crew_busy")
     }
 
-    if either_calls_crew_away(handed, other, forecast, now) {
+    if clashes_in_due_hours(handed, other, forecast, now) {
       fail error.conflict("it would take that crew from a job that has to go on", code: "crew_busy")
     }
   }
