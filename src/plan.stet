@@ -9,7 +9,7 @@ import ./power { PowerTable }
 import ./resume { due_hour, due_run, urgency }
 import ./schedule { schedule }
 import ./search { Kind, Task, TurbineDown, Waiting }
-import ./stops { Period, broken_hours, hourly_loss, stopped_hours }
+import ./stops { Downtime, Period, broken_hours, hourly_loss, stopped_hours }
 import ./turns { Turn, take_turns }
 import ./windows { is_too_late, starts_in, windows_after_any_wait, windows_for }
 
@@ -129,14 +129,14 @@ fn Draft.stop_unrepaired(edit self, broken: [Size], entries: [Entry]) {
 // it.
 fn Draft.stop_for(edit self, turbine: Size, job: Job) {
   period = Period { from: @now }
-  stopped: Span? = if job.is_repair {
+  stopped: Downtime? = if job.is_repair {
     // The board has no past hours, so it doesn't matter when the turbine broke.
     broken_hours(Breakdown { turbine: job.turbine, since: @now }, job, @forecast, @now, period)
   } else {
     stopped_hours(job, @forecast, @now, period)
   }
 
-  if stopped is some(stop) { @board.stop_turbine(turbine, @on_board(stop)) }
+  if stopped is some(stop) { @board.stop_turbine(turbine, @on_board(stop.span)) }
 }
 
 fn Draft.keep_bookings(edit self, entries: [Entry]) {

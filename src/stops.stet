@@ -14,39 +14,50 @@ spec fn lost_until(job: Job, now: Hour) -> Int? {
 // The hours that someone asks about, which they needn't give an end to.
 pub data Period { from: Hour, until: Hour? = none }
 
-// A stop whose end nobody knows runs to the period's. If there's none, that's for as far as the
-// forecast goes, and at least for the period's first hour.
-fn Period.open_end(self, forecast: Forecast) -> Hour { @until else max(forecast.end(), @from + 1) }
+// The hours that a job or a breakdown stops a turbine for. They're open-ended if it's dismantled or
+// broken, and nobody knows until when.
+pub data Downtime { span: Span, is_open_ended: Bool = false }
 
-pub fn sound_span(job: Job, forecast: Forecast, now: Hour) -> Span? {
+// A turbine that's down now stays so until the booking that will put it right ends. With none, it's
+// down to the period's end. If there's no end, that's for as far as the forecast goes, and at least
+// for the period's first hour.
+fn still_down(so_far: Span, booked: Span?, forecast: Forecast, period: Period) -> Downtime {
+  end = booked?.end else period.until else max(forecast.end(), period.from + 1)
+  Downtime {
+    span: Span { start: so_far.start, end: max(so_far.end, end) },
+    is_open_ended: booked is none,
+  }
+}
+
+fn sound_span(job: Job, forecast: Forecast, now: Hour) -> Span? {
   if is_sound(job, forecast, now) { job.booked_span() } else { none }
 }
 
 // The hours in which a job has stopped its turbine, or is expected to. That includes its pauses. A
 // turbine that's dismantled, with no sound booking, stays stopped to the period's open end.
-pub fn stopped_hours(job: Job, forecast: Forecast, now: Hour, period: Period) -> Span? {
+pub fn stopped_hours(job: Job, forecast: Forecast, now: Hour, period: Period) -> Downtime? {
   // A dismantled turbine is stopped now, whatever has become of its booking.
   claim if job.progress is :under_way(since) {
-    result is some(stop) and stop.start == since and stop.end > max(since, now)
+    result?.span is some(stop) and stop.start == since and stop.end > max(since, now)
   }
 
   // Every hour between the first and last stages of a sound booking is a stopped one.
   claim if job.is_open() and is_sound(job, forecast, now) and job.booking is some(starts) {
-    result is some(stop)
+    result?.span is some(stop)
       and (job.is_under_way() or stop.start == starts[0])
       and stop.end >= end_of_work(job.stages, starts)
   }
 
   // Nor is it any longer than that, or than the hours that have already been lost.
   claim if job.is_open() and is_sound(job, forecast, now) and job.booking is some(starts) {
-    result is some(stop)
+    result?.span is some(stop)
       and (stop.end == end_of_work(job.stages, starts) or lost_until(job, now) == some(stop.end))
   }
 
   // With no sound booking, a job stops its turbine only if that's already dismantled.
   claim if job.is_open() and not is_sound(job, forecast, now) {
     match lost_until(job, now) {
-      some(end) => result is some(stop) and match period.until {
+      some(end) => result?.span is some(stop) and match period.until {
         some(until) => stop.end == max(end, until)
         none => stop.end == max(end, max(forecast.first + forecast.winds.size, period.from + 1))
       }
@@ -58,22 +69,27 @@ pub fn stopped_hours(job: Job, forecast: Forecast, now: Hour, period: Period) ->
   claim if job.progress is :under_way(since)
       and not is_sound(job, forecast, now)
       and period.until is some(until) {
-    result is some(stop) and every hour in since..until { stop.start <= hour < stop.end }
+    result?.span is some(stop) and every hour in since..until { stop.start <= hour < stop.end }
   }
 
   // A closed job keeps the stop that it had, whatever the forecast or the time.
-  claim if job.progress is :finished(stop) { result == some(stop) }
-  claim if job.progress is :canceled(stop) { result == stop }
+  claim if job.progress is :finished(stop) { result?.span == some(stop) }
+  claim if job.progress is :canceled(stop) { result?.span == stop }
 
   // No sound booking is charged for an hour to come that the forecast doesn't reach.
-  claim if job.is_open() and is_sound(job, forecast, now) and result is some(stop) {
+  claim if job.is_open() and is_sound(job, forecast, now) and result?.span is some(stop) {
     stop.end <= forecast.first + forecast.winds.size or lost_until(job, now) == some(stop.end)
   }
 
-  if not job.is_open() { return job.stopped_so_far(now) }
+  // Only a dismantled turbine with no sound booking has a stop whose end nobody knows.
+  claim if result is some(down) {
+    down.is_open_ended == (job.is_under_way() and not is_sound(job, forecast, now))
+  }
+
+  if not job.is_open() { return Downtime { span: try job.stopped_so_far(now) } }
   booked = sound_span(job, forecast, now)
-  so_far = job.stopped_so_far(now) else return booked
-  Span { start: so_far.start, end: max(so_far.end, booked?.end else period.open_end(forecast)) }
+  so_far = job.stopped_so_far(now) else return Downtime { span: try booked }
+  still_down(so_far, booked, forecast, period)
 }
 
 // The hours in which a breakdown has stopped its turbine, or is expected to. `repair` is the open
@@ -84,18 +100,18 @@ pub fn broken_hours(
   forecast: Forecast,
   now: Hour,
   period: Period,
-) -> Span {
+) -> Downtime {
   // Whatever has become of its repair, a broken turbine has been stopped since it broke, and is
   // now.
-  claim result.start == breakdown.since
-  claim if breakdown.end is none { result.end > max(breakdown.since, now) }
+  claim result.span.start == breakdown.since
+  claim if breakdown.end is none { result.span.end > max(breakdown.since, now) }
 
   // An ended breakdown keeps its hours, whatever the forecast, the time or a later repair.
-  claim if breakdown.end is some(end) { result.end == end }
+  claim if breakdown.end is some(end) { result.span.end == end }
 
   // An open one lasts to the end of its repair's sound booking, or else to the period's open end.
   claim if breakdown.end is none {
-    result.end == max(
+    result.span.end == max(
       max(breakdown.since, now) + 1,
       if repair is some(job) and is_sound(job, forecast, now) and job.booking is some(starts) {
         end_of_work(job.stages, starts)
@@ -109,13 +125,24 @@ pub fn broken_hours(
   claim if breakdown.end is none
       and not (repair is some(job) and is_sound(job, forecast, now))
       and period.until is some(until) {
-    every hour in breakdown.since..until { result.start <= hour < result.end }
+    every hour in breakdown.since..until { result.span.start <= hour < result.span.end }
   }
 
-  if breakdown.end is some(end) { return Span { start: breakdown.since, end } }
+  // Its end is unknown just while it's open and has no repair that's soundly booked.
+  claim result.is_open_ended
+    == (breakdown.end is none and not (repair is some(job) and is_sound(job, forecast, now)))
+
+  if breakdown.end is some(end) {
+    return Downtime { span: Span { start: breakdown.since, end } }
+  }
+
   booked = if repair is some(job) { sound_span(job, forecast, now) } else { none }
-  end = max(breakdown.end_so_far(now), booked?.end else period.open_end(forecast))
-  Span { start: breakdown.since, end }
+  still_down(
+    Span { start: breakdown.since, end: breakdown.end_so_far(now) },
+    booked,
+    forecast,
+    period,
+  )
 }
 
 // Whichever crew has a job, it stops its turbine for the same hours.

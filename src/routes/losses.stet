@@ -3,13 +3,12 @@ import error
 import json { Json }
 import server/http { Request, SignedIn }
 import server/verbs { Verbs }
-import /src/booking { is_sound }
 import /src/forecast { horizon }
 import /src/hours { Hour, Span, Stamp, hour_of }
 import /src/job { Job }
 import /src/power { Kwh }
 import /src/state { State, database }
-import /src/stops { Period, broken_hours, combine, stopped_hours }
+import /src/stops { Downtime, Period, broken_hours, combine, stopped_hours }
 
 pub fn add_routes(edit router: http.Router<Text>) { router.read("GET /stops", show) }
 
@@ -41,7 +40,7 @@ fn hours_in(period: Period, now: Hour) -> Span {
 }
 
 // Hours that a turbine is stopped in. `job` is none if that's for a breakdown.
-data Need { job: Text?, span: Span, is_open_ended: Bool }
+data Need { job: Text?, down: Downtime }
 
 // The needs of these open jobs, and of the state's closed jobs and breakdowns, by turbine.
 fn needs_in(
@@ -54,28 +53,25 @@ fn needs_in(
   current = state.forecast_around(now)
   var needs = Map<Text, List<Need>>()
   for id, job in open {
-    span = stopped_hours(job, current, now, period) else continue
-    is_open_ended = job.is_under_way() and not is_sound(job, current, now)
-    needs.get_or_insert(job.turbine, []).push(Need { job: id, span, is_open_ended })
+    down = stopped_hours(job, current, now, period) else continue
+    needs.get_or_insert(job.turbine, []).push(Need { job: id, down })
   }
 
   for row in state.jobs.all_by(it => it.restarted).after(shown.start) {
     job = row.value()
-    span =
+    down =
       stopped_hours(job, current, now, period) else panic("only a job with a stop is in this index")
-    if span.overlaps(shown) {
-      needs.get_or_insert(job.turbine, []).push(Need { job: row.key(), span, is_open_ended: false })
+    if down.span.overlaps(shown) {
+      needs.get_or_insert(job.turbine, []).push(Need { job: row.key(), down })
     }
   }
 
   ended = state.breakdowns.all_by(it => it.ended).after(shown.start).values()
   for breakdown in state.open_breakdowns() + ended {
     repair = if state.repair_of(breakdown.turbine) is some(id) { open.get(id) } else { none }
-    span = broken_hours(breakdown, repair, current, now, period)
-    if span.overlaps(shown) {
-      is_open_ended =
-        breakdown.end is none and not (repair is some(job) and is_sound(job, current, now))
-      needs.get_or_insert(breakdown.turbine, []).push(Need { job: none, span, is_open_ended })
+    down = broken_hours(breakdown, repair, current, now, period)
+    if down.span.overlaps(shown) {
+      needs.get_or_insert(breakdown.turbine, []).push(Need { job: none, down })
     }
   }
 
@@ -89,9 +85,9 @@ pub fn estimate(state: State, open: Map<Text, Job>, period: Period, now: Hour) -
   var stops = List<StopReply>()
   for turbine, needed in needs_in(state, open, period, now) {
     points = state.power_table(turbine)
-    for stop in combine(needed.map(need => need.span), shown, points, forecast) {
-      sharing = needed.filter(need => need.span.overlaps(stop.span))
-      broken = sharing.filter(need => need.job is none).map(need => need.span)
+    for stop in combine(needed.map(need => need.down.span), shown, points, forecast) {
+      sharing = needed.filter(need => need.down.span.overlaps(stop.span))
+      broken = sharing.filter(need => need.job is none).map(need => need.down.span)
       stops.push(StopReply {
         turbine,
         start: Stamp(stop.span.start),
@@ -100,7 +96,7 @@ pub fn estimate(state: State, open: Map<Text, Job>, period: Period, now: Hour) -
         lost_kwh: stop.lost,
         breakdown_kwh: combine(broken, stop.span, points, forecast).sum(part => part.lost),
         hours_without_forecast: forecast.count_missing(stop.span),
-        open_ended: sharing.any(need => need.is_open_ended),
+        open_ended: sharing.any(need => need.down.is_open_ended),
         jobs: sharing.filter_map(need => need.job),
       })
     }
