@@ -164,8 +164,14 @@ fn resume_problem(job: Job, start: Hour, forecast: Forecast, now: Hour) -> Probl
 // Returns why these times can't be confirmed for the job, or none if they can.
 pub fn refusal(job: Job, starts: [Hour], forecast: Forecast, now: Hour) -> Problem? {
   require starts.size == job.stages.size and starts.size > 0
-  claim if result is none { is_calm(job.stages, starts, forecast) }
-  claim if result is none { is_in_order(job.stages, starts) }
+
+  // Times are accepted exactly when all of these hold.
+  claim (result is none)
+    == (is_calm(job.stages, starts, forecast)
+      and is_in_order(job.stages, starts)
+      and keeps_dates(job, starts, now)
+      and is_on_shift(job, starts)
+      and not pauses_needlessly(job, starts[0], forecast, now))
 
   // The only stages that may be in the past are those that have begun, and keep their times.
   claim every index in 0..starts.size {
@@ -175,14 +181,6 @@ pub fn refusal(job: Job, starts: [Hour], forecast: Forecast, now: Hour) -> Probl
         and booked.get(index) == some(starts[index])
     }
   }
-
-  // Times are refused for nothing but these.
-  claim (result is none)
-    == (is_calm(job.stages, starts, forecast)
-      and is_in_order(job.stages, starts)
-      and keeps_dates(job, starts, now)
-      and is_on_shift(job, starts)
-      and not pauses_needlessly(job, starts[0], forecast, now))
 
   // Nothing is confirmed that would be unworkable at once.
   claim if result is none { can_go_ahead(job, starts, forecast, now) }

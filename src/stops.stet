@@ -101,15 +101,14 @@ pub fn broken_hours(
   now: Hour,
   period: Period,
 ) -> Downtime {
-  // Whatever has become of its repair, a broken turbine has been stopped since it broke, and is
-  // now.
+  // Whatever has become of its repair, a broken turbine has been stopped since it broke.
   claim result.span.start == breakdown.since
-  claim if breakdown.end is none { result.span.end > max(breakdown.since, now) }
 
   // An ended breakdown keeps its hours, whatever the forecast, the time or a later repair.
   claim if breakdown.end is some(end) { result.span.end == end }
 
-  // An open one lasts to the end of its repair's sound booking, or else to the period's open end.
+  // An open one lasts through the current hour, and to the end of its repair's sound booking, or
+  // else to the period's open end.
   claim if breakdown.end is none {
     result.span.end == max(
       max(breakdown.since, now) + 1,
