@@ -10,7 +10,7 @@ import /src/hours { Hour, Stamp, hour_of, start_of }
 import /src/job { Job }
 import /src/resume { calls_crew_away }
 import /src/state { State, database }
-import ./replies { JobReply, job_reply }
+import ./replies { JobReply, job_reply, refresh_repeat }
 
 pub fn add_routes(edit router: http.Router<Text>) {
   // A plan can be sent back as it is, although it has much more in it than this reads. The
@@ -154,11 +154,10 @@ fn confirm(controller: Controller, request: Request, sent: Confirmation) -> Resp
     confirmed_reply(state, sent.proposals, released, now)
   })
 
-  // A repeated request gets the first one's reply, whose marks may no longer be true.
-  if not response.is_repeat or response.status != 200 { return response }
-  first = json.parse(response.bytes() else panic("the reply has no secret in it"))
-  released = first.at("released").decode<List<Text>>()
-  confirmed_reply(database.state(), sent.proposals, released, hour_of(Clock.now())).as_repeat()
+  refresh_repeat(response, first => {
+    released = json.parse(first).at("released").decode<List<Text>>()
+    confirmed_reply(database.state(), sent.proposals, released, hour_of(Clock.now()))
+  })
 }
 
 fn release(controller: Controller, request: Request, id: Str) -> Response {

@@ -10,7 +10,7 @@ import /src/hours { Hour, hour_of }
 import /src/job { Job }
 import /src/resume { clashes_in_due_hours }
 import /src/state { State, database }
-import ./jobs { reply_for, up_to_date }
+import ./replies { check_open, refresh_job, reply_for }
 
 pub fn add_routes(edit router: http.Router<Text>) { router.write("PUT /jobs/:id/crew", hand_over) }
 
@@ -42,10 +42,7 @@ fn hand_over(controller: Controller, request: Request, id: Str, sent: Handover) 
     }
 
     job = error.found(state.jobs.get(id))
-    if not job.is_open() {
-      fail error.conflict("the job is already closed", code: "closed")
-    }
-
+    check_open(job)
     if job.crew != sent.crew {
       handed = Job { ..job, crew: sent.crew }
       check_crew_is_free(state, id, handed, hour_of(tx.now))
@@ -55,5 +52,5 @@ fn hand_over(controller: Controller, request: Request, id: Str, sent: Handover) 
     http.json_of(200, reply_for(state, id, tx.now))
   })
 
-  up_to_date(response, id)
+  refresh_job(response, id)
 }

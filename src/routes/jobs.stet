@@ -8,7 +8,7 @@ import /src/hours { Hour, Stamp, hour_of, start_of }
 import /src/job { Job, Name, Shift, Stage, day_shift, longest_run }
 import /src/state { State, database }
 import /src/windows { soonest_end }
-import ./replies { JobReply, job_reply }
+import ./replies { JobReply, check_open, job_reply, refresh_repeat, reply_for }
 
 pub fn add_routes(edit router: http.Router<Text>) {
   router.read("GET /jobs", list)
@@ -32,23 +32,6 @@ fn list(_: SignedIn<Text>, request: Request, wanted: Wanted) -> JobsReply {
       rows.page(wanted.from, wanted.limit, (id, job) => some(job_reply(id, job, forecast, now)))
     JobsReply { jobs: page.items, next: page.next }
   })
-}
-
-pub fn reply_for(state: State, id: Str, moment: Moment) -> JobReply {
-  claim if succeeds and result.booking?.mark is some(:sound) {
-    state.jobs.row(id) is some(job)
-      and job.booking is some(starts)
-      and state.is_calm_for(job.stages, starts)
-  }
-
-  now = hour_of(moment)
-  job_reply(id, error.found(state.jobs.get(id)), state.forecast_around(now), now)
-}
-
-// A repeated request gets the first one's reply, whose mark may no longer be true.
-pub fn up_to_date(take response: Response, id: Str) -> Response {
-  if not response.is_repeat or response.status != 200 { return response }
-  http.json_of(200, reply_for(database.state(), id, Clock.now())).as_repeat()
 }
 
 fn show(_: SignedIn<Text>, id: Str) -> JobReply { reply_for(database.state(), id, Clock.now()) }
@@ -106,11 +89,11 @@ fn submit(crew: Crew, request: Request, new: NewJob) -> Response {
     Created(reply_for(state, id, tx.now)).respond()
   })
 
-  // A repeated request gets the first one's reply, unless that no longer names the job's crew.
-  if not response.is_repeat or response.status != 201 { return response }
-  first = json.parse(response.bytes() else panic("the reply has no secret in it"))
-  latest = reply_for(database.state(), first.at("id").text(), Clock.now())
-  if latest.crew == crew.caller.id { response } else { Created(latest).respond().as_repeat() }
+  // The first reply has no mark, so it stands for as long as it names the job's crew.
+  refresh_repeat(response, first => {
+    latest = reply_for(database.state(), json.parse(first).at("id").text(), Clock.now())
+    if latest.crew == crew.caller.id { none } else { Created(latest).respond() }
+  })
 }
 
 fn cancel(caller: SignedIn<Text>, request: Request, id: Str) -> Response {
@@ -123,10 +106,7 @@ fn cancel(caller: SignedIn<Text>, request: Request, id: Str) -> Response {
       )
     }
 
-    if not job.is_open() {
-      fail error.conflict("the job is already closed", code: "closed")
-    }
-
+    check_open(job)
     job.cancel(hour_of(tx.now))
     state.jobs.put(id, job)
     http.json_of(200, reply_for(state, id, tx.now))

@@ -6,7 +6,7 @@ import /src/access { Controller, Crew, is_by, is_by_its_crew }
 import /src/hours { hour_of }
 import /src/state { database }
 import /src/stops { first_stopped_hour }
-import ./jobs { reply_for, up_to_date }
+import ./replies { check_open, refresh_job, reply_for }
 
 pub fn add_routes(edit router: http.Router<Text>) {
   router.write("POST /jobs/:id/stop-turbine", stop_turbine)
@@ -32,7 +32,7 @@ fn stop_turbine(controller: Controller, request: Request, id: Str) -> Response {
     http.json_of(200, reply_for(state, id, tx.now))
   })
 
-  up_to_date(response, id)
+  refresh_job(response, id)
 }
 
 // The path names the stage, so that a report that's sent twice can't finish the next one too.
@@ -43,10 +43,7 @@ fn finish_stage(crew: Crew, request: Request, id: Str, number: Int) -> Response 
       fail error.forbidden("only its crew reports on a job", code: "not_allowed")
     }
 
-    if not job.is_open() {
-      fail error.conflict("the job is already closed", code: "closed")
-    }
-
+    check_open(job)
     if not job.is_under_way() {
       fail error.conflict("a controller has to stop the turbine first", code: "turbine_running")
     }
@@ -63,5 +60,5 @@ fn finish_stage(crew: Crew, request: Request, id: Str, number: Int) -> Response 
     http.json_of(200, reply_for(state, id, tx.now))
   })
 
-  up_to_date(response, id)
+  refresh_job(response, id)
 }
