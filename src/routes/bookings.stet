@@ -21,9 +21,9 @@ pub fn add_routes(edit router: http.Router<Text>) {
 }
 
 data StageTime { start: Stamp }
-data Wanted { job: Text, stages: List<StageTime> }
-type WantedList = List<Wanted> where it.size <= 500
-data Confirmation is Json { proposals: WantedList }
+data SentProposal { job: Text, stages: List<StageTime> }
+type SentProposals = List<SentProposal> where it.size <= 500
+data Confirmation is Json { proposals: SentProposals }
 
 data Confirmed is Json { confirmed: List<JobReply>, released: List<Text> }
 
@@ -48,24 +48,24 @@ fn explain(problem: Problem) -> error.Error {
   error.conflict(reason, code: "{problem.fault}")
 }
 
-fn book(edit state: State, index: Int, wanted: Wanted, forecast: Forecast, now: Hour) {
+fn book(edit state: State, index: Int, proposal: SentProposal, forecast: Forecast, now: Hour) {
   proved require state.is_read_as(forecast, now - 744, now + 745)
 
   // The job has the times that were asked for, and the stored forecast allows them.
   claim if succeeds {
-    state.jobs.row(wanted.job) is some(job)
+    state.jobs.row(proposal.job) is some(job)
       and job.booking is some(starts)
-      and starts == wanted.stages.map(stage => stage.start.hour)
+      and starts == proposal.stages.map(stage => stage.start.hour)
       and (old state).is_calm_for(job.stages, starts)
   }
 
-  var job = state.jobs.get(wanted.job)
+  var job = state.jobs.get(proposal.job)
     else fail about_proposal(index, error.bad_request("names a job that doesn't exist"))
   if not job.is_open() {
     fail about_proposal(index, error.conflict("is for a job that's closed", code: "closed"))
   }
 
-  starts = wanted.stages.map(stage => stage.start.hour)
+  starts = proposal.stages.map(stage => stage.start.hour)
   if starts.size != job.stages.size {
     reason = error.conflict("needs a start for each of {job.stages.size} stages", code: "stages")
     fail about_proposal(index, reason)
@@ -82,7 +82,7 @@ fn book(edit state: State, index: Int, wanted: Wanted, forecast: Forecast, now: 
   }
 
   job.book(starts)
-  state.jobs.put(wanted.job, job)
+  state.jobs.put(proposal.job, job)
 }
 
 // Refuses new times that a crew needs for going on with another job. `before` has the open jobs as
@@ -90,17 +90,17 @@ fn book(edit state: State, index: Int, wanted: Wanted, forecast: Forecast, now: 
 fn check_crews_can_go_on(
   before: Map<Text, Job>,
   state: State,
-  booked: [Wanted],
+  booked: [SentProposal],
   forecast: Forecast,
   now: Hour,
 ) {
   open = state.open_jobs()
-  for index, wanted in booked {
-    was = before.get(wanted.job) else panic("a job that was just booked was open")
+  for index, proposal in booked {
+    was = before.get(proposal.job) else panic("a job that was just booked was open")
     if is_sound(was, forecast, now) { continue }
-    span = open.get(wanted.job)?.booked_span() else panic("the job was just booked")
+    span = open.get(proposal.job)?.booked_span() else panic("the job was just booked")
     if open.any(
-      (id, other) => calls_crew_away(was, span, other, forecast, now) and id != wanted.job
+      (id, other) => calls_crew_away(was, span, other, forecast, now) and id != proposal.job
     ) {
       reason = error.conflict("takes its crew from a job that has to go on", code: "crew_busy")
       fail about_proposal(index, reason)
@@ -110,13 +110,18 @@ fn check_crews_can_go_on(
 
 // An unworkable booking gives way to a new one for the same crew. It has to be released, or a later
 // forecast could make both of them sound. Returns the ids of the jobs that lost their bookings.
-fn free_crews(edit state: State, booked: [Wanted], forecast: Forecast, now: Hour) -> List<Text> {
+fn free_crews(
+  edit state: State,
+  booked: [SentProposal],
+  forecast: Forecast,
+  now: Hour,
+) -> List<Text> {
   open = state.open_jobs()
   var released = Set<Text>()
-  for index, wanted in booked {
-    job = open.get(wanted.job) else panic("a job that was just booked is open")
+  for index, proposal in booked {
+    job = open.get(proposal.job) else panic("a job that was just booked is open")
     for id, other in open {
-      if not clashes(job, other) or id == wanted.job { continue }
+      if not clashes(job, other) or id == proposal.job { continue }
       if holds_crew(other, forecast, now) {
         reason = error.conflict("overlaps another job of the same crew", code: "crew_busy")
         fail about_proposal(index, reason)
@@ -131,11 +136,16 @@ fn free_crews(edit state: State, booked: [Wanted], forecast: Forecast, now: Hour
   released.keys()
 }
 
-fn confirmed_reply(state: State, booked: [Wanted], released: List<Text>, now: Hour) -> Response {
+fn confirmed_reply(
+  state: State,
+  booked: [SentProposal],
+  released: List<Text>,
+  now: Hour,
+) -> Response {
   forecast = state.forecast_around(now)
-  confirmed = booked.map(wanted => {
-    job = state.jobs.get(wanted.job) else panic("a job that was booked exists")
-    job_reply(wanted.job, job, forecast, now)
+  confirmed = booked.map(proposal => {
+    job = state.jobs.get(proposal.job) else panic("a job that was booked exists")
+    job_reply(proposal.job, job, forecast, now)
   })
 
   http.json_of(200, Confirmed { confirmed, released })
@@ -147,7 +157,7 @@ fn confirm(controller: Controller, request: Request, sent: Confirmation) -> Resp
     now = hour_of(tx.now)
     forecast = state.forecast_around(now)
     before = state.open_jobs()
-    for index, wanted in sent.proposals { book(edit state, index, wanted, forecast, now) }
+    for index, proposal in sent.proposals { book(edit state, index, proposal, forecast, now) }
 
     check_crews_can_go_on(before, state, sent.proposals, forecast, now)
     released = free_crews(edit state, sent.proposals, forecast, now)

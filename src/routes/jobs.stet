@@ -18,18 +18,17 @@ pub fn add_routes(edit router: http.Router<Text>) {
 }
 
 type PageSize = Int where 1 <= it <= 200
-data Wanted is http.Query { closed: Bool = false, from: Text = "", limit: PageSize = 50 }
+data ListQuery is http.Query { closed: Bool = false, from: Text = "", limit: PageSize = 50 }
 
 data JobsReply { jobs: List<JobReply>, next: Text? }
 JobsReply is Json { writes_null = true }
 
-fn list(_: SignedIn<Text>, request: Request, wanted: Wanted) -> JobsReply {
+fn list(_: SignedIn<Text>, request: Request, query: ListQuery) -> JobsReply {
   now = hour_of(Clock.now())
   database.read(request, state => {
     forecast = state.forecast_around(now)
-    rows = state.jobs.all_with_key(it => it.list, if wanted.closed { "closed" } else { "open" })
-    page =
-      rows.page(wanted.from, wanted.limit, (id, job) => some(job_reply(id, job, forecast, now)))
+    rows = state.jobs.all_with_key(it => it.list, if query.closed { "closed" } else { "open" })
+    page = rows.page(query.from, query.limit, (id, job) => some(job_reply(id, job, forecast, now)))
     JobsReply { jobs: page.items, next: page.next }
   })
 }

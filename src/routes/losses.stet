@@ -108,11 +108,11 @@ pub fn estimate(state: State, open: Map<Text, Job>, period: Period, now: Hour) -
   Estimate { from: Stamp(shown.start), until: Stamp(shown.end), lost_kwh, breakdown_kwh, stops }
 }
 
-data Wanted is http.Query { from: Stamp?, until: Stamp? }
+data PeriodQuery is http.Query { from: Stamp?, until: Stamp? }
 
-fn show(_: SignedIn<Text>, request: Request, wanted: Wanted) -> Estimate {
+fn show(_: SignedIn<Text>, request: Request, query: PeriodQuery) -> Estimate {
   now = hour_of(Clock.now())
-  period = Period { from: wanted.from?.hour else now, until: wanted.until?.hour }
+  period = Period { from: query.from?.hour else now, until: query.until?.hour }
   shown = hours_in(period, now)
   error.check(1 <= shown.end - shown.start <= 366 * 24, "the period must be 1 hour to 366 days")
   database.read(request, state => estimate(state, state.open_jobs(), period, now))
