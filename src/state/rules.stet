@@ -1,6 +1,14 @@
 // The rules that every change to the stored data has to pass.
 part of state
 
+// Tests each job that a change has edited, given its id, what it was and what it is now.
+inline fn all_edits(before: State, after: State, rule: fn(Text, Job, Job) -> Bool) -> Bool {
+  after.jobs.all_changes(before.jobs, (id, old_job, new_job) => {
+    (some(was), some(job)) = (old_job, new_job) else return true
+    rule(id, was, job)
+  })
+}
+
 // Tests each job that a change has given new times.
 fn all_new_bookings(before: State, after: State, rule: fn(Text, Job, List<Hour>) -> Bool) -> Bool {
   after.jobs.all_changes(before.jobs, (id, old_job, new_job) => {
@@ -64,10 +72,7 @@ fn guard_crews(before: State, after: State, edit tx: Tx) {
 
 // Tests each job that a change has given to another crew.
 fn all_handovers(before: State, after: State, rule: fn(Text, Job) -> Bool) -> Bool {
-  after.jobs.all_changes(before.jobs, (id, old_job, new_job) => {
-    (some(was), some(job)) = (old_job, new_job) else return true
-    job.crew == was.crew or rule(id, job)
-  })
+  all_edits(before, after, (id, was, job) => job.crew == was.crew or rule(id, job))
 }
 
 fn guard_handovers(before: State, after: State, edit tx: Tx) {
@@ -83,8 +88,7 @@ fn guard_handovers(before: State, after: State, edit tx: Tx) {
 }
 
 fn are_late_stops_shared(before: State, after: State, now: Hour) -> Bool {
-  after.jobs.all_changes(before.jobs, (_, old_job, new_job) => {
-    (some(was), some(job)) = (old_job, new_job) else return true
+  all_edits(before, after, (_, was, job) => {
     :under_way(since) = job.progress else return true
     was.is_under_way()
       or since >= now
@@ -110,8 +114,7 @@ inline fn is_stopped_first(before: State, after: State, tx: Tx) -> Bool {
 
 inline fn stays_stopped(before: State, after: State, tx: Tx) -> Bool {
   now = hour_of(tx.now)
-  after.jobs.all_changes(before.jobs, (_, old_job, new_job) => {
-    (some(was), some(job)) = (old_job, new_job) else return true
+  all_edits(before, after, (_, was, job) => {
     not was.is_under_way() or match job.progress {
       :not_started => false
       :under_way(_) => job.progress == was.progress
@@ -123,16 +126,14 @@ inline fn stays_stopped(before: State, after: State, tx: Tx) -> Bool {
 
 // A stop is for one turbine, and each stage is either done or still left.
 inline fn keeps_its_work(before: State, after: State) -> Bool {
-  after.jobs.all_changes(before.jobs, (_, old_job, new_job) => {
-    (some(was), some(job)) = (old_job, new_job) else return true
+  all_edits(before, after, (_, was, job) => {
     not (was.is_under_way() or job.is_under_way())
       or (job.turbine == was.turbine and job.done + job.stages == was.done + was.stages)
   })
 }
 
 inline fn respects_crews(before: State, after: State, tx: Tx) -> Bool {
-  after.jobs.all_changes(before.jobs, (_, old_job, new_job) => {
-    (some(was), some(job)) = (old_job, new_job) else return true
+  all_edits(before, after, (_, was, job) => {
     (job.crew == was.crew or is_by(tx, :controller))
       and (job.done == was.done or is_by_its_crew(tx, was))
   })
@@ -141,10 +142,7 @@ inline fn respects_crews(before: State, after: State, tx: Tx) -> Bool {
 // A stop is worked out from the jobs, the breakdowns and the forecast, so a change that hands a job
 // over leaves all of those as they were, but for the crew.
 inline fn hands_over_alone(before: State, after: State) -> Bool {
-  keeps_crews = after.jobs.all_changes(before.jobs, (_, old_job, new_job) => {
-    (some(was), some(job)) = (old_job, new_job) else return true
-    job.crew == was.crew
-  })
+  keeps_crews = all_edits(before, after, (_, was, job) => job.crew == was.crew)
 
   changes_only_crews = after.jobs.all_changes(before.jobs, (_, old_job, new_job) => {
     (some(was), some(job)) = (old_job, new_job) else return false
@@ -159,8 +157,7 @@ inline fn hands_over_alone(before: State, after: State) -> Bool {
 
 // Rule 2 looks back at these two fields, so editing either would let a forbidden pause through.
 fn keeps_history(before: State, after: State, now: Hour) -> Bool {
-  after.jobs.all_changes(before.jobs, (_, old_job, new_job) => {
-    (some(was), some(job)) = (old_job, new_job) else return true
+  all_edits(before, after, (_, was, job) => {
     if job.done != was.done {
       return job.done == was.done + was.stages.first_items(1)
         and job.resumes_at is some(due)
@@ -248,8 +245,7 @@ pub State is saved_state.Stored {
 
     tx.guard_rule("a job is changed only while it's open, by its crew or a controller", by_owner)
 
-    none_released = jobs.all_changes(before.jobs, (_, old_job, new_job) => {
-      (some(was), some(job)) = (old_job, new_job) else return true
+    none_released = all_edits(before, after, (_, was, job) => {
       was.booking is none or job.booking is not none or not job.is_open()
     })
 
