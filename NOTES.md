@@ -3,26 +3,22 @@
 ## Rules that must always hold
 1. No stage is confirmed in an hour whose forecast is missing or above its limit.
 2. A booking keeps its stages in order, and pauses only where the crew said that it can. That holds
-   after a finished stage too, unless the pause can't be avoided (below), and no crew is booked away
-   from a job that has to go on.
+   after a finished stage too, unless the pause can't be avoided (below), and no booking or handover
+   takes a crew from a job that has to go on.
 3. A booking is never shown as sound once the latest forecast makes it unworkable.
-4. A turbine counts as stopped for as long as it's dismantled, and each stopped hour is charged
-   once, however many jobs share it. One that has no sound booking is stopped in every hour still to
-   come of a period that's given an end.
+4. A turbine counts as stopped for as long as it's dismantled, whichever crew the job is handed to, and
+   in every hour of a breakdown, whatever becomes of its jobs. Each stopped hour is charged once. With no
+   sound booking to end it, the stop covers every hour still to come of a period that's given an end.
 5. No crew is booked for two jobs at once.
 6. No work is recorded on a turbine until a controller has stopped it.
 7. When a plan says `optimal`, no other times for its repairs and dismantled jobs that keep the rules
    below lose less, and nor do any for its waiting jobs around those.
 8. Once the turbine is stopped for a job, none of its stages is `missed` until an hour after that
    stage's booked end.
-9. A turbine counts as stopped in every hour of a breakdown, whatever becomes of its jobs, and each
-   hour is charged once.
-10. Only a controller changes a job's crew, and only its present crew reports its stages.
-11. Handing a job over never ends or shortens its turbine's stop.
-12. In the hours that repairs and dismantled jobs leave, no waiting job is left out to save
+9. Only a controller changes a job's crew, and only its present crew reports its stages.
+10. In the hours that repairs and dismantled jobs leave, no waiting job is left out to save
     electricity, or because of another crew's waiting jobs.
-13. A handover never takes a crew from a job that has to go on.
-14. A plan never calls a due job `crew_busy` if it leaves the crew free for that job's hours.
+11. A plan never calls a due job `crew_busy` if it leaves the crew free for that job's hours.
 
 ## Other rules
 Crews

@@ -145,29 +145,29 @@ store's word for its tables.
   booking, and always in the current hour. With no sound booking, it's stopped to the period's
   `until`, or if there's none, to the end of the forecast and in the period's first hour. A closed job
   keeps the stop that it had, and no other job has one (`stopped_hours`).
-- (9) An open breakdown's hours run from its `since` to the end of its repair's sound booking, and at
+- (4) An open breakdown's hours run from its `since` to the end of its repair's sound booking, and at
   least to the end of the current hour. With no such booking they run as far as a dismantled
   turbine's. An ended one has the hours that it recorded (`broken_hours`). Finding a turbine's
   breakdowns and its repair is only tested.
-- (4, 9) A turbine's stops cover exactly the hours that its jobs and breakdowns need, and their losses
+- (4) A turbine's stops cover exactly the hours that its jobs and breakdowns need, and their losses
   add up to one charge for each of those hours (`combine`). An hour costs what the power table gives
   for its wind, or the highest output if it has no forecast (`hourly_loss`).
 - (5) Two bookings whose stages are in order clash exactly when they need the same crew in the same
   hour (`clashes`).
-- (13) If two jobs of one crew pass the test for a handover, neither is booked for, or has to go on in,
+- (2) If two jobs of one crew pass the test for a handover, neither is booked for, or has to go on in,
   an hour that the other has to go on in (`clashes_in_due_hours`). Those hours are taken from `due_run`,
   and that they're the right ones, up to the next pause, is only tested.
-- (11) A job's stop, and the hours of a breakdown that it repairs, are the same whichever crew has it
+- (4) A job's stop, and the hours of a breakdown that it repairs, are the same whichever crew has it
   (`stop_ignores_crew`, `breakdown_ignores_crew`).
 
 **Proved of every route:**
 - (6) No stage is recorded, and no job is finished, until a controller has stopped the turbine for it.
 - (4) From then on the job keeps its turbine, and no stage is dropped. The stop lasts until the last
   stage is reported or the job is canceled, and the job records all of it when it closes.
-- (9) No breakdown is removed or moved to another turbine. One that ends keeps its `since`, lasts at
+- (4) No breakdown is removed or moved to another turbine. One that ends keeps its `since`, lasts at
   least through the current hour, and never changes again.
-- (10) Only a controller changes a job's crew, and only the crew that has a job records its stages.
-- (11) A handover changes nothing else about any job, and no breakdown or forecast.
+- (9) Only a controller changes a job's crew, and only the crew that has a job records its stages.
+- (4) A handover changes nothing else about any job, and no breakdown or forecast.
 
 These proofs rely on src/access.stet, which is only tested. It decides who is a controller, whether a
 caller is a job's crew, and that only a controller may cancel once the turbine is stopped.
@@ -177,10 +177,10 @@ caller is a job's crew, and that only a controller may cancel once the turbine i
 - (5) No booking or handover puts a crew in two places.
 - (2) No booking takes a crew from a job that has to go on, except for a job that's being worked on or
   is due as soon. Only a report or a new booking changes when a job is due.
-- (13) No handover does so for any job.
+- (2) No handover does so for any job.
 - (4, 6) A stop is only recorded late if other jobs have had that turbine stopped ever since.
 - (4) No job is removed, and a closed one never changes, so its stop is kept.
-- (9) Only a controller records a breakdown or names its repair. Only a controller or the end of that
+- (4) Only a controller records a breakdown or names its repair. Only a controller or the end of that
   repair ends it, and only a broken turbine has a repair.
 - Each table is changed only by the roles that may change it.
 
@@ -189,10 +189,10 @@ caller is a job's crew, and that only a controller may cancel once the turbine i
   dismantled jobs and for its waiting ones. Both are compared with trying every choice on small farms,
   which have sound and unworkable bookings, dismantled and broken turbines, nights and dates
   (src/plan.tests). So are `delayed_by`, and searches that are cut short (src/schedule.tests).
-- (12) That crowded farms keep the same jobs at any prices and with or without other crews, and at least
+- (10) That crowded farms keep the same jobs at any prices and with or without other crews, and at least
   as well as by earliest windows (src/schedule.tests). Which jobs a crew keeps is also compared with
   trying every order (src/fit.tests).
-- (3, 4, 9) Which jobs, breakdowns, period, forecast and power table a list, a plan or an estimate is
+- (3, 4) Which jobs, breakdowns, period, forecast and power table a list, a plan or an estimate is
   made from, `breakdown_kwh`, the marks in an upload's reply, the `problem` that a reply gives, and
   the JSON. Random days of work, breakdowns, handovers and late stops are compared with a logbook, hour by hour
   (src/logbook.tests). That a repeated write shows the latest marks and crews is tested in
@@ -201,7 +201,7 @@ caller is a job's crew, and that only a controller may cancel once the turbine i
   (src/routes/handovers.tests).
 - Which `since` and `repair` are accepted, and that a repair's last report does end its breakdown, in
   that hour (src/routes/breakdowns.tests).
-- (2, 14) That a plan keeps a crew for a stage that's being worked on, is in the hour for its report or
+- (2, 11) That a plan keeps a crew for a stage that's being worked on, is in the hour for its report or
   is due, that such a job gets the first window that the finished plan leaves free or has one kept for
   it, and that the stages that have begun keep their times (src/plan.tests).
 - That a job is refused if no weather would let it be booked (src/routes/jobs.tests), and is

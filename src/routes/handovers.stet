@@ -34,7 +34,7 @@ fn check_crew_is_free(state: State, id: Str, handed: Job, now: Hour) {
 
 fn hand_over(controller: Controller, request: Request, id: Str, sent: Handover) -> Response {
   response = database.write(request, controller.caller, (state, tx) => {
-    // The proof of rule 10 can't see who was admitted to the route.
+    // The proof of rule 9 can't see who was admitted to the route.
     if not is_by(tx, :controller) { panic("only a controller is admitted") }
 
     if not settings.Given<Tokens>.get().has_crew(sent.crew) {
