@@ -27,7 +27,8 @@ pub data Plan {
   is_optimal: Bool = true,
 }
 
-// A plan takes these in order, and fits each around the ones before it.
+// A plan takes these in order, and fits each around the ones before it. The last three have no
+// sound booking. A job that's `going_on` is being worked on or is due.
 type Group = sound | going_on | turbine_down | waiting
 
 fn group_of(job: Job, forecast: Forecast, now: Hour) -> Group {
@@ -102,9 +103,10 @@ pub fn make_plan(
 // `tables` is by the board's number for each turbine.
 fn Draft.new(tables: [PowerTable], crew_count: Size, forecast: Forecast, now: Hour) -> Draft {
   hours = max(forecast.end() - (now + 1), 0)
-  prices = tables.map(
-    points => List.filled_by(hours, at => hourly_loss(points, forecast, now + 1 + at).units)
-  )
+  prices = tables.map(points => {
+    List.filled_by(hours, at => hourly_loss(points, forecast, now + 1 + at).units)
+  })
+
   Draft { forecast, now, board: Board(hours, prices, crew_count) }
 }
 
@@ -127,7 +129,7 @@ fn Draft.stop_unrepaired(edit self, broken: [Size], entries: [Entry]) {
 
 // Marks the hours that a job stops its turbine for, as it's booked. A repair's include the wait for
 // it.
-fn Draft.stop_for(edit self, turbine: Size, job: Job) {
+fn Draft.mark_stop(edit self, turbine: Size, job: Job) {
   period = Period { from: @now }
   stopped: Downtime? = if job.is_repair {
     // The board has no past hours, so it doesn't matter when the turbine broke.
@@ -143,7 +145,7 @@ fn Draft.keep_bookings(edit self, entries: [Entry]) {
   for entry in entries {
     span = entry.job.booked_span() else panic("the job has a sound booking")
     @board.crews[entry.crew].hold(@on_board(span))
-    @stop_for(entry.turbine, entry.job)
+    @mark_stop(entry.turbine, entry.job)
     @sound_bookings.push(SoundBooking { job: entry.id, crew: entry.crew, span })
   }
 }
@@ -152,9 +154,8 @@ fn Draft.keep_bookings(edit self, entries: [Entry]) {
 fn Draft.add_first_free(edit self, entries: [Entry]) {
   windows = entries.map(entry => windows_for(entry.job, @forecast, @now))
   var chosen = List<Span?>.filled(entries.size, none)
-  for crew, indexes in List
-      .filled_by(entries.size, index => index)
-      .group_by(it => entries[it].crew) {
+  by_crew = List.filled_by(entries.size, index => index).group_by(index => entries[index].crew)
+  for crew, indexes in by_crew {
     turns = indexes.map(index => @turn_for(entries[index], windows[index]))
     for at, window in take_turns(turns, edit @board.crews[crew]) { chosen[indexes[at]] = window }
   }
@@ -216,7 +217,7 @@ fn Draft.record(edit self, entry: Entry, windows: [Span], chosen: Span?) {
     @plan.unplaced[entry.id] = obstacle(job, windows, @now)
   }
 
-  @stop_for(entry.turbine, job)
+  @mark_stop(entry.turbine, job)
 }
 
 // The jobs whose sound bookings hold a crew in the window that ends soonest, earliest first.
